@@ -1,0 +1,111 @@
+// Decides whether a pass may open a gate. It knows nothing about files or processes.
+
+// A pass's number has at most 18 digits, so that each pass can have a byte of its own to lock.
+pub type Pass = Int where 0 <= it < 1_000_000_000_000_000_000
+pub type LaneNumber = Int where 1 <= it <= 9999
+
+// How long a record is kept after it has stopped mattering.
+const retention = 24h
+
+// A time during which a lane keeps a pass from being used again.
+pub data Hold { lane: LaneNumber, since: Moment, length: Duration }
+
+// A hold also covers the same length of time before it began. So setting the clock back a little
+// doesn't free a pass, and setting it back by an hour doesn't lock skiers out for an hour.
+pub fn Hold.covers(self, now: Moment) -> Bool {
+  claim result == ((now.micros() - @since.micros()).abs() < @length.micros())
+
+  (now - @since).abs() < @length
+}
+
+// What's remembered about a pass.
+// - `passage`: the last turn of a turnstile, which holds it for the shortest ride and descent.
+// - `admission`: a gate that was opened for it, and whose turnstile hasn't confirmed.
+pub data Record { pass: Pass, passage: Hold? = none, admission: Hold? = none }
+
+pub type Refusal =
+  | too_soon(Hold)     // It couldn't have got back down since this passage.
+  | gate_open(Hold?)   // A running lane has its gate open for it.
+  | unconfirmed(Hold)  // A lane stopped while its gate was open, and that gate's time isn't up.
+
+// Returns why the pass can't be admitted, or none if it can. `is_gate_open` says whether a running
+// lane is still waiting for its turnstile. That outranks the clock, since the lane may be frozen.
+pub fn Record.refusal(self, now: Moment, is_gate_open: Bool) -> Refusal? {
+  // A second gate never opens beside the first.
+  claim if is_gate_open { result is not none }
+
+  // A pass that's handed back is caught, however close to the end of the lap that is.
+  claim if @passage is some(passage)
+      and passage.since <= now
+      and now.micros() < passage.since.micros() + passage.length.micros() {
+    result == :too_soon(passage)
+  }
+
+  // Only a confirmed passage accuses a skier, and never one who had time to get down.
+  claim if result is some(:too_soon(passage)) {
+    @passage == passage and now.micros() < passage.since.micros() + passage.length.micros()
+  }
+
+  // Nothing else refuses a pass.
+  claim (result is none) == not (is_gate_open or is_held(@passage, now) or is_held(@admission, now))
+
+  if @passage is some(passage) and passage.covers(now) { return :too_soon(passage) }
+  if is_gate_open { return :gate_open(@admission) }
+  if @admission is some(admission) and admission.covers(now) { return :unconfirmed(admission) }
+  none
+}
+
+spec fn is_held(hold: Hold?, now: Moment) -> Bool { hold is some(held) and held.covers(now) }
+
+// The passage stays beside the admission, so that a cancel has nothing to put back.
+pub fn Record.admitted(self, admission: Hold) -> Record { Record { ..self, admission } }
+
+pub fn Record.canceled(self) -> Record { Record { ..self, admission: none } }
+
+pub fn Record.confirmed(self, passage: Hold) -> Record { Record { pass: @pass, passage } }
+
+// Returns whether the record's place may be given to another pass.
+pub fn Record.is_stale(self, now: Moment) -> Bool {
+  // Forgetting a record never lets a pass in, now or at any later time.
+  claim every later: Moment {
+    if result and later >= now {
+      not is_held(@passage, later) and not is_held(@admission, later)
+    }
+  }
+
+  is_long_over(@passage, now) and is_long_over(@admission, now)
+}
+
+fn is_long_over(hold: Hold?, now: Moment) -> Bool {
+  held = hold else return true
+  now - held.since >= held.length + retention
+}
+
+// After a cancel, a pass is treated as if it had never been shown.
+pub proof fn cancel_leaves_no_trace(record: Record, admission: Hold) {
+  require record.admission is none
+
+  claim record.admitted(admission).canceled() == record
+}
+
+// A skier whose admission was canceled can use any gate at once.
+pub proof fn cancel_frees_the_pass(record: Record, admission: Hold) {
+  require record.refusal(admission.since, false) is none
+
+  claim record.admitted(admission).canceled().refusal(admission.since, false) is none
+}
+
+// Even if its lane dies, an admission keeps other gates shut for as long as its own may be open.
+pub proof fn admission_outlives_its_lane(record: Record, admission: Hold, now: Moment) {
+  require admission.since <= now, now - admission.since < admission.length
+
+  claim record.admitted(admission).refusal(now, false) is not none
+}
+
+// Once the turnstile has turned, the pass is refused for the whole lap, and no longer.
+pub proof fn passage_lasts_one_lap(record: Record, passage: Hold, now: Moment) {
+  require passage.since <= now
+
+  claim (record.confirmed(passage).refusal(now, false) is none)
+    == (now - passage.since >= passage.length)
+}
