@@ -1,0 +1,120 @@
+// How the memory file is laid out. It's a row of pages: a signature, the first bucket, and then two
+// more buckets for each split. A page is a head cell followed by a cell for each slot.
+//
+// A page that's in use is only ever changed one cell at a time. A cell lies inside one disk sector,
+// so a kill or a power cut leaves either the old cell or the new one.
+import bytes { Bytes }
+import crc
+import ./buckets { Bucket, Slot }
+import ./passes { Record }
+
+pub const page_size = 4096
+pub const cell_size = 128
+const checksum_at = cell_size - 4
+
+pub const signature = "liftgate memory 1\n"
+
+// The offsets above the last page are left for the passes' locks.
+pub type PageNumber = Int where 1 <= it < 1 << 48
+
+pub const first_bucket: PageNumber = 1
+
+// The pages that replace a bucket, by side.
+pub data Halves { zeros: PageNumber, ones: PageNumber }
+
+pub fn Halves.on(self, side: buckets.Side) -> PageNumber {
+  if side == 0 { @zeros } else { @ones }
+}
+
+// A head only moves forward through these.
+pub type Head =
+  | in_use             // The page's slots are a bucket.
+  | splitting(Halves)  // The halves are on the disk, but this head may not be.
+  | split(Halves)      // A head that leads to the halves is on the disk too.
+
+type Cell = head(Head) | free | record(Record)
+Cell is Bytes { is_saved = true }
+
+pub fn head_offset(page: PageNumber) -> Int { page * page_size }
+
+pub fn slot_offset(page: PageNumber, slot: Slot) -> Int {
+  // A slot's cell is in its own page, and in one sector.
+  claim result / page_size == page and result > head_offset(page)
+  claim result / 512 == (result + cell_size - 1) / 512
+
+  head_offset(page) + (1 + slot) * cell_size
+}
+
+// The offset is included, so a cell that's written in the wrong place counts as damaged. So do
+// zeros, which keeps a wiped cell from passing for a free one.
+fn checksum(offset: Int, contents: [u8]) -> u32 {
+  crc.crc32c(crc.crc32c(0, u64(offset).le_bytes()), contents)
+}
+
+// A cell is its value's size, the value, padding and a checksum.
+fn encode_cell(offset: Int, cell: Cell) -> List<u8> {
+  claim result.size == cell_size
+
+  value = bytes.encode(cell)
+  if value.size >= checksum_at { panic("every value fits in a cell") }
+  var encoded: List<u8> = [u8(value.size)]
+  encoded.extend(value)
+  encoded.grow_to(checksum_at, 0)
+  encoded.put_le32(checksum(offset, encoded))
+  encoded
+}
+
+fn decode_cell(offset: Int, encoded: [u8]) -> Cell? {
+  contents = try encoded.slice(0, checksum_at)
+  if encoded.le32(checksum_at) != checksum(offset, contents) { return none }
+  bytes.try_decode<Cell>(try contents.slice(1, 1 + Int(contents[0])))
+}
+
+pub fn encode_head(page: PageNumber, head: Head) -> List<u8> {
+  encode_cell(head_offset(page), :head(head))
+}
+
+// Returns none if the cell is damaged. Halves always lie further on in the file, so following them
+// can't go in a circle.
+pub fn decode_head(page: PageNumber, encoded: [u8]) -> Head? {
+  :head(head) = try decode_cell(head_offset(page), encoded) else return none
+  if head is :splitting(halves) | :split(halves) and not (page < halves.zeros < halves.ones) {
+    return none
+  }
+
+  head
+}
+
+pub fn encode_slot(page: PageNumber, slot: Slot, record: Record?) -> List<u8> {
+  encode_cell(slot_offset(page, slot), if record is some(kept) { :record(kept) } else { :free })
+}
+
+// Returns a whole page that's in use.
+pub fn encode_bucket(page: PageNumber, bucket: Bucket) -> List<u8> {
+  var encoded = encode_head(page, :in_use)
+  for slot, record in bucket.slots { encoded.extend(encode_slot(page, slot, record)) }
+  encoded
+}
+
+// Takes a whole page. Returns none if any slot is damaged, since that one could be any pass's.
+pub fn decode_bucket(page: PageNumber, encoded: [u8]) -> Bucket? {
+  var slots = List<Record?>()
+  for slot in 0..buckets.slot_count {
+    start = (1 + slot) * cell_size
+    cell = try encoded.slice(start, start + cell_size)
+    match try decode_cell(slot_offset(page, slot), cell) {
+      :record(record) => slots.push(record)
+      :free => slots.push(none)
+      :head(_) => return none
+    }
+  }
+
+  Bucket { slots }
+}
+
+// Returns the contents of a memory that has no passages yet.
+pub fn new_file() -> List<u8> {
+  var contents = copy signature.bytes
+  contents.grow_to(page_size, 0)
+  contents + encode_bucket(first_bucket, Bucket.empty())
+}
