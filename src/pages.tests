@@ -1,0 +1,45 @@
+import system { FakeDisk }
+
+with Fs, Disk, FileInfo, FileControl = FakeDisk.new()
+
+fn opened(can_write: Bool = true) -> Pages {
+  create("memory")
+  Pages.open("memory", can_write)
+}
+
+test "a saved record survives a power cut, and another lane's start" {
+  opened().save_record(1, 4, Record { pass: 7 })
+  Disk.restart(each(0..4))
+  expect opened().read(1) is :in_use(bucket) and bucket.slots[4] == Record { pass: 7 }
+}
+
+test "some other file is refused, and left alone" {
+  contents = copy each("", "a list of the season's pass holders").bytes
+  Fs.files["memory"] = contents
+  expect opened() fails Trouble.not_a_memory
+  expect io.read("memory") == contents
+}
+
+test "a page's lock keeps others from that page alone, until it's released" {
+  (first, second) = (opened(), opened())
+  first.lock(1, Clock.monotonic())
+  expect second.lock(1, Clock.monotonic() + 1s) fails Trouble.busy
+  second.lock(2, Clock.monotonic())
+  first.unlock(1)
+  second.lock(1, Clock.monotonic())
+}
+
+test "readers share a page" {
+  (first, second) = (opened(can_write: false), opened(can_write: false))
+  first.lock(1, Clock.monotonic())
+  second.lock(1, Clock.monotonic())
+  expect opened().lock(1, Clock.monotonic()) fails Trouble.busy
+}
+
+test "a gate is open for one pass, until its lane closes the file" {
+  var lanes: List<Pages> = [opened()]
+  lanes[0].mark_gate_open(7)
+  expect opened().is_gate_open(7) and not opened().is_gate_open(8)
+  lanes.clear()
+  expect not opened().is_gate_open(7)
+}
