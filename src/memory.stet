@@ -1,0 +1,74 @@
+// The memory that the lanes share. Each passage opens the file afresh, so whatever goes wrong,
+// closing it leaves no lock behind and the next skier gets a clean start.
+import ./buckets { Bucket }
+import ./layout { PageNumber }
+import ./pages { Pages, Trouble }
+import ./passes { Hold, LaneNumber, Pass, Record, Refusal }
+
+// The right to have a gate open for a pass. No lane can admit that pass while this exists.
+pub unique type Admission {
+  pages: Pages,
+  pub readonly pass: Pass,
+  pub readonly closes: MonotonicTime,
+}
+
+pub type Decision = admitted(Admission) | refused(Refusal, Moment)
+
+pub type Outcome = turned(passage: Hold) | never_moved
+
+// A bucket whose page is locked.
+data Place { page: PageNumber, bucket: Bucket }
+
+fn lock_bucket(file: Pages, deadline: MonotonicTime) -> Place {
+  page = layout.first_bucket
+  file.lock(page, deadline)
+  :in_use(bucket) = file.read(page) else fail Trouble.damaged(page)
+  Place { page, bucket }
+}
+
+// Decides and records under one lock, so a second lane sees what the first has decided. Fails with
+// `busy` if the pass's bucket is still locked at the deadline.
+pub fn admit(
+  path: Path,
+  pass: Pass,
+  lane: LaneNumber,
+  turnstile_wait: Duration,
+  deadline: MonotonicTime,
+) -> Decision {
+  file = Pages.open(path, can_write: true)
+  place = lock_bucket(file, deadline)
+  (now, closes) = (Clock.now(), Clock.monotonic() + turnstile_wait)
+  record = place.bucket.record_of(pass)
+  if record.refusal(now, file.is_gate_open(pass)) is some(refusal) { return :refused(refusal, now) }
+
+  slot = place.bucket.slot_for(pass, now) else fail Trouble.busy
+  file.mark_gate_open(pass)
+  file.save_record(place.page, slot, record.admitted(Hold {
+    lane,
+    since: now,
+    length: turnstile_wait,
+  }))
+
+  file.unlock(place.page)
+  :admitted(Admission { pages: file, pass, closes })
+}
+
+// Records what the turnstile did, and ends the admission. If the bucket is still locked at the
+// deadline, it returns the admission, which goes on holding the pass, for another try.
+pub fn Admission.settle(take self, outcome: Outcome, deadline: MonotonicTime) -> Admission? {
+  place = lock_bucket(@pages, deadline) catch Trouble.busy { return self }
+  record = place.bucket.record_of(@pass)
+  settled = match outcome {
+    :turned(passage) => record.confirmed(passage)
+    :never_moved => record.canceled()
+  }
+
+  slot = place.bucket.slot_for(@pass, Clock.now()) else fail Trouble.busy
+  @pages.save_record(place.page, slot, settled)
+  none
+}
+
+pub fn look_up(path: Path, pass: Pass, deadline: MonotonicTime) -> Record {
+  file = Pages.open(path, can_write: false)
+  lock_bucket(file, deadline).bucket.record_of(pass)
+}
