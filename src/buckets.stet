@@ -6,8 +6,10 @@ pub const slot_count = 31
 
 pub type Slot = Int where 0 <= it < slot_count
 
-// A pass has 60 bits, so a bucket is never split at a greater depth than this.
-pub type Depth = Int where 0 <= it < 60
+// A pass has 60 bits, and a full bucket's passes differ in several, so no bucket is this deep.
+pub const depth_limit = 60
+
+pub type Depth = Int where 0 <= it < depth_limit
 
 pub type Side = Int where 0 <= it <= 1
 

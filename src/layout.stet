@@ -2,15 +2,17 @@
 // more buckets for each split. A page is a head cell followed by a cell for each slot.
 //
 // A page that's in use is only ever changed one cell at a time. A cell lies inside one disk sector,
-// so a kill or a power cut leaves either the old cell or the new one.
+// so a kill or a power cut leaves either the old cell or the new one. It also holds its value
+// twice, so a write that stops partway leaves one copy whole.
 import bytes { Bytes }
 import crc
 import ./buckets { Bucket, Slot }
-import ./passes { Record }
+import ./passes { Hold, LaneNumber, Pass, Record }
 
 pub const page_size = 4096
 pub const cell_size = 128
-const checksum_at = cell_size - 4
+const copy_size = cell_size / 2
+const checksum_at = copy_size - 4
 
 pub const signature = "liftgate memory 1\n"
 
@@ -32,8 +34,14 @@ pub type Head =
   | splitting(Halves)  // The halves are on the disk, but this head may not be.
   | split(Halves)      // A head that leads to the halves is on the disk too.
 
-type Cell = head(Head) | free | record(Record)
+// A record is saved without its fields' names, which wouldn't fit.
+type Cell = head(Head) | free | record(Pass, passage: SavedHold?, admission: SavedHold?)
+type SavedHold = (LaneNumber, Moment, Duration)
 Cell is Bytes { is_saved = true }
+
+fn to_saved(hold: Hold) -> SavedHold { (hold.lane, hold.since, hold.length) }
+
+fn from_saved(saved: SavedHold) -> Hold { Hold { lane: saved.0, since: saved.1, length: saved.2 } }
 
 pub fn head_offset(page: PageNumber) -> Int { page * page_size }
 
@@ -51,7 +59,7 @@ fn checksum(offset: Int, contents: [u8]) -> u32 {
   crc.crc32c(crc.crc32c(0, u64(offset).le_bytes()), contents)
 }
 
-// A cell is its value's size, the value, padding and a checksum.
+// Each copy is the value's size, the value, padding and a checksum.
 fn encode_cell(offset: Int, cell: Cell) -> List<u8> {
   claim result.size == cell_size
 
@@ -61,10 +69,14 @@ fn encode_cell(offset: Int, cell: Cell) -> List<u8> {
   encoded.extend(value)
   encoded.grow_to(checksum_at, 0)
   encoded.put_le32(checksum(offset, encoded))
-  encoded
+  encoded + encoded
 }
 
 fn decode_cell(offset: Int, encoded: [u8]) -> Cell? {
+  decode_copy(offset, encoded) else decode_copy(offset, try encoded.slice(copy_size, cell_size))
+}
+
+fn decode_copy(offset: Int, encoded: [u8]) -> Cell? {
   contents = try encoded.slice(0, checksum_at)
   if encoded.le32(checksum_at) != checksum(offset, contents) { return none }
   bytes.try_decode<Cell>(try contents.slice(1, 1 + Int(contents[0])))
@@ -86,7 +98,9 @@ pub fn decode_head(page: PageNumber, encoded: [u8]) -> Head? {
 }
 
 pub fn encode_slot(page: PageNumber, slot: Slot, record: Record?) -> List<u8> {
-  encode_cell(slot_offset(page, slot), if record is some(kept) { :record(kept) } else { :free })
+  offset = slot_offset(page, slot)
+  kept = record else return encode_cell(offset, :free)
+  encode_cell(offset, :record(kept.pass, kept.passage.map(to_saved), kept.admission.map(to_saved)))
 }
 
 // Returns a whole page that's in use.
@@ -103,7 +117,11 @@ pub fn decode_bucket(page: PageNumber, encoded: [u8]) -> Bucket? {
     start = (1 + slot) * cell_size
     cell = try encoded.slice(start, start + cell_size)
     match try decode_cell(slot_offset(page, slot), cell) {
-      :record(record) => slots.push(record)
+      :record(pass, passage, admission) => slots.push(Record {
+        pass,
+        passage: passage.map(from_saved),
+        admission: admission.map(from_saved),
+      })
       :free => slots.push(none)
       :head(_) => return none
     }

@@ -1,5 +1,3 @@
-import ./passes { Hold }
-
 fn bucket_with(slot: Slot, record: Record) -> Bucket {
   Bucket { slots: List.filled_by(buckets.slot_count, at => if at == slot { record } else { none }) }
 }
@@ -14,7 +12,7 @@ test "a bucket fills a page, and reads back" (page: PageNumber, slot: Slot, reco
 test "the largest record fits in a cell" {
   hold = Hold { lane: 9999, since: Moment.epoch() + forever, length: forever }
   record = Record { pass: 999_999_999_999_999_999, passage: hold, admission: hold }
-  expect decode_cell(0, encode_cell(0, :record(record))) == :record(record)
+  expect decode_bucket(1, encode_bucket(1, bucket_with(0, record))) == bucket_with(0, record)
 }
 
 test "a split's head reads back, unless it leads backward" {
@@ -24,10 +22,22 @@ test "a split's head reads back, unless it leads backward" {
   expect decode_head(4, encode_head(4, head)) is none
 }
 
-test "a change to any byte of a cell is noticed" {
-  var encoded = encode_bucket(1, bucket_with(0, Record { pass: 7 }))
-  encoded[cell_size + each(0..cell_size)] ^= 1
+test "a changed byte is mended by the other copy, and noticed if both have one" {
+  bucket = bucket_with(0, Record { pass: 7 })
+  var encoded = encode_bucket(1, bucket)
+  at = cell_size + each(0..copy_size)
+  (first, second) = each((at, at + copy_size), (at + copy_size, at))
+  encoded[first] ^= 1
+  expect decode_bucket(1, encoded) == bucket
+  encoded[second] ^= 1
   expect decode_bucket(1, encoded) is none
+}
+
+test "a write that stops at any byte leaves the old cell or the new one" {
+  (before, after) = (Head.in_use, Head.splitting(Halves { zeros: 2, ones: 3 }))
+  written = each(0..=cell_size)
+  torn = concat([encode_head(1, after)[..written], encode_head(1, before)[written..]])
+  expect decode_head(1, torn) is some(head) and (head == before or head == after)
 }
 
 test "a page that's wiped, cut short or misplaced is damaged" {

@@ -1,6 +1,6 @@
 // The memory that the lanes share. Each passage opens the file afresh, so whatever goes wrong,
 // closing it leaves no lock behind and the next skier gets a clean start.
-import ./buckets { Bucket }
+import ./buckets { Bucket, Depth, Slot }
 import ./layout { PageNumber }
 import ./pages { Pages, Trouble }
 import ./passes { Hold, LaneNumber, Pass, Record, Refusal }
@@ -17,13 +17,30 @@ pub type Decision = admitted(Admission) | refused(Refusal, Moment)
 pub type Outcome = turned(passage: Hold) | never_moved
 
 // A bucket whose page is locked.
-data Place { page: PageNumber, bucket: Bucket }
+data Place { page: PageNumber, depth: Depth, bucket: Bucket }
 
-fn lock_bucket(file: Pages, deadline: MonotonicTime) -> Place {
-  page = layout.first_bucket
-  file.lock(page, deadline)
-  :in_use(bucket) = file.read(page) else fail Trouble.damaged(page)
-  Place { page, bucket }
+// Follows the splits down to the pass's bucket, and locks that. A page on the way is only locked if
+// its split isn't complete, and never together with another.
+fn lock_bucket(file: Pages, pass: Pass, deadline: MonotonicTime) -> Place {
+  var page = layout.first_bucket
+  for depth in 0..buckets.depth_limit {
+    match file.visit(page, deadline) {
+      :locked(bucket) => return Place { page, depth, bucket }
+      :replaced(halves) => page = halves.on(buckets.side_of(pass, depth))
+    }
+  }
+
+  fail Trouble.damaged(page)
+}
+
+// Locks the pass's bucket, and splits it as often as it takes to make room for the pass.
+fn lock_slot(file: Pages, pass: Pass, deadline: MonotonicTime) -> (Place, Slot) {
+  loop {
+    place = lock_bucket(file, pass, deadline)
+    if place.bucket.slot_for(pass, Clock.now()) is some(slot) { return (place, slot) }
+    file.split(place.page, place.bucket, place.depth)
+    file.unlock(place.page)
+  }
 }
 
 // Decides and records under one lock, so a second lane sees what the first has decided. Fails with
@@ -36,12 +53,11 @@ pub fn admit(
   deadline: MonotonicTime,
 ) -> Decision {
   file = Pages.open(path, can_write: true)
-  place = lock_bucket(file, deadline)
+  (place, slot) = lock_slot(file, pass, deadline)
   (now, closes) = (Clock.now(), Clock.monotonic() + turnstile_wait)
   record = place.bucket.record_of(pass)
   if record.refusal(now, file.is_gate_open(pass)) is some(refusal) { return :refused(refusal, now) }
 
-  slot = place.bucket.slot_for(pass, now) else fail Trouble.busy
   file.mark_gate_open(pass)
   file.save_record(place.page, slot, record.admitted(Hold {
     lane,
@@ -56,19 +72,18 @@ pub fn admit(
 // Records what the turnstile did, and ends the admission. If the bucket is still locked at the
 // deadline, it returns the admission, which goes on holding the pass, for another try.
 pub fn Admission.settle(take self, outcome: Outcome, deadline: MonotonicTime) -> Admission? {
-  place = lock_bucket(@pages, deadline) catch Trouble.busy { return self }
+  (place, slot) = lock_slot(@pages, @pass, deadline) catch Trouble.busy { return self }
   record = place.bucket.record_of(@pass)
   settled = match outcome {
     :turned(passage) => record.confirmed(passage)
     :never_moved => record.canceled()
   }
 
-  slot = place.bucket.slot_for(@pass, Clock.now()) else fail Trouble.busy
   @pages.save_record(place.page, slot, settled)
   none
 }
 
 pub fn look_up(path: Path, pass: Pass, deadline: MonotonicTime) -> Record {
   file = Pages.open(path, can_write: false)
-  lock_bucket(file, deadline).bucket.record_of(pass)
+  lock_bucket(file, pass, deadline).bucket.record_of(pass)
 }

@@ -1,3 +1,4 @@
+import io
 import sim
 import system { FakeDisk }
 import tasks
@@ -64,4 +65,88 @@ test "of three lanes that are shown a pass together, one opens" {
   }))
 
   expect decisions.count(decision => decision is :admitted(_)) == 1
+}
+
+fn has_passage(pass: Pass) -> Bool { look_up("memory", pass, soon()).passage is not none }
+
+fn page_count() -> Int { io.read("memory").size / layout.page_size }
+
+// Fills the first bucket with the passes 0, step, 2 * step and so on.
+fn crowd_in(step: Int = 1) -> List<Pass> {
+  pages.create("memory")
+  crowd = List.filled_by(buckets.slot_count, index => Pass(index * step))
+  for pass in crowd { ride(pass) }
+  crowd
+}
+
+test "a crowded bucket is split, even if its passes differ only in their highest bits" {
+  (step, splits) = each((1, 1), (1000, 4), (1 << 54, 55))
+  crowd = crowd_in(step)
+  expect page_count() == 2
+  ride(31 * step)
+  expect page_count() == 2 + 2 * splits
+  expect crowd.all(pass => has_passage(pass)) and has_passage(31 * step)
+}
+
+test "the day before yesterday's slots are used again" {
+  _ = crowd_in()
+  sim.sleep(48h)
+  for pass in 100..131 { ride(pass) }
+  expect page_count() == 2
+}
+
+test "an admission is confirmed in whichever bucket it has moved to" {
+  pages.create("memory")
+  admission = admission_for(999)
+  for pass in 0..70 { ride(pass) }
+  expect show(999, 2) is :refused(:gate_open(some(_)), _)
+  expect admission.settle(turned(), soon()) is none
+  expect show(999, 2) is :refused(:too_soon(_), _)
+}
+
+test "a lock holds up only the passes in its bucket" {
+  _ = crowd_in()
+  ride(31)
+  frozen = Pages.open("memory", can_write: true)
+  _ = lock_bucket(frozen, 100, soon())
+  frozen.lock(layout.first_bucket, soon())
+  expect show(102) fails Trouble.busy
+  for index in 0..40 { ride(101 + 2 * index) }  // This splits the other half.
+  expect page_count() > 4
+  frozen.unlock(layout.first_bucket)
+}
+
+// The splitter's changes are a write and a sync of the halves, the same of the head, the final
+// head, and a write and a sync of its own record.
+test "a power cut at any point in a split hides no passage" {
+  crowd = crowd_in()
+  Disk.power_loss_after = each(0..8)
+  _ = show(31) catch io.Error(_) {}
+  Disk.restart(each(0..6))
+  expect crowd.all(pass => has_passage(pass))
+  ride(32)
+  Disk.restart(0)
+  expect crowd.all(pass => has_passage(pass)) and has_passage(32)
+}
+
+test "a disk error at any point in a split hides no passage, even one that's recorded later" {
+  crowd = crowd_in()
+  Disk.failing_changes = [each(0..7)]
+  expect show(31) fails io.Error { .. }
+  ride(32)
+  ride(33)
+  Disk.restart(each(0..3))
+  expect (crowd + [32, 33]).all(pass => has_passage(pass))
+}
+
+test "two lanes split two buckets at once" {
+  pages.create("memory")
+  for pass in 0..62 { ride(pass) }
+  simulate(only: [], () => tasks.each_index(4, index => {
+    :admitted(admission) = admit("memory", 62 + index, 1, 10s, MonotonicTime.distant_future())
+      else panic("it's a new pass")
+    expect admission.settle(turned(), MonotonicTime.distant_future()) is none
+  }))
+
+  for pass in 0..66 { expect has_passage(pass) }
 }

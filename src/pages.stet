@@ -5,15 +5,17 @@
 import io
 import system
 import tasks
-import ./buckets { Bucket, Slot }
+import ./buckets { Bucket, Depth, Slot }
 import ./layout { Halves, Head, PageNumber, page_size }
 import ./passes { Pass, Record }
 
 pub type Trouble = busy | damaged(PageNumber) | not_a_memory
 
-pub type Page = in_use(Bucket) | splitting(Halves) | split(Halves)
+type Page = in_use(Bucket) | splitting(Halves) | split(Halves)
 
-pub type Pages { file: io.File, pub readonly can_write: Bool }
+pub type Visit = locked(Bucket) | replaced(Halves)
+
+pub type Pages { file: io.File, can_write: Bool }
 
 // Makes the file unless it's there. Any number of lanes may do this at once.
 pub fn create(path: Path) {
@@ -76,7 +78,7 @@ pub fn Pages.is_gate_open(self, pass: Pass) -> Bool {
 }
 
 // The caller has to hold the page's lock.
-pub fn Pages.read(self, page: PageNumber) -> Page {
+fn Pages.read(self, page: PageNumber) -> Page {
   encoded = @file.read_exact(layout.head_offset(page), page_size) else fail Trouble.damaged(page)
   head = layout.decode_head(page, encoded) else fail Trouble.damaged(page)
   match head {
@@ -99,4 +101,89 @@ fn Pages.save(self, offset: Int, encoded: [u8]) {
 // The caller has to hold the page's lock.
 pub fn Pages.save_record(self, page: PageNumber, slot: Slot, record: Record) {
   @save(layout.slot_offset(page, slot), layout.encode_slot(page, slot, record))
+}
+
+// Returns the halves if the page's split is complete. That's final, so this needs no lock. A head
+// that's read in the middle of a write fails its checksum, and the caller then takes the lock.
+fn Pages.peek_split(self, page: PageNumber) -> Halves? {
+  encoded = try @file.read_exact(layout.head_offset(page), layout.cell_size)
+  :split(halves) = try layout.decode_head(page, encoded) else return none
+  halves
+}
+
+// Returns the page's bucket and leaves it locked, or else the pages that have replaced it.
+pub fn Pages.visit(self, page: PageNumber, deadline: MonotonicTime) -> Visit {
+  claim if succeeds and result is :locked(_) { Pages.lock returned _ and Pages.unlock never called }
+
+  if @peek_split(page) is some(halves) { return :replaced(halves) }
+
+  @lock(page, deadline)
+  halves = match @read(page) {
+    :in_use(bucket) => return :locked(bucket)
+    :split(finished) => finished
+    :splitting(unfinished) => {
+      if @can_write { @finish_split(page, unfinished) }
+      unfinished
+    }
+  }
+
+  @unlock(page)
+  :replaced(halves)
+}
+
+// Locks two pages past the end of the file, passing over any that another splitter has, so that
+// splitters never wait for each other. The pages of a split that failed aren't used again, because
+// on some file systems a new block whose sync has failed stays lost, whatever is written to it.
+fn Pages.lock_new_pages(self) -> Halves {
+  var first = @file.size().ceil_div(page_size)
+  loop {
+    zeros = PageNumber.of(first) else fail @file.error(:too_large)
+    ones = PageNumber.of(first + 1) else fail @file.error(:too_large)
+    offset = layout.head_offset(zeros)
+    if @set_lock(offset, 2 * page_size, :exclusive) {
+      if @file.size() <= offset { return Halves { zeros, ones } }
+      _ = @set_lock(offset, 2 * page_size, :unlock)
+    }
+
+    first += 2
+  }
+}
+
+// Saves two new buckets, which nothing leads to yet.
+fn Pages.add_halves(self, zeros: Bucket, ones: Bucket) -> Halves {
+  claim if succeeds { Pages.save returned _ }
+
+  halves = @lock_new_pages()
+  encoded = layout.encode_bucket(halves.zeros, zeros) + layout.encode_bucket(halves.ones, ones)
+  @save(layout.head_offset(halves.zeros), encoded)
+  @unlock(halves.zeros)
+  @unlock(halves.ones)
+  halves
+}
+
+// Replaces the bucket in a locked page by its halves. Until the head changes, the old bucket is
+// whole and in use, and from then on the halves are, so the splitter may die at any point.
+pub fn Pages.split(self, page: PageNumber, bucket: Bucket, depth: Depth) {
+  // The head only ever leads to halves that are on the disk.
+  claim before Pages.finish_split(_, _, halves) {
+    last Pages.add_halves returned added and added == halves
+  }
+
+  halves = @add_halves(bucket.half(depth, 0), bucket.half(depth, 1))
+  @finish_split(page, halves)
+}
+
+// Points a locked page at its halves. A lane that finds a `splitting` head does this again, since
+// its splitter died or met a disk error, and the head may be readable without being on the disk.
+fn Pages.finish_split(self, page: PageNumber, halves: Halves) {
+  // Lanes aren't let through to the halves until a head that leads there is on the disk.
+  claim before Pages.write_split_head(_, _, _) { Pages.save returned _ }
+
+  @save(layout.head_offset(page), layout.encode_head(page, :splitting(halves)))
+  @write_split_head(page, halves)
+}
+
+// This needs no sync. If it's lost, the next lane finishes the split again.
+fn Pages.write_split_head(self, page: PageNumber, halves: Halves) {
+  @file.write_at(layout.head_offset(page), layout.encode_head(page, :split(halves)))
 }
