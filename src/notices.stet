@@ -1,0 +1,78 @@
+// What a lane prints. Each notice has a signal for the gate and a reason for the attendant.
+import zone { Zone }
+import ./passes { Hold, LaneNumber, Pass, Refusal }
+
+pub table Signal | word: Str {
+  open           | "OPEN"    // The gate opens.
+  passed         | "PASSED"  // The skier has gone through, and that's on the disk.
+  close          | "CLOSE"   // The gate closes without having turned.
+  free           | "FREE"    // The cancel is on the disk.
+  stop           | "STOP"    // The pass seems to have been handed back.
+  wait           | "WAIT"    // The pass may work in a moment.
+  fault          | "FAULT"   // The memory couldn't be used.
+  note           | "NOTE"    // Nothing was decided.
+}
+
+pub data Notice { signal: Signal, pass: Pass?, reason: Text }
+
+pub fn Notice.line(self, lane: LaneNumber, now: Moment, local: Zone) -> Text {
+  subject = if @pass is some(pass) { " {pass}" } else { "" }
+  "{clock_time(now, local)} lane {lane} {@signal.word}{subject}: {@reason}\n"
+}
+
+pub fn clock_time(moment: Moment, local: Zone) -> Text { local.format("%H:%M:%S", moment) }
+
+// Writes whole seconds as people do, such as "9m 20s".
+pub fn spoken(time: Duration) -> Text {
+  seconds = time.seconds()
+  if seconds == 0 { return "under a second" }
+  parts = [(seconds / 3600, "h"), (seconds / 60 % 60, "m"), (seconds % 60, "s")]
+  parts.filter(part => part.0 > 0).map(part => "{part.0}{part.1}").join(" ")
+}
+
+// This rounds up, so a skier who comes back at the time given is let in.
+fn end_of(hold: Hold, local: Zone) -> Text {
+  clock_time((hold.since + hold.length).round_up(1s), local)
+}
+
+fn describe(passage: Hold, now: Moment) -> Text {
+  ago = if now < passage.since {
+    "before the clock was set back"
+  } else {
+    "{spoken(now - passage.since)} ago"
+  }
+
+  "went through lane {passage.lane}, {ago}"
+}
+
+pub fn admitted(pass: Pass, last_passage: Hold?, now: Moment) -> Notice {
+  reason = if last_passage is some(passage) {
+    "last {describe(passage, now)}"
+  } else {
+    "no recent passage"
+  }
+
+  Notice { signal: :open, pass, reason }
+}
+
+pub fn refused(pass: Pass, refusal: Refusal, now: Moment, local: Zone) -> Notice {
+  // A refusal never opens the gate, and only a passage that's too recent accuses the skier.
+  claim result.signal == if refusal is :too_soon(_) { Signal.stop } else { Signal.wait }
+
+  match refusal {
+    :too_soon(passage) => {
+      lap = "the ride and descent take {spoken(passage.length)}"
+      reason =
+        "{describe(passage, now)}, but {lap}. Handed back? Good again at {end_of(passage, local)}"
+      Notice { signal: :stop, pass, reason }
+    }
+    :gate_open(admission) => {
+      lane = if admission is some(held) { "lane {held.lane}" } else { "another lane" }
+      Notice { signal: :wait, pass, reason: "{lane} has just opened for this pass" }
+    }
+    :unconfirmed(admission) => {
+      reason = "lane {admission.lane} lost track of this pass, and its gate may be open. Good again at {end_of(admission, local)}"
+      Notice { signal: :wait, pass, reason }
+    }
+  }
+}
