@@ -9,6 +9,7 @@ import ./passes { Hold, LaneNumber, Pass, Record, Refusal }
 pub unique type Admission {
   pages: Pages,
   pub readonly pass: Pass,
+  pub readonly last_passage: Hold?,
   pub readonly closes: MonotonicTime,
 }
 
@@ -66,7 +67,7 @@ pub fn admit(
   }))
 
   file.unlock(place.page)
-  :admitted(Admission { pages: file, pass, closes })
+  :admitted(Admission { pages: file, pass, last_passage: record.passage, closes })
 }
 
 // Records what the turnstile did, and ends the admission. If the bucket is still locked at the

@@ -20,7 +20,7 @@ pub fn Notice.line(self, lane: LaneNumber, now: Moment, local: Zone) -> Text {
   "{clock_time(now, local)} lane {lane} {@signal.word}{subject}: {@reason}\n"
 }
 
-pub fn clock_time(moment: Moment, local: Zone) -> Text { local.format("%H:%M:%S", moment) }
+fn clock_time(moment: Moment, local: Zone) -> Text { local.format("%H:%M:%S", moment) }
 
 // Writes whole seconds as people do, such as "9m 20s".
 pub fn spoken(time: Duration) -> Text {
@@ -31,7 +31,7 @@ pub fn spoken(time: Duration) -> Text {
 }
 
 // This rounds up, so a skier who comes back at the time given is let in.
-fn end_of(hold: Hold, local: Zone) -> Text {
+pub fn end_of(hold: Hold, local: Zone) -> Text {
   clock_time((hold.since + hold.length).round_up(1s), local)
 }
 

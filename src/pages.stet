@@ -11,6 +11,16 @@ import ./passes { Pass, Record }
 
 pub type Trouble = busy | damaged(PageNumber) | not_a_memory
 
+Trouble is Shown {
+  fn text(self) -> LogLine {
+    match self {
+      :busy => "a lane is keeping part of the memory locked"
+      :damaged(page) => "page {page} of the memory is damaged"
+      :not_a_memory => "that file isn't a liftgate memory"
+    }
+  }
+}
+
 type Page = in_use(Bucket) | splitting(Halves) | split(Halves)
 
 pub type Visit = locked(Bucket) | replaced(Halves)

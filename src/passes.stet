@@ -4,6 +4,8 @@
 pub type Pass = Int where 0 <= it < 1_000_000_000_000_000_000
 pub type LaneNumber = Int where 1 <= it <= 9999
 
+pub fn parse(digits: [u8]) -> Pass? { Pass.of(try digits.parse_digits(10)) }
+
 // How long a record is kept after it has stopped mattering.
 const retention = 24h
 

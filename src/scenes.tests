@@ -1,0 +1,31 @@
+// Helpers for tests that run the real main as several processes on a simulated machine. Its clock
+// starts just after 09:00.
+import server/scenarios { HostProcess, becomes_true, run_command, start_command }
+import ./main
+
+pub fn at_the_resort(scene: fn()) { scenarios.run(main.main, autostart: false, scene) }
+
+pub fn lane_command(number: Int) -> Text { "lane memory --number {number} --ride 6m --descent 4m" }
+
+pub fn start_lane(number: Int) -> HostProcess { start_command(lane_command(number)) }
+
+// Returns what a lane printed, as lines such as "OPEN 7".
+pub fn signals(output: Str) -> List<Text> {
+  output.lines().map(line => line.cut_text(": ").0.words().list()[3..].join(" "))
+}
+
+// Runs a lane on this input to its end.
+pub fn feed(number: Int, input: Str) -> List<Text> {
+  signals(run_command(lane_command(number), input: input).stdout)
+}
+
+// Sends a running lane a line, and returns its signals once it has printed `count` more.
+pub fn send(lane: HostProcess, line: Str, count: Int = 1) -> List<Text> {
+  before = lane.stdout().lines().size
+  lane.type_text("{line}\n")
+  expect becomes_true(5s, () => lane.stdout().lines().size >= before + count)
+  copy signals(lane.stdout())[before..]
+}
+
+// Returns the input for skiers who each show a pass and go through.
+pub fn rides(passes: [Int]) -> Text { passes.map(pass => "{pass}\nturned\n").join("") }
