@@ -1,5 +1,6 @@
 // One lane: a pass reader and a turnstile on standard input, and a gate on standard output.
 import io
+import tasks
 import zone { Zone }
 import ./memory { Admission, Outcome }
 import ./notices { Notice, Signal }
@@ -14,7 +15,15 @@ pub data Settings {
   lock_wait: Duration,
 }
 
-type Lane { settings: Settings, local: Zone, gate: Admission? = none, had_fault: Bool = false }
+// Once a gate's time is up, the lane reads on for this long before it cancels. A lane that was
+// frozen wakes up late, and the turnstile's word may be waiting in its input.
+const last_look = 50ms
+
+type Gate { admission: Admission, deadline: MonotonicTime, is_overdue: Bool = false }
+
+type Lane { settings: Settings, local: Zone, gate: Gate? = none, had_fault: Bool = false }
+
+type Input = line(List<u8>) | quiet | ended
 
 // Serves skiers until the input ends. Returns false if the memory failed any of them.
 pub fn run(settings: Settings, local: Zone) -> Bool {
@@ -24,10 +33,41 @@ pub fn run(settings: Settings, local: Zone) -> Bool {
   _ = pages.Pages.open(settings.memory, can_write: true)
 
   var lane = Lane { settings, local }
-  var input = io.stdin()
-  while input.read_line() is some(line) { lane.handle(line.trim()) }
+  lane.serve()
   lane.cancel("the lane is shutting down")
   not lane.had_fault
+}
+
+fn Lane.serve(edit self) {
+  var reader = io.stdin()
+  loop {
+    @watch_gate()
+    wait = if @gate is some(gate) { gate.deadline - Clock.monotonic() } else { forever }
+    match next_input(edit reader, wait) {
+      :line(line) => @handle(line.trim())
+      :quiet => {}
+      :ended => return
+    }
+  }
+}
+
+fn next_input(edit reader: io.Reader, wait: Duration) -> Input {
+  tasks.limit_waits(wait, () => {
+    line = reader.read_line() catch e {
+      if tasks.is_canceled() { return Input.quiet }
+      fail e
+    }
+
+    Input.line(line else return Input.ended)
+  })
+}
+
+fn Lane.watch_gate(edit self) {
+  edit gate = @gate else return
+  now = Clock.monotonic()
+  if now < gate.deadline { return }
+  if gate.is_overdue { return @cancel("the turnstile never moved") }
+  (gate.deadline, gate.is_overdue) = (now + last_look, true)
 }
 
 fn Lane.handle(edit self, line: [u8]) {
@@ -41,22 +81,17 @@ fn Lane.handle(edit self, line: [u8]) {
   pass = passes.parse(line)
     else return @say(:wait, none, "that isn't a pass number. Show the pass again")
 
-  if @gate is some(admission) {
-    return @say(:wait, pass, "this gate is still open for pass {admission.pass}")
+  if @gate is some(gate) {
+    return @say(:wait, pass, "this gate is still open for pass {gate.admission.pass}")
   }
 
   @decide(pass)
 }
 
 fn Lane.decide(edit self, pass: Pass) {
-  Settings { memory: path, number, turnstile_wait, lock_wait, .. } = @settings
-  decision = memory.admit(
-    path,
-    pass,
-    number,
-    turnstile_wait,
-    Clock.monotonic() + lock_wait,
-  ) catch e {
+  Settings { memory: path, number, turnstile_wait, .. } = @settings
+  deadline = Clock.monotonic() + @settings.lock_wait
+  decision = memory.admit(path, pass, number, turnstile_wait, deadline) catch e {
     if e is Trouble.busy {
       return @say(:wait, pass, "another lane is holding up this pass's record. Show the pass again")
     }
@@ -67,7 +102,7 @@ fn Lane.decide(edit self, pass: Pass) {
   match take decision {
     :admitted(admission) => {
       notice = notices.admitted(pass, admission.last_passage, Clock.now())
-      @gate = admission
+      @gate = Gate { deadline: admission.closes, admission }
       @print(notice)
     }
     :refused(refusal, now) => @print(notices.refused(pass, refusal, now, @local))
@@ -75,18 +110,15 @@ fn Lane.decide(edit self, pass: Pass) {
 }
 
 fn Lane.confirm(edit self) {
-  admission =
+  Gate { admission, .. } =
     @gate.take() else return @say(:note, none, "the turnstile moved, but no pass was admitted")
-  @settle(admission, :turned(Hold {
-    lane: @settings.number,
-    since: Clock.now(),
-    length: @settings.lap,
-  }))
+  passage = Hold { lane: @settings.number, since: Clock.now(), length: @settings.lap }
+  @settle(admission, :turned(passage))
 }
 
 // The gate is told to close before the pass is freed, so it's never open beside another.
 fn Lane.cancel(edit self, why: Str) {
-  admission = @gate.take() else return
+  Gate { admission, .. } = @gate.take() else return
   @say(:close, admission.pass, why)
   @settle(admission, :never_moved)
 }

@@ -1,5 +1,5 @@
-import server/scenarios { CommandResult, run_command, wait, write_file }
-import ./scenes { at_the_resort, feed, lane_command, send, start_lane }
+import server/scenarios { CommandResult, main_host, move_clock, run_command, wait, write_file }
+import ./scenes { at_the_resort, feed, lane_command, send, signals, start_lane }
 
 with scenarios
 
@@ -71,5 +71,60 @@ test "a lane doesn't start on a wrong file or option" {
       == CommandResult { exit_code: 1, stderr: "liftgate: that file isn't a liftgate memory\n" }
     expect run_command("lane other --number 1 --ride 0s --descent 4m").exit_code == 2
     expect run_command("lane other --number 0 --ride 6m --descent 4m").exit_code == 2
+  })
+}
+
+test "a gate whose turnstile never moves closes by itself, and the skier loses nothing" {
+  at_the_resort(() => {
+    (first, second) = (start_lane(1), start_lane(2))
+    expect send(first, "7") == ["OPEN 7"]
+    wait(9s)
+    expect send(first, "7") == ["WAIT 7"]  // This doesn't extend the gate's time.
+    wait(2s)
+    expect signals(first.stdout())[2..] == ["CLOSE 7", "FREE 7"]
+    expect send(first, "turned") == ["NOTE"]
+    expect send(second, "7") == ["OPEN 7"]
+  })
+}
+
+test "a line that's half read when the gate closes isn't lost" {
+  at_the_resort(() => {
+    lane = start_lane(1)
+    expect send(lane, "7") == ["OPEN 7"]
+    lane.type_text("12")
+    wait(11s)
+    expect send(lane, "34") == ["OPEN 1234"]
+  })
+}
+
+test "a turn that came while the lane was frozen still counts" {
+  at_the_resort(() => {
+    lane = start_lane(1)
+    expect send(lane, "7") == ["OPEN 7"]
+    main_host().pause(1m)
+    lane.type_text("8\nturned\n")
+    wait(2m)
+    expect signals(lane.stdout()) == ["OPEN 7", "WAIT 8", "PASSED 7"]
+  })
+}
+
+test "a jump of the clock doesn't close a gate, or open a second" {
+  at_the_resort(() => {
+    (first, second) = (start_lane(1), start_lane(2))
+    expect send(first, "7") == ["OPEN 7"]
+    move_clock(each(1h, -1h))
+    expect send(second, "7") == ["WAIT 7"]
+    expect send(first, "turned") == ["PASSED 7"]
+  })
+}
+
+test "a lane that's killed holds its pass only until its gate's time is up" {
+  at_the_resort(() => {
+    (first, second) = (start_lane(1), start_lane(2))
+    expect send(first, "7") == ["OPEN 7"]
+    first.signal(:kill)
+    expect send(second, "7") == ["WAIT 7"]
+    wait(10s)
+    expect send(second, "7") == ["OPEN 7"]
   })
 }
