@@ -21,7 +21,20 @@ const last_look = 50ms
 
 type Gate { admission: Admission, deadline: MonotonicTime, is_overdue: Bool = false }
 
-type Lane { settings: Settings, local: Zone, gate: Gate? = none, had_fault: Bool = false }
+// An outcome that can't be recorded yet, because its bucket is locked. Its admission goes on
+// holding the pass, while the lane serves other skiers.
+type Postponed { admission: Admission, outcome: Outcome }
+
+const retry_interval = 100ms
+
+type Lane {
+  settings: Settings,
+  local: Zone,
+  gate: Gate? = none,
+  postponed: List<Postponed> = [],
+  had_fault: Bool = false,
+  stream_error: io.Error? = none,  // This stops the lane, once it has recorded what it owes.
+}
 
 type Input = line(List<u8>) | quiet | ended
 
@@ -33,22 +46,31 @@ pub fn run(settings: Settings, local: Zone) -> Bool {
   _ = pages.Pages.open(settings.memory, can_write: true)
 
   var lane = Lane { settings, local }
-  lane.serve()
+  lane.serve() catch e { lane.stream_error = e }
   lane.cancel("the lane is shutting down")
+  lane.retry_postponed(MonotonicTime.distant_future())
+  if lane.stream_error is some(e) { fail e }
   not lane.had_fault
 }
 
 fn Lane.serve(edit self) {
   var reader = io.stdin()
   loop {
+    @retry_postponed(Clock.monotonic())
     @watch_gate()
-    wait = if @gate is some(gate) { gate.deadline - Clock.monotonic() } else { forever }
-    match next_input(edit reader, wait) {
+    if @stream_error is not none { return }
+    match next_input(edit reader, @time_to_next_chore()) {
       :line(line) => @handle(line.trim())
       :quiet => {}
       :ended => return
     }
   }
+}
+
+fn Lane.time_to_next_chore(self) -> Duration {
+  to_retry = if @postponed.is_empty() { forever } else { retry_interval }
+  gate = @gate else return to_retry
+  min(to_retry, gate.deadline - Clock.monotonic())
 }
 
 fn next_input(edit reader: io.Reader, wait: Duration) -> Input {
@@ -125,14 +147,42 @@ fn Lane.cancel(edit self, why: Str) {
 
 fn Lane.settle(edit self, take admission: Admission, outcome: Outcome) {
   pass = admission.pass
-  _ = admission.settle(outcome, MonotonicTime.distant_future()) catch e {
+  if @record(admission, outcome, Clock.monotonic() + @settings.lock_wait) is :postponed {
+    @say(:note, pass, "another lane is holding up this pass's record, which will be written later")
+  }
+}
+
+fn Lane.retry_postponed(edit self, deadline: MonotonicTime) {
+  waiting = replace(edit @postponed, [])
+  for item in take waiting {
+    Postponed { admission, outcome } = take item
+    _ = @record(admission, outcome, deadline)
+  }
+}
+
+type Recording = finished | postponed
+
+fn Lane.record(
+  edit self,
+  take admission: Admission,
+  outcome: Outcome,
+  deadline: MonotonicTime,
+) -> Recording {
+  pass = admission.pass
+  unsettled = admission.settle(outcome, deadline) catch e {
     loss = if outcome is :turned(_) {
       "went through, but that may not be recorded"
     } else {
       "the pass may be held until this gate's time is up"
     }
 
-    return @report(pass, loss, "{e}")
+    @report(pass, loss, "{e}")
+    return :finished
+  }
+
+  if take unsettled is some(held) {
+    @postponed.push(Postponed { admission: held, outcome })
+    return :postponed
   }
 
   match outcome {
@@ -140,6 +190,8 @@ fn Lane.settle(edit self, take admission: Admission, outcome: Outcome) {
       @say(:passed, pass, "the turnstile turned. Good again at {notices.end_of(passage, @local)}")
     :never_moved => @say(:free, pass, "that admission doesn't count")
   }
+
+  :finished
 }
 
 fn Lane.report(edit self, pass: Pass, effect: Str, cause: Str) {
@@ -153,5 +205,5 @@ fn Lane.say(edit self, signal: Signal, pass: Pass?, reason: Str) {
 
 // No bucket is locked here, so a display that has stopped reading holds up only its own lane.
 fn Lane.print(edit self, notice: Notice) {
-  io.write_stdout(notice.line(@settings.number, Clock.now(), @local))
+  io.write_stdout(notice.line(@settings.number, Clock.now(), @local)) catch e { @stream_error = e }
 }

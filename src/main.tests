@@ -1,5 +1,7 @@
+import tasks
 import server/scenarios { CommandResult, main_host, move_clock, run_command, wait, write_file }
-import ./scenes { at_the_resort, feed, lane_command, send, signals, start_lane }
+import ./pages { Pages }
+import ./scenes { at_the_resort, feed, lane_command, rides, send, signals, start_lane }
 
 with scenarios
 
@@ -126,5 +128,53 @@ test "a lane that's killed holds its pass only until its gate's time is up" {
     expect send(second, "7") == ["WAIT 7"]
     wait(10s)
     expect send(second, "7") == ["OPEN 7"]
+  })
+}
+
+// Plays a lane that has frozen while it has the page locked.
+fn lock_for_a_while(page: Int, time: Duration, meanwhile: concurrent fn()) {
+  _ = tasks.all(
+    () => main_host().run_function(() => {
+      hold_lock(page, time) catch e { panic("{e}") }
+    }),
+    () => {
+      wait(100ms)
+      meanwhile()
+    },
+  )
+}
+
+fn hold_lock(page: Int, time: Duration) {
+  frozen = Pages.open("memory", can_write: true)
+  frozen.lock(page, Clock.monotonic())
+  _ = tasks.sleep(time)
+  frozen.unlock(page)
+}
+
+test "a lane whose skier's bucket is locked serves others, and records the turn later" {
+  at_the_resort(() => {
+    _ = feed(1, rides(List.filled_by(32, index => 100 + index)))  // Even passes are now in page 2.
+    lane = start_lane(1)
+    expect send(lane, "8") == ["OPEN 8"]
+    lock_for_a_while(2, 1m, () => {
+      expect send(lane, "turned") == ["NOTE 8"]
+      expect send(lane, "7\nturned", 2) == ["OPEN 7", "PASSED 7"]
+      expect send(lane, "10") == ["WAIT 10"]
+      if each(false, true) { lane.close_input() }
+    })
+
+    wait(1s)
+    expect signals(lane.stdout()).last() == "PASSED 8"
+    expect feed(2, "8\n") == ["STOP 8"]
+  })
+}
+
+test "a lane whose gate has stopped listening frees its pass, and exits" {
+  at_the_resort(() => {
+    lane = start_lane(1)
+    lane.close_output()
+    lane.type_text("7\n")
+    expect lane.wait_for_exit(1s) == 1
+    expect feed(2, "7\nturned\n") == ["OPEN 7", "PASSED 7"]
   })
 }
