@@ -1,34 +1,57 @@
 // liftgate lane MEMORY --number N --ride TIME --descent TIME
+// liftgate show MEMORY PASS
+// liftgate check MEMORY
 //
-// Runs one lane of a ski lift. The lanes share the file MEMORY.
+// Runs one lane of a ski lift, or looks into the file MEMORY that the lanes share.
 import cli
 import io
 import system
-import zone
+import zone { Zone }
+import ./audit
 import ./lane
-import ./passes { LaneNumber }
+import ./memory
+import ./notices
+import ./passes { LaneNumber, Pass }
 
 // Catches a ski pass that's handed back, with one process for each lane and one file for them all.
 type Command =
   // read pass numbers, "turned" and "cancel", and work the gate
   | lane(memory: cli.File, LaneOptions)
+  | show(memory: cli.File, pass: Pass)  // say whether a pass can ride, without admitting it
+  | check(memory: cli.File)             // count the buckets and passes, and look for damage
 
 data LaneOptions {
-  number: LaneNumber,     // this lane's number
-  ride: Time,             // the shortest ride on this lift, such as 6m
-  descent: Time,          // the shortest descent from its top to any gate
-  turnstile: Time = 10s,  // how long the gate stays open
-  lock_wait: Time = 2s,   // how long a skier waits for a bucket that's locked
+  number: LaneNumber,                 // this lane's number
+  ride: Time,                         // the shortest ride on this lift, such as 6m
+  descent: Time,                      // the shortest descent from its top to any gate
+  turnstile: Time = 10s,              // how long the gate stays open
+  lock_wait: Time = usual_lock_wait,  // how long the lane waits for a bucket that's locked
 }
+
+const usual_lock_wait = 2s
 
 type Time = Duration where it > 0s, "must be more than 0s"
 
 Command is cli.Cli
 LaneOptions is cli.Cli
 
+fn local_zone() -> Zone { zone.local(system.time_zone()) }
+
+fn show(path: Path, pass: Pass) {
+  status = memory.look_up(path, pass, Clock.monotonic() + usual_lock_wait)
+  if status.refusal is some(refusal) {
+    Console.print(
+      "{pass} can't ride: {notices.refused(pass, refusal, status.now, local_zone()).reason}"
+    )
+  } else {
+    Console.print(
+      "{pass} can ride: {notices.admitted(pass, status.record.passage, status.now).reason}"
+    )
+  }
+}
+
 // Returns false if something was wrong, which has then been printed.
 fn run(command: Command) -> Bool {
-  local = zone.local(system.time_zone())
   match command {
     :lane(file, options) => {
       settings = lane.Settings {
@@ -39,7 +62,17 @@ fn run(command: Command) -> Bool {
         lock_wait: options.lock_wait,
       }
 
-      lane.run(settings, local)
+      lane.run(settings, local_zone())
+    }
+    :show(file, pass) => {
+      show(file.path(), pass)
+      true
+    }
+    :check(file) => {
+      report = audit.inspect(file.path(), usual_lock_wait)
+      Console.print(report.summary())
+      for problem in report.problems { Console.print(problem) }
+      report.problems.is_empty()
     }
   }
 }

@@ -84,7 +84,12 @@ pub fn Admission.settle(take self, outcome: Outcome, deadline: MonotonicTime) ->
   none
 }
 
-pub fn look_up(path: Path, pass: Pass, deadline: MonotonicTime) -> Record {
+pub data Status { record: Record, refusal: Refusal?, now: Moment }
+
+// Returns what a lane would find, and changes nothing.
+pub fn look_up(path: Path, pass: Pass, deadline: MonotonicTime) -> Status {
   file = Pages.open(path, can_write: false)
-  lock_bucket(file, pass, deadline).bucket.record_of(pass)
+  record = lock_bucket(file, pass, deadline).bucket.record_of(pass)
+  now = Clock.now()
+  Status { record, refusal: record.refusal(now, file.is_gate_open(pass)), now }
 }

@@ -33,7 +33,7 @@ test "an open gate holds its pass for as long as it takes, and a cancel frees it
   sim.sleep(1h)
   expect show(7, 2) is :refused(:gate_open(some(Hold { lane: 1, .. })), _)
   expect admission.settle(:never_moved, soon()) is none
-  expect look_up("memory", 7, soon()) == Record { pass: 7 }
+  expect look_up("memory", 7, soon()).record == Record { pass: 7 }
   expect show(7, 2) is :admitted(_)
 }
 
@@ -67,7 +67,7 @@ test "of three lanes that are shown a pass together, one opens" {
   expect decisions.count(decision => decision is :admitted(_)) == 1
 }
 
-fn has_passage(pass: Pass) -> Bool { look_up("memory", pass, soon()).passage is not none }
+fn has_passage(pass: Pass) -> Bool { look_up("memory", pass, soon()).record.passage is not none }
 
 fn page_count() -> Int { io.read("memory").size / layout.page_size }
 

@@ -1,0 +1,72 @@
+import server/scenarios { CommandResult, read_file_bytes, run_command, wait, write_file }
+import ./passes { Record }
+import ./scenes { at_the_resort, feed, lane_command, rides }
+
+with scenarios
+
+// Passes 0 to 39 go through, which leaves the even ones in page 2 and the odd ones in page 3.
+fn after_one_split(scene: fn()) {
+  at_the_resort(() => {
+    _ = feed(1, rides(List.filled_by(40, index => index)))
+    scene()
+  })
+}
+
+fn overwrite(offset: Int, bytes: [u8]) {
+  var contents = read_file_bytes("memory") else panic("a lane has made it")
+  for index, byte in bytes { contents[offset + index] = byte }
+  write_file("memory", contents)
+}
+
+test "check counts the passes that have ridden, and their buckets" {
+  after_one_split(() => {
+    _ = feed(1, "77\ncancel\n")
+    expect run_command("check memory")
+      == CommandResult { stdout: "40 passes with a passage, in 2 buckets, at most 1 split deep\n" }
+  })
+}
+
+test "show says what a lane would, and admits nobody" {
+  after_one_split(() => {
+    before = read_file_bytes("memory")
+    expect run_command("show memory 7").stdout.starts_with("7 can't ride: went through lane 1,")
+    expect run_command("show memory 77")
+      == CommandResult { stdout: "77 can ride: no recent passage\n" }
+    wait(30m)
+    expect run_command("show memory 7").stdout == "7 can ride: last went through lane 1, 30m ago\n"
+    expect read_file_bytes("memory") == before
+  })
+}
+
+test "neither command makes a file that's missing" {
+  at_the_resort(() => {
+    expect run_command(each("check memory", "show memory 7"))
+      == CommandResult { exit_code: 1, stderr: "liftgate: \"memory\": no such file or folder\n" }
+  })
+}
+
+test "a damaged bucket is reported, opens no gate, and leaves the other buckets working" {
+  after_one_split(() => {
+    overwrite(layout.slot_offset(2, 8), List.filled(layout.cell_size, u8(0)))
+    expect run_command("check memory") == CommandResult {
+      exit_code: 1,
+      stdout: "20 passes with a passage, in 1 bucket, at most 1 split deep\npage 2 of the memory is damaged\n",
+    }
+
+    lane = run_command(lane_command(2), input: "8\n77\nturned\n")
+    expect scenes.signals(lane.stdout) == ["FAULT 8", "OPEN 77", "PASSED 77"]
+    expect lane.stdout.contains(
+      "the gate stays shut. Call for help: page 2 of the memory is damaged"
+    )
+    expect lane.exit_code == 1
+  })
+}
+
+test "check finds a record that's in the wrong bucket, or there twice" {
+  after_one_split(() => {
+    pass = each(77, 8)
+    overwrite(layout.slot_offset(2, 29), layout.encode_slot(2, 29, Record { pass }))
+    expect run_command("check memory").stdout.lines()[1]
+      == "page 2 has a record of pass {pass} that no lane would find"
+  })
+}
