@@ -1,0 +1,97 @@
+// Runs real lanes together, with kills, power cuts, disk errors and pauses at their file
+// operations.
+import sim
+import tasks
+import server/scenarios { power_loss, run_command }
+import ./scenes { at_the_resort, rides, signals }
+
+with scenarios
+
+// Every time is so long that no pause or jump of the clock can rightly end it.
+fn run_lane(number: Int, input: Str) -> List<Text> {
+  times = "--ride 900000h --descent 1h --turnstile 900000h --lock-wait 900000h"
+  signals(run_command("lane memory --number {number} {times}", input: input).stdout)
+}
+
+fn expect_refused(passes: [Int]) {
+  shown = passes.map(pass => "{pass}\n").join("")
+  expect run_lane(9, shown) == passes.map(pass => "STOP {pass}")
+  expect run_command("check memory").exit_code == 0
+}
+
+// The first bucket is then full.
+fn let_crowd_in() -> List<Int> {
+  crowd = List.filled_by(31, index => index)
+  _ = run_lane(9, rides(crowd))
+  crowd
+}
+
+test "of three lanes that start together and are shown one pass, exactly one opens" {
+  at_the_resort(() => {
+    printed = simulate(only: [], () => tasks.map_index(3, lane => run_lane(1 + lane, rides([7]))))
+    expect printed.count(lines => lines.has("OPEN 7")) == 1
+    expect_refused([7])
+  })
+}
+
+test "whatever fails, one pass doesn't open two gates, even in the middle of a split" {
+  set_time_limit(120s)
+  at_the_resort(() => {
+    _ = let_crowd_in()
+    printed = simulate(() => tasks.map_index(2, lane => run_lane(1 + lane, rides([77]))))
+    expect printed.count(lines => lines.has("OPEN 77")) <= 1
+  })
+}
+
+// Each lane admits a new pass to the full bucket, under every kind of fault but one.
+fn expect_split_hides_nothing(lane_count: Size, except: sim.FaultKind) {
+  var recorded = let_crowd_in()
+  printed = simulate(
+    except: [except],
+    () => tasks.map_index(lane_count, lane => run_lane(1 + lane, rides([40 + lane]))),
+  )
+  for lane, lines in printed {
+    if lines.has("PASSED {40 + lane}") { recorded.push(40 + lane) }
+  }
+
+  // What's recorded afterward, on both sides of the split, has to last too.
+  expect run_lane(3, rides([50, 51])) == ["OPEN 50", "PASSED 50", "OPEN 51", "PASSED 51"]
+  power_loss()
+  expect_refused(recorded + [50, 51])
+}
+
+// The power cut comes at the test's end here. One inside the simulation would bring a general check
+// that rejects any use of a file after a failed sync, even though nothing leads to the lost pages.
+test "a disk error or a kill during a split hides no recorded passage" {
+  set_time_limit(120s)
+  at_the_resort(() => expect_split_hides_nothing(1, except: :power_loss))
+}
+
+// This leaves disk errors to the test above. On the simulated disk, one lane's failed sync also
+// loses another lane's write, while all of that lane's calls succeed, so no program could tell.
+// Linux reports such a loss to everyone who has the file open.
+test "a kill or a power cut hides no recorded passage when two lanes need the same split" {
+  set_time_limit(120s)
+  at_the_resort(() => expect_split_hides_nothing(2, except: :error))
+}
+
+test "a lookup finds a passage at every moment of a split" {
+  set_time_limit(120s)
+  at_the_resort(() => {
+    _ = let_crowd_in()
+    (_, printed) = simulate(
+      only: [],
+      () => tasks.all(() => run_lane(1, rides([40])), () => run_lane(2, "4\n5\n")),
+    )
+    expect printed == ["STOP 4", "STOP 5"]
+  })
+}
+
+test "whatever fails, a skier who didn't go through is never accused" {
+  at_the_resort(() => {
+    printed = simulate(() => run_lane(1, "7\ncancel\n"))
+    next = run_lane(2, "7\n")[0]
+    expect next != "STOP 7"
+    if printed.has("FREE 7") { expect next == "OPEN 7" }
+  })
+}
