@@ -1,0 +1,62 @@
+"""Helpers for the scripts that run the built program as real processes."""
+import os
+import subprocess
+
+PROGRAM = os.environ["PROGRAM"]
+
+
+def command(number, turnstile="1h", lock_wait="1h"):
+    return [PROGRAM, "lane", "memory", "--number", str(number), "--ride", "1h", "--descent", "1h",
+            "--turnstile", turnstile, "--lock-wait", lock_wait]
+
+
+def signal_of(line):
+    """Turns a line of output into a pair such as ("OPEN", 7)."""
+    _, _, _, signal, number = line.split(": ")[0].split()
+    return signal, int(number)
+
+
+class Lane:
+    """A lane that's spoken to through pipes. It ends by itself when this script does."""
+
+    def __init__(self, number, **options):
+        self.process = subprocess.Popen(command(number, **options), stdin=subprocess.PIPE,
+                                        stdout=subprocess.PIPE, text=True, bufsize=1)
+
+    def send(self, line):
+        self.process.stdin.write(f"{line}\n")
+
+    def hear(self):
+        return signal_of(self.process.stdout.readline())[0]
+
+    def ask(self, line):
+        self.send(line)
+        return self.hear()
+
+    def finish(self):
+        self.process.stdin.close()
+        assert self.process.wait() == 0
+
+
+def start_batch(number, passes, after="turned"):
+    """Starts a lane that's shown each of the passes. Its output goes to a file."""
+    with open(f"in{number}", "w") as file:
+        file.writelines(f"{each}\n{after}\n" for each in passes)
+    with open(f"in{number}") as source, open(f"out{number}", "w") as sink:
+        return subprocess.Popen(command(number), stdin=source, stdout=sink)
+
+
+def printed(number, signal):
+    """Lists the passes for which a batch printed the signal. A kill may cut its last line."""
+    with open(f"out{number}") as file:
+        return [signal_of(line)[1] for line in file if f" {signal} " in line and line[-1] == "\n"]
+
+
+def assert_all_refused(passes):
+    assert start_batch(99, passes, after="").wait() == 0
+    assert printed(99, "STOP") == list(passes)
+
+
+def check():
+    return subprocess.run([PROGRAM, "check", "memory"], check=True, capture_output=True,
+                          text=True).stdout.strip()
