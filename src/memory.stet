@@ -53,6 +53,19 @@ pub fn admit(
   turnstile_wait: Duration,
   deadline: MonotonicTime,
 ) -> Decision {
+  // A pass is only admitted if the rules allow it, and once its gate is marked and its record
+  // saved.
+  claim before Pages.mark_gate_open(_, marked) {
+    marked == pass and last Record.refusal returned none
+  }
+
+  claim if succeeds and result is :admitted(_) {
+    Pages.mark_gate_open returned _ and Pages.save_record returned _
+  }
+
+  // The bucket stays locked from the decision until the record is saved.
+  claim before Pages.unlock(_, _) { Record.refusal never called or Pages.save_record returned _ }
+
   file = Pages.open(path, can_write: true)
   (place, slot) = lock_slot(file, pass, deadline)
   (now, closes) = (Clock.now(), Clock.monotonic() + turnstile_wait)
@@ -73,6 +86,8 @@ pub fn admit(
 // Records what the turnstile did, and ends the admission. If the bucket is still locked at the
 // deadline, it returns the admission, which goes on holding the pass, for another try.
 pub fn Admission.settle(take self, outcome: Outcome, deadline: MonotonicTime) -> Admission? {
+  claim if succeeds and result is none { Pages.save_record returned _ }
+
   (place, slot) = lock_slot(@pages, @pass, deadline) catch Trouble.busy { return self }
   record = place.bucket.record_of(@pass)
   settled = match outcome {

@@ -110,6 +110,8 @@ fn Pages.save(self, offset: Int, encoded: [u8]) {
 
 // The caller has to hold the page's lock.
 pub fn Pages.save_record(self, page: PageNumber, slot: Slot, record: Record) {
+  claim if succeeds { Pages.save returned _ }
+
   @save(layout.slot_offset(page, slot), layout.encode_slot(page, slot, record))
 }
 
