@@ -43,3 +43,13 @@ test "a gate is open for one pass, until its lane closes the file" {
   lanes.clear()
   expect not opened().is_gate_open(7)
 }
+
+test "a splitter passes over pages that another has locked, or has filled since it looked" {
+  (first, second) = (opened(), opened())
+  expect first.lock_new_pages() == Halves { zeros: 2, ones: 3 }
+  expect second.add_halves(Bucket.empty(), Bucket.empty()) == Halves { zeros: 4, ones: 5 }
+
+  Disk.size.answer_next(:ok(4 * page_size))
+  expect opened().lock_new_pages() == Halves { zeros: 6, ones: 7 }
+  first.unlock(2)
+}
