@@ -15,3 +15,21 @@
 5. A bucket split never hides a recorded passage, even if the splitter dies or the power fails.
 6. A lane that's slow, frozen or dead holds up only the passes in the bucket that it has locked.
 7. Every pass that's shown gets a decision, with a reason that an attendant can read.
+
+## Other rules
+- A pass number is a whole number below 10^18, and leading zeros don't make it another pass. Any
+  such number is a valid pass. Lanes are numbered from 1 to 9999, and the number is only a label.
+- The lap that counts is that of the lane that the skier last went through, from when it read
+  `turned`. A pass is good again at the very end of the lap.
+- A refusal isn't recorded, so trying again doesn't lengthen the wait.
+- A lane has one turnstile. While its gate is open every pass gets `WAIT`, and the gate's time isn't
+  extended. A `turned` that comes after `CLOSE` counts against nobody.
+- A frozen lane's open gate holds its pass until that lane wakes or is killed.
+- If a bucket stays locked when a turn or a cancel has to be recorded, the lane serves other skiers
+  and keeps trying, and the pass stays held. At the end of its input it waits for as long as that takes.
+- A signal such as SIGTERM ends a lane as a kill does. To stop one cleanly, close its input.
+- Passages are timed by the wall clock. If it's set back, a passage refuses its pass only while the
+  clock is within one lap of it. If it's set forward, laps end early.
+- A damaged bucket opens no gate, and isn't repaired. To start afresh, stop the lanes and remove the
+  file. If it's removed while they run, they print `FAULT` until a lane's start makes a new one.
+- The file never shrinks. A split that's cut short leaves two pages unused.
