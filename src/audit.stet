@@ -7,7 +7,8 @@ pub data Report { passes: Int = 0, buckets: Int = 0, depth: Int = 0, problems: L
 
 pub fn Report.summary(self) -> Text {
   passes = @passes.with_noun("pass", "passes")
-  "{passes} with a passage, in {@buckets.with_noun("bucket", "buckets")}, at most {@depth.with_noun("split", "splits")} deep"
+  bucket_count = @buckets.with_noun("bucket", "buckets")
+  "{passes} with a passage, in {bucket_count}, at most {@depth.with_noun("split", "splits")} deep"
 }
 
 // A page, and the lowest `depth` bits of the passes that are looked for there.
@@ -18,19 +19,10 @@ pub fn inspect(path: Path, lock_wait: Duration) -> Report {
   var branches: List<Branch> = [Branch { page: layout.first_bucket, depth: 0, low_bits: 0 }]
   while branches.pop() is some(branch) {
     file = Pages.open(path, can_write: false)  // Closing it releases the page, whatever is found.
-    report.follow(
-      file,
-      branch,
-      Clock.monotonic() + lock_wait,
-      edit branches,
-    ) catch Trouble(trouble) {
-      report.problems.push(
-        if trouble is :busy {
-          "page {branch.page} is locked, so it wasn't checked"
-        } else {
-          "{trouble}"
-        }
-      )
+    deadline = Clock.monotonic() + lock_wait
+    report.follow(file, branch, deadline, edit branches) catch Trouble(trouble) {
+      locked = "page {branch.page} is locked, so it wasn't checked"
+      report.problems.push(if trouble is :busy { locked } else { "{trouble}" })
     }
   }
 

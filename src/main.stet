@@ -40,13 +40,11 @@ fn local_zone() -> Zone { zone.local(system.time_zone()) }
 fn show(path: Path, pass: Pass) {
   status = memory.look_up(path, pass, Clock.monotonic() + usual_lock_wait)
   if status.refusal is some(refusal) {
-    Console.print(
-      "{pass} can't ride: {notices.refused(pass, refusal, status.now, local_zone()).reason}"
-    )
+    notice = notices.refused(pass, refusal, status.now, local_zone())
+    Console.print("{pass} can't ride: {notice.reason}")
   } else {
-    Console.print(
-      "{pass} can ride: {notices.admitted(pass, status.record.passage, status.now).reason}"
-    )
+    notice = notices.admitted(pass, status.record.passage, status.now)
+    Console.print("{pass} can ride: {notice.reason}")
   }
 }
 

@@ -73,12 +73,8 @@ pub fn admit(
   if record.refusal(now, file.is_gate_open(pass)) is some(refusal) { return :refused(refusal, now) }
 
   file.mark_gate_open(pass)
-  file.save_record(place.page, slot, record.admitted(Hold {
-    lane,
-    since: now,
-    length: turnstile_wait,
-  }))
-
+  admission = Hold { lane, since: now, length: turnstile_wait }
+  file.save_record(place.page, slot, record.admitted(admission))
   file.unlock(place.page)
   :admitted(Admission { pages: file, pass, last_passage: record.passage, closes })
 }
