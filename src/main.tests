@@ -1,5 +1,7 @@
 import tasks
-import server/scenarios { CommandResult, main_host, move_clock, run_command, wait, write_file }
+import server/scenarios {
+  CommandResult, main_host, move_clock, remove_file, run_command, set_disk_fault, wait, write_file,
+}
 import ./pages { Pages }
 import ./scenes { at_the_resort, feed, lane_command, rides, send, signals, start_lane }
 
@@ -176,5 +178,42 @@ test "a lane whose gate has stopped listening frees its pass, and exits" {
     lane.type_text("7\n")
     expect lane.wait_for_exit(1s) == 1
     expect feed(2, "7\nturned\n") == ["OPEN 7", "PASSED 7"]
+  })
+}
+
+test "a lane reports a failing disk, and works again once it's mended" {
+  at_the_resort(() => {
+    lane = start_lane(1)
+    expect send(lane, "7") == ["OPEN 7"]
+    set_disk_fault(:full)
+    expect send(lane, "turned") == ["FAULT 7"]
+    expect send(lane, "8") == ["FAULT 8"]
+    set_disk_fault(:ok)
+    expect send(lane, "9\nturned", 2) == ["OPEN 9", "PASSED 9"]
+    lane.close_input()
+    expect lane.wait_for_exit(1s) == 1
+  })
+}
+
+test "a running lane doesn't quietly start afresh when the file is removed" {
+  at_the_resort(() => {
+    lane = start_lane(1)
+    expect send(lane, "7\nturned", 2) == ["OPEN 7", "PASSED 7"]
+    remove_file("memory")
+    expect send(lane, "7") == ["FAULT 7"]
+    _ = feed(2, "")
+    expect send(lane, "7") == ["OPEN 7"]
+  })
+}
+
+test "check names a bucket that stays locked, and counts the others" {
+  at_the_resort(() => {
+    _ = feed(1, rides(List.filled_by(32, index => index)))
+    lock_for_a_while(2, 1m, () => {
+      expect run_command("check memory").stdout.lines() == [
+        "16 passes with a passage, in 1 bucket, at most 1 split deep",
+        "page 2 is locked, so it wasn't checked",
+      ]
+    })
   })
 }
