@@ -48,7 +48,7 @@ pub fn run(settings: Settings, local: Zone) -> Bool {
   var lane = Lane { settings, local }
   lane.serve() catch e { lane.stream_error = e }
   lane.cancel("the lane is shutting down")
-  lane.retry_postponed(MonotonicTime.distant_future())
+  lane.finish_postponed()
   if lane.stream_error is some(e) { fail e }
   not lane.had_fault
 }
@@ -56,7 +56,7 @@ pub fn run(settings: Settings, local: Zone) -> Bool {
 fn Lane.serve(edit self) {
   var reader = io.stdin()
   loop {
-    @retry_postponed(Clock.monotonic())
+    @retry_postponed()
     @watch_gate()
     if @stream_error is not none { return }
     match next_input(edit reader, @time_to_next_chore()) {
@@ -152,11 +152,19 @@ fn Lane.settle(edit self, take admission: Admission, outcome: Outcome) {
   }
 }
 
-fn Lane.retry_postponed(edit self, deadline: MonotonicTime) {
+// This waits for no bucket, so one that stays locked doesn't hold up what's owed to another.
+fn Lane.retry_postponed(edit self) {
   waiting = replace(edit @postponed, [])
   for item in take waiting {
     Postponed { admission, outcome } = take item
-    _ = @record(admission, outcome, deadline)
+    _ = @record(admission, outcome, Clock.monotonic())
+  }
+}
+
+fn Lane.finish_postponed(edit self) {
+  while not @postponed.is_empty() {
+    _ = tasks.sleep(retry_interval)
+    @retry_postponed()
   }
 }
 

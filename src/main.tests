@@ -1,9 +1,7 @@
-import tasks
 import server/scenarios {
   CommandResult, main_host, move_clock, remove_file, run_command, set_disk_fault, wait, write_file,
 }
-import ./pages { Pages }
-import ./scenes { at_the_resort, feed, lane_command, rides, send, signals, start_lane }
+import ./scenes { at_the_resort, feed, freeze_on, lane_command, rides, send, signals, start_lane }
 
 with scenarios
 
@@ -133,41 +131,52 @@ test "a lane that's killed holds its pass only until its gate's time is up" {
   })
 }
 
-// Plays a lane that has frozen while it has the page locked.
-fn lock_for_a_while(page: Int, time: Duration, meanwhile: concurrent fn()) {
-  _ = tasks.all(
-    () => main_host().run_function(() => {
-      hold_lock(page, time) catch e { panic("{e}") }
-    }),
-    () => {
-      wait(100ms)
-      meanwhile()
-    },
-  )
-}
-
-fn hold_lock(page: Int, time: Duration) {
-  frozen = Pages.open("memory", can_write: true)
-  frozen.lock(page, Clock.monotonic())
-  _ = tasks.sleep(time)
-  frozen.unlock(page)
-}
-
 test "a lane whose skier's bucket is locked serves others, and records the turn later" {
   at_the_resort(() => {
     _ = feed(1, rides(List.filled_by(32, index => 100 + index)))  // Even passes are now in page 2.
     lane = start_lane(1)
     expect send(lane, "8") == ["OPEN 8"]
-    lock_for_a_while(2, 1m, () => {
-      expect send(lane, "turned") == ["NOTE 8"]
-      expect send(lane, "7\nturned", 2) == ["OPEN 7", "PASSED 7"]
-      expect send(lane, "10") == ["WAIT 10"]
-      if each(false, true) { lane.close_input() }
-    })
+    frozen = freeze_on(2)
+    expect send(lane, "turned") == ["NOTE 8"]
+    expect send(lane, "7\nturned", 2) == ["OPEN 7", "PASSED 7"]
+    expect send(lane, "10") == ["WAIT 10"]
+    if each(false, true) { lane.close_input() }
+    wait(1m)
+    frozen.unlock(2)
 
     wait(1s)
     expect signals(lane.stdout()).last() == "PASSED 8"
     expect feed(2, "8\n") == ["STOP 8"]
+  })
+}
+
+test "a lane that owes two outcomes records each as soon as its own bucket is free" {
+  at_the_resort(() => {
+    _ = feed(1, rides(List.filled_by(32, index => 100 + index)))  // Odd passes are now in page 3.
+    lane = start_lane(1)
+    expect send(lane, "8") == ["OPEN 8"]
+    evens = freeze_on(2)
+    expect send(lane, "turned\n7", 2) == ["NOTE 8", "OPEN 7"]
+    odds = freeze_on(3)
+    is_canceled = each(false, true)
+    if is_canceled {
+      expect send(lane, "cancel", 2) == ["CLOSE 7", "NOTE 7"]
+    } else {
+      expect send(lane, "turned") == ["NOTE 7"]
+    }
+
+    is_ending = each(false, true)
+    if is_ending { lane.close_input() }
+    for pass in each([7, 8], [8, 7]) {
+      wait(1m)
+      if pass == 8 { evens.unlock(2) } else { odds.unlock(3) }
+      wait(1s)
+      (word, next) = if pass == 7 and is_canceled { ("FREE", "OPEN") } else { ("PASSED", "STOP") }
+      expect signals(lane.stdout()).last() == "{word} {pass}"
+      expect feed(2, "{pass}\n")[0] == "{next} {pass}"
+    }
+
+    expect lane.exit_code() == if is_ending { 0 } else { none }
   })
 }
 
@@ -209,11 +218,10 @@ test "a running lane doesn't quietly start afresh when the file is removed" {
 test "check names a bucket that stays locked, and counts the others" {
   at_the_resort(() => {
     _ = feed(1, rides(List.filled_by(32, index => index)))
-    lock_for_a_while(2, 1m, () => {
-      expect run_command("check memory").stdout.lines() == [
-        "16 passes with a passage, in 1 bucket, at most 1 split deep",
-        "page 2 is locked, so it wasn't checked",
-      ]
-    })
+    _frozen = freeze_on(2)
+    expect run_command("check memory").stdout.lines() == [
+      "16 passes with a passage, in 1 bucket, at most 1 split deep",
+      "page 2 is locked, so it wasn't checked",
+    ]
   })
 }

@@ -2,6 +2,7 @@
 // starts just after 09:00.
 import server/scenarios { HostProcess, becomes_true, run_command, start_command }
 import ./main
+import ./pages { Pages }
 
 pub fn at_the_resort(scene: fn()) { scenarios.run(main.main, autostart: false, scene) }
 
@@ -29,3 +30,10 @@ pub fn send(lane: HostProcess, line: Str, count: Int = 1) -> List<Text> {
 
 // Returns the input for skiers who each show a pass and go through.
 pub fn rides(passes: [Int]) -> Text { passes.map(pass => "{pass}\nturned\n").join("") }
+
+// Plays a lane that has frozen while it has the page locked. Dropping the result thaws it.
+pub fn freeze_on(page: Int) -> Pages {
+  frozen = Pages.open("memory", can_write: true)
+  frozen.lock(page, Clock.monotonic())
+  frozen
+}
