@@ -3,7 +3,7 @@
 ## Open questions
 - **A lane dies with its gate open. Did the skier go through?** Nobody can know. The skier gets the
   benefit of the doubt: the pass is held until the turnstile's time is up, and is then free. So a
-  lane that dies between the turn and its record can cost the resort one ride.
+  lane that dies between a turn and its record can cost the resort that ride.
 - **How recent is "recent"?** A pass's place in the file may be given to another pass a day after
   its last ride could have ended. Until then it's always kept.
 
@@ -27,6 +27,10 @@
 - A frozen lane's open gate holds its pass until that lane wakes or is killed.
 - If a bucket stays locked when a turn or a cancel has to be recorded, the lane serves other skiers
   and keeps trying, and the pass stays held. At the end of its input it waits for as long as that takes.
+- If the memory fails when a turn has to be recorded, the lane prints `FAULT`, holds the pass and
+  keeps trying, even after its input has ended. It prints `PASSED` once the turn is saved, or a second
+  `FAULT` if the lap ends first. A cancel or an admission that meets a fault isn't tried again, so
+  its pass may get `WAIT` until the gate's time is up.
 - A signal such as SIGTERM ends a lane as a kill does. To stop one cleanly, close its input.
 - Passages are timed by the wall clock. If it's set back, a passage refuses its pass only while the
   clock is within one lap of it. If it's set forward, laps end early.

@@ -2,15 +2,34 @@
 // operations.
 import sim
 import tasks
-import server/scenarios { power_loss, run_command }
+import server/scenarios { HostProcess, power_loss, run_command, start_command }
 import ./scenes { at_the_resort, rides, signals }
 
 with scenarios
 
 // Every time is so long that no pause or jump of the clock can rightly end it.
-fn run_lane(number: Int, input: Str) -> List<Text> {
+fn patient_lane(number: Int) -> Text {
   times = "--ride 900000h --descent 1h --turnstile 900000h --lock-wait 900000h"
-  signals(run_command("lane memory --number {number} {times}", input: input).stdout)
+  "lane memory --number {number} {times}"
+}
+
+fn run_lane(number: Int, input: Str) -> List<Text> {
+  signals(run_command(patient_lane(number), input: input).stdout)
+}
+
+// A lane that owes a turn doesn't end while the disk is full, which lasts as long as `simulate`.
+// So this stops waiting for it, and `printed_by` goes on once the faults are over.
+fn let_ride(number: Int, pass: Int) -> HostProcess {
+  lane = start_command(patient_lane(number))
+  lane.type_text(rides([pass]))
+  lane.close_input()
+  _ = lane.wait_for_exit(30s)
+  lane
+}
+
+fn printed_by(lane: HostProcess) -> List<Text> {
+  expect lane.wait_for_exit(1m) is not none
+  signals(lane.stdout())
 }
 
 fn expect_refused(passes: [Int]) {
@@ -38,20 +57,20 @@ test "whatever fails, one pass doesn't open two gates, even in the middle of a s
   set_time_limit(120s)
   at_the_resort(() => {
     _ = let_crowd_in()
-    printed = simulate(() => tasks.map_index(2, lane => run_lane(1 + lane, rides([77]))))
-    expect printed.count(lines => lines.has("OPEN 77")) <= 1
+    lanes = simulate(() => tasks.map_index(2, lane => let_ride(1 + lane, 77)))
+    expect lanes.count(lane => printed_by(lane).has("OPEN 77")) <= 1
   })
 }
 
 // Each lane admits a new pass to the full bucket, under every kind of fault but one.
 fn expect_split_hides_nothing(lane_count: Size, except: sim.FaultKind) {
   var recorded = let_crowd_in()
-  printed = simulate(
+  lanes = simulate(
     except: [except],
-    () => tasks.map_index(lane_count, lane => run_lane(1 + lane, rides([40 + lane]))),
+    () => tasks.map_index(lane_count, index => let_ride(1 + index, 40 + index)),
   )
-  for lane, lines in printed {
-    if lines.has("PASSED {40 + lane}") { recorded.push(40 + lane) }
+  for index, lane in lanes {
+    if printed_by(lane).has("PASSED {40 + index}") { recorded.push(40 + index) }
   }
 
   // What's recorded afterward, on both sides of the split, has to last too.
@@ -93,5 +112,15 @@ test "whatever fails, a skier who didn't go through is never accused" {
     next = run_lane(2, "7\n")[0]
     expect next != "STOP 7"
     if printed.has("FREE 7") { expect next == "OPEN 7" }
+  })
+}
+
+// A lane that's killed between the turn and its record does lose the turn, as NOTES.md says.
+test "whatever the disk does, a lane that lives doesn't lose a turn" {
+  at_the_resort(() => {
+    _ = run_lane(9, "")
+    printed = printed_by(simulate(except: [:crash, :power_loss], () => let_ride(1, 7)))
+    power_loss()
+    if printed.has("OPEN 7") { expect_refused([7]) }
   })
 }

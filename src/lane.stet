@@ -2,7 +2,7 @@
 import io
 import tasks
 import zone { Zone }
-import ./memory { Admission, Outcome }
+import ./memory { Admission, Obstacle, Outcome, Unsettled }
 import ./notices { Notice, Signal }
 import ./pages { Trouble }
 import ./passes { Hold, LaneNumber, Pass }
@@ -21,9 +21,12 @@ const last_look = 50ms
 
 type Gate { admission: Admission, deadline: MonotonicTime, is_overdue: Bool = false }
 
-// An outcome that can't be recorded yet, because its bucket is locked. Its admission goes on
-// holding the pass, while the lane serves other skiers.
-type Postponed { admission: Admission, outcome: Outcome }
+// An outcome that isn't on the disk yet. Its admission goes on holding the pass, while the lane
+// serves other skiers.
+type Owed { admission: Admission, outcome: Outcome, told: Told = :nothing }
+
+// What the attendant knows about a delay.
+type Told = nothing | of_lock | of_fault
 
 const retry_interval = 100ms
 
@@ -31,7 +34,7 @@ type Lane {
   settings: Settings,
   local: Zone,
   gate: Gate? = none,
-  postponed: List<Postponed> = [],
+  postponed: List<Owed> = [],
   had_fault: Bool = false,
   stream_error: io.Error? = none,  // This stops the lane, once it has recorded what it owes.
 }
@@ -146,19 +149,13 @@ fn Lane.cancel(edit self, why: Str) {
 }
 
 fn Lane.settle(edit self, take admission: Admission, outcome: Outcome) {
-  pass = admission.pass
-  if @record(admission, outcome, Clock.monotonic() + @settings.lock_wait) is :postponed {
-    @say(:note, pass, "another lane is holding up this pass's record, which will be written later")
-  }
+  @record(Owed { admission, outcome }, Clock.monotonic() + @settings.lock_wait)
 }
 
 // This waits for no bucket, so one that stays locked doesn't hold up what's owed to another.
 fn Lane.retry_postponed(edit self) {
   waiting = replace(edit @postponed, [])
-  for item in take waiting {
-    Postponed { admission, outcome } = take item
-    _ = @record(admission, outcome, Clock.monotonic())
-  }
+  for owed in take waiting { @record(owed, Clock.monotonic()) }
 }
 
 fn Lane.finish_postponed(edit self) {
@@ -168,38 +165,54 @@ fn Lane.finish_postponed(edit self) {
   }
 }
 
-type Recording = finished | postponed
-
-fn Lane.record(
-  edit self,
-  take admission: Admission,
-  outcome: Outcome,
-  deadline: MonotonicTime,
-) -> Recording {
+// Saves an outcome, or else postpones it.
+fn Lane.record(edit self, take owed: Owed, deadline: MonotonicTime) {
+  Owed { admission, outcome, told } = take owed
   pass = admission.pass
-  unsettled = admission.settle(outcome, deadline) catch e {
-    loss = if outcome is :turned(_) {
-      "went through, but that may not be recorded"
-    } else {
-      "the pass may be held until this gate's time is up"
+  Unsettled { admission: held, obstacle } =
+    admission.settle(outcome, deadline) else return @announce(pass, outcome)
+
+  if obstacle is :fault(cause) and not is_worth_holding(outcome, Clock.now()) {
+    loss = match outcome {
+      :turned(_) => "its lap is over, and may never have been recorded"
+      :never_moved => "the pass may be held until this gate's time is up"
     }
 
-    @report(pass, loss, "{e}")
-    return :finished
+    return @report(pass, loss, cause)
   }
 
-  if take unsettled is some(held) {
-    @postponed.push(Postponed { admission: held, outcome })
-    return :postponed
-  }
+  now_told = @explain_delay(pass, obstacle, told)
+  @postponed.push(Owed { admission: held, outcome, told: now_told })
+}
 
+// Returns whether to keep trying a memory that fails. Only the admission keeps an unsaved turn's
+// pass from being handed back, while a cancel's lapses by itself.
+fn is_worth_holding(outcome: Outcome, now: Moment) -> Bool {
+  outcome is :turned(passage) and passage.covers(now)
+}
+
+// Tells the attendant once, and not at each try.
+fn Lane.explain_delay(edit self, pass: Pass, obstacle: Obstacle, told: Told) -> Told {
+  match obstacle {
+    :locked if told == :nothing => {
+      delay = "another lane is holding up this pass's record, which will be written later"
+      @say(:note, pass, delay)
+      :of_lock
+    }
+    :fault(cause) if told != :of_fault => {
+      @report(pass, "went through, and is held until that's recorded", cause)
+      :of_fault
+    }
+    :locked | :fault(_) => told
+  }
+}
+
+fn Lane.announce(edit self, pass: Pass, outcome: Outcome) {
   match outcome {
     :turned(passage) =>
       @say(:passed, pass, "the turnstile turned. Good again at {notices.end_of(passage, @local)}")
     :never_moved => @say(:free, pass, "that admission doesn't count")
   }
-
-  :finished
 }
 
 fn Lane.report(edit self, pass: Pass, effect: Str, cause: Str) {

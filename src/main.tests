@@ -1,5 +1,6 @@
 import server/scenarios {
-  CommandResult, main_host, move_clock, remove_file, run_command, set_disk_fault, wait, write_file,
+  CommandResult, HostProcess, main_host, move_clock, power_loss, remove_file, run_command,
+  set_disk_fault, wait, write_file,
 }
 import ./scenes { at_the_resort, feed, freeze_on, lane_command, rides, send, signals, start_lane }
 
@@ -198,9 +199,94 @@ test "a lane reports a failing disk, and works again once it's mended" {
     expect send(lane, "turned") == ["FAULT 7"]
     expect send(lane, "8") == ["FAULT 8"]
     set_disk_fault(:ok)
+    wait(1s)
+    expect signals(lane.stdout())[3..] == ["PASSED 7"]
     expect send(lane, "9\nturned", 2) == ["OPEN 9", "PASSED 9"]
     lane.close_input()
     expect lane.wait_for_exit(1s) == 1
+  })
+}
+
+// Lets this many calls to the disk through, and fails the next.
+fn fail_one_call(skipped: Int) {
+  main_host().edit_disk(disk => { disk.failing_calls = [skipped] })
+}
+
+test "a turn counts, whichever of its calls to the disk fails" {
+  at_the_resort(() => {
+    lane = start_lane(1)
+    expect send(lane, "7") == ["OPEN 7"]
+    fail_one_call(each(0..7))  // It opens, reads twice, locks, reads, writes and syncs.
+    lane.type_text("turned\n")
+    wait(1m)
+    expect signals(lane.stdout()) == ["OPEN 7", "FAULT 7", "PASSED 7"]
+    power_loss()
+    expect feed(2, "7\n") == ["STOP 7"]
+  })
+}
+
+// Returns a lane whose writes have been failing since pass 7 turned its turnstile.
+fn lane_with_unsaved_turn() -> HostProcess {
+  lane = start_lane(1)
+  expect send(lane, "7") == ["OPEN 7"]
+  set_disk_fault(:full)
+  expect send(lane, "turned") == ["FAULT 7"]
+  lane
+}
+
+test "a turn that can't be saved holds its pass, but not its bucket, until the disk is mended" {
+  at_the_resort(() => {
+    lane = lane_with_unsaved_turn()
+    if each(false, true) { lane.close_input() }
+    wait(1m)
+    lane.signal(:stop)
+    set_disk_fault(:ok)
+    expect feed(2, "7\n8\nturned\n") == ["WAIT 7", "OPEN 8", "PASSED 8"]
+    lane.signal(:cont)
+    wait(1s)
+    expect signals(lane.stdout()) == ["OPEN 7", "FAULT 7", "PASSED 7"]
+    expect feed(2, "7\n") == ["STOP 7"]
+    wait(9m)  // The lap began at the turn, and not when that was saved.
+    expect feed(2, "7\nturned\n") == ["OPEN 7", "PASSED 7"]
+  })
+}
+
+test "a turn that's never saved holds its pass for the whole lap, and no longer" {
+  at_the_resort(() => {
+    lane = lane_with_unsaved_turn()
+    lane.close_input()
+    wait(9m + 58s)
+    expect feed(2, "7\n") == ["WAIT 7"]
+    expect lane.wait_for_exit(3s) == 1
+    expect signals(lane.stdout()) == ["OPEN 7", "FAULT 7", "FAULT 7"]
+    set_disk_fault(:ok)
+    expect feed(2, "7\nturned\n") == ["OPEN 7", "PASSED 7"]
+  })
+}
+
+test "a cancel that can't be saved holds its pass only until its gate's time is up" {
+  at_the_resort(() => {
+    lane = start_lane(1)
+    expect send(lane, "7") == ["OPEN 7"]
+    set_disk_fault(:full)
+    expect send(lane, "cancel", 2) == ["CLOSE 7", "FAULT 7"]
+    set_disk_fault(:ok)
+    expect feed(2, "7\n") == ["WAIT 7"]
+    wait(10s)
+    expect feed(2, "7\nturned\n") == ["OPEN 7", "PASSED 7"]
+  })
+}
+
+test "a turn isn't saved to a file that has been removed, but to the next one" {
+  at_the_resort(() => {
+    lane = start_lane(1)
+    expect send(lane, "7") == ["OPEN 7"]
+    remove_file("memory")
+    expect send(lane, "turned") == ["FAULT 7"]
+    _ = feed(2, "")
+    wait(1s)
+    expect signals(lane.stdout()).last() == "PASSED 7"
+    expect feed(2, "7\n") == ["STOP 7"]
   })
 }
 

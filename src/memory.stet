@@ -1,5 +1,5 @@
-// The memory that the lanes share. Each passage opens the file afresh, so whatever goes wrong,
-// closing it leaves no lock behind and the next skier gets a clean start.
+// The memory that the lanes share. Each decision and each try at recording an outcome opens the
+// file afresh, so whatever goes wrong, closing it leaves no bucket locked.
 import ./buckets { Bucket, Depth, Slot }
 import ./layout { PageNumber }
 import ./pages { Pages, Trouble }
@@ -7,7 +7,8 @@ import ./passes { Hold, LaneNumber, Pass, Record, Refusal }
 
 // The right to have a gate open for a pass. No lane can admit that pass while this exists.
 pub unique type Admission {
-  pages: Pages,
+  path: Path,
+  gate_mark: Pages,  // This stays open only to keep the pass's byte locked.
   pub readonly pass: Pass,
   pub readonly last_passage: Hold?,
   pub readonly closes: MonotonicTime,
@@ -76,23 +77,37 @@ pub fn admit(
   admission = Hold { lane, since: now, length: turnstile_wait }
   file.save_record(place.page, slot, record.admitted(admission))
   file.unlock(place.page)
-  :admitted(Admission { pages: file, pass, last_passage: record.passage, closes })
+  :admitted(Admission { path, gate_mark: file, pass, last_passage: record.passage, closes })
 }
 
-// Records what the turnstile did, and ends the admission. If the bucket is still locked at the
-// deadline, it returns the admission, which goes on holding the pass, for another try.
-pub fn Admission.settle(take self, outcome: Outcome, deadline: MonotonicTime) -> Admission? {
-  claim if succeeds and result is none { Pages.save_record returned _ }
+// An admission whose outcome may not be on the disk. It goes on holding its pass.
+pub data Unsettled { admission: Admission, obstacle: Obstacle }
 
-  (place, slot) = lock_slot(@pages, @pass, deadline) catch Trouble.busy { return self }
-  record = place.bucket.record_of(@pass)
+pub type Obstacle = locked | fault(cause: Text)
+
+// Records what the turnstile did, and ends the admission. If the bucket is still locked at the
+// deadline, or the memory fails, it returns the admission for another try.
+pub fn Admission.settle(take self, outcome: Outcome, deadline: MonotonicTime) -> Unsettled? {
+  claim if result is none { Pages.save_record returned _ }
+
+  save_outcome(@path, @pass, outcome, deadline) catch e {
+    obstacle: Obstacle = if e is Trouble.busy { :locked } else { :fault("{e}") }
+    return Unsettled { admission: self, obstacle }
+  }
+
+  none
+}
+
+fn save_outcome(path: Path, pass: Pass, outcome: Outcome, deadline: MonotonicTime) {
+  file = Pages.open(path, can_write: true)
+  (place, slot) = lock_slot(file, pass, deadline)
+  record = place.bucket.record_of(pass)
   settled = match outcome {
     :turned(passage) => record.confirmed(passage)
     :never_moved => record.canceled()
   }
 
-  @pages.save_record(place.page, slot, settled)
-  none
+  file.save_record(place.page, slot, settled)
 }
 
 pub data Status { record: Record, refusal: Refusal?, now: Moment }

@@ -50,7 +50,9 @@ test "a turn that finds its bucket locked goes on holding the pass" {
   admission = admission_for(7)
   other = Pages.open("memory", can_write: true)
   other.lock(1, soon())
-  waiting = admission.settle(turned(), soon()) else panic("the bucket is locked")
+  Unsettled { admission: waiting, obstacle } =
+    admission.settle(turned(), soon()) else panic("the bucket is locked")
+  expect obstacle == :locked
   sim.sleep(1m)
   other.unlock(1)
   expect show(7, 2) is :refused(:gate_open(_), _)
