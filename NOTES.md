@@ -36,4 +36,8 @@
   clock is within one lap of it. If it's set forward, laps end early.
 - A damaged bucket opens no gate, and isn't repaired. To start afresh, stop the lanes and remove the
   file. If it's removed while they run, they print `FAULT` until a lane's start makes a new one.
+- If the file is cut short, the buckets that were lost count as damaged from then on, however it grows.
+  Putting back an older copy of the file, or of a page, isn't noticed.
+- A file from before buckets had labels still works, but stop the older lanes before starting new
+  ones, since they take a labeled bucket for a damaged one.
 - The file never shrinks. A split that's cut short leaves two pages unused.

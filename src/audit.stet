@@ -1,5 +1,5 @@
 // Goes through every bucket of a memory, one at a time, while the lanes keep working.
-import ./buckets { Bucket, Depth }
+import ./buckets { Branch, Bucket }
 import ./layout { PageNumber }
 import ./pages { Pages, Trouble }
 
@@ -11,17 +11,17 @@ pub fn Report.summary(self) -> Text {
   "{passes} with a passage, in {bucket_count}, at most {@depth.with_noun("split", "splits")} deep"
 }
 
-// A page, and the lowest `depth` bits of the passes that are looked for there.
-data Branch { page: PageNumber, depth: Depth, low_bits: Int }
+// A page, and the passes that are looked for there.
+data Node { page: PageNumber, branch: Branch }
 
 pub fn inspect(path: Path, lock_wait: Duration) -> Report {
   var report = Report {}
-  var branches: List<Branch> = [Branch { page: layout.first_bucket, depth: 0, low_bits: 0 }]
-  while branches.pop() is some(branch) {
+  var nodes: List<Node> = [Node { page: layout.first_bucket, branch: buckets.every_pass }]
+  while nodes.pop() is some(node) {
     file = Pages.open(path, can_write: false)  // Closing it releases the page, whatever is found.
     deadline = Clock.monotonic() + lock_wait
-    report.follow(file, branch, deadline, edit branches) catch Trouble(trouble) {
-      locked = "page {branch.page} is locked, so it wasn't checked"
+    report.follow(file, node, deadline, edit nodes) catch Trouble(trouble) {
+      locked = "page {node.page} is locked, so it wasn't checked"
       report.problems.push(if trouble is :busy { locked } else { "{trouble}" })
     }
   }
@@ -32,36 +32,28 @@ pub fn inspect(path: Path, lock_wait: Duration) -> Report {
 fn Report.follow(
   edit self,
   file: Pages,
-  branch: Branch,
+  node: Node,
   deadline: MonotonicTime,
-  edit branches: List<Branch>,
+  edit nodes: List<Node>,
 ) {
-  match file.visit(branch.page, deadline) {
-    :locked(bucket) => @add(branch, bucket)
-    :replaced(halves) => {
-      depth = Depth.of(branch.depth + 1) else fail Trouble.damaged(branch.page)
-      branches.push(Branch {
-        page: halves.ones,
-        depth,
-        low_bits: branch.low_bits + (1 << branch.depth),
-      })
-
-      branches.push(Branch { page: halves.zeros, depth, low_bits: branch.low_bits })
+  match file.visit(node.page, node.branch, deadline) {
+    :locked(bucket) => @add(node, bucket)
+    :replaced(halves) => for side in reverse 0..=1 {
+      branch = node.branch.half(side) else fail Trouble.damaged(node.page)
+      nodes.push(Node { page: halves.on(side), branch })
     }
   }
 }
 
-fn Report.add(edit self, branch: Branch, bucket: Bucket) {
+fn Report.add(edit self, node: Node, bucket: Bucket) {
   @buckets += 1
-  @depth = max(@depth, branch.depth)
+  @depth = max(@depth, node.branch.depth)
   var seen = Set<Int>()
   for slot in bucket.slots {
     record = slot else continue
     if record.passage is not none { @passes += 1 }
-    if record.pass % (1 << branch.depth) != branch.low_bits or not seen.add(record.pass) {
-      @problems.push(
-        "page {branch.page} has a record of pass {record.pass} that no lane would find"
-      )
+    if not node.branch.has(record.pass) or not seen.add(record.pass) {
+      @problems.push("page {node.page} has a record of pass {record.pass} that no lane would find")
     }
   }
 }

@@ -20,6 +20,18 @@ pub fn Bucket.empty() -> Bucket { Bucket { slots: List.filled(slot_count, none) 
 // Returns which half of a bucket at that depth the pass belongs in.
 pub fn side_of(pass: Pass, depth: Depth) -> Side { (pass >> depth) & 1 }
 
+// The passes that a bucket is for: those whose lowest `depth` bits are `low_bits`.
+pub data Branch { depth: Depth, low_bits: Int } where 0 <= low_bits < 1 << depth
+
+pub const every_pass = Branch { depth: 0, low_bits: 0 }
+
+pub fn Branch.has(self, pass: Pass) -> Bool { pass % (1 << @depth) == @low_bits }
+
+// Returns none at the depth limit, which only a damaged file can reach.
+pub fn Branch.half(self, side: Side) -> Branch? {
+  Branch { depth: try Depth.of(@depth + 1), low_bits: @low_bits + (side << @depth) }
+}
+
 fn is_for(slot: Record?, pass: Pass) -> Bool { slot is some(record) and record.pass == pass }
 
 fn Bucket.slot_of(self, pass: Pass) -> Int? { @slots.find_where(slot => is_for(slot, pass)) }

@@ -6,7 +6,7 @@
 // twice, so a write that stops partway leaves one copy whole.
 import bytes { Bytes }
 import crc
-import ./buckets { Bucket, Slot }
+import ./buckets { Branch, Bucket, Slot }
 import ./passes { Hold, LaneNumber, Pass, Record }
 
 pub const page_size = 4096
@@ -28,11 +28,15 @@ pub fn Halves.on(self, side: buckets.Side) -> PageNumber {
   if side == 0 { @zeros } else { @ones }
 }
 
-// A head only moves forward through these.
+// A head only moves forward, from a bucket to `splitting` to `split`.
+//
+// If the file is cut short, later splits use the lost pages' numbers again, while older heads still
+// lead there. So a bucket says which passes it's for, and can't be mistaken for one that was lost.
 pub type Head =
-  | in_use             // The page's slots are a bucket.
+  | in_use             // A bucket from before they had labels. No new page gets this head.
   | splitting(Halves)  // The halves are on the disk, but this head may not be.
   | split(Halves)      // A head that leads to the halves is on the disk too.
+  | labeled(Branch)    // The page's slots are the bucket for these passes.
 
 // A record is saved without its fields' names, which wouldn't fit.
 type Cell = head(Head) | free | record(Pass, passage: SavedHold?, admission: SavedHold?)
@@ -104,8 +108,8 @@ pub fn encode_slot(page: PageNumber, slot: Slot, record: Record?) -> List<u8> {
 }
 
 // Returns a whole page that's in use.
-pub fn encode_bucket(page: PageNumber, bucket: Bucket) -> List<u8> {
-  var encoded = encode_head(page, :in_use)
+pub fn encode_bucket(page: PageNumber, branch: Branch, bucket: Bucket) -> List<u8> {
+  var encoded = encode_head(page, :labeled(branch))
   for slot, record in bucket.slots { encoded.extend(encode_slot(page, slot, record)) }
   encoded
 }
@@ -134,5 +138,5 @@ pub fn decode_bucket(page: PageNumber, encoded: [u8]) -> Bucket? {
 pub fn new_file() -> List<u8> {
   var contents = copy signature.bytes
   contents.grow_to(page_size, 0)
-  contents + encode_bucket(first_bucket, Bucket.empty())
+  contents + encode_bucket(first_bucket, buckets.every_pass, Bucket.empty())
 }

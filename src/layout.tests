@@ -2,17 +2,23 @@ fn bucket_with(slot: Slot, record: Record) -> Bucket {
   Bucket { slots: List.filled_by(buckets.slot_count, at => if at == slot { record } else { none }) }
 }
 
-test "a bucket fills a page, and reads back" (page: PageNumber, slot: Slot, record: Record) {
-  encoded = encode_bucket(page, bucket_with(slot, record))
+test "a bucket fills a page, and reads back" (
+  page: PageNumber,
+  branch: Branch,
+  slot: Slot,
+  record: Record,
+) {
+  encoded = encode_bucket(page, branch, bucket_with(slot, record))
   expect encoded.size == page_size
-  expect decode_head(page, encoded) == :in_use
+  expect decode_head(page, encoded) == :labeled(branch)
   expect decode_bucket(page, encoded) == bucket_with(slot, record)
 }
 
 test "the largest record fits in a cell" {
   hold = Hold { lane: 9999, since: Moment.epoch() + forever, length: forever }
   record = Record { pass: 999_999_999_999_999_999, passage: hold, admission: hold }
-  expect decode_bucket(1, encode_bucket(1, bucket_with(0, record))) == bucket_with(0, record)
+  expect decode_bucket(1, encode_bucket(1, buckets.every_pass, bucket_with(0, record)))
+    == bucket_with(0, record)
 }
 
 test "a split's head reads back, unless it leads backward" {
@@ -24,7 +30,7 @@ test "a split's head reads back, unless it leads backward" {
 
 test "a changed byte is mended by the other copy, and noticed if both have one" {
   bucket = bucket_with(0, Record { pass: 7 })
-  var encoded = encode_bucket(1, bucket)
+  var encoded = encode_bucket(1, buckets.every_pass, bucket)
   at = cell_size + each(0..copy_size)
   (first, second) = each((at, at + copy_size), (at + copy_size, at))
   encoded[first] ^= 1
@@ -34,14 +40,17 @@ test "a changed byte is mended by the other copy, and noticed if both have one" 
 }
 
 test "a write that stops at any byte leaves the old cell or the new one" {
-  (before, after) = (Head.in_use, Head.splitting(Halves { zeros: 2, ones: 3 }))
+  (before, after) = (
+    each(Head.in_use, Head.labeled(buckets.every_pass)),
+    Head.splitting(Halves { zeros: 2, ones: 3 }),
+  )
   written = each(0..=cell_size)
   torn = concat([encode_head(1, after)[..written], encode_head(1, before)[written..]])
   expect decode_head(1, torn) is some(head) and (head == before or head == after)
 }
 
 test "a page that's wiped, cut short or misplaced is damaged" {
-  encoded = encode_bucket(1, Bucket.empty())
+  encoded = encode_bucket(1, buckets.every_pass, Bucket.empty())
   expect decode_bucket(1, List.filled(page_size, u8(0))) is none
   expect decode_bucket(1, encoded[..page_size - 1]) is none
   expect decode_bucket(2, encoded) is none

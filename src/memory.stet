@@ -1,6 +1,6 @@
 // The memory that the lanes share. Each decision and each try at recording an outcome opens the
 // file afresh, so whatever goes wrong, closing it leaves no bucket locked.
-import ./buckets { Bucket, Depth, Slot }
+import ./buckets { Branch, Bucket, Slot }
 import ./layout { PageNumber }
 import ./pages { Pages, Trouble }
 import ./passes { Hold, LaneNumber, Pass, Record, Refusal }
@@ -19,20 +19,22 @@ pub type Decision = admitted(Admission) | refused(Refusal, Moment)
 pub type Outcome = turned(passage: Hold) | never_moved
 
 // A bucket whose page is locked.
-data Place { page: PageNumber, depth: Depth, bucket: Bucket }
+data Place { page: PageNumber, branch: Branch, bucket: Bucket }
 
 // Follows the splits down to the pass's bucket, and locks that. A page on the way is only locked if
 // its split isn't complete, and never together with another.
 fn lock_bucket(file: Pages, pass: Pass, deadline: MonotonicTime) -> Place {
-  var page = layout.first_bucket
-  for depth in 0..buckets.depth_limit {
-    match file.visit(page, deadline) {
-      :locked(bucket) => return Place { page, depth, bucket }
-      :replaced(halves) => page = halves.on(buckets.side_of(pass, depth))
+  var page = layout.first_bucket, branch = buckets.every_pass
+  loop {
+    match file.visit(page, branch, deadline) {
+      :locked(bucket) => return Place { page, branch, bucket }
+      :replaced(halves) => {
+        side = buckets.side_of(pass, branch.depth)
+        branch = branch.half(side) else fail Trouble.damaged(page)
+        page = halves.on(side)
+      }
     }
   }
-
-  fail Trouble.damaged(page)
 }
 
 // Locks the pass's bucket, and splits it as often as it takes to make room for the pass.
@@ -40,7 +42,7 @@ fn lock_slot(file: Pages, pass: Pass, deadline: MonotonicTime) -> (Place, Slot) 
   loop {
     place = lock_bucket(file, pass, deadline)
     if place.bucket.slot_for(pass, Clock.now()) is some(slot) { return (place, slot) }
-    file.split(place.page, place.bucket, place.depth)
+    file.split(place.page, place.branch, place.bucket)
     file.unlock(place.page)
   }
 }

@@ -5,7 +5,7 @@
 import io
 import system
 import tasks
-import ./buckets { Bucket, Depth, Slot }
+import ./buckets { Branch, Bucket, Slot }
 import ./layout { Halves, Head, PageNumber, page_size }
 import ./passes { Pass, Record }
 
@@ -87,12 +87,14 @@ pub fn Pages.is_gate_open(self, pass: Pass) -> Bool {
   }
 }
 
-// The caller has to hold the page's lock.
-fn Pages.read(self, page: PageNumber) -> Page {
+// The caller has to hold the page's lock. A bucket for some other branch counts as damage.
+fn Pages.read(self, page: PageNumber, branch: Branch) -> Page {
   encoded = @file.read_exact(layout.head_offset(page), page_size) else fail Trouble.damaged(page)
   head = layout.decode_head(page, encoded) else fail Trouble.damaged(page)
   match head {
-    :in_use => :in_use(layout.decode_bucket(page, encoded) else fail Trouble.damaged(page))
+    :labeled(other) if other != branch => fail Trouble.damaged(page)
+    :labeled(_) | :in_use =>
+      :in_use(layout.decode_bucket(page, encoded) else fail Trouble.damaged(page))
     :splitting(halves) => :splitting(halves)
     :split(halves) => :split(halves)
   }
@@ -124,13 +126,13 @@ fn Pages.peek_split(self, page: PageNumber) -> Halves? {
 }
 
 // Returns the page's bucket and leaves it locked, or else the pages that have replaced it.
-pub fn Pages.visit(self, page: PageNumber, deadline: MonotonicTime) -> Visit {
+pub fn Pages.visit(self, page: PageNumber, branch: Branch, deadline: MonotonicTime) -> Visit {
   claim if succeeds and result is :locked(_) { Pages.lock returned _ and Pages.unlock never called }
 
   if @peek_split(page) is some(halves) { return :replaced(halves) }
 
   @lock(page, deadline)
-  halves = match @read(page) {
+  halves = match @read(page, branch) {
     :in_use(bucket) => return :locked(bucket)
     :split(finished) => finished
     :splitting(unfinished) => {
@@ -161,12 +163,15 @@ fn Pages.lock_new_pages(self) -> Halves {
   }
 }
 
+data Half { branch: Branch, bucket: Bucket }
+
 // Saves two new buckets, which nothing leads to yet.
-fn Pages.add_halves(self, zeros: Bucket, ones: Bucket) -> Halves {
+fn Pages.add_halves(self, zeros: Half, ones: Half) -> Halves {
   claim if succeeds { Pages.save returned _ }
 
   halves = @lock_new_pages()
-  encoded = layout.encode_bucket(halves.zeros, zeros) + layout.encode_bucket(halves.ones, ones)
+  encoded = layout.encode_bucket(halves.zeros, zeros.branch, zeros.bucket)
+    + layout.encode_bucket(halves.ones, ones.branch, ones.bucket)
   @save(layout.head_offset(halves.zeros), encoded)
   @unlock(halves.zeros)
   @unlock(halves.ones)
@@ -175,13 +180,17 @@ fn Pages.add_halves(self, zeros: Bucket, ones: Bucket) -> Halves {
 
 // Replaces the bucket in a locked page by its halves. Until the head changes, the old bucket is
 // whole and in use, and from then on the halves are, so the splitter may die at any point.
-pub fn Pages.split(self, page: PageNumber, bucket: Bucket, depth: Depth) {
+pub fn Pages.split(self, page: PageNumber, branch: Branch, bucket: Bucket) {
   // The head only ever leads to halves that are on the disk.
   claim before Pages.finish_split(_, _, halves) {
     last Pages.add_halves returned added and added == halves
   }
 
-  halves = @add_halves(bucket.half(depth, 0), bucket.half(depth, 1))
+  (some(zeros), some(ones)) = (branch.half(0), branch.half(1)) else fail Trouble.damaged(page)
+  halves = @add_halves(
+    Half { branch: zeros, bucket: bucket.half(branch.depth, 0) },
+    Half { branch: ones, bucket: bucket.half(branch.depth, 1) },
+  )
   @finish_split(page, halves)
 }
 

@@ -10,7 +10,8 @@ fn opened(can_write: Bool = true) -> Pages {
 test "a saved record survives a power cut, and another lane's start" {
   opened().save_record(1, 4, Record { pass: 7 })
   Disk.restart(each(0..4))
-  expect opened().read(1) is :in_use(bucket) and bucket.slots[4] == Record { pass: 7 }
+  expect opened().read(1, buckets.every_pass) is :in_use(bucket)
+    and bucket.slots[4] == Record { pass: 7 }
 }
 
 test "some other file is refused, and left alone" {
@@ -47,7 +48,8 @@ test "a gate is open for one pass, until its lane closes the file" {
 test "a splitter passes over pages that another has locked, or has filled since it looked" {
   (first, second) = (opened(), opened())
   expect first.lock_new_pages() == Halves { zeros: 2, ones: 3 }
-  expect second.add_halves(Bucket.empty(), Bucket.empty()) == Halves { zeros: 4, ones: 5 }
+  half = Half { branch: buckets.every_pass, bucket: Bucket.empty() }
+  expect second.add_halves(half, half) == Halves { zeros: 4, ones: 5 }
 
   Disk.size.answer_next(:ok(4 * page_size))
   expect opened().lock_new_pages() == Halves { zeros: 6, ones: 7 }
