@@ -97,6 +97,17 @@ test "the day before yesterday's slots are used again" {
   expect page_count() == 2
 }
 
+test "a gate that has been open for days holds its pass, even once its slot is used again" {
+  pages.create("memory")
+  admission = admission_for(999)
+  sim.sleep(48h)
+  for pass in 0..buckets.slot_count { ride(pass) }
+  expect show(999, 2) is :refused(:gate_open(none), _)
+  expect admission.settle(turned(), soon()) is none
+  expect show(999, 2) is :refused(:too_soon(_), _)
+  for pass in 0..buckets.slot_count { expect has_passage(pass) }
+}
+
 test "an admission is confirmed in whichever bucket it has moved to" {
   pages.create("memory")
   admission = admission_for(999)

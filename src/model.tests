@@ -1,102 +1,299 @@
 // Plays generated days on three real lanes, and on a model that's written from the spec's words.
-import server/scenarios { run_command, wait }
-import ./scenes { at_the_resort, feed, rides, send, start_lane }
+import random
+import server/scenarios { HostProcess, becomes_true, move_clock, run_command, start_command, wait }
+import ./pages { Pages }
+import ./scenes { at_the_resort, rides, signals }
+import ./layout
+import ./buckets
 
 type LaneIndex = Int where 0 <= it < 3
 type Skier = Int where 0 <= it < 3
+
+// The first two always share a bucket, and the third leaves it at the first split.
+const skiers = [0, 1 << 40, 1]
+
+// The model counts hours. Its clock moves by even numbers of them and everything lasts an odd
+// number, so the seconds that the steps take never matter.
+const laps = [3, 5, 7]
+const gate_time = 1
+const crowd_lap = 9
+const retention = 24
 
 type Step =
   | show(LaneIndex, Skier)
   | turn(LaneIndex)
   | cancel(LaneIndex)
   | kill(LaneIndex)
-  | four_minutes  // That's longer than any gate stays open, and a lap takes ten.
-  | crowd         // Other skiers come, and fill the buckets.
+  | freeze(Skier)  // Some lane freezes with this skier's bucket locked.
+  | thaw(Skier)
+  | two_hours
+  | two_days  // Afterward, every slot can be used again.
+  // The clock goes to two or eight hours before the latest that it showed.
+  | set_back(is_far: Bool)
+  | crowd  // Other skiers come, and fill the buckets.
 
-type Steps = List<Step> where it.size <= 14
+type Steps = List<Step> where it.size <= 40
+
+data Ride { hour: Int, lap: Int }
+data Outcome { pass: Int, ride: Ride? }
+data ModelLane { gate: Int? = none, owed: List<Outcome> = [], printed: List<Text> = [] }
 
 type Model {
-  minute: Int = 0,
-  gates: List<Int?> = [none, none, none],
-  abandoned: Set<Int> = Set(),  // These passes' lanes died just now, with their gates open.
-  rode_at: Map<Int, Int> = Map(),
+  hour: Int = 0,
+  latest_hour: Int = 0,
+  lanes: List<ModelLane> = List.filled(3, ModelLane {}),
+  rides: Map<Int, Ride> = Map(),
+  admitted_at: Map<Int, Int> = Map(),  // These passes have neither gone through nor been canceled.
+  has_split: Bool = false,
+  is_frozen: [Bool; 2] = [false, false],  // by side
 }
 
-fn Model.show(edit self, lane: Int, pass: Int) -> Str {
-  if @gates[lane] is not none { return "WAIT" }
-  if @rode_at.get(pass) is some(minute) and @minute - minute < 10 { return "STOP" }
-  if @gates.has(pass) or @abandoned.has(pass) { return "WAIT" }
-  @gates[lane] = pass
-  "OPEN"
+fn Model.side_of(self, pass: Int) -> Int {
+  if @has_split { pass % 2 } else { 0 }
 }
 
-fn play(steps: [Step]) {
-  var lanes = List.filled_by(3, index => start_lane(1 + index))
-  var model = Model {}, next_stranger = 100
-  for step in steps {
-    match step {
-      :show(lane, pass) => expect send(lanes[lane], "{pass}") == ["{model.show(lane, pass)} {pass}"]
-      :turn(lane) => if model.gates[lane].take() is some(pass) {
-        expect send(lanes[lane], "turned") == ["PASSED {pass}"]
-        model.rode_at[pass] = model.minute
-      } else {
-        expect send(lanes[lane], "turned") == ["NOTE"]
+fn Model.is_riding(self, pass: Int) -> Bool {
+  @rides.get(pass) is some(ride) and (@hour - ride.hour).abs() < ride.lap
+}
+
+fn Model.answer(self, lane: Int, pass: Int) -> Text {
+  if @lanes[lane].gate is not none or @is_frozen[@side_of(pass)] { return "WAIT" }
+  if @is_riding(pass) { return "STOP" }
+  is_held = @lanes.any(other => other.gate == pass or other.owed.any(owed => owed.pass == pass))
+  may_be_open = @admitted_at.get(pass) is some(hour) and (@hour - hour).abs() < gate_time
+  if is_held or may_be_open { "WAIT" } else { "OPEN" }
+}
+
+fn Model.show(edit self, lane: Int, pass: Int) {
+  answer = @answer(lane, pass)
+  @lanes[lane].printed.push("{answer} {pass}")
+  if answer == "OPEN" { (@lanes[lane].gate, @admitted_at[pass]) = (pass, @hour) }
+}
+
+fn Model.end_admission(edit self, lane: Int, has_turned: Bool) {
+  pass = @lanes[lane].gate.take() else return @lanes[lane].printed.push("NOTE")
+  if not has_turned { @lanes[lane].printed.push("CLOSE {pass}") }
+  if @is_frozen[@side_of(pass)] { @lanes[lane].printed.push("NOTE {pass}") }
+  ride = if has_turned { Ride { hour: @hour, lap: laps[lane] } } else { none }
+  @lanes[lane].owed.push(Outcome { pass, ride })
+  @record_what_is_owed()
+}
+
+fn Model.record_what_is_owed(edit self) {
+  for lane in 0..3 {
+    for owed in replace(edit @lanes[lane].owed, []) {
+      if @is_frozen[@side_of(owed.pass)] {
+        @lanes[lane].owed.push(owed)
+        continue
       }
-      :cancel(lane) => if model.gates[lane].take() is some(pass) {
-        expect send(lanes[lane], "cancel", 2) == ["CLOSE {pass}", "FREE {pass}"]
-      } else {
-        expect send(lanes[lane], "cancel") == ["NOTE"]
-      }
-      :kill(lane) => {
-        lanes[lane].signal(:kill)
-        lanes[lane] = start_lane(1 + lane)
-        if model.gates[lane].take() is some(pass) { model.abandoned.add(pass) }
-      }
-      :four_minutes => {
-        wait(4m)
-        model = Model { minute: model.minute + 4, rode_at: model.rode_at }
-      }
-      :crowd => {
-        printed = feed(9, rides(List.filled_by(32, index => next_stranger + index)))
-        expect printed.count(line => line.starts_with("PASSED")) == 32
-        next_stranger += 32
-      }
+
+      _ = @admitted_at.swap_remove(owed.pass)
+      if owed.ride is some(ride) { @rides[owed.pass] = ride }
+      @lanes[lane].printed.push("{if owed.ride is none { "FREE" } else { "PASSED" }} {owed.pass}")
     }
   }
+}
 
-  // A lane that has just started may not have made the file yet.
-  _ = feed(9, "")
-  passes = (model.rode_at.size + next_stranger - 100).with_noun("pass", "passes")
+fn Model.pass_time(edit self, hours: Int) {
+  @hour += hours
+  @latest_hour = max(@latest_hour, @hour)
+  for lane in 0..3 {
+    if @lanes[lane].gate is not none { @end_admission(lane, has_turned: false) }
+  }
+}
+
+fn command(number: Int, lap: Int) -> Text {
+  "lane memory --number {number} --ride {lap - 1}h --descent 1h --turnstile {gate_time}h"
+}
+
+fn feed(input: Str) -> List<Text> {
+  signals(run_command(command(9, crowd_lap), input: input).stdout)
+}
+
+fn freeze_bucket_of(pass: Int) -> Pages {
+  _ = feed("")  // A lane that has just started may not have made the file yet.
+  file = Pages.open("memory", can_write: true)
+  var page = layout.first_bucket, branch = buckets.every_pass
+  while file.visit(page, branch, Clock.monotonic() + 1s) is :replaced(halves) {
+    side = buckets.side_of(pass, branch.depth)
+    (page, branch) = (halves.on(side), branch.half(side) else panic("it isn't that deep"))
+  }
+
+  file
+}
+
+type Resort {
+  model: Model = Model {},
+  lanes: List<HostProcess>,
+  frozen: List<Pages?> = [none, none],  // by side
+  next_stranger: Int = 100,
+}
+
+fn Resort.take_step(edit self, step: Step) {
+  match step {
+    :show(lane, skier) => {
+      @lanes[lane].type_text("{skiers[skier]}\n")
+      @model.show(lane, skiers[skier])
+    }
+    :turn(lane) | :cancel(lane) => {
+      @lanes[lane].type_text(if step is :turn(_) { "turned\n" } else { "cancel\n" })
+      @model.end_admission(lane, has_turned: step is :turn(_))
+    }
+    :kill(lane) => {
+      @lanes[lane].signal(:kill)
+      @lanes[lane] = start_command(command(1 + lane, laps[lane]))
+      @model.lanes[lane] = ModelLane {}
+    }
+    :freeze(skier) => {
+      side = @model.side_of(skiers[skier])
+      if @frozen[side] is none { @frozen[side] = freeze_bucket_of(skiers[skier]) }
+      @model.is_frozen[side] = true
+    }
+    :thaw(skier) => {
+      side = @model.side_of(skiers[skier])
+      (@frozen[side], @model.is_frozen[side]) = (none, false)
+      @model.record_what_is_owed()
+    }
+    :two_hours | :two_days => {
+      hours = if step == :two_hours { 2 } else { 48 }
+      wait(1h * hours, jumps: 4)
+      @model.pass_time(hours)
+    }
+    :set_back(is_far) => {
+      hour = min(@model.hour, @model.latest_hour - if is_far { 8 } else { 2 })
+      move_clock(1h * (hour - @model.hour))
+      @model.hour = hour
+    }
+    :crowd => @let_crowd_in()
+  }
+
+  for index, lane in @lanes {
+    expected = @model.lanes[index].printed
+    _ = becomes_true(5s, () => lane.stdout().lines().size >= expected.size)
+    expect signals(lane.stdout()) == expected
+  }
+}
+
+// The crowd keeps away from a side that has a frozen bucket.
+fn Resort.let_crowd_in(edit self) {
+  crowd = List
+    .filled_by(32, index => @next_stranger + index)
+    .filter(pass => not @model.is_frozen[@model.side_of(pass)])
+  expect feed(rides(crowd)).count(line => line.starts_with("PASSED")) == crowd.size
+  for pass in crowd {
+    @model.rides[pass] = Ride { hour: @model.hour, lap: crowd_lap }
+  }
+
+  if crowd.size == 32 { @model.has_split = true }
+  @next_stranger += 32
+}
+
+// Returns how many passages have had their slots used again.
+fn play(steps: [Step]) -> Int {
+  var resort = Resort {
+    lanes: List.filled_by(3, lane => start_command(command(1 + lane, laps[lane]))),
+  }
+
+  for step in steps + [:thaw(0), :thaw(2)] { resort.take_step(step) }
+
+  model = resort.model
+  riding = model.rides.keys().filter(pass => model.is_riding(pass))
+  expect feed(riding.map(pass => "{pass}\n").join("")) == riding.map(pass => "STOP {pass}")
+
   checked = run_command("check memory")
-  expect checked.exit_code == 0 and checked.stdout.starts_with("{passes} with a passage")
+  kept = checked.stdout.cut(' ').0.replace(",", "").to_int() else panic("it begins with a count")
+  recent = model.rides.count((_, ride) => model.latest_hour - ride.hour < ride.lap + retention)
+  expect checked.exit_code == 0 and recent <= kept <= model.rides.size
+  model.rides.size - kept
 }
 
 test "the lanes agree with a plain model" (steps: Steps) with scenarios {
   set_time_limit(120s)
-  at_the_resort(() => play(steps))
+  at_the_resort(() => { _ = play(steps) })
+}
+
+// Generated lists are short, and few of their steps find a gate open. These are mostly skiers.
+fn long_day(seed: u64) -> List<Step> {
+  var rng = random.new(seed), lane = LaneIndex(0), steps = List<Step>()
+  for _ in 0..200 {
+    if rng.below(2) == 0 { lane = rng.below(3) }
+    skier = rng.below(3)
+    if rng.below(25) == 0 {
+      // The lane may end up owing an outcome to each side.
+      for held in [rng.below(2), 2] {
+        ending: Step = if rng.below(3) == 0 { :cancel(lane) } else { :turn(lane) }
+        steps.extend([:thaw(held), :show(lane, held), :freeze(held), ending])
+      }
+    }
+
+    steps.push(match rng.below(100) {
+      0..=34 => :show(lane, skier)
+      35..=52 => :turn(lane)
+      53..=57 => :cancel(lane)
+      58..=61 => :kill(lane)
+      62..=68 => :freeze(skier)
+      69..=80 => :thaw(skier)
+      81..=91 => :two_hours
+      92..=93 => :two_days
+      94..=97 => :set_back(rng.below(2) == 0)
+      else => :crowd
+    })
+  }
+
+  steps
+}
+
+test "the lanes agree with it for hundreds of steps on end" (seed: u64) with scenarios {
+  set_time_limit(120s)
+  at_the_resort(() => { _ = play(long_day(seed)) })
 }
 
 test "the lanes agree with it on a day that has every step" with scenarios {
-  at_the_resort(() => play([
-    :show(0, 1),
-    :show(1, 1),
-    :crowd,
-    :turn(0),
-    :show(1, 1),
-    :show(1, 2),
-    :kill(1),
-    :show(2, 2),
-    :four_minutes,
-    :show(2, 2),
-    :crowd,
-    :cancel(2),
-    :show(0, 2),
-    :four_minutes,
-    :turn(0),
-    :show(0, 1),
-    :four_minutes,
-    :show(0, 1),
-    :turn(0),
-    :show(1, 1),
-  ]))
+  at_the_resort(() => {
+    reused = play([
+      // A turn follows its split.
+      :show(0, 2),
+      :show(1, 2),
+      :crowd,
+      :turn(0),
+      :show(1, 2),
+      // A dead lane's gate lapses.
+      :show(1, 1),
+      :kill(1),
+      :show(2, 1),
+      :two_hours,
+      :show(2, 1),
+      :crowd,
+      :cancel(2),
+      :show(2, 1),
+      :turn(2),
+      // Each lane has its own lap.
+      :two_hours,
+      :show(0, 2),
+      :turn(0),
+      :two_hours,
+      :show(0, 1),
+      :set_back(false),
+      :show(1, 2),
+      :set_back(true),
+      :show(1, 2),
+      // It owes two.
+      :freeze(2),
+      :turn(1),
+      :show(1, 0),
+      :freeze(0),
+      :cancel(1),
+      :show(0, 1),
+      :two_days,
+      :thaw(0),
+      :crowd,
+      :thaw(2),
+      :show(0, 2),
+      :turn(0),
+      :crowd,
+      :show(1, 2),
+    ])
+
+    expect reused > 0
+  })
 }
