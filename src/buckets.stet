@@ -29,6 +29,8 @@ pub fn Branch.has(self, pass: Pass) -> Bool { pass % (1 << @depth) == @low_bits 
 
 // Returns none at the depth limit, which only a damaged file can reach.
 pub fn Branch.half(self, side: Side) -> Branch? {
+  claim (result is none) == (@depth == depth_limit - 1)
+
   Branch { depth: try Depth.of(@depth + 1), low_bits: @low_bits + (side << @depth) }
 }
 
@@ -83,6 +85,13 @@ pub fn Bucket.half(self, depth: Depth, side: Side) -> Bucket {
     } else {
       none
     }),
+  }
+}
+
+// Each of a bucket's passes belongs to just one of its halves, which is the one on its side.
+pub proof fn halves_divide_a_branch(branch: Branch, side: Side, pass: Pass) {
+  claim if branch.half(side) is some(half) {
+    half.has(pass) == (branch.has(pass) and side_of(pass, branch.depth) == side)
   }
 }
 

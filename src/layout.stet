@@ -25,6 +25,8 @@ pub const first_bucket: PageNumber = 1
 pub data Halves { zeros: PageNumber, ones: PageNumber }
 
 pub fn Halves.on(self, side: buckets.Side) -> PageNumber {
+  claim if side == 0 { result == @zeros } else { result == @ones }
+
   if side == 0 { @zeros } else { @ones }
 }
 

@@ -46,6 +46,9 @@ pub fn Pages.open(path: Path, can_write: Bool) -> Pages {
 
 // Returns false if someone else has a lock that's in the way.
 fn Pages.set_lock(self, offset: Int, size: Int, mode: system.Lock) -> Bool {
+  claim before Disk.lock(_, start, length, kind) { (start, length, kind) == (offset, size, mode) }
+  claim if succeeds and result { last Disk.lock returned :done }
+
   match Disk.lock(@file.handle, offset, size, mode) {
     :done => true
     :failed(:busy) => false
@@ -55,6 +58,15 @@ fn Pages.set_lock(self, offset: Int, size: Int, mode: system.Lock) -> Bool {
 
 // Fails with `busy` at the deadline. Readers share a page, and a writer has it to itself.
 pub fn Pages.lock(self, page: PageNumber, deadline: MonotonicTime) {
+  claim before Pages.set_lock(_, offset, size, kind) {
+    offset == layout.head_offset(page)
+      and size == page_size
+      and (kind == :exclusive) == @can_write
+      and kind != :unlock
+  }
+
+  claim if succeeds { last Pages.set_lock returned true }
+
   mode: system.Lock = if @can_write { :exclusive } else { :shared }
   var pause = 200us
   while not @set_lock(layout.head_offset(page), page_size, mode) {
@@ -76,10 +88,22 @@ fn gate_offset(pass: Pass) -> Int {
 
 // Says that this lane's gate is open for the pass, until the file is closed.
 pub fn Pages.mark_gate_open(self, pass: Pass) {
+  claim if succeeds {
+    last Pages.set_lock(_, gate_offset(pass), 1, :exclusive) returned true
+  }
+
   if not @set_lock(gate_offset(pass), 1, :exclusive) { fail Trouble.busy }
 }
 
 pub fn Pages.is_gate_open(self, pass: Pass) -> Bool {
+  claim if succeeds and not result {
+    last Disk.is_locked(_, gate_offset(pass), 1) returned :unlocked
+  }
+
+  claim if succeeds and result {
+    last Disk.is_locked(_, gate_offset(pass), 1) returned :locked
+  }
+
   match Disk.is_locked(@file.handle, gate_offset(pass), 1) {
     :locked => true
     :unlocked => false
@@ -89,6 +113,14 @@ pub fn Pages.is_gate_open(self, pass: Pass) -> Bool {
 
 // The caller has to hold the page's lock. A bucket for some other branch counts as damage.
 fn Pages.read(self, page: PageNumber, branch: Branch) -> Page {
+  // A bucket is what the page holds, and is never one that's labeled for other passes.
+  claim if succeeds and result is :in_use(bucket) {
+    last io.File.read_exact(_, layout.head_offset(page), page_size) returned some(contents)
+      and layout.decode_bucket(page, contents) == bucket
+      and layout.decode_head(page, contents) is some(head)
+      and (head == :labeled(branch) or head == :in_use)
+  }
+
   encoded = @file.read_exact(layout.head_offset(page), page_size) else fail Trouble.damaged(page)
   head = layout.decode_head(page, encoded) else fail Trouble.damaged(page)
   match head {
@@ -101,6 +133,7 @@ fn Pages.read(self, page: PageNumber, branch: Branch) -> Page {
 }
 
 fn Pages.save(self, offset: Int, encoded: [u8]) {
+  claim before io.File.write_at(_, at, written) { at == offset and written == encoded }
   claim if succeeds { io.File.write_at returned _ }
   claim if succeeds {
     after io.File.write_at(_, _, _) returned _ { io.File.sync returned _ }
@@ -112,6 +145,10 @@ fn Pages.save(self, offset: Int, encoded: [u8]) {
 
 // The caller has to hold the page's lock.
 pub fn Pages.save_record(self, page: PageNumber, slot: Slot, record: Record) {
+  claim before Pages.save(_, offset, encoded) {
+    offset == layout.slot_offset(page, slot) and encoded == layout.encode_slot(page, slot, record)
+  }
+
   claim if succeeds { Pages.save returned _ }
 
   @save(layout.slot_offset(page, slot), layout.encode_slot(page, slot, record))
@@ -128,6 +165,20 @@ fn Pages.peek_split(self, page: PageNumber) -> Halves? {
 // Returns the page's bucket and leaves it locked, or else the pages that have replaced it.
 pub fn Pages.visit(self, page: PageNumber, branch: Branch, deadline: MonotonicTime) -> Visit {
   claim if succeeds and result is :locked(_) { Pages.lock returned _ and Pages.unlock never called }
+
+  // The bucket is this page's, as it was read under the lock.
+  claim before Pages.read(_, read_page, wanted) {
+    read_page == page and wanted == branch and Pages.lock(_, page) returned _
+  }
+
+  claim if succeeds and result is :locked(bucket) {
+    last Pages.read returned :in_use(found) and found == bucket
+  }
+
+  // A split is only finished toward the halves that its head names.
+  claim before Pages.finish_split(_, finished, halves) {
+    finished == page and last Pages.read returned :splitting(named) and named == halves
+  }
 
   if @peek_split(page) is some(halves) { return :replaced(halves) }
 
@@ -149,6 +200,16 @@ pub fn Pages.visit(self, page: PageNumber, branch: Branch, deadline: MonotonicTi
 // splitters never wait for each other. The pages of a split that failed aren't used again, because
 // on some file systems a new block whose sync has failed stays lost, whatever is written to it.
 fn Pages.lock_new_pages(self) -> Halves {
+  claim if succeeds { result.ones == result.zeros + 1 }
+
+  // They were still past the end once they were locked, so nothing is written over.
+  claim if succeeds {
+    offset = layout.head_offset(result.zeros)
+    last Pages.set_lock(_, offset, 2 * page_size, :exclusive) returned true
+      and last io.File.size returned size
+      and size <= offset
+  }
+
   var first = @file.size().ceil_div(page_size)
   loop {
     zeros = PageNumber.of(first) else fail @file.error(:too_large)
@@ -167,6 +228,16 @@ data Half { branch: Branch, bucket: Bucket }
 
 // Saves two new buckets, which nothing leads to yet.
 fn Pages.add_halves(self, zeros: Half, ones: Half) -> Halves {
+  // Each half goes in the page that's returned for its side.
+  claim before Pages.save(_, offset, encoded) {
+    last Pages.lock_new_pages returned pages
+      and offset == layout.head_offset(pages.zeros)
+      and encoded
+        == layout.encode_bucket(pages.zeros, zeros.branch, zeros.bucket)
+          + layout.encode_bucket(pages.ones, ones.branch, ones.bucket)
+  }
+
+  claim if succeeds { last Pages.lock_new_pages returned pages and pages == result }
   claim if succeeds { Pages.save returned _ }
 
   halves = @lock_new_pages()
@@ -181,10 +252,21 @@ fn Pages.add_halves(self, zeros: Half, ones: Half) -> Halves {
 // Replaces the bucket in a locked page by its halves. Until the head changes, the old bucket is
 // whole and in use, and from then on the halves are, so the splitter may die at any point.
 pub fn Pages.split(self, page: PageNumber, branch: Branch, bucket: Bucket) {
-  // The head only ever leads to halves that are on the disk.
-  claim before Pages.finish_split(_, _, halves) {
-    last Pages.add_halves returned added and added == halves
+  // The half that a pass will be looked for in is labeled for it, and has the record that it had.
+  claim before Pages.add_halves(_, on_zero, on_one) {
+    every pass: Pass {
+      side = buckets.side_of(pass, branch.depth)
+      half = if side == 0 { on_zero } else { on_one }
+      branch.half(side) == half.branch and half.bucket.record_of(pass) == bucket.record_of(pass)
+    }
   }
+
+  // The head only ever leads to halves that are on the disk.
+  claim before Pages.finish_split(_, finished, halves) {
+    finished == page and last Pages.add_halves returned added and added == halves
+  }
+
+  claim if succeeds { Pages.finish_split returned _ }
 
   (some(zeros), some(ones)) = (branch.half(0), branch.half(1)) else fail Trouble.damaged(page)
   halves = @add_halves(
@@ -199,6 +281,12 @@ pub fn Pages.split(self, page: PageNumber, branch: Branch, bucket: Bucket) {
 fn Pages.finish_split(self, page: PageNumber, halves: Halves) {
   // Lanes aren't let through to the halves until a head that leads there is on the disk.
   claim before Pages.write_split_head(_, _, _) { Pages.save returned _ }
+
+  // Nothing is written but this page's head, which leads to these halves.
+  claim before io.File.write_at(_, offset, encoded) {
+    head: Head = if Pages.save returned _ { :split(halves) } else { :splitting(halves) }
+    offset == layout.head_offset(page) and encoded == layout.encode_head(page, head)
+  }
 
   @save(layout.head_offset(page), layout.encode_head(page, :splitting(halves)))
   @write_split_head(page, halves)
