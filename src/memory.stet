@@ -24,6 +24,24 @@ data Place { page: PageNumber, branch: Branch, bucket: Bucket }
 // Follows the splits down to the pass's bucket, and locks that. A page on the way is only locked if
 // its split isn't complete, and never together with another.
 fn lock_bucket(file: Pages, pass: Pass, deadline: MonotonicTime) -> Place {
+  // It starts at the first bucket, and goes on to the half on the pass's side each time.
+  claim before Pages.visit(_, next_page, next_branch, _) {
+    if Pages.visit never called {
+      next_page == layout.first_bucket and next_branch == buckets.every_pass
+    } else {
+      last Pages.visit(_, _, parent, _) returned :replaced(halves)
+        and next_page == halves.on(buckets.side_of(pass, parent.depth))
+        and next_branch == parent.half(buckets.side_of(pass, parent.depth))
+    }
+  }
+
+  claim if succeeds {
+    result.branch.has(pass)
+      and pages.is_locked(result.page)
+      and last Pages.visit(_, result.page, result.branch, _) returned :locked(bucket)
+      and bucket == result.bucket
+  }
+
   var page = layout.first_bucket, branch = buckets.every_pass
   loop {
     match file.visit(page, branch, deadline) {
@@ -39,12 +57,41 @@ fn lock_bucket(file: Pages, pass: Pass, deadline: MonotonicTime) -> Place {
 
 // Locks the pass's bucket, and splits it as often as it takes to make room for the pass.
 fn lock_slot(file: Pages, pass: Pass, deadline: MonotonicTime) -> (Place, Slot) {
+  claim before lock_bucket(_, sought, _) { sought == pass }
+
+  // Only the bucket that has just been locked and read is split.
+  claim before Pages.split(_, page, branch, bucket) {
+    pages.is_locked(page)
+      and last lock_bucket returned place
+      and place == Place { page, branch, bucket }
+  }
+
+  claim if succeeds {
+    last lock_bucket returned place
+      and place == result.0
+      and last Clock.now returned now
+      and place.bucket.slot_for(pass, now) == result.1
+  }
+
   loop {
     place = lock_bucket(file, pass, deadline)
     if place.bucket.slot_for(pass, Clock.now()) is some(slot) { return (place, slot) }
     file.split(place.page, place.branch, place.bucket)
     file.unlock(place.page)
   }
+}
+
+// Whether it's the pass's record, in the bucket that was last locked for it.
+spec fn is_found(record: Record, pass: Pass) -> Bool {
+  last lock_slot returned (place, _) and record == place.bucket.record_of(pass)
+}
+
+// Whether it's the slot that was chosen in that bucket, which is still locked.
+spec fn is_slot_found(page: PageNumber, slot: Slot) -> Bool {
+  pages.is_locked(page)
+    and last lock_slot returned (place, found)
+    and page == place.page
+    and slot == found
 }
 
 // Decides and records under one lock, so a second lane sees what the first has decided. Fails with
@@ -56,6 +103,41 @@ pub fn admit(
   turnstile_wait: Duration,
   deadline: MonotonicTime,
 ) -> Decision {
+  // The pass's bucket is locked just once, for writing, and before its gate is looked at.
+  claim before Pages.open(opened, can_write) { opened == path and can_write }
+  claim never uses Pages.lock except [lock_slot]
+  claim before lock_slot(_, sought, _) { sought == pass and lock_slot never called }
+  claim before Pages.is_gate_open(_, _) { lock_slot returned _ }
+
+  // The rules are asked about this pass's own record, the time and the state of its gate.
+  claim before Record.refusal(asked, at, is_open) {
+    is_found(asked, pass)
+      and last Clock.now returned time
+      and time == at
+      and last Pages.is_gate_open(_, pass) returned answer
+      and answer == is_open
+  }
+
+  // A pass is only refused for the reason that the rules give, and then nothing is recorded.
+  claim if succeeds and result is :refused(reason, _) {
+    last Record.refusal returned some(given) and given == reason and Pages.save_record never called
+  }
+
+  // What's saved is that record with this admission, and with its passage as it was.
+  claim before Pages.save_record(_, page, at, saved) {
+    is_slot_found(page, at)
+      and last Record.refusal(asked, time, _) returned none
+      and saved == Record {
+        pass,
+        passage: asked.passage,
+        admission: Hold { lane, since: time, length: turnstile_wait },
+      }
+  }
+
+  claim if succeeds and result is :admitted(granted) {
+    granted.pass == pass and granted.path == path
+  }
+
   // A pass is only admitted if the rules allow it, and once its gate is marked and its record
   // saved.
   claim before Pages.mark_gate_open(_, marked) {
@@ -91,6 +173,23 @@ pub type Obstacle = locked | fault(cause: Text)
 // deadline, or the memory fails, it returns the admission for another try.
 pub fn Admission.settle(take self, outcome: Outcome, deadline: MonotonicTime) -> Unsettled? {
   claim if result is none { Pages.save_record returned _ }
+  claim if result is some(unsettled) { unsettled.admission.pass == @pass }
+
+  claim before Pages.open(opened, can_write) { opened == @path and can_write }
+  claim never uses Pages.lock except [lock_slot]
+  claim before lock_slot(_, sought, _) { sought == @pass }
+
+  // A turn saves its passage. A cancel takes the admission away, and leaves the passage as it was.
+  claim before Pages.save_record(_, page, slot, saved) {
+    is_slot_found(page, slot)
+      and saved.pass == @pass
+      and saved.admission is none
+      and match outcome {
+        :turned(passage) => saved.passage == passage
+        :never_moved => last lock_slot returned (place, _)
+          and saved.passage == place.bucket.record_of(@pass).passage
+      }
+  }
 
   save_outcome(@path, @pass, outcome, deadline) catch e {
     obstacle: Obstacle = if e is Trouble.busy { :locked } else { :fault("{e}") }

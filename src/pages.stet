@@ -75,6 +75,12 @@ pub fn Pages.lock(self, page: PageNumber, deadline: MonotonicTime) {
   }
 }
 
+// Whether the page has been locked, and hasn't been unlocked since.
+pub spec fn is_locked(page: PageNumber) -> Bool {
+  last Pages.set_lock(_, layout.head_offset(page), page_size, mode) returned true
+    and mode != :unlock
+}
+
 pub fn Pages.unlock(self, page: PageNumber) {
   _ = @set_lock(layout.head_offset(page), page_size, :unlock)
 }
@@ -168,16 +174,19 @@ pub fn Pages.visit(self, page: PageNumber, branch: Branch, deadline: MonotonicTi
 
   // The bucket is this page's, as it was read under the lock.
   claim before Pages.read(_, read_page, wanted) {
-    read_page == page and wanted == branch and Pages.lock(_, page) returned _
+    read_page == page and wanted == branch and is_locked(page)
   }
 
   claim if succeeds and result is :locked(bucket) {
-    last Pages.read returned :in_use(found) and found == bucket
+    is_locked(page) and last Pages.read returned :in_use(found) and found == bucket
   }
 
   // A split is only finished toward the halves that its head names.
   claim before Pages.finish_split(_, finished, halves) {
-    finished == page and last Pages.read returned :splitting(named) and named == halves
+    finished == page
+      and is_locked(page)
+      and last Pages.read returned :splitting(named)
+      and named == halves
   }
 
   if @peek_split(page) is some(halves) { return :replaced(halves) }
