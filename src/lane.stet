@@ -41,8 +41,29 @@ type Lane {
 
 type Input = line(List<u8>) | quiet | ended
 
+// Whether the memory has given the answer that the notice passes on, and for the same pass.
+pub spec fn is_backed(notice: Notice) -> Bool {
+  match notice.signal {
+    :open => any memory.admit(_, pass, _, _, _) returned :admitted(_) { notice.pass == pass }
+    :stop => any memory.admit(_, pass, _, _, _) returned :refused(:too_soon(_), _) {
+      notice.pass == pass
+    }
+    :passed | :free => any Admission.settle(admission, outcome, _) returned none {
+      notice.pass == admission.pass and (notice.signal == :passed) == (outcome is :turned(_))
+    }
+    :close | :wait | :fault | :note => true
+  }
+}
+
 // Serves skiers until the input ends. Returns false if the memory failed any of them.
 pub fn run(settings: Settings, local: Zone) -> Bool {
+  claim never uses Stdout except [Lane.print]
+
+  // Only the turnstile's word and a cancel end an admission, and nothing else decides on a pass.
+  claim never uses memory.admit except [Lane.decide]
+  claim never uses Lane.settle except [Lane.confirm, Lane.cancel]
+  claim never uses Admission.settle except [Lane.settle, Lane.retry_postponed]
+
   pages.create(settings.memory)
 
   // A wrong file is best found at the start.
@@ -96,6 +117,17 @@ fn Lane.watch_gate(edit self) {
 }
 
 fn Lane.handle(edit self, line: [u8]) {
+  // Every pass that's shown gets one answer, and is only tried at a gate that's shut.
+  claim if passes.parse(line) is some(shown) {
+    Lane.print.calls.size == 1 and last Lane.print(_, notice) returned _ and notice.pass == shown
+  }
+
+  claim if passes.parse(line) is not none and old @gate is none { Lane.decide called }
+  claim before Lane.decide(lane, shown) { lane.gate is none and passes.parse(line) == shown }
+
+  // A passage is only recorded on the turnstile's word.
+  claim (Lane.confirm called) == (line == "turned".bytes)
+
   if line.is_empty() { return }
   if line == "turned".bytes { return @confirm() }
   if line == "cancel".bytes {
@@ -114,6 +146,26 @@ fn Lane.handle(edit self, line: [u8]) {
 }
 
 fn Lane.decide(edit self, pass: Pass) {
+  claim before memory.admit(path, asked, number, wait, _) {
+    asked == pass
+      and path == old @settings.memory
+      and number == old @settings.number
+      and wait == old @settings.turnstile_wait
+  }
+
+  // It prints one decision. After an admission that's OPEN, and the lane keeps the admission.
+  claim Lane.print.calls.size == 1
+  claim last Lane.print(_, notice) returned _
+    and notice.pass == pass
+    and notice.signal is :open | :stop | :wait | :fault
+  claim if memory.admit returned :admitted(_) {
+    @gate is some(gate) and gate.admission.pass == pass
+  }
+
+  claim before Lane.print(_, notice) {
+    (notice.signal == :open) == (memory.admit returned :admitted(_))
+  }
+
   Settings { memory: path, number, turnstile_wait, .. } = @settings
   deadline = Clock.monotonic() + @settings.lock_wait
   decision = memory.admit(path, pass, number, turnstile_wait, deadline) catch e {
@@ -135,6 +187,16 @@ fn Lane.decide(edit self, pass: Pass) {
 }
 
 fn Lane.confirm(edit self) {
+  // The open gate's pass is owed a passage, which lasts this lane's lap from now.
+  claim if old @gate is not none { Lane.settle called }
+  claim before Lane.settle(_, settled, outcome) {
+    old @gate is some(gate)
+      and settled.pass == gate.admission.pass
+      and last Clock.now returned now
+      and outcome
+        == :turned(Hold { lane: old @settings.number, since: now, length: old @settings.lap })
+  }
+
   Gate { admission, .. } =
     @gate.take() else return @say(:note, none, "the turnstile moved, but no pass was admitted")
   passage = Hold { lane: @settings.number, since: Clock.now(), length: @settings.lap }
@@ -143,6 +205,15 @@ fn Lane.confirm(edit self) {
 
 // The gate is told to close before the pass is freed, so it's never open beside another.
 fn Lane.cancel(edit self, why: Str) {
+  claim @gate is none
+  claim if old @gate is not none { Lane.settle called }
+  claim before Lane.settle(_, settled, outcome) {
+    outcome == :never_moved
+      and last Lane.print(_, notice) returned _
+      and notice.signal == :close
+      and notice.pass == settled.pass
+  }
+
   Gate { admission, .. } = @gate.take() else return
   @say(:close, admission.pass, why)
   @settle(admission, :never_moved)
@@ -226,5 +297,11 @@ fn Lane.say(edit self, signal: Signal, pass: Pass?, reason: Str) {
 
 // No bucket is locked here, so a display that has stopped reading holds up only its own lane.
 fn Lane.print(edit self, notice: Notice) {
+  claim io.write_stdout.calls.size == 1
+  claim before io.write_stdout(written) {
+    last Clock.now returned now
+      and written == notice.line(old @settings.number, now, old @local).bytes
+  }
+
   io.write_stdout(notice.line(@settings.number, Clock.now(), @local)) catch e { @stream_error = e }
 }

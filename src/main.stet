@@ -35,6 +35,13 @@ type Time = Duration where it > 0s, "must be more than 0s"
 Command is cli.Cli
 LaneOptions is cli.Cli
 
+// An answer only backs a notice about the same line of input, or the same try at recording.
+claim before lane.Lane.print(_, notice) inside lane.Lane.handle,
+    lane.Lane.cancel,
+    lane.Lane.record {
+  lane.is_backed(notice)
+}
+
 fn local_zone() -> Zone { zone.local(system.time_zone()) }
 
 fn show(path: Path, pass: Pass) {
