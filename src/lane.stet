@@ -55,8 +55,54 @@ pub spec fn is_backed(notice: Notice) -> Bool {
   }
 }
 
+// Whether this outcome has been saved for the pass. After a fault, it's enough that it can't matter
+// any more: it's a cancel, whose admission lapses by itself, or a turn whose lap is over.
+spec fn is_done(pass: Pass, outcome: Outcome) -> Bool {
+  any Admission.settle(admission, tried, _) returned unsettled {
+    admission.pass == pass
+      and tried == outcome
+      and if unsettled is some(left) {
+        left.obstacle is :fault(_)
+          and if outcome is :turned(passage) {
+            any Clock.now returned now { not passage.covers(now) }
+          }
+      }
+  }
+}
+
+spec fn is_among(debts: [Owed], pass: Pass, outcome: Outcome) -> Bool {
+  any owed in debts { owed.admission.pass == pass and owed.outcome == outcome }
+}
+
+spec fn is_kept(postponed: [Owed], pass: Pass, outcome: Outcome) -> Bool {
+  is_done(pass, outcome) or is_among(postponed, pass, outcome)
+}
+
+spec fn has_ended(pass: Pass, outcome: Outcome) -> Bool {
+  any Lane.settle(_, admission, ending) returned _ { admission.pass == pass and ending == outcome }
+}
+
+// Whether every outcome that the lane has seen is either done or among these.
+spec fn owes_only(postponed: [Owed]) -> Bool {
+  every pass: Pass, outcome: Outcome {
+    not has_ended(pass, outcome) or is_kept(postponed, pass, outcome)
+  }
+}
+
+// Whether a gate that was open still holds its pass, or else has had its outcome.
+spec fn keeps_gate(earlier: Gate?, later: Gate?) -> Bool {
+  if earlier is some(gate) {
+    (later is some(kept) and kept.admission.pass == gate.admission.pass)
+      or any Lane.settle(_, settled, _) returned _ { settled.pass == gate.admission.pass }
+  }
+}
+
 // Serves skiers until the input ends. Returns false if the memory failed any of them.
 pub fn run(settings: Settings, local: Zone) -> Bool {
+  // However many are postponed at once, the lane doesn't end with an outcome unrecorded.
+  claim owes_only([])
+  claim before Lane.finish_postponed(ending) { ending.gate is none }
+
   claim never uses Stdout except [Lane.print]
 
   // Only the turnstile's word and a cancel end an admission, and nothing else decides on a pass.
@@ -78,6 +124,8 @@ pub fn run(settings: Settings, local: Zone) -> Bool {
 }
 
 fn Lane.serve(edit self) {
+  claim owes_only(@postponed)
+
   var reader = io.stdin()
   loop {
     @retry_postponed()
@@ -109,6 +157,8 @@ fn next_input(edit reader: io.Reader, wait: Duration) -> Input {
 }
 
 fn Lane.watch_gate(edit self) {
+  claim keeps_gate(old @gate, @gate)
+
   edit gate = @gate else return
   now = Clock.monotonic()
   if now < gate.deadline { return }
@@ -124,6 +174,8 @@ fn Lane.handle(edit self, line: [u8]) {
 
   claim if passes.parse(line) is not none and old @gate is none { Lane.decide called }
   claim before Lane.decide(lane, shown) { lane.gate is none and passes.parse(line) == shown }
+
+  claim keeps_gate(old @gate, @gate)
 
   // A passage is only recorded on the turnstile's word.
   claim (Lane.confirm called) == (line == "turned".bytes)
@@ -225,11 +277,17 @@ fn Lane.settle(edit self, take admission: Admission, outcome: Outcome) {
 
 // This waits for no bucket, so one that stays locked doesn't hold up what's owed to another.
 fn Lane.retry_postponed(edit self) {
+  claim every earlier in old @postponed {
+    is_kept(@postponed, earlier.admission.pass, earlier.outcome)
+  }
+
   waiting = replace(edit @postponed, [])
   for owed in take waiting { @record(owed, Clock.monotonic()) }
 }
 
 fn Lane.finish_postponed(edit self) {
+  claim every earlier in old @postponed { is_done(earlier.admission.pass, earlier.outcome) }
+
   while not @postponed.is_empty() {
     _ = tasks.sleep(retry_interval)
     @retry_postponed()
@@ -238,6 +296,11 @@ fn Lane.finish_postponed(edit self) {
 
 // Saves an outcome, or else postpones it.
 fn Lane.record(edit self, take owed: Owed, deadline: MonotonicTime) {
+  claim is_kept(@postponed, owed.admission.pass, owed.outcome)
+  claim every earlier in old @postponed {
+    is_among(@postponed, earlier.admission.pass, earlier.outcome)
+  }
+
   Owed { admission, outcome, told } = take owed
   pass = admission.pass
   Unsettled { admission: held, obstacle } =
