@@ -68,13 +68,19 @@ fn checksum(offset: Int, contents: [u8]) -> u32 {
 // Each copy is the value's size, the value, padding and a checksum.
 fn encode_cell(offset: Int, cell: Cell) -> List<u8> {
   claim result.size == cell_size
+  claim decode_copy(offset, result) == cell
 
   value = bytes.encode(cell)
   if value.size >= checksum_at { panic("every value fits in a cell") }
   var encoded: List<u8> = [u8(value.size)]
   encoded.extend(value)
   encoded.grow_to(checksum_at, 0)
+  spec contents = encoded
   encoded.put_le32(checksum(offset, encoded))
+  prove (encoded + encoded)[..checksum_at] == contents
+  prove (encoded + encoded).le32(checksum_at) == checksum(offset, contents)
+  prove contents[0] == value.size and contents[1..1 + value.size] == value
+  prove bytes.try_decode<Cell>(value) == cell
   encoded + encoded
 }
 
@@ -89,6 +95,8 @@ fn decode_copy(offset: Int, encoded: [u8]) -> Cell? {
 }
 
 pub fn encode_head(page: PageNumber, head: Head) -> List<u8> {
+  claim result.size == cell_size and decode_cell(head_offset(page), result) == :head(head)
+
   encode_cell(head_offset(page), :head(head))
 }
 
@@ -103,7 +111,29 @@ pub fn decode_head(page: PageNumber, encoded: [u8]) -> Head? {
   head
 }
 
+// Whether the cell reads as this record, or as free if there's none.
+spec fn holds(offset: Int, encoded: [u8], record: Record?) -> Bool {
+  match decode_cell(offset, encoded) {
+    some(:record(pass, passage, admission)) => record
+      == Record { pass, passage: passage.map(from_saved), admission: admission.map(from_saved) }
+    some(:free) => record is none
+    some(:head(_)) | none => false
+  }
+}
+
+spec fn cell_of(page: [u8], slot: Int) -> [u8] {
+  page[(1 + slot) * cell_size..(2 + slot) * cell_size]
+}
+
+spec fn holds_bucket(page: PageNumber, encoded: [u8], bucket: Bucket) -> Bool {
+  encoded.size >= page_size and every slot in 0..buckets.slot_count {
+    holds(slot_offset(page, slot), cell_of(encoded, slot), bucket.slots[slot])
+  }
+}
+
 pub fn encode_slot(page: PageNumber, slot: Slot, record: Record?) -> List<u8> {
+  claim result.size == cell_size and holds(slot_offset(page, slot), result, record)
+
   offset = slot_offset(page, slot)
   kept = record else return encode_cell(offset, :free)
   encode_cell(offset, :record(kept.pass, kept.passage.map(to_saved), kept.admission.map(to_saved)))
@@ -111,15 +141,37 @@ pub fn encode_slot(page: PageNumber, slot: Slot, record: Record?) -> List<u8> {
 
 // Returns a whole page that's in use.
 pub fn encode_bucket(page: PageNumber, branch: Branch, bucket: Bucket) -> List<u8> {
+  claim result.size == page_size and holds_bucket(page, result, bucket)
+  claim result[..cell_size] == encode_head(page, :labeled(branch))
+
   var encoded = encode_head(page, :labeled(branch))
-  for slot, record in bucket.slots { encoded.extend(encode_slot(page, slot, record)) }
+  for slot, record in bucket.slots {
+    invariant encoded.size == (1 + slot) * cell_size
+    invariant encoded[..cell_size] == encode_head(page, :labeled(branch))
+    invariant every done in 0..slot {
+      holds(slot_offset(page, done), cell_of(encoded, done), bucket.slots[done])
+    }
+
+    encoded.extend(encode_slot(page, slot, record))
+  }
+
   encoded
 }
 
 // Takes a whole page. Returns none if any slot is damaged, since that one could be any pass's.
 pub fn decode_bucket(page: PageNumber, encoded: [u8]) -> Bucket? {
+  claim if result is some(bucket) { holds_bucket(page, encoded, bucket) }
+  claim every bucket: Bucket {
+    if holds_bucket(page, encoded, bucket) { result == bucket }
+  }
+
   var slots = List<Record?>()
   for slot in 0..buckets.slot_count {
+    invariant slots.size == slot and (slot == 0 or encoded.size >= (1 + slot) * cell_size)
+    invariant every done in 0..slot {
+      holds(slot_offset(page, done), cell_of(encoded, done), slots[done])
+    }
+
     start = (1 + slot) * cell_size
     cell = try encoded.slice(start, start + cell_size)
     match try decode_cell(slot_offset(page, slot), cell) {
@@ -141,4 +193,11 @@ pub fn new_file() -> List<u8> {
   var contents = copy signature.bytes
   contents.grow_to(page_size, 0)
   contents + encode_bucket(first_bucket, buckets.every_pass, Bucket.empty())
+}
+
+// A split's new page reads back with every record in its slot.
+pub proof fn bucket_reads_back(page: PageNumber, branch: Branch, bucket: Bucket) {
+  claim if encode_bucket(page, branch, bucket) returns encoded {
+    if decode_bucket(page, encoded) returns decoded { decoded == bucket }
+  }
 }
