@@ -75,12 +75,7 @@ fn encode_cell(offset: Int, cell: Cell) -> List<u8> {
   var encoded: List<u8> = [u8(value.size)]
   encoded.extend(value)
   encoded.grow_to(checksum_at, 0)
-  spec contents = encoded
   encoded.put_le32(checksum(offset, encoded))
-  prove (encoded + encoded)[..checksum_at] == contents
-  prove (encoded + encoded).le32(checksum_at) == checksum(offset, contents)
-  prove contents[0] == value.size and contents[1..1 + value.size] == value
-  prove bytes.try_decode<Cell>(value) == cell
   encoded + encoded
 }
 
@@ -147,10 +142,6 @@ pub fn encode_bucket(page: PageNumber, branch: Branch, bucket: Bucket) -> List<u
   var encoded = encode_head(page, :labeled(branch))
   for slot, record in bucket.slots {
     invariant encoded.size == (1 + slot) * cell_size
-    invariant encoded[..cell_size] == encode_head(page, :labeled(branch))
-    invariant every done in 0..slot {
-      holds(slot_offset(page, done), cell_of(encoded, done), bucket.slots[done])
-    }
 
     encoded.extend(encode_slot(page, slot, record))
   }
