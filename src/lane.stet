@@ -41,62 +41,6 @@ type Lane {
 
 type Input = line(List<u8>) | quiet | ended
 
-// Whether the memory has given the answer that the notice passes on, and for the same pass.
-pub spec fn is_backed(notice: Notice) -> Bool {
-  match notice.signal {
-    :open => any memory.admit(_, pass, _, _, _) returned :admitted(_) { notice.pass == pass }
-    :stop => any memory.admit(_, pass, _, _, _) returned :refused(:too_soon(_), _) {
-      notice.pass == pass
-    }
-    :passed | :free => any Admission.settle(admission, outcome, _) returned none {
-      notice.pass == admission.pass and (notice.signal == :passed) == (outcome is :turned(_))
-    }
-    :close | :wait | :fault | :note => true
-  }
-}
-
-// Whether this outcome has been saved for the pass. After a fault, it's enough that it can't matter
-// any more: it's a cancel, whose admission lapses by itself, or a turn whose lap is over.
-spec fn is_done(pass: Pass, outcome: Outcome) -> Bool {
-  any Admission.settle(admission, tried, _) returned unsettled {
-    admission.pass == pass
-      and tried == outcome
-      and if unsettled is some(left) {
-        left.obstacle is :fault(_)
-          and if outcome is :turned(passage) {
-            any Clock.now returned now { not passage.covers(now) }
-          }
-      }
-  }
-}
-
-spec fn is_among(debts: [Owed], pass: Pass, outcome: Outcome) -> Bool {
-  any owed in debts { owed.admission.pass == pass and owed.outcome == outcome }
-}
-
-spec fn is_kept(postponed: [Owed], pass: Pass, outcome: Outcome) -> Bool {
-  is_done(pass, outcome) or is_among(postponed, pass, outcome)
-}
-
-spec fn has_ended(pass: Pass, outcome: Outcome) -> Bool {
-  any Lane.settle(_, admission, ending) returned _ { admission.pass == pass and ending == outcome }
-}
-
-// Whether every outcome that the lane has seen is either done or among these.
-spec fn owes_only(postponed: [Owed]) -> Bool {
-  every pass: Pass, outcome: Outcome {
-    not has_ended(pass, outcome) or is_kept(postponed, pass, outcome)
-  }
-}
-
-// Whether a gate that was open still holds its pass, or else has had its outcome.
-spec fn keeps_gate(earlier: Gate?, later: Gate?) -> Bool {
-  if earlier is some(gate) {
-    (later is some(kept) and kept.admission.pass == gate.admission.pass)
-      or any Lane.settle(_, settled, _) returned _ { settled.pass == gate.admission.pass }
-  }
-}
-
 // Serves skiers until the input ends. Returns false if the memory failed any of them.
 pub fn run(settings: Settings, local: Zone) -> Bool {
   // However many are postponed at once, the lane doesn't end with an outcome unrecorded.
@@ -367,4 +311,63 @@ fn Lane.print(edit self, notice: Notice) {
   }
 
   io.write_stdout(notice.line(@settings.number, Clock.now(), @local)) catch e { @stream_error = e }
+}
+
+// The rest are terms for the claims.
+
+// Whether the memory has given the answer that the notice passes on, and for the same pass.
+pub spec fn is_backed(notice: Notice) -> Bool {
+  match notice.signal {
+    :open => any memory.admit(_, pass, _, _, _) returned :admitted(_) { notice.pass == pass }
+    :stop => any memory.admit(_, pass, _, _, _) returned :refused(:too_soon(_), _) {
+      notice.pass == pass
+    }
+    :passed | :free => any Admission.settle(admission, outcome, _) returned none {
+      notice.pass == admission.pass and (notice.signal == :passed) == (outcome is :turned(_))
+    }
+    :close | :wait | :fault | :note => true
+  }
+}
+
+// Whether this outcome has been saved for the pass. After a fault, it's enough that it can't matter
+// any more: it's a cancel, whose admission lapses by itself, or a turn whose lap is over.
+spec fn is_done(pass: Pass, outcome: Outcome) -> Bool {
+  any Admission.settle(admission, tried, _) returned unsettled {
+    admission.pass == pass
+      and tried == outcome
+      and if unsettled is some(left) {
+        left.obstacle is :fault(_)
+          and if outcome is :turned(passage) {
+            any Clock.now returned now { not passage.covers(now) }
+          }
+      }
+  }
+}
+
+spec fn is_among(debts: [Owed], pass: Pass, outcome: Outcome) -> Bool {
+  any owed in debts { owed.admission.pass == pass and owed.outcome == outcome }
+}
+
+spec fn is_kept(postponed: [Owed], pass: Pass, outcome: Outcome) -> Bool {
+  is_done(pass, outcome) or is_among(postponed, pass, outcome)
+}
+
+// Whether the turnstile or a cancel has given the pass this outcome.
+spec fn has_ended(pass: Pass, outcome: Outcome) -> Bool {
+  any Lane.settle(_, admission, ending) returned _ { admission.pass == pass and ending == outcome }
+}
+
+// Whether every outcome that the lane has seen is either done or among these.
+spec fn owes_only(postponed: [Owed]) -> Bool {
+  every pass: Pass, outcome: Outcome {
+    not has_ended(pass, outcome) or is_kept(postponed, pass, outcome)
+  }
+}
+
+// Whether a gate that was open still holds its pass, or else has had its outcome.
+spec fn keeps_gate(earlier: Gate?, later: Gate?) -> Bool {
+  if earlier is some(gate) {
+    (later is some(kept) and kept.admission.pass == gate.admission.pass)
+      or any Lane.settle(_, settled, _) returned _ { settled.pass == gate.admission.pass }
+  }
 }

@@ -120,6 +120,7 @@ spec fn cell_of(page: [u8], slot: Int) -> [u8] {
   page[(1 + slot) * cell_size..(2 + slot) * cell_size]
 }
 
+// Whether each of the page's cells reads as the bucket's slot.
 spec fn holds_bucket(page: PageNumber, encoded: [u8], bucket: Bucket) -> Bool {
   encoded.size >= page_size and every slot in 0..buckets.slot_count {
     holds(slot_offset(page, slot), cell_of(encoded, slot), bucket.slots[slot])
