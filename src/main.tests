@@ -311,3 +311,14 @@ test "check names a bucket that stays locked, and counts the others" {
     ]
   })
 }
+
+test "show gives up on a bucket that stays locked" {
+  at_the_resort(() => {
+    _ = feed(1, "")
+    _frozen = freeze_on(1)
+    expect run_command("show memory 7") == CommandResult {
+      exit_code: 1,
+      stderr: "liftgate: a lane is keeping part of the memory locked\n",
+    }
+  })
+}

@@ -25,6 +25,8 @@ test "a refusal says where the pass was used, and when it's good again" {
     == "09:00:41 lane 2 STOP 7: went through lane 1, 40s ago, but the ride and descent take 10m. Handed back? Good again at 09:10:01\n"
   expect refusal_line(:gate_open(passage), nine)
     == "09:00:00 lane 2 WAIT 7: lane 1 has just opened for this pass\n"
+  expect refusal_line(:gate_open(none), nine)
+    == "09:00:00 lane 2 WAIT 7: another lane has just opened for this pass\n"
   expect refusal_line(:unconfirmed(Hold { lane: 1, since: nine, length: 10s }), nine)
     == "09:00:00 lane 2 WAIT 7: lane 1 lost track of this pass, and its gate may be open. Good again at 09:00:10\n"
 }
