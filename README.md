@@ -30,7 +30,7 @@ A lane reads one line for each event: a pass number, `turned` when the turnstile
 | `CLOSE`, then `FREE` | The gate closes unused, and then the pass is good at any lane. |
 | `STOP` | The pass went through too recently to have come back down. |
 | `WAIT` | Try again: a gate is open, the number was unreadable, or the bucket stayed locked for `--lock-wait` (2s). |
-| `FAULT` | The disk failed or the bucket is damaged. The lane goes on with the next skier. |
+| `FAULT` | The disk failed or the bucket is damaged. The lane goes on with the next skier. After a turn, it also holds the pass and keeps trying, so `PASSED` may follow. |
 | `NOTE` | Something happened that needed no decision. |
 
 Two more commands only read the file, and can run while the lanes work.
@@ -48,6 +48,7 @@ that stands for the pass, so other lanes can tell a slow lane from a dead one.
 
 A split syncs two new pages at the end of the file, and only then points the old page at them. If
 the splitter dies first, the old bucket is still whole. If it dies after, the next lane finishes.
+Each bucket is labeled with the passes that it's for, so a page can't stand in for one that was lost.
 
 | In src/ | What it has |
 |-|-|
@@ -67,16 +68,41 @@ a file of 190 MB. A lane needs under 3 MB of memory.
 - No record refuses its pass for any other reason, and a canceled admission leaves no trace in it.
 - A bucket's half has the same record for each of its passes as the bucket had. Putting a record in
   a bucket hides no other, unless that one can no longer refuse anyone.
-- An admission is only granted after those rules have allowed it, the pass's byte has been locked
-  and a record has been synced. A split syncs its halves before it points to them.
+- A lookup follows the pass's own bits from the first bucket, reads its bucket under that page's lock,
+  and takes no bucket that's labeled for other passes.
+- The rules are asked about the pass's record in that bucket, the time, and what the kernel said of
+  the pass's byte. An admission is only granted after they have allowed it, the byte has been locked,
+  and that record has been synced with the admission added.
+- A turn saves its passage, with the lane's lap. A cancel saves the record with no admission and the
+  passage that it had. Each is written to the slot that was chosen for it, before the page is unlocked.
+- A split writes past the end of the file, puts each half in the page that its passes will be looked
+  for in, and syncs both before it points to them.
+- The bytes that are written for a record or a new bucket decode as that record or bucket.
+- A lane prints `OPEN` only for an admission, `STOP` only for a passage that's too recent, and `PASSED`
+  or `FREE` only once that turn or cancel has been synced, each for that same pass. It prints `CLOSE`
+  before it records a cancel. Each line that it reads as a pass number gets exactly one answer.
+- A lane that ends by itself has saved every turn and cancel, however many it had to postpone. The
+  exceptions come after a fault: a cancel, and a turn whose lap is over.
+
+Each of these is about the calls that one lane makes, and stops at the kernel. None says that a call
+succeeds or that a wait ends, so a lane that answered `FAULT` to every pass would keep them all. And
+"prints" means that it tries to, since the gate may have stopped listening.
 
 ## What's only tested
 
-Everything that involves more than one process, or the bytes on the disk: that the locks let only one
-of two lanes open, that a lookup finds the right page after a kill, a power cut or a disk error, that
-records read back, the timeouts and the wording. The tests run the real lanes on a simulated machine,
-against a plain model and with faults at each file operation. The scripts in test/ race, freeze and
-kill real processes. Checksums are checked on every read.
+- Everything between processes: that the locks let only one of two lanes open, that a pass's byte
+  stays locked for as long as its admission lasts, and that a frozen lane holds up only its bucket.
+- That skiers get through, and that a lookup finds their passages after a kill, a power cut or a
+  disk error.
+- That damage is noticed, and that a damaged or shortened file lets no old passage through as it grows.
+- Reading the command line and the pass numbers, the timeouts, the wording, `show` and `check`.
+
+The tests run the real lanes on a simulated machine, with faults at each file operation. They also
+compare them with a plain model, over days of hundreds of steps that have different laps, kills, locked
+buckets, reused slots and a clock that's set back. The scripts in test/ race, freeze and kill real
+processes. Disk errors are only simulated.
+
+Checksums are checked on every read, and that a record fits its cell on every write.
 
 Surviving a power cut takes a disk that writes each sector whole, and a kernel that reports a failed
 sync to everyone who has the file open, as Linux has since 4.13.
