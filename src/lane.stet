@@ -69,6 +69,7 @@ pub fn run(settings: Settings, local: Zone) -> Bool {
 
 fn Lane.serve(edit self) {
   claim owes_only(@postponed)
+  claim after next_input returned :line(line) { Lane.handle(_, line.trim()) called }
 
   var reader = io.stdin()
   loop {
@@ -240,6 +241,7 @@ fn Lane.finish_postponed(edit self) {
 
 // Saves an outcome, or else postpones it.
 fn Lane.record(edit self, take owed: Owed, deadline: MonotonicTime) {
+  claim before Admission.settle(_, tried, _) { tried == owed.outcome }
   claim is_kept(@postponed, owed.admission.pass, owed.outcome)
   claim every earlier in old @postponed {
     is_among(@postponed, earlier.admission.pass, earlier.outcome)

@@ -181,6 +181,14 @@ pub fn Pages.visit(self, page: PageNumber, branch: Branch, deadline: MonotonicTi
     is_locked(page) and last Pages.read returned :in_use(found) and found == bucket
   }
 
+  // The halves are the ones that this page's head names.
+  claim before io.File.read_exact(_, offset, _) { offset == layout.head_offset(page) }
+  claim if succeeds and result is :replaced(halves) {
+    last io.File.read_exact returned some(contents)
+      and layout.decode_head(page, contents) is some(head)
+      and (head == :split(halves) or head == :splitting(halves))
+  }
+
   // A split is only finished toward the halves that its head names.
   claim before Pages.finish_split(_, finished, halves) {
     finished == page
