@@ -19,6 +19,9 @@ pub data Settings {
 // frozen wakes up late, and the turnstile's word may be waiting in its input.
 const last_look = 50ms
 
+// More lines than a pipe holds. A gate whose time is up doesn't wait for a longer flood to end.
+const max_backlog = 100_000
+
 type Gate { admission: Admission, deadline: MonotonicTime, is_overdue: Bool = false }
 
 // An outcome that isn't on the disk yet. Its admission goes on holding the pass, while the lane
@@ -70,6 +73,13 @@ pub fn run(settings: Settings, local: Zone) -> Bool {
 fn Lane.serve(edit self) {
   claim owes_only(@postponed)
   claim after next_input returned :line(line) { Lane.handle(_, line.trim()) called }
+
+  // A gate doesn't time out with the turnstile's word unread, unless that's behind a flood.
+  claim before Lane.cancel(_, _) {
+    next_input.calls.size >= max_backlog
+      or (last next_input returned input
+        and if input is :line(line) { line.trim() == "cancel".bytes })
+  }
 
   var reader = io.stdin()
   loop {

@@ -1,0 +1,18 @@
+// Holds a real lane up, or breaks its streams, while its gate is open.
+import server/scenarios { main_host, wait }
+import ./scenes { at_the_resort, feed, send, signals, start_lane }
+
+with scenarios
+
+test "a turn that comes before CLOSE counts, whenever the lane freezes and whatever it's behind" {
+  at_the_resort(() => {
+    lane = start_lane(1)
+    expect send(lane, "7") == ["OPEN 7"]
+    wait(9s + 20ms * each(0..60))  // The gate's time runs out in this range.
+    is_closed = signals(lane.stdout()).has("CLOSE 7")
+    main_host().pause(1m)
+    lane.type_text(each("", "\n", "ski\n", "ski\n\nski\nski\n") + "turned\n")
+    wait(2m)
+    expect feed(2, "7\n")[0] == if is_closed { "OPEN 7" } else { "STOP 7" }
+  })
+}
