@@ -15,14 +15,10 @@ pub data Settings {
   lock_wait: Duration,
 }
 
-// Once a gate's time is up, the lane reads on for this long before it cancels. A lane that was
-// frozen wakes up late, and the turnstile's word may be waiting in its input.
-const last_look = 50ms
-
 // More lines than a pipe holds. A gate whose time is up doesn't wait for a longer flood to end.
 const max_backlog = 100_000
 
-type Gate { admission: Admission, deadline: MonotonicTime, is_overdue: Bool = false }
+type Gate { admission: Admission, deadline: MonotonicTime }
 
 // An outcome that isn't on the disk yet. Its admission goes on holding the pass, while the lane
 // serves other skiers.
@@ -42,7 +38,7 @@ type Lane {
   stream_error: io.Error? = none,  // This stops the lane, once it has recorded what it owes.
 }
 
-type Input = line(List<u8>) | quiet | ended
+type Input = line(List<u8>) | quiet | ended | broken(io.Error)
 
 // Serves skiers until the input ends. Returns false if the memory failed any of them.
 pub fn run(settings: Settings, local: Zone) -> Bool {
@@ -84,12 +80,13 @@ fn Lane.serve(edit self) {
   var reader = io.stdin()
   loop {
     @retry_postponed()
-    @watch_gate()
+    @watch_gate(edit reader)
     if @stream_error is not none { return }
     match next_input(edit reader, @time_to_next_chore()) {
       :line(line) => @handle(line.trim())
       :quiet => {}
       :ended => return
+      :broken(e) => fail e
     }
   }
 }
@@ -100,25 +97,33 @@ fn Lane.time_to_next_chore(self) -> Duration {
   min(to_retry, gate.deadline - Clock.monotonic())
 }
 
+// Returns a line that's waiting even if there's no time to wait. That takes a race, because a time
+// limit that has already run out would end the read before it had looked.
 fn next_input(edit reader: io.Reader, wait: Duration) -> Input {
-  tasks.limit_waits(wait, () => {
-    line = reader.read_line() catch e {
-      if tasks.is_canceled() { return Input.quiet }
-      fail e
-    }
-
-    Input.line(line else return Input.ended)
-  })
+  tasks.race(() => read_input(edit reader), () => tasks.sleep(wait)).0
 }
 
-fn Lane.watch_gate(edit self) {
+fn read_input(edit reader: io.Reader) -> Input {
+  line = reader.read_line() catch e {
+    return if tasks.is_canceled() { :quiet } else { :broken(e) }
+  }
+
+  :line(line else return :ended)
+}
+
+// Closes a gate whose time is up. A lane that was slow or frozen is behind with its input, and the
+// turnstile's word may be in there, so it catches up first.
+fn Lane.watch_gate(edit self, edit reader: io.Reader) {
   claim keeps_gate(old @gate, @gate)
 
-  edit gate = @gate else return
-  now = Clock.monotonic()
-  if now < gate.deadline { return }
-  if gate.is_overdue { return @cancel("the turnstile never moved") }
-  (gate.deadline, gate.is_overdue) = (now + last_look, true)
+  if @gate is not some(gate) or Clock.monotonic() < gate.deadline { return }
+  for _ in 0..max_backlog {
+    :line(line) = next_input(edit reader, 0s) else break
+    @handle(line.trim())
+    if @gate is none { return }
+  }
+
+  @cancel("the turnstile never moved")
 }
 
 fn Lane.handle(edit self, line: [u8]) {

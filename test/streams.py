@@ -1,6 +1,7 @@
 #!/usr/bin/env python3
 """Gives real lanes pipes that misbehave."""
 import fcntl
+import subprocess
 import time
 
 from lanes import Lane, assert_all_refused
@@ -16,3 +17,12 @@ for _ in range(300):
 assert lane.hear() == "PASSED"
 lane.finish()
 assert_all_refused([7])
+
+# A reader that never stops talking doesn't keep a gate open.
+lane = Lane(2, turnstile="100ms")
+assert lane.ask(8) == "OPEN"
+flood = subprocess.Popen(["timeout", "30", "yes", ""], stdout=lane.process.stdin)
+assert (lane.hear(), lane.hear(), flood.poll()) == ("CLOSE", "FREE", None)
+flood.terminate()
+flood.wait()
+lane.finish()
