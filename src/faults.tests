@@ -119,8 +119,21 @@ test "whatever fails, a skier who didn't go through is never accused" {
 test "whatever the disk does, a lane that lives doesn't lose a turn" {
   at_the_resort(() => {
     _ = run_lane(9, "")
-    printed = printed_by(simulate(except: [:crash, :power_loss], () => let_ride(1, 7)))
+    lane = simulate(except: [:crash, :power_loss], () => let_ride(1, 7))
+    printed = printed_by(lane)
+    is_turn_unread = printed.has("CLOSE 7") and lane.stderr() == input_failure
     power_loss()
-    if printed.has("OPEN 7") { expect_refused([7]) }
+    if printed.has("OPEN 7") and not is_turn_unread { expect_refused([7]) }
+  })
+}
+
+const input_failure = "liftgate: \"standard input\": the system reported an error\n"
+
+test "a lane that can no longer hear its turnstile closes its gate, and says why" {
+  at_the_resort(() => {
+    faults = "short_reads(stdin, 1), error(Stdin.read_into, 3, failed(other))"
+    lane = simulate(replay: faults, () => let_ride(1, 7))
+    expect printed_by(lane) == ["OPEN 7", "CLOSE 7", "FREE 7"]
+    expect lane.exit_code() == 1 and lane.stderr() == input_failure
   })
 }
