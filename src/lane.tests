@@ -16,3 +16,14 @@ test "a turn that comes before CLOSE counts, whenever the lane freezes and whate
     expect feed(2, "7\n")[0] == if is_closed { "OPEN 7" } else { "STOP 7" }
   })
 }
+
+test "a turn counts even if the gate stopped listening after it opened" {
+  at_the_resort(() => {
+    lane = start_lane(1)
+    expect send(lane, "7") == ["OPEN 7"]
+    lane.close_output()
+    lane.type_text("8\nturned\n")
+    expect lane.wait_for_exit(1s) == 1
+    expect feed(2, "7\n") == ["STOP 7"]
+  })
+}
