@@ -1,6 +1,6 @@
 // Holds a real lane up, or breaks its streams, while its gate is open.
 import server/scenarios { main_host, wait }
-import ./scenes { at_the_resort, feed, send, signals, start_lane }
+import ./scenes { at_the_resort, feed, rides, send, signals, start_lane }
 
 with scenarios
 
@@ -25,5 +25,29 @@ test "a turn counts even if the gate stopped listening after it opened" {
     lane.type_text("8\nturned\n")
     expect lane.wait_for_exit(1s) == 1
     expect feed(2, "7\n") == ["STOP 7"]
+  })
+}
+
+test "a gate that can't be told to close holds its pass until its time is up, and no longer" {
+  at_the_resort(() => {
+    lane = start_lane(1)
+    expect send(lane, "7") == ["OPEN 7"]
+    lane.close_output()
+    for _ in 0..2 { lane.type_text(each("", "7\n", "8\n", "ski\n", "cancel\n")) }
+    if each(false, true) { lane.close_input() }
+    wait(7s)
+    expect feed(2, "7\n") == ["WAIT 7"]
+    expect lane.wait_for_exit(4s) == 1
+    expect feed(2, rides([7, 8])) == ["OPEN 7", "PASSED 7", "OPEN 8", "PASSED 8"]
+  })
+}
+
+test "a turn doesn't count against a pass whose gate never heard OPEN" {
+  at_the_resort(() => {
+    lane = start_lane(1)
+    lane.close_output()
+    lane.type_text(rides([7]))
+    expect lane.wait_for_exit(1s) == 1
+    expect feed(2, rides([7])) == ["OPEN 7", "PASSED 7"]
   })
 }
