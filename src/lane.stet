@@ -18,7 +18,7 @@ pub data Settings {
 // More lines than a pipe holds. A gate whose time is up doesn't wait for a longer flood to end.
 const max_backlog = 100_000
 
-type Gate { admission: Admission, deadline: MonotonicTime }
+type Gate { admission: Admission, was_told_to_open: Bool }
 
 // An outcome that isn't on the disk yet. Its admission goes on holding the pass, while the lane
 // serves other skiers.
@@ -35,7 +35,7 @@ type Lane {
   gate: Gate? = none,
   postponed: List<Owed> = [],
   had_fault: Bool = false,
-  stream_error: io.Error? = none,  // This stops the lane, once it has recorded what it owes.
+  output_error: io.Error? = none,  // From then on, the gate may hear nothing.
 }
 
 type Input = line(List<u8>) | quiet | ended | broken(io.Error)
@@ -59,10 +59,11 @@ pub fn run(settings: Settings, local: Zone) -> Bool {
   _ = pages.Pages.open(settings.memory, can_write: true)
 
   var lane = Lane { settings, local }
-  lane.serve() catch e { lane.stream_error = e }
+  var input_error: io.Error? = none
+  lane.serve() catch e { input_error = e }
   lane.cancel("the lane is shutting down")
   lane.finish_postponed()
-  if lane.stream_error is some(e) { fail e }
+  if (lane.output_error else input_error) is some(e) { fail e }
   not lane.had_fault
 }
 
@@ -80,8 +81,12 @@ fn Lane.serve(edit self) {
   var reader = io.stdin()
   loop {
     @retry_postponed()
-    @watch_gate(edit reader)
-    if @stream_error is not none { return }
+    if @has_to_stop() { return }
+    if @gate is some(gate) and Clock.monotonic() >= gate.admission.closes {
+      @time_out(edit reader)
+      continue
+    }
+
     match next_input(edit reader, @time_to_next_chore()) {
       :line(line) => @handle(line.trim())
       :quiet => {}
@@ -91,10 +96,15 @@ fn Lane.serve(edit self) {
   }
 }
 
+// A lane that can't print serves nobody new, but a skier at its open gate can still go through.
+fn Lane.has_to_stop(self) -> Bool {
+  @output_error is not none and not (@gate is some(gate) and gate.was_told_to_open)
+}
+
 fn Lane.time_to_next_chore(self) -> Duration {
   to_retry = if @postponed.is_empty() { forever } else { retry_interval }
   gate = @gate else return to_retry
-  min(to_retry, gate.deadline - Clock.monotonic())
+  min(to_retry, gate.admission.closes - Clock.monotonic())
 }
 
 // Returns a line that's waiting even if there's no time to wait. That takes a race, because a time
@@ -113,11 +123,12 @@ fn read_input(edit reader: io.Reader) -> Input {
 
 // Closes a gate whose time is up. A lane that was slow or frozen is behind with its input, and the
 // turnstile's word may be in there, so it catches up first.
-fn Lane.watch_gate(edit self, edit reader: io.Reader) {
-  claim keeps_gate(old @gate, @gate)
+fn Lane.time_out(edit self, edit reader: io.Reader) {
+  claim keeps_gate(old @gate, self)
 
-  if @gate is not some(gate) or Clock.monotonic() < gate.deadline { return }
   for _ in 0..max_backlog {
+    invariant if old @gate is not none { @gate is not none and keeps_gate(old @gate, self) }
+
     :line(line) = next_input(edit reader, 0s) else break
     @handle(line.trim())
     if @gate is none { return }
@@ -135,7 +146,7 @@ fn Lane.handle(edit self, line: [u8]) {
   claim if passes.parse(line) is not none and old @gate is none { Lane.decide called }
   claim before Lane.decide(lane, shown) { lane.gate is none and passes.parse(line) == shown }
 
-  claim keeps_gate(old @gate, @gate)
+  claim keeps_gate(old @gate, self)
 
   // A passage is only recorded on the turnstile's word.
   claim (Lane.confirm called) == (line == "turned".bytes)
@@ -190,9 +201,8 @@ fn Lane.decide(edit self, pass: Pass) {
 
   match take decision {
     :admitted(admission) => {
-      notice = notices.admitted(pass, admission.last_passage, Clock.now())
-      @gate = Gate { deadline: admission.closes, admission }
-      @print(notice)
+      @print(notices.admitted(pass, admission.last_passage, Clock.now()))
+      @gate = Gate { admission, was_told_to_open: @output_error is none }
     }
     :refused(refusal, now) => @print(notices.refused(pass, refusal, now, @local))
   }
@@ -215,19 +225,22 @@ fn Lane.confirm(edit self) {
   @settle(admission, :turned(passage))
 }
 
-// The gate is told to close before the pass is freed, so it's never open beside another.
+// The gate is told to close before the pass is freed, so it's never open beside another. If it
+// can't be told, its admission is left to lapse, as a dead lane's is.
 fn Lane.cancel(edit self, why: Str) {
   claim @gate is none
-  claim if old @gate is not none { Lane.settle called }
+  claim if old @gate is not none and @output_error is none { Lane.settle called }
   claim before Lane.settle(_, settled, outcome) {
     outcome == :never_moved
       and last Lane.print(_, notice) returned _
       and notice.signal == :close
       and notice.pass == settled.pass
+      and if old @gate is some(gate) and gate.was_told_to_open { last io.write_stdout returned _ }
   }
 
-  Gate { admission, .. } = @gate.take() else return
+  Gate { admission, was_told_to_open } = @gate.take() else return
   @say(:close, admission.pass, why)
+  if was_told_to_open and @output_error is not none { return }
   @settle(admission, :never_moved)
 }
 
@@ -327,7 +340,7 @@ fn Lane.print(edit self, notice: Notice) {
       and written == notice.line(old @settings.number, now, old @local).bytes
   }
 
-  io.write_stdout(notice.line(@settings.number, Clock.now(), @local)) catch e { @stream_error = e }
+  io.write_stdout(notice.line(@settings.number, Clock.now(), @local)) catch e { @output_error = e }
 }
 
 // The rest are terms for the claims.
@@ -381,10 +394,12 @@ spec fn owes_only(postponed: [Owed]) -> Bool {
   }
 }
 
-// Whether a gate that was open still holds its pass, or else has had its outcome.
-spec fn keeps_gate(earlier: Gate?, later: Gate?) -> Bool {
+// Whether a gate that was open still holds its pass, has had its outcome, or couldn't be told to
+// close.
+spec fn keeps_gate(earlier: Gate?, later: Lane) -> Bool {
   if earlier is some(gate) {
-    (later is some(kept) and kept.admission.pass == gate.admission.pass)
+    (later.gate is some(kept) and kept.admission.pass == gate.admission.pass)
       or any Lane.settle(_, settled, _) returned _ { settled.pass == gate.admission.pass }
+      or (Lane.cancel called and later.gate is none and later.output_error is not none)
   }
 }

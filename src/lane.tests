@@ -37,7 +37,8 @@ test "a gate that can't be told to close holds its pass until its time is up, an
     if each(false, true) { lane.close_input() }
     wait(7s)
     expect feed(2, "7\n") == ["WAIT 7"]
-    expect lane.wait_for_exit(4s) == 1
+    wait(4s)
+    expect lane.exit_code() == 1
     expect feed(2, rides([7, 8])) == ["OPEN 7", "PASSED 7", "OPEN 8", "PASSED 8"]
   })
 }
