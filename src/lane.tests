@@ -52,3 +52,12 @@ test "a turn doesn't count against a pass whose gate never heard OPEN" {
     expect feed(2, rides([7])) == ["OPEN 7", "PASSED 7"]
   })
 }
+
+test "noise that never ends its line is answered, and not stored up" {
+  at_the_resort(() => {
+    lane = start_lane(1)
+    lane.type_text("?".repeat(100_000))
+    wait(5s)
+    expect signals(lane.stdout()) == ["WAIT"]
+  })
+}
