@@ -48,6 +48,10 @@ pub fn run(settings: Settings, local: Zone) -> Bool {
 
   claim never uses Stdout except [Lane.print]
 
+  // No input can fill the lane's memory.
+  claim never uses Stdin except [io.stdin, io.Reader.read_line]
+  claim before io.Reader.read_line(_, limit) { limit <= 4096 }
+
   // Only the turnstile's word and a cancel end an admission, and nothing else decides on a pass.
   claim never uses memory.admit except [Lane.decide]
   claim never uses Lane.settle except [Lane.confirm, Lane.cancel]
