@@ -2,6 +2,7 @@
 import io
 import tasks
 import zone { Zone }
+import ./inputs { Input }
 import ./memory { Admission, Obstacle, Outcome, Unsettled }
 import ./notices { Notice, Signal }
 import ./pages { Trouble }
@@ -38,8 +39,6 @@ type Lane {
   output_error: io.Error? = none,  // From then on, the gate may hear nothing.
 }
 
-type Input = line(List<u8>) | quiet | ended | broken(io.Error)
-
 // Serves skiers until the input ends. Returns false if the memory failed any of them.
 pub fn run(settings: Settings, local: Zone) -> Bool {
   // However many are postponed at once, the lane doesn't end with an outcome unrecorded.
@@ -48,7 +47,7 @@ pub fn run(settings: Settings, local: Zone) -> Bool {
 
   claim never uses Stdout except [Lane.print]
 
-  // No input can fill the lane's memory.
+  // No line can fill the lane's memory.
   claim never uses Stdin except [io.stdin, io.Reader.read_line]
   claim before io.Reader.read_line(_, limit) { limit <= 4096 }
 
@@ -73,25 +72,25 @@ pub fn run(settings: Settings, local: Zone) -> Bool {
 
 fn Lane.serve(edit self) {
   claim owes_only(@postponed)
-  claim after next_input returned :line(line) { Lane.handle(_, line.trim()) called }
+  claim after Input.next returned :line(line) { Lane.handle(_, line.trim()) called }
 
   // A gate doesn't time out with the turnstile's word unread, unless that's behind a flood.
   claim before Lane.cancel(_, _) {
-    next_input.calls.size >= max_backlog
-      or (last next_input returned input
-        and if input is :line(line) { line.trim() == "cancel".bytes })
+    Input.next.calls.size >= max_backlog
+      or (last Input.next returned event
+        and if event is :line(line) { line.trim() == "cancel".bytes })
   }
 
-  var reader = io.stdin()
+  var input = Input()
   loop {
     @retry_postponed()
     if @has_to_stop() { return }
     if @gate is some(gate) and Clock.monotonic() >= gate.admission.closes {
-      @time_out(edit reader)
+      @time_out(edit input)
       continue
     }
 
-    match next_input(edit reader, @time_to_next_chore()) {
+    match input.next(@time_to_next_chore()) {
       :line(line) => @handle(line.trim())
       :quiet => {}
       :ended => return
@@ -111,29 +110,15 @@ fn Lane.time_to_next_chore(self) -> Duration {
   min(to_retry, gate.admission.closes - Clock.monotonic())
 }
 
-// Returns a line that's waiting even if there's no time to wait. That takes a race, because a time
-// limit that has already run out would end the read before it had looked.
-fn next_input(edit reader: io.Reader, wait: Duration) -> Input {
-  tasks.race(() => read_input(edit reader), () => tasks.sleep(wait)).0
-}
-
-fn read_input(edit reader: io.Reader) -> Input {
-  line = reader.read_line() catch e {
-    return if tasks.is_canceled() { :quiet } else { :broken(e) }
-  }
-
-  :line(line else return :ended)
-}
-
 // Closes a gate whose time is up. A lane that was slow or frozen is behind with its input, and the
 // turnstile's word may be in there, so it catches up first.
-fn Lane.time_out(edit self, edit reader: io.Reader) {
+fn Lane.time_out(edit self, edit input: Input) {
   claim keeps_gate(old @gate, self)
 
   for _ in 0..max_backlog {
     invariant if old @gate is not none { @gate is not none and keeps_gate(old @gate, self) }
 
-    :line(line) = next_input(edit reader, 0s) else break
+    :line(line) = input.next(0s) else break
     @handle(line.trim())
     if @gate is none { return }
   }

@@ -1,6 +1,6 @@
 // Holds a real lane up, or breaks its streams, while its gate is open.
-import server/scenarios { main_host, wait }
-import ./scenes { at_the_resort, feed, rides, send, signals, start_lane }
+import server/scenarios { main_host, run_command, wait }
+import ./scenes { at_the_resort, feed, lane_command, rides, send, signals, start_lane }
 
 with scenarios
 
@@ -59,5 +59,22 @@ test "noise that never ends its line is answered, and not stored up" {
     lane.type_text("?".repeat(100_000))
     wait(5s)
     expect signals(lane.stdout()) == ["WAIT"]
+  })
+}
+
+test "a line of any length gets one answer, and no part of it is taken for a pass" {
+  at_the_resort(() => {
+    size = each(4096, 8192, 100_000) + each(-2..=2)  // This includes the line's ending.
+    ending = each("7\n", "7\r\n")
+    answers = feed(1, "1\n" + "0".repeat(size - ending.size) + ending + "turned\n")
+    expect answers == ["OPEN 1", if size <= 4096 { "WAIT 7" } else { "WAIT" }, "PASSED 1"]
+  })
+}
+
+test "the input may end in the middle of a long line" {
+  at_the_resort(() => {
+    line = each("", "\u{feff}") + "?".repeat(each(4096, 8192) + each(-4..=4))
+    lane = run_command(lane_command(1), input: line)
+    expect signals(lane.stdout) == ["WAIT"] and lane.exit_code == 0
   })
 }
