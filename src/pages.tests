@@ -55,3 +55,15 @@ test "a splitter passes over pages that another has locked, or has filled since 
   expect opened().lock_new_pages() == Halves { zeros: 6, ones: 7 }
   first.unlock(2)
 }
+
+test "a splitter that's overtaken and then freezes holds up none of the other's buckets" {
+  (slow, quick) = (opened(), opened())
+  half = Half { branch: buckets.every_pass, bucket: Bucket.empty() }
+  halves = quick.add_halves(half, half)
+
+  // It saw the file's size before those were added, and gets no further than its second look.
+  Disk.size.answer_next(:ok(2 * page_size))
+  Disk.size.answer_next(:failed(:other))
+  expect slow.lock_new_pages() fails io.Error { .. }
+  opened().lock(halves.on(each(0, 1)), Clock.monotonic())
+}
