@@ -56,11 +56,13 @@ fn Pages.set_lock(self, offset: Int, size: Int, mode: system.Lock) -> Bool {
   }
 }
 
+const bucket_lock_size = page_size
+
 // Fails with `busy` at the deadline. Readers share a page, and a writer has it to itself.
 pub fn Pages.lock(self, page: PageNumber, deadline: MonotonicTime) {
   claim before Pages.set_lock(_, offset, size, kind) {
     offset == layout.head_offset(page)
-      and size == page_size
+      and size == bucket_lock_size
       and (kind == :exclusive) == @can_write
       and kind != :unlock
   }
@@ -69,7 +71,7 @@ pub fn Pages.lock(self, page: PageNumber, deadline: MonotonicTime) {
 
   mode: system.Lock = if @can_write { :exclusive } else { :shared }
   var pause = 200us
-  while not @set_lock(layout.head_offset(page), page_size, mode) {
+  while not @set_lock(layout.head_offset(page), bucket_lock_size, mode) {
     if Clock.monotonic() >= deadline or tasks.sleep(pause) is not :woke { fail Trouble.busy }
     pause = min(pause * 2, 5ms)
   }
@@ -77,12 +79,12 @@ pub fn Pages.lock(self, page: PageNumber, deadline: MonotonicTime) {
 
 // Whether the page has been locked, and hasn't been unlocked since.
 pub spec fn is_locked(page: PageNumber) -> Bool {
-  last Pages.set_lock(_, layout.head_offset(page), page_size, mode) returned true
+  last Pages.set_lock(_, layout.head_offset(page), bucket_lock_size, mode) returned true
     and mode != :unlock
 }
 
 pub fn Pages.unlock(self, page: PageNumber) {
-  _ = @set_lock(layout.head_offset(page), page_size, :unlock)
+  _ = @set_lock(layout.head_offset(page), bucket_lock_size, :unlock)
 }
 
 // Each pass has a byte far beyond the end of the file, which a lane locks while its gate is open.
@@ -275,6 +277,14 @@ pub fn Pages.split(self, page: PageNumber, branch: Branch, bucket: Bucket) {
       side = buckets.side_of(pass, branch.depth)
       half = if side == 0 { on_zero } else { on_one }
       branch.half(side) == half.branch and half.bucket.record_of(pass) == bucket.record_of(pass)
+    }
+  }
+
+  // It takes no lock that's in any bucket's way, and gives up none.
+  claim before Pages.set_lock(_, offset, size, _) {
+    size > 0 and every other: PageNumber {
+      start = layout.head_offset(other)
+      offset + size <= start or offset >= start + bucket_lock_size
     }
   }
 
