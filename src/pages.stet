@@ -56,7 +56,8 @@ fn Pages.set_lock(self, offset: Int, size: Int, mode: system.Lock) -> Bool {
   }
 }
 
-const bucket_lock_size = page_size
+// A page's last byte is left for splitters to reserve it by.
+const bucket_lock_size = page_size - 1
 
 // Fails with `busy` at the deadline. Readers share a page, and a writer has it to itself.
 pub fn Pages.lock(self, page: PageNumber, deadline: MonotonicTime) {
@@ -215,7 +216,18 @@ pub fn Pages.visit(self, page: PageNumber, branch: Branch, deadline: MonotonicTi
   :replaced(halves)
 }
 
-// Locks two pages past the end of the file, passing over any that another splitter has, so that
+// A slow splitter may reserve a page that has since become a bucket, which mustn't hold that up.
+fn reservation_offset(page: PageNumber) -> Int { layout.head_offset(page) + bucket_lock_size }
+
+fn Pages.reserve(self, page: PageNumber) -> Bool {
+  @set_lock(reservation_offset(page), 1, :exclusive)
+}
+
+fn Pages.release(self, halves: Halves) {
+  for page in [halves.zeros, halves.ones] { _ = @set_lock(reservation_offset(page), 1, :unlock) }
+}
+
+// Reserves two pages past the end of the file, passing over any that another splitter has, so that
 // splitters never wait for each other. The pages of a split that failed aren't used again, because
 // on some file systems a new block whose sync has failed stays lost, whatever is written to it.
 fn Pages.lock_new_pages(self) -> Halves {
@@ -223,22 +235,22 @@ fn Pages.lock_new_pages(self) -> Halves {
 
   // They were still past the end once they were locked, so nothing is written over.
   claim if succeeds {
-    offset = layout.head_offset(result.zeros)
-    last Pages.set_lock(_, offset, 2 * page_size, :exclusive) returned true
+    last Pages.set_lock(_, reservation_offset(result.zeros), 1, :exclusive) returned true
+      and last Pages.set_lock(_, reservation_offset(result.ones), 1, :exclusive) returned true
       and last io.File.size returned size
-      and size <= offset
+      and size <= layout.head_offset(result.zeros)
   }
 
   var first = @file.size().ceil_div(page_size)
   loop {
     zeros = PageNumber.of(first) else fail @file.error(:too_large)
     ones = PageNumber.of(first + 1) else fail @file.error(:too_large)
-    offset = layout.head_offset(zeros)
-    if @set_lock(offset, 2 * page_size, :exclusive) {
-      if @file.size() <= offset { return Halves { zeros, ones } }
-      _ = @set_lock(offset, 2 * page_size, :unlock)
+    halves = Halves { zeros, ones }
+    if @reserve(zeros) and @reserve(ones) and @file.size() <= layout.head_offset(zeros) {
+      return halves
     }
 
+    @release(halves)
     first += 2
   }
 }
@@ -263,8 +275,7 @@ fn Pages.add_halves(self, zeros: Half, ones: Half) -> Halves {
   encoded = layout.encode_bucket(halves.zeros, zeros.branch, zeros.bucket)
     + layout.encode_bucket(halves.ones, ones.branch, ones.bucket)
   @save(layout.head_offset(halves.zeros), encoded)
-  @unlock(halves.zeros)
-  @unlock(halves.ones)
+  @release(halves)
   halves
 }
 

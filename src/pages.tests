@@ -53,7 +53,7 @@ test "a splitter passes over pages that another has locked, or has filled since 
 
   Disk.size.answer_next(:ok(4 * page_size))
   expect opened().lock_new_pages() == Halves { zeros: 6, ones: 7 }
-  first.unlock(2)
+  first.release(Halves { zeros: 2, ones: 3 })
 }
 
 test "a splitter that's overtaken and then freezes holds up none of the other's buckets" {
