@@ -137,8 +137,9 @@ fn Lane.handle(edit self, line: [u8]) {
 
   claim keeps_gate(old @gate, self)
 
-  // A passage is only recorded on the turnstile's word.
+  // A passage is only recorded on the turnstile's word, and no stray line cancels an admission.
   claim (Lane.confirm called) == (line == "turned".bytes)
+  claim if Lane.cancel called { line == "cancel".bytes }
 
   if line.is_empty() { return }
   if line == "turned".bytes { return @confirm() }

@@ -94,6 +94,9 @@ spec fn is_slot_found(page: PageNumber, slot: Slot) -> Bool {
     and slot == found
 }
 
+// Whether a slot has been chosen, and its record is still to be saved.
+spec fn is_changing_record() -> Bool { lock_slot returned _ and not Pages.save_record returned _ }
+
 // Decides and records under one lock, so a second lane sees what the first has decided. Fails with
 // `busy` if the pass's bucket is still locked at the deadline.
 pub fn admit(
@@ -104,7 +107,10 @@ pub fn admit(
   deadline: MonotonicTime,
 ) -> Decision {
   // The pass's bucket is locked just once, for writing, and before its gate is looked at.
-  claim before Pages.open(opened, can_write) { opened == path and can_write }
+  claim before Pages.open(opened, can_write) {
+    opened == path and can_write and Pages.open never called
+  }
+
   claim never uses Pages.lock except [lock_slot]
   claim before lock_slot(_, sought, _) { sought == pass and lock_slot never called }
   claim before Pages.is_gate_open(_, _) { lock_slot returned _ }
@@ -150,6 +156,7 @@ pub fn admit(
 
   // The bucket stays locked from the decision until the record is saved.
   claim before Pages.unlock(_, _) { Record.refusal never called or Pages.save_record returned _ }
+  claim before Disk.lock(_, _, _, mode) { mode != :unlock or not is_changing_record() }
 
   file = Pages.open(path, can_write: true)
   (place, slot) = lock_slot(file, pass, deadline)
@@ -175,9 +182,13 @@ pub fn Admission.settle(take self, outcome: Outcome, deadline: MonotonicTime) ->
   claim if result is none { Pages.save_record returned _ }
   claim if result is some(unsettled) { unsettled.admission.pass == @pass }
 
-  claim before Pages.open(opened, can_write) { opened == @path and can_write }
+  claim before Pages.open(opened, can_write) {
+    opened == @path and can_write and Pages.open never called
+  }
+
   claim never uses Pages.lock except [lock_slot]
   claim before lock_slot(_, sought, _) { sought == @pass }
+  claim before Disk.lock(_, _, _, mode) { mode != :unlock or not is_changing_record() }
 
   // A turn saves its passage. A cancel takes the admission away, and leaves the passage as it was.
   claim before Pages.save_record(_, page, slot, saved) {

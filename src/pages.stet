@@ -29,6 +29,8 @@ pub type Pages { file: io.File, can_write: Bool }
 
 // Makes the file unless it's there. Any number of lanes may do this at once.
 pub fn create(path: Path) {
+  claim if succeeds { io.sync_parent(path) returned _ }
+
   if not io.exists(path) {
     io.save_new(path, layout.new_file()) catch io.Error { reason: :exists, .. } {}
   }
