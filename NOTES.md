@@ -6,6 +6,21 @@
   lane that dies between a turn and its record can cost the resort that ride.
 - **How recent is "recent"?** A pass's place in the file may be given to another pass a day after
   its last ride could have ended. Until then it's always kept.
+- **Should SIGTERM or Ctrl-C stop a lane cleanly?** They end it as a kill does, with no `CLOSE`, and a
+  postponed turn is lost. To stop one cleanly, close its input. They could do the same, but a locked
+  bucket or a failing disk would then hold up the stop.
+- **Can the clock be stepped during the day?** Passages are timed by the wall clock, and refuse their
+  pass while it's within one lap of them. Set forward, it ends laps early. Set back an hour, it lets
+  a pass be handed back, and 50 minutes later accuses a skier with a 10-minute lap who hasn't ridden
+  since. So rules 2 and 3 take a steady clock. The time since boot would mend that, with a new format.
+- **Can the turnstile say which pass it turned for?** `turned` counts against whichever pass the gate
+  is open for when it's read. One that crosses a `CLOSE` counts against nobody, or against the next
+  pass if that has been admitted. A line such as `turned 4711` would settle it.
+- **Does a gate's time run from the decision, or from `OPEN`?** From the decision, so a slow disk
+  shortens it, even to nothing. Timing it from `OPEN` would let a dead lane's gate outlast its record.
+- **Must the lanes survive their file being swapped?** A new file forgets the open gates, so one of
+  those passes can open a second. An older copy of the file, or of a page, isn't noticed either.
+  Noticing would take something that's kept outside the file.
 
 ## Rules that must always hold
 1. The same pass shown at two lanes together opens only one.
@@ -23,7 +38,10 @@
   `turned`. A pass is good again at the very end of the lap.
 - A refusal isn't recorded, so trying again doesn't lengthen the wait.
 - A lane has one turnstile. While its gate is open every pass gets `WAIT`, and the gate's time isn't
-  extended. A `turned` that comes after `CLOSE` counts against nobody.
+  extended. But a lane that's behind first answers the lines that are waiting, up to 100,000.
+- A line of over 4,096 bytes, with its ending, is never a pass number, and gets one `WAIT`.
+- If its input fails, a lane closes its gate and exits with 1. If its output fails, it still waits for
+  an open gate's turn, and then exits with 1. With no turn, that pass is held until the gate's time is up.
 - A frozen lane's open gate holds its pass until that lane wakes or is killed.
 - If a bucket stays locked when a turn or a cancel has to be recorded, the lane serves other skiers
   and keeps trying, and the pass stays held. At the end of its input it waits for as long as that takes.
@@ -31,13 +49,9 @@
   keeps trying, even after its input has ended. It prints `PASSED` once the turn is saved, or a second
   `FAULT` if the lap ends first. A cancel or an admission that meets a fault isn't tried again, so
   its pass may get `WAIT` until the gate's time is up.
-- A signal such as SIGTERM ends a lane as a kill does. To stop one cleanly, close its input.
-- Passages are timed by the wall clock. If it's set back, a passage refuses its pass only while the
-  clock is within one lap of it. If it's set forward, laps end early.
 - A damaged bucket opens no gate, and isn't repaired. To start afresh, stop the lanes and remove the
   file. If it's removed while they run, they print `FAULT` until a lane's start makes a new one.
 - If the file is cut short, the buckets that were lost count as damaged from then on, however it grows.
-  Putting back an older copy of the file, or of a page, isn't noticed.
 - A file from before buckets had labels still works, but stop the older lanes before starting new
   ones, since they take a labeled bucket for a damaged one.
 - The file never shrinks. A split that's cut short leaves two pages unused.

@@ -55,7 +55,7 @@ Each bucket is labeled with the passes that it's for, so a page can't stand in f
 | passes, buckets | The rules, and a bucket's records, with no I/O |
 | layout, pages | The file's format, and its locks, writes and splits |
 | memory, audit | Admitting, confirming and canceling, and `check` |
-| lane, notices, main | A lane's loop, its words, and the command line |
+| lane, inputs, notices, main | A lane's loop, its reading, its words, and the command line |
 
 On a four-core virtual machine, eight lanes let 500,000 skiers through in about a minute, which made
 a file of 190 MB. A lane needs under 3 MB of memory.
@@ -76,13 +76,15 @@ a file of 190 MB. A lane needs under 3 MB of memory.
 - A turn saves its passage, with the lane's lap. A cancel saves the record with no admission and the
   passage that it had. Each is written to the slot that was chosen for it, before the page is unlocked.
 - A split writes past the end of the file, puts each half in the page that its passes will be looked
-  for in, and syncs both before it points to them.
+  for in, and syncs both before it points to them. It takes no other bucket's lock.
 - The bytes that are written for a record or a new bucket decode as that record or bucket.
 - A lane prints `OPEN` only for an admission, `STOP` only for a passage that's too recent, and `PASSED`
-  or `FREE` only once that turn or cancel has been synced, each for that same pass. It prints `CLOSE`
-  before it records a cancel. Each line that it reads as a pass number gets exactly one answer.
-- A lane that ends by itself has saved every turn and cancel, however many it had to postpone. The
-  exceptions come after a fault: a cancel, and a turn whose lap is over.
+  or `FREE` only once that turn or cancel has been synced, each for that same pass. Each line that it
+  reads as a pass number gets exactly one answer.
+- Once a gate has been told to open, no cancel is recorded until its `CLOSE` has really been written.
+- A lane that ends by itself has saved every turn that it read at an open gate, and every cancel,
+  however many it had to postpone. The exceptions are a cancel after a fault or a failed print, and
+  a turn whose lap ended during a fault.
 
 Each of these is about the calls that one lane makes, and stops at the kernel. None says that a call
 succeeds or that a wait ends, so a lane that answered `FAULT` to every pass would keep them all. And
@@ -95,11 +97,13 @@ succeeds or that a wait ends, so a lane that answered `FAULT` to every pass woul
 - That skiers get through, and that a lookup finds their passages after a kill, a power cut or a
   disk error.
 - That damage is noticed, and that a damaged or shortened file lets no old passage through as it grows.
+- That a late lane finds a turn that's waiting. It's proved to read until it's told of no more lines
+  before a gate times out, but only for its first 100,000 reads.
 - Reading the command line and the pass numbers, the timeouts, the wording, `show` and `check`.
 
 The tests run the real lanes on a simulated machine, with faults at each file operation. They also
 compare them with a plain model, over days of hundreds of steps that have different laps, kills, locked
-buckets, reused slots and a clock that's set back. The scripts in test/ race, freeze and kill real
+buckets, reused slots and a clock that's set back. The scripts in test/ race, freeze, flood and kill real
 processes. Disk errors are only simulated.
 
 Checksums are checked on every read, and that a record fits its cell on every write.
