@@ -121,7 +121,8 @@ test "whatever the disk does, a lane that lives doesn't lose a turn" {
     _ = run_lane(9, "")
     lane = simulate(except: [:crash, :power_loss], () => let_ride(1, 7))
     printed = printed_by(lane)
-    is_turn_unread = printed.has("CLOSE 7") and lane.stderr() == input_failure
+    is_turn_unread =
+      lane.stderr() == input_failure and (printed.has("CLOSE 7") or printed == ["OPEN 7"])
     power_loss()
     if printed.has("OPEN 7") and not is_turn_unread { expect_refused([7]) }
   })
@@ -135,5 +136,15 @@ test "a lane that can no longer hear its turnstile closes its gate, and says why
     lane = simulate(replay: faults, () => let_ride(1, 7))
     expect printed_by(lane) == ["OPEN 7", "CLOSE 7", "FREE 7"]
     expect lane.exit_code() == 1 and lane.stderr() == input_failure
+  })
+}
+
+test "a lane that can't tell its gate either leaves the pass held" {
+  at_the_resort(() => {
+    faults = "short_reads(stdin, 1), error(Stdin.read_into, 3, failed(other)), error(Stdout.write_unbuffered, 2, failed(other))"
+    lane = simulate(replay: faults, () => let_ride(1, 7))
+    expect printed_by(lane) == ["OPEN 7"]
+    expect lane.exit_code() == 1 and lane.stderr() == input_failure
+    expect run_lane(2, "7\n") == ["WAIT 7"]
   })
 }

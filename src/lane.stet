@@ -66,7 +66,7 @@ pub fn run(settings: Settings, local: Zone) -> Bool {
   lane.serve() catch e { input_error = e }
   lane.cancel("the lane is shutting down")
   lane.finish_postponed()
-  if (lane.output_error else input_error) is some(e) { fail e }
+  if (input_error else lane.output_error) is some(e) { fail e }
   not lane.had_fault
 }
 
