@@ -12,16 +12,17 @@ type Skier = Int where 0 <= it < 3
 // The first two always share a bucket, and the third leaves it at the first split.
 const skiers = [0, 1 << 40, 1]
 
-// The model counts hours. Its clock moves by even numbers of them and everything lasts an odd
-// number, so the seconds that the steps take never matter.
+// The model counts hours. Its clock moves by even numbers of them and a lap lasts an odd number, so
+// the seconds that the steps take only break ties. A gate's time and a late turn's fit in one move.
 const laps = [3, 5, 7]
-const gate_time = 1
+const gate_time = "30m"
 const crowd_lap = 9
 const retention = 24
 
 type Step =
   | show(LaneIndex, Skier)
   | turn(LaneIndex)
+  | named_turn(LaneIndex, Skier)
   | cancel(LaneIndex)
   | kill(LaneIndex)
   | freeze(Skier)  // Some lane freezes with this skier's bucket locked.
@@ -34,15 +35,24 @@ type Step =
 
 type Steps = List<Step> where it.size <= 40
 
-data Ride { hour: Int, lap: Int }
-data Outcome { pass: Int, ride: Ride? }
-data ModelLane { gate: Int? = none, owed: List<Outcome> = [], printed: List<Text> = [] }
+data Ride { hour: Int, lap: Int, order: Int }
+data Outcome { pass: Int, ride: Ride?, is_late: Bool = false }
+
+data ModelLane {
+  gate: Int? = none,
+  may_turn_late: Int? = none,
+  owed: List<Outcome> = [],
+  printed: List<Text> = [],
+}
+
+fn Ride.end(self) -> (Int, Int) { (@hour + @lap, @order) }
 
 type Model {
   hour: Int = 0,
   latest_hour: Int = 0,
   lanes: List<ModelLane> = List.filled(3, ModelLane {}),
   rides: Map<Int, Ride> = Map(),
+  ride_count: Int = 0,
   admitted_at: Map<Int, Int> = Map(),  // These passes have neither gone through nor been canceled.
   has_split: Bool = false,
   is_frozen: [Bool; 2] = [false, false],  // by side
@@ -59,24 +69,56 @@ fn Model.is_riding(self, pass: Int) -> Bool {
 fn Model.answer(self, lane: Int, pass: Int) -> Text {
   if @lanes[lane].gate is not none or @is_frozen[@side_of(pass)] { return "WAIT" }
   if @is_riding(pass) { return "STOP" }
-  is_held = @lanes.any(other => other.gate == pass or other.owed.any(owed => owed.pass == pass))
-  may_be_open = @admitted_at.get(pass) is some(hour) and (@hour - hour).abs() < gate_time
+  is_held = @lanes.any(
+    other => other.gate == pass or other.owed.any(owed => owed.pass == pass and not owed.is_late)
+  )
+  may_be_open = @admitted_at.get(pass) == @hour
   if is_held or may_be_open { "WAIT" } else { "OPEN" }
 }
 
 fn Model.show(edit self, lane: Int, pass: Int) {
   answer = @answer(lane, pass)
   @lanes[lane].printed.push("{answer} {pass}")
-  if answer == "OPEN" { (@lanes[lane].gate, @admitted_at[pass]) = (pass, @hour) }
+  if answer != "OPEN" { return }
+  (@lanes[lane].gate, @admitted_at[pass]) = (pass, @hour)
+  if @lanes[lane].may_turn_late == pass { @lanes[lane].may_turn_late = none }
+}
+
+fn Model.start_ride(edit self, lap: Int) -> Ride {
+  @ride_count += 1
+  Ride { hour: @hour, lap, order: @ride_count }
+}
+
+fn Model.named_turn(edit self, lane: Int, pass: Int) {
+  if @lanes[lane].gate == pass { return @end_admission(lane, has_turned: true) }
+  if @lanes[lane].may_turn_late != pass { return @lanes[lane].printed.push("NOTE {pass}") }
+  @lanes[lane].may_turn_late = none
+  ride = @start_ride(laps[lane])
+  @owe(lane, Outcome { pass, ride, is_late: true })
 }
 
 fn Model.end_admission(edit self, lane: Int, has_turned: Bool) {
   pass = @lanes[lane].gate.take() else return @lanes[lane].printed.push("NOTE")
-  if not has_turned { @lanes[lane].printed.push("CLOSE {pass}") }
-  if @is_frozen[@side_of(pass)] { @lanes[lane].printed.push("NOTE {pass}") }
-  ride = if has_turned { Ride { hour: @hour, lap: laps[lane] } } else { none }
-  @lanes[lane].owed.push(Outcome { pass, ride })
+  if not has_turned {
+    @lanes[lane].printed.push("CLOSE {pass}")
+    @lanes[lane].may_turn_late = pass
+  }
+
+  ride = if has_turned { @start_ride(laps[lane]) } else { none }
+  @owe(lane, Outcome { pass, ride })
+}
+
+fn Model.owe(edit self, lane: Int, outcome: Outcome) {
+  if @is_frozen[@side_of(outcome.pass)] { @lanes[lane].printed.push("NOTE {outcome.pass}") }
+  @lanes[lane].owed.push(outcome)
   @record_what_is_owed()
+}
+
+// The lap that ends later counts, unless the clock has been set back to before it holds the pass.
+fn Model.record_ride(edit self, pass: Int, ride: Ride) {
+  is_outlasted =
+    @rides.get(pass) is some(known) and known.end() > ride.end() and @hour > known.hour - known.lap
+  if not is_outlasted { @rides[pass] = ride }
 }
 
 fn Model.record_what_is_owed(edit self) {
@@ -87,8 +129,8 @@ fn Model.record_what_is_owed(edit self) {
         continue
       }
 
-      _ = @admitted_at.swap_remove(owed.pass)
-      if owed.ride is some(ride) { @rides[owed.pass] = ride }
+      if not owed.is_late { _ = @admitted_at.swap_remove(owed.pass) }
+      if owed.ride is some(ride) { @record_ride(owed.pass, ride) }
       @lanes[lane].printed.push("{if owed.ride is none { "FREE" } else { "PASSED" }} {owed.pass}")
     }
   }
@@ -103,7 +145,7 @@ fn Model.pass_time(edit self, hours: Int) {
 }
 
 fn command(number: Int, lap: Int) -> Text {
-  "lane memory --number {number} --ride {lap - 1}h --descent 1h --turnstile {gate_time}h"
+  "lane memory --number {number} --ride {lap - 1}h --descent 1h --turnstile {gate_time}"
 }
 
 fn feed(input: Str) -> List<Text> {
@@ -139,6 +181,10 @@ fn Resort.take_step(edit self, step: Step) {
       @lanes[lane].type_text(if step is :turn(_) { "turned\n" } else { "cancel\n" })
       @model.end_admission(lane, has_turned: step is :turn(_))
     }
+    :named_turn(lane, skier) => {
+      @lanes[lane].type_text("turned {skiers[skier]}\n")
+      @model.named_turn(lane, skiers[skier])
+    }
     :kill(lane) => {
       @lanes[lane].signal(:kill)
       @lanes[lane] = start_command(command(1 + lane, laps[lane]))
@@ -170,7 +216,15 @@ fn Resort.take_step(edit self, step: Step) {
   for index, lane in @lanes {
     expected = @model.lanes[index].printed
     _ = becomes_true(5s, () => lane.stdout().lines().size >= expected.size)
-    expect signals(lane.stdout()) == expected
+    printed = signals(lane.stdout())
+    if step is :thaw(_) {
+      // A lane can owe one bucket a late turn and an outcome, and the thaw may come between its
+      // tries.
+      expect printed.sorted() == expected.sorted()
+      @model.lanes[index].printed = printed
+    } else {
+      expect printed == expected
+    }
   }
 }
 
@@ -180,9 +234,8 @@ fn Resort.let_crowd_in(edit self) {
     .filled_by(32, index => @next_stranger + index)
     .filter(pass => not @model.is_frozen[@model.side_of(pass)])
   expect feed(rides(crowd)).count(line => line.starts_with("PASSED")) == crowd.size
-  for pass in crowd {
-    @model.rides[pass] = Ride { hour: @model.hour, lap: crowd_lap }
-  }
+  ride = @model.start_ride(crowd_lap)
+  for pass in crowd { @model.rides[pass] = ride }
 
   if crowd.size == 32 { @model.has_split = true }
   @next_stranger += 32
@@ -212,6 +265,23 @@ test "the lanes agree with a plain model" (steps: Steps) with scenarios {
   at_the_resort(() => { _ = play(steps) })
 }
 
+// A skier goes through as the gate closes, and a few things happen before the turnstile says so.
+fn crossed_turn(edit rng: random.Rng, lane: LaneIndex, skier: Skier) -> List<Step> {
+  other: LaneIndex = rng.below(3)
+  meanwhile: List<Step> = [
+    :show(lane, rng.below(3)),
+    :show(other, skier),
+    :freeze(skier),
+    :turn(other),
+  ]
+  var steps: List<Step> = [:thaw(skier), :show(lane, skier), :cancel(lane)]
+  for step in meanwhile {
+    if rng.below(2) == 0 { steps.push(step) }
+  }
+
+  steps + [:named_turn(lane, skier)]
+}
+
 // Generated lists are short, and few of their steps find a gate open. These are mostly skiers.
 fn long_day(seed: u64) -> List<Step> {
   var rng = random.new(seed), lane = LaneIndex(0), steps = List<Step>()
@@ -226,9 +296,11 @@ fn long_day(seed: u64) -> List<Step> {
       }
     }
 
+    if rng.below(12) == 0 { steps.append(crossed_turn(edit rng, lane, skier)) }
     steps.push(match rng.below(100) {
       0..=34 => :show(lane, skier)
-      35..=52 => :turn(lane)
+      35..=44 => :turn(lane)
+      45..=52 => :named_turn(lane, skier)
       53..=57 => :cancel(lane)
       58..=61 => :kill(lane)
       62..=68 => :freeze(skier)
