@@ -13,9 +13,6 @@
   pass while it's within one lap of them. Set forward, it ends laps early. Set back an hour, it lets
   a pass be handed back, and 50 minutes later accuses a skier with a 10-minute lap who hasn't ridden
   since. So rules 2 and 3 take a steady clock. The time since boot would mend that, with a new format.
-- **Can the turnstile say which pass it turned for?** `turned` counts against whichever pass the gate
-  is open for when it's read. One that crosses a `CLOSE` counts against nobody, or against the next
-  pass if that has been admitted. A line such as `turned 4711` would settle it.
 - **Does a gate's time run from the decision, or from `OPEN`?** From the decision, so a slow disk
   shortens it, even to nothing. Timing it from `OPEN` would let a dead lane's gate outlast its record.
 - **Must the lanes survive their file being swapped?** A new file forgets the open gates, so one of
@@ -24,18 +21,25 @@
 
 ## Rules that must always hold
 1. The same pass shown at two lanes together opens only one.
-2. A pass that went through a turnstile opens no gate until its ride and descent could be over.
+2. A pass that went through a turnstile opens no gate until its ride and descent could be over. But a
+   pass that was freed is good until its late turn is saved.
 3. A skier who could have made the ride and descent is never accused of handing a pass back.
 4. An admission that's canceled because the turnstile never moved doesn't count against the skier.
 5. A bucket split never hides a recorded passage, even if the splitter dies or the power fails.
 6. A lane that's slow, frozen or dead holds up only the passes in the bucket that it has locked.
 7. Every pass that's shown gets a decision, with a reason that an attendant can read.
+8. A turn that names one pass never counts against another.
+9. Once a lane prints `PASSED`, late or not, that pass is admitted nowhere until its lap is over.
 
 ## Other rules
 - A pass number is a whole number below 10^18, and leading zeros don't make it another pass. Any
   such number is a valid pass. Lanes are numbered from 1 to 9999, and the number is only a label.
-- The lap that counts is that of the lane that the skier last went through, from when it read
-  `turned`. A pass is good again at the very end of the lap.
+- A passage has the lap of its own lane, from when that read `turned`. Of two passages, the one whose
+  lap ends later counts, whichever is saved first. A pass is good again at the very end of the lap.
+- Only spaces, one or more, come between `turned` and its pass. Any other form gets `WAIT`, as noise does.
+- A late turn leaves alone any gate that's open, here or at another lane, and a cancel there doesn't
+  erase it. That cancel still gets `FREE`, as does the pass's own if it was postponed.
+- A late turn is timed by when it's read, so a lane that's held up after a `CLOSE` can miss one.
 - A refusal isn't recorded, so trying again doesn't lengthen the wait.
 - A lane has one turnstile. While its gate is open every pass gets `WAIT`, and the gate's time isn't
   extended. But a lane that's behind first answers the lines that are waiting, up to 100,000.
@@ -49,6 +53,7 @@
   keeps trying, even after its input has ended. It prints `PASSED` once the turn is saved, or a second
   `FAULT` if the lap ends first. A cancel or an admission that meets a fault isn't tried again, so
   its pass may get `WAIT` until the gate's time is up.
+- A late turn is retried like any turn, but doesn't hold its pass in the meantime.
 - A damaged bucket opens no gate, and isn't repaired. To start afresh, stop the lanes and remove the
   file. If it's removed while they run, they print `FAULT` until a lane's start makes a new one.
 - If the file is cut short, the buckets that were lost count as damaged from then on, however it grows.

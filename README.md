@@ -11,7 +11,7 @@ while the others keep working. There's no server.
 
 Start each lane on the same file, which has to be on a local disk. The first to start makes it.
 
-    printf '4711\nturned\n' | tmp/main lane tmp/memory --number 1 --ride 6m --descent 4m
+    printf '4711\nturned 4711\n' | tmp/main lane tmp/memory --number 1 --ride 6m --descent 4m
     echo 4711 | tmp/main lane tmp/memory --number 2 --ride 6m --descent 4m
 
 ```text
@@ -20,18 +20,26 @@ Start each lane on the same file, which has to be on a local disk. The first to 
 09:00:40 lane 2 STOP 4711: went through lane 1, 40s ago, but the ride and descent take 10m. Handed back? Good again at 09:10:01
 ```
 
-A lane reads one line for each event: a pass number, `turned` when the turnstile confirms, or
+A lane reads one line for each event: a pass number, `turned 4711` when the turnstile confirms, or
 `cancel`. It cancels by itself after `--turnstile` (10s), and when its input ends. It prints:
 
 | Signal | Meaning |
 |-|-|
 | `OPEN` | The skier is provisionally admitted. |
 | `PASSED` | The turnstile turned, and the passage is on the disk. |
-| `CLOSE`, then `FREE` | The gate closes unused, and then the pass is good at any lane. |
+| `CLOSE`, then `FREE` | The gate closes unused, and then that admission holds the pass no longer. |
 | `STOP` | The pass went through too recently to have come back down. |
 | `WAIT` | Try again: a gate is open, the number was unreadable, or the bucket stayed locked for `--lock-wait` (2s). |
-| `FAULT` | The disk failed or the bucket is damaged. The lane goes on with the next skier. After a turn, it also holds the pass and keeps trying, so `PASSED` may follow. |
+| `FAULT` | The disk failed or the bucket is damaged. The lane goes on with the next skier. After a turn it keeps trying, so `PASSED` may follow, and it holds the pass unless the turn was late. |
 | `NOTE` | Something happened that needed no decision. |
+
+A skier can go through just as the gate closes, so have the turnstile name its pass. A bare `turned`
+counts against whichever pass the gate is open for, so it can be charged to the wrong skier.
+
+A named turn may be late. It counts, once, if it names the pass of this lane's latest `CLOSE`, is read
+within the `--turnstile` time after that `CLOSE`, and the lane hasn't opened for that pass since. A
+freed pass is good until its late turn is saved, so it can open a gate in between. Any other turn that
+names a pass whose gate isn't open here gets a `NOTE`, and changes nothing.
 
 Two more commands only read the file, and can run while the lanes work.
 

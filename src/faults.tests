@@ -2,8 +2,8 @@
 // operations.
 import sim
 import tasks
-import server/scenarios { HostProcess, power_loss, run_command, start_command }
-import ./scenes { at_the_resort, rides, signals }
+import server/scenarios { HostProcess, power_loss, run_command, start_command, wait }
+import ./scenes { at_the_resort, rides, send, signals }
 
 with scenarios
 
@@ -19,11 +19,15 @@ fn run_lane(number: Int, input: Str) -> List<Text> {
 
 // A lane that owes a turn doesn't end while the disk is full, which lasts as long as `simulate`.
 // So this stops waiting for it, and `printed_by` goes on once the faults are over.
-fn let_ride(number: Int, pass: Int) -> HostProcess {
-  lane = start_command(patient_lane(number))
-  lane.type_text(rides([pass]))
+fn end_input(lane: HostProcess, input: Str) {
+  lane.type_text(input)
   lane.close_input()
   _ = lane.wait_for_exit(30s)
+}
+
+fn let_ride(number: Int, pass: Int) -> HostProcess {
+  lane = start_command(patient_lane(number))
+  end_input(lane, rides([pass]))
   lane
 }
 
@@ -125,6 +129,34 @@ test "whatever the disk does, a lane that lives doesn't lose a turn" {
       lane.stderr() == input_failure and (printed.has("CLOSE 7") or printed == ["OPEN 7"])
     power_loss()
     if printed.has("OPEN 7") and not is_turn_unread { expect_refused([7]) }
+  })
+}
+
+test "whatever fails, a late turn that got PASSED is on the disk" {
+  at_the_resort(() => {
+    lane = start_command(patient_lane(1))
+    expect send(lane, "7\ncancel", 3) == ["OPEN 7", "CLOSE 7", "FREE 7"]
+    simulate(except: [:power_loss], () => end_input(lane, "turned 7\n"))
+    printed = printed_by(lane)
+    power_loss()
+    if printed.has("PASSED 7") { expect_refused([7]) }
+  })
+}
+
+test "a late turn counts, however it overlaps the end of that pass's admission at another lane" {
+  at_the_resort(() => {
+    first = start_command(patient_lane(1))
+    second = start_command(patient_lane(2).replace("--ride 900000h", "--ride 1h"))
+    expect send(first, "7\ncancel", 3) == ["OPEN 7", "CLOSE 7", "FREE 7"]
+    expect send(second, "7") == ["OPEN 7"]
+    (ending, answer) = each(("cancel\n", "FREE 7"), ("turned 7\n", "PASSED 7"))
+    _ = simulate(
+      only: [],
+      () => tasks.all(() => end_input(first, "turned 7\n"), () => end_input(second, ending)),
+    )
+    expect printed_by(first).last() == "PASSED 7" and printed_by(second).last() == answer
+    wait(3h, jumps: 4)
+    expect_refused([7])
   })
 }
 

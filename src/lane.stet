@@ -21,9 +21,14 @@ const max_backlog = 100_000
 
 type Gate { admission: Admission, was_told_to_open: Bool }
 
-// An outcome that isn't on the disk yet. Its admission goes on holding the pass, while the lane
-// serves other skiers.
-type Owed { admission: Admission, outcome: Outcome, told: Told = :nothing }
+// A gate that has closed, and whose turnstile may yet say that it turned.
+type Closed { pass: Pass, turn_deadline: MonotonicTime }
+
+// An outcome that isn't on the disk yet. An admission goes on holding its pass, while the lane
+// serves other skiers. A late turn holds nothing.
+type Debt = at_gate(Admission, Outcome) | late_turn(Pass, passage: Hold)
+
+type Owed { debt: Debt, told: Told = :nothing }
 
 // What the attendant knows about a delay.
 type Told = nothing | of_lock | of_fault
@@ -34,6 +39,7 @@ type Lane {
   settings: Settings,
   local: Zone,
   gate: Gate? = none,
+  last_closed: Closed? = none,
   postponed: List<Owed> = [],
   had_fault: Bool = false,
   output_error: io.Error? = none,  // From then on, the gate may hear nothing.
@@ -53,8 +59,10 @@ pub fn run(settings: Settings, local: Zone) -> Bool {
 
   // Only the turnstile's word and a cancel end an admission, and nothing else decides on a pass.
   claim never uses memory.admit except [Lane.decide]
-  claim never uses Lane.settle except [Lane.confirm, Lane.cancel]
+  claim never uses Lane.settle except [Lane.confirm, Lane.confirm_late, Lane.cancel]
+  claim never uses Lane.confirm_late except [Lane.confirm_named]
   claim never uses Admission.settle except [Lane.settle, Lane.retry_postponed]
+  claim never uses memory.save_late_turn except [Lane.settle, Lane.retry_postponed]
 
   pages.create(settings.memory)
 
@@ -138,11 +146,20 @@ fn Lane.handle(edit self, line: [u8]) {
   claim keeps_gate(old @gate, self)
 
   // A passage is only recorded on the turnstile's word, and no stray line cancels an admission.
-  claim (Lane.confirm called) == (line == "turned".bytes)
+  claim (Lane.confirm called)
+    == (line == "turned".bytes
+      or (old @gate is some(gate) and passes.parse_turn(line) == gate.admission.pass))
+  claim (Lane.confirm_named called) == (passes.parse_turn(line) is not none)
   claim if Lane.cancel called { line == "cancel".bytes }
+
+  // A turn that names one pass never counts against another.
+  claim before Lane.settle(_, debt) {
+    if passes.parse_turn(line) is some(named) { debt.pass() == named }
+  }
 
   if line.is_empty() { return }
   if line == "turned".bytes { return @confirm() }
+  if passes.parse_turn(line) is some(named) { return @confirm_named(named) }
   if line == "cancel".bytes {
     if @gate is none { return @say(:note, none, "nothing to cancel") }
     return @cancel("canceled before the turnstile moved")
@@ -175,6 +192,11 @@ fn Lane.decide(edit self, pass: Pass) {
     @gate is some(gate) and gate.admission.pass == pass
   }
 
+  // Once the lane has opened for a pass again, its earlier gate can't have a late turn.
+  claim if memory.admit returned :admitted(_) and @last_closed is some(closed) {
+    closed.pass != pass
+  }
+
   claim before Lane.print(_, notice) {
     (notice.signal == :open) == (memory.admit returned :admitted(_))
   }
@@ -193,6 +215,7 @@ fn Lane.decide(edit self, pass: Pass) {
     :admitted(admission) => {
       @print(notices.admitted(pass, admission.last_passage, Clock.now()))
       @gate = Gate { admission, was_told_to_open: @output_error is none }
+      if @last_closed?.pass == pass { @last_closed = none }
     }
     :refused(refusal, now) => @print(notices.refused(pass, refusal, now, @local))
   }
@@ -201,8 +224,9 @@ fn Lane.decide(edit self, pass: Pass) {
 fn Lane.confirm(edit self) {
   // The open gate's pass is owed a passage, which lasts this lane's lap from now.
   claim if old @gate is not none { Lane.settle called }
-  claim before Lane.settle(_, settled, outcome) {
-    old @gate is some(gate)
+  claim before Lane.settle(_, debt) {
+    debt is :at_gate(settled, outcome)
+      and old @gate is some(gate)
       and settled.pass == gate.admission.pass
       and last Clock.now returned now
       and outcome
@@ -211,8 +235,48 @@ fn Lane.confirm(edit self) {
 
   Gate { admission, .. } =
     @gate.take() else return @say(:note, none, "the turnstile moved, but no pass was admitted")
-  passage = Hold { lane: @settings.number, since: Clock.now(), length: @settings.lap }
-  @settle(admission, :turned(passage))
+  @settle(:at_gate(admission, :turned(@lap_from_now())))
+}
+
+fn Lane.confirm_named(edit self, pass: Pass) {
+  // A turn is late if it's for the gate that closed last, and in time. That counts only once.
+  claim (Lane.confirm_late called)
+    == (not (old @gate is some(gate) and gate.admission.pass == pass)
+      and old @last_closed is some(closed)
+      and closed.pass == pass
+      and any Clock.monotonic returned now { now <= closed.turn_deadline })
+  claim if Lane.confirm_late called { @last_closed is none }
+
+  // Another skier's gate stays open.
+  claim if old @gate is some(gate) and gate.admission.pass != pass {
+    @gate is some(kept) and kept.admission.pass == gate.admission.pass
+  }
+
+  if @gate is some(gate) and gate.admission.pass == pass { return @confirm() }
+  if @last_closed is some(closed)
+      and closed.pass == pass
+      and Clock.monotonic() <= closed.turn_deadline {
+    return @confirm_late(pass)
+  }
+
+  @say(:note, pass, "the turnstile moved, but this lane wasn't expecting a turn for that pass")
+}
+
+fn Lane.confirm_late(edit self, pass: Pass) {
+  claim Lane.settle called
+  claim before Lane.settle(_, debt) {
+    debt is :late_turn(charged, passage)
+      and charged == pass
+      and last Clock.now returned now
+      and passage == Hold { lane: old @settings.number, since: now, length: old @settings.lap }
+  }
+
+  @last_closed = none
+  @settle(:late_turn(pass, @lap_from_now()))
+}
+
+fn Lane.lap_from_now(self) -> Hold {
+  Hold { lane: @settings.number, since: Clock.now(), length: @settings.lap }
 }
 
 // The gate is told to close before the pass is freed, so it's never open beside another. If it
@@ -220,8 +284,8 @@ fn Lane.confirm(edit self) {
 fn Lane.cancel(edit self, why: Str) {
   claim @gate is none
   claim if old @gate is not none and @output_error is none { Lane.settle called }
-  claim before Lane.settle(_, settled, outcome) {
-    outcome == :never_moved
+  claim before Lane.settle(_, debt) {
+    debt is :at_gate(settled, :never_moved)
       and last Lane.print(_, notice) returned _
       and notice.signal == :close
       and notice.pass == settled.pass
@@ -231,17 +295,19 @@ fn Lane.cancel(edit self, why: Str) {
   Gate { admission, was_told_to_open } = @gate.take() else return
   @say(:close, admission.pass, why)
   if was_told_to_open and @output_error is not none { return }
-  @settle(admission, :never_moved)
+  turn_deadline = Clock.monotonic() + @settings.turnstile_wait
+  @last_closed = Closed { pass: admission.pass, turn_deadline }
+  @settle(:at_gate(admission, :never_moved))
 }
 
-fn Lane.settle(edit self, take admission: Admission, outcome: Outcome) {
-  @record(Owed { admission, outcome }, Clock.monotonic() + @settings.lock_wait)
+fn Lane.settle(edit self, take debt: Debt) {
+  @record(Owed { debt }, Clock.monotonic() + @settings.lock_wait)
 }
 
 // This waits for no bucket, so one that stays locked doesn't hold up what's owed to another.
 fn Lane.retry_postponed(edit self) {
   claim every earlier in old @postponed {
-    is_kept(@postponed, earlier.admission.pass, earlier.outcome)
+    is_kept(@postponed, earlier.debt.pass(), earlier.debt.outcome())
   }
 
   waiting = replace(edit @postponed, [])
@@ -249,7 +315,7 @@ fn Lane.retry_postponed(edit self) {
 }
 
 fn Lane.finish_postponed(edit self) {
-  claim every earlier in old @postponed { is_done(earlier.admission.pass, earlier.outcome) }
+  claim every earlier in old @postponed { is_done(earlier.debt.pass(), earlier.debt.outcome()) }
 
   while not @postponed.is_empty() {
     _ = tasks.sleep(retry_interval)
@@ -259,16 +325,21 @@ fn Lane.finish_postponed(edit self) {
 
 // Saves an outcome, or else postpones it.
 fn Lane.record(edit self, take owed: Owed, deadline: MonotonicTime) {
-  claim before Admission.settle(_, tried, _) { tried == owed.outcome }
-  claim is_kept(@postponed, owed.admission.pass, owed.outcome)
-  claim every earlier in old @postponed {
-    is_among(@postponed, earlier.admission.pass, earlier.outcome)
+  claim before Admission.settle(_, tried, _) { tried == owed.debt.outcome() }
+  claim before memory.save_late_turn(path, charged, passage, _) {
+    path == old @settings.memory
+      and charged == owed.debt.pass()
+      and owed.debt.outcome() == :turned(passage)
   }
 
-  Owed { admission, outcome, told } = take owed
-  pass = admission.pass
-  Unsettled { admission: held, obstacle } =
-    admission.settle(outcome, deadline) else return @announce(pass, outcome)
+  claim is_kept(@postponed, owed.debt.pass(), owed.debt.outcome())
+  claim every earlier in old @postponed {
+    is_among(@postponed, earlier.debt.pass(), earlier.debt.outcome())
+  }
+
+  Owed { debt, told } = take owed
+  (pass, outcome) = (debt.pass(), debt.outcome())
+  (unsaved, obstacle) = debt.save(@settings.memory, deadline) else return @announce(pass, outcome)
 
   if obstacle is :fault(cause) and not is_worth_holding(outcome, Clock.now()) {
     loss = match outcome {
@@ -279,26 +350,57 @@ fn Lane.record(edit self, take owed: Owed, deadline: MonotonicTime) {
     return @report(pass, loss, cause)
   }
 
-  now_told = @explain_delay(pass, obstacle, told)
-  @postponed.push(Owed { admission: held, outcome, told: now_told })
+  now_told = @explain_delay(unsaved, obstacle, told)
+  @postponed.push(Owed { debt: unsaved, told: now_told })
 }
 
-// Returns whether to keep trying a memory that fails. Only the admission keeps an unsaved turn's
-// pass from being handed back, while a cancel's lapses by itself.
+fn Debt.pass(self) -> Pass {
+  match self {
+    :at_gate(admission, _) => admission.pass
+    :late_turn(pass, _) => pass
+  }
+}
+
+fn Debt.outcome(self) -> Outcome {
+  match self {
+    :at_gate(_, outcome) => outcome
+    :late_turn(_, passage) => :turned(passage)
+  }
+}
+
+// Returns the debt if it needs another try.
+fn Debt.save(take self, path: Path, deadline: MonotonicTime) -> (Debt, Obstacle)? {
+  match take self {
+    :at_gate(admission, outcome) => {
+      Unsettled { admission: held, obstacle } = try admission.settle(outcome, deadline)
+      (:at_gate(held, outcome), obstacle)
+    }
+    :late_turn(pass, passage) =>
+      (:late_turn(pass, passage), try memory.save_late_turn(path, pass, passage, deadline))
+  }
+}
+
+// Returns whether to keep trying a memory that fails. A turn that's dropped lets its pass be handed
+// back, while a cancel's admission lapses by itself.
 fn is_worth_holding(outcome: Outcome, now: Moment) -> Bool {
   outcome is :turned(passage) and passage.covers(now)
 }
 
 // Tells the attendant once, and not at each try.
-fn Lane.explain_delay(edit self, pass: Pass, obstacle: Obstacle, told: Told) -> Told {
+fn Lane.explain_delay(edit self, debt: Debt, obstacle: Obstacle, told: Told) -> Told {
   match obstacle {
     :locked if told == :nothing => {
       delay = "another lane is holding up this pass's record, which will be written later"
-      @say(:note, pass, delay)
+      @say(:note, debt.pass(), delay)
       :of_lock
     }
     :fault(cause) if told != :of_fault => {
-      @report(pass, "went through, and is held until that's recorded", cause)
+      effect = match debt {
+        :at_gate(_, _) => "went through, and is held until that's recorded"
+        :late_turn(_, _) => "went through, but may be admitted until that's recorded"
+      }
+
+      @report(debt.pass(), effect, cause)
       :of_fault
     }
     :locked | :fault(_) => told
@@ -345,27 +447,38 @@ pub spec fn is_backed(notice: Notice) -> Bool {
     :passed | :free => any Admission.settle(admission, outcome, _) returned none {
       notice.pass == admission.pass and (notice.signal == :passed) == (outcome is :turned(_))
     }
+      or any memory.save_late_turn(_, pass, _, _) returned none {
+        notice.pass == pass and notice.signal == :passed
+      }
     :close | :wait | :fault | :note => true
   }
 }
 
-// Whether this outcome has been saved for the pass. After a fault, it's enough that it can't matter
-// any more: it's a cancel, whose admission lapses by itself, or a turn whose lap is over.
+// Whether this outcome has been saved for the pass, or needn't be.
 spec fn is_done(pass: Pass, outcome: Outcome) -> Bool {
   any Admission.settle(admission, tried, _) returned unsettled {
     admission.pass == pass
       and tried == outcome
-      and if unsettled is some(left) {
-        left.obstacle is :fault(_)
-          and if outcome is :turned(passage) {
-            any Clock.now returned now { not passage.covers(now) }
-          }
-      }
+      and if unsettled is some(left) { may_drop(outcome, left.obstacle) }
   }
+    or any memory.save_late_turn(_, charged, passage, _) returned unsaved {
+      charged == pass
+        and outcome == :turned(passage)
+        and if unsaved is some(obstacle) { may_drop(outcome, obstacle) }
+    }
+}
+
+// After a fault, it's enough that an outcome can't matter any more: it's a cancel, whose admission
+// lapses by itself, or a turn whose lap is over.
+spec fn may_drop(outcome: Outcome, obstacle: Obstacle) -> Bool {
+  obstacle is :fault(_)
+    and if outcome is :turned(passage) {
+      any Clock.now returned now { not passage.covers(now) }
+    }
 }
 
 spec fn is_among(debts: [Owed], pass: Pass, outcome: Outcome) -> Bool {
-  any owed in debts { owed.admission.pass == pass and owed.outcome == outcome }
+  any owed in debts { owed.debt.pass() == pass and owed.debt.outcome() == outcome }
 }
 
 spec fn is_kept(postponed: [Owed], pass: Pass, outcome: Outcome) -> Bool {
@@ -374,7 +487,7 @@ spec fn is_kept(postponed: [Owed], pass: Pass, outcome: Outcome) -> Bool {
 
 // Whether the turnstile or a cancel has given the pass this outcome.
 spec fn has_ended(pass: Pass, outcome: Outcome) -> Bool {
-  any Lane.settle(_, admission, ending) returned _ { admission.pass == pass and ending == outcome }
+  any Lane.settle(_, debt) returned _ { debt.pass() == pass and debt.outcome() == outcome }
 }
 
 // Whether every outcome that the lane has seen is either done or among these.
@@ -389,7 +502,9 @@ spec fn owes_only(postponed: [Owed]) -> Bool {
 spec fn keeps_gate(earlier: Gate?, later: Lane) -> Bool {
   if earlier is some(gate) {
     (later.gate is some(kept) and kept.admission.pass == gate.admission.pass)
-      or any Lane.settle(_, settled, _) returned _ { settled.pass == gate.admission.pass }
+      or any Lane.settle(_, debt) returned _ {
+        debt is :at_gate(settled, _) and settled.pass == gate.admission.pass
+      }
       or (Lane.cancel called and later.gate is none and later.output_error is not none)
   }
 }

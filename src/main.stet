@@ -15,7 +15,7 @@ import ./passes { LaneNumber, Pass }
 
 // Catches a ski pass that's handed back, with one process for each lane and one file for them all.
 type Command =
-  // read pass numbers, "turned" and "cancel", and work the gate
+  // read pass numbers, "turned [PASS]" and "cancel", and work the gate
   | lane(memory: cli.File, LaneOptions)
   | show(memory: cli.File, pass: Pass)  // say whether a pass can ride, without admitting it
   | check(memory: cli.File)             // count the buckets and passes, and look for damage

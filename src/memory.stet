@@ -190,36 +190,71 @@ pub fn Admission.settle(take self, outcome: Outcome, deadline: MonotonicTime) ->
   claim before lock_slot(_, sought, _) { sought == @pass }
   claim before Disk.lock(_, _, _, mode) { mode != :unlock or not is_changing_record() }
 
-  // A turn saves its passage. A cancel takes the admission away, and leaves the passage as it was.
+  // Both take the admission away. A turn adds its passage, and a cancel leaves the one that's
+  // there.
   claim before Pages.save_record(_, page, slot, saved) {
     is_slot_found(page, slot)
       and saved.pass == @pass
       and saved.admission is none
+      and last lock_slot returned (place, _)
       and match outcome {
-        :turned(passage) => saved.passage == passage
-        :never_moved => last lock_slot returned (place, _)
-          and saved.passage == place.bucket.record_of(@pass).passage
+        :turned(passage) => last Clock.now returned now
+          and saved.passage == place.bucket.record_of(@pass).with_passage(passage, now).passage
+        :never_moved => saved.passage == place.bucket.record_of(@pass).passage
       }
   }
 
-  save_outcome(@path, @pass, outcome, deadline) catch e {
-    obstacle: Obstacle = if e is Trouble.busy { :locked } else { :fault("{e}") }
-    return Unsettled { admission: self, obstacle }
+  obstacle = try try_to_save(@path, @pass, :settle(outcome), deadline)
+  Unsettled { admission: self, obstacle }
+}
+
+// Records a turn whose admission has already ended, or returns why it may not be on the disk.
+pub fn save_late_turn(path: Path, pass: Pass, passage: Hold, deadline: MonotonicTime) -> Obstacle? {
+  claim if result is none { Pages.save_record returned _ }
+
+  claim before Pages.open(opened, can_write) {
+    opened == path and can_write and Pages.open never called
+  }
+
+  claim never uses Pages.lock except [lock_slot]
+  claim before lock_slot(_, sought, _) { sought == pass }
+  claim before Disk.lock(_, _, _, mode) { mode != :unlock or not is_changing_record() }
+
+  // It adds the passage, and keeps the admission of any gate that has opened for the pass since.
+  claim before Pages.save_record(_, page, slot, saved) {
+    is_slot_found(page, slot)
+      and last lock_slot returned (place, _)
+      and last Clock.now returned now
+      and saved == place.bucket.record_of(pass).with_passage(passage, now)
+      and saved.pass == pass
+      and saved.admission == place.bucket.record_of(pass).admission
+  }
+
+  try_to_save(path, pass, :add_late_turn(passage), deadline)
+}
+
+type Change = settle(Outcome) | add_late_turn(passage: Hold)
+
+fn try_to_save(path: Path, pass: Pass, change: Change, deadline: MonotonicTime) -> Obstacle? {
+  save_change(path, pass, change, deadline) catch e {
+    return if e is Trouble.busy { :locked } else { :fault("{e}") }
   }
 
   none
 }
 
-fn save_outcome(path: Path, pass: Pass, outcome: Outcome, deadline: MonotonicTime) {
+fn save_change(path: Path, pass: Pass, change: Change, deadline: MonotonicTime) {
   file = Pages.open(path, can_write: true)
   (place, slot) = lock_slot(file, pass, deadline)
   record = place.bucket.record_of(pass)
-  settled = match outcome {
-    :turned(passage) => record.confirmed(passage)
-    :never_moved => record.canceled()
+  changed = match change {
+    :settle(:turned(passage)) => record.confirmed(passage, Clock.now())
+    :settle(:never_moved) => record.canceled()
+    :add_late_turn(passage) => record.with_passage(passage, Clock.now())
   }
 
-  file.save_record(place.page, slot, settled)
+  // Even a record that's unchanged is saved, since it may be readable without being on the disk.
+  file.save_record(place.page, slot, changed)
 }
 
 pub data Status { record: Record, refusal: Refusal?, now: Moment }

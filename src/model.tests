@@ -141,6 +141,7 @@ fn Model.pass_time(edit self, hours: Int) {
   @latest_hour = max(@latest_hour, @hour)
   for lane in 0..3 {
     if @lanes[lane].gate is not none { @end_admission(lane, has_turned: false) }
+    @lanes[lane].may_turn_late = none
   }
 }
 

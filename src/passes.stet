@@ -6,6 +6,12 @@ pub type LaneNumber = Int where 1 <= it <= 9999
 
 pub fn parse(digits: [u8]) -> Pass? { Pass.of(try digits.parse_digits(10)) }
 
+// Returns the pass that a line such as "turned 4711" names.
+pub fn parse_turn(line: [u8]) -> Pass? {
+  rest = try line.strip_prefix("turned ")
+  parse(rest[rest.skip(0, " ")..])
+}
+
 // How long a record is kept after it has stopped mattering.
 const retention = 24h
 
@@ -20,8 +26,12 @@ pub fn Hold.covers(self, now: Moment) -> Bool {
   (now - @since).abs() < @length
 }
 
+fn Hold.ends_after(self, other: Hold) -> Bool {
+  @since.micros() + @length.micros() > other.since.micros() + other.length.micros()
+}
+
 // What's remembered about a pass.
-// - `passage`: the last turn of a turnstile, which holds it for the shortest ride and descent.
+// - `passage`: the turn whose lap ends last, which holds it for the shortest ride and descent.
 // - `admission`: a gate that was opened for it, and whose turnstile hasn't confirmed.
 pub data Record { pass: Pass, passage: Hold? = none, admission: Hold? = none }
 
@@ -64,7 +74,33 @@ pub fn Record.admitted(self, admission: Hold) -> Record { Record { ..self, admis
 
 pub fn Record.canceled(self) -> Record { Record { ..self, admission: none } }
 
-pub fn Record.confirmed(self, passage: Hold) -> Record { Record { pass: @pass, passage } }
+pub fn Record.confirmed(self, passage: Hold, now: Moment) -> Record {
+  Record { ..@with_passage(passage, now), admission: none }
+}
+
+// Keeps whichever lap ends later, and leaves any admission alone. But once the clock has been set
+// back so far that the known passage no longer holds the pass, that can't stand in for a new one.
+pub fn Record.with_passage(self, passage: Hold, now: Moment) -> Record {
+  claim result == self or result == Record { ..self, passage }
+
+  // Neither lap is cut short, whichever was saved first.
+  claim every later: Moment {
+    if later >= now
+        and (lasts(passage, now, later) or lasts(@passage, now, later))
+        and passage.since <= now {
+      is_held(result.passage, later)
+    }
+  }
+
+  is_outlasted = @passage is some(known)
+    and known.ends_after(passage)
+    and (known.since <= now or known.covers(now))
+  if is_outlasted { self } else { Record { ..self, passage } }
+}
+
+spec fn lasts(hold: Hold?, from: Moment, to: Moment) -> Bool {
+  is_held(hold, from) and is_held(hold, to)
+}
 
 // Returns whether the record's place may be given to another pass.
 pub fn Record.is_stale(self, now: Moment) -> Bool {
@@ -104,10 +140,31 @@ pub proof fn admission_outlives_its_lane(record: Record, admission: Hold, now: M
   claim record.admitted(admission).refusal(now, false) is not none
 }
 
-// Once the turnstile has turned, the pass is refused for the whole lap, and no longer.
-pub proof fn passage_lasts_one_lap(record: Record, passage: Hold, now: Moment) {
-  require passage.since <= now
+// Once the turnstile has turned, the pass is refused for the whole lap, and after that only for
+// another passage.
+pub proof fn passage_lasts_one_lap(record: Record, passage: Hold, saved: Moment, now: Moment) {
+  require passage.since <= saved <= now
 
-  claim (record.confirmed(passage).refusal(now, false) is none)
-    == (now - passage.since >= passage.length)
+  spec is_free = record.confirmed(passage, saved).refusal(now, false) is none
+  spec is_over = now - passage.since >= passage.length
+  claim if is_free { is_over }
+  claim if is_over and not is_held(record.passage, now) { is_free }
+}
+
+// A gate may be open for the pass when its late turn is saved. However that gate's admission ends,
+// the pass is refused for the late turn's whole lap.
+pub proof fn late_turn_outlives_a_gate(
+  record: Record,
+  late: Hold,
+  saved: Moment,
+  other: Hold,
+  settled: Moment,
+  now: Moment,
+) {
+  require late.since <= saved <= settled <= now, now - late.since < late.length
+  require other.since <= settled
+
+  spec charged = record.with_passage(late, saved)
+  claim charged.canceled().refusal(now, false) is some(:too_soon(_))
+  claim charged.confirmed(other, settled).refusal(now, false) is some(:too_soon(_))
 }

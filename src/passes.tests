@@ -27,7 +27,30 @@ test "an open gate holds a pass past its time, but a dead lane's doesn't" {
 test "a cancel keeps the earlier passage, and a turn replaces it" {
   later = Hold { lane: 2, since: nine + 1h, length: 8m }
   expect rode.admitted(admission).canceled() == rode
-  expect rode.admitted(admission).confirmed(later) == Record { pass: 7, passage: later }
+  expect rode.admitted(admission).confirmed(later, later.since)
+    == Record { pass: 7, passage: later }
+}
+
+test "the lap that ends later counts, whichever is saved first" {
+  short = Hold { lane: 2, since: nine + 1m, length: 2m }
+  (first, second) = each((passage, short), (short, passage))
+  now = nine + each(1m, 5m, 1h)
+  expect Record { pass: 7, passage: first, admission }.with_passage(second, now)
+    == rode.admitted(admission)
+  expect Record { pass: 7, passage: first, admission }.confirmed(second, now) == rode
+}
+
+test "a passage from before the clock was set back doesn't hide a new one" {
+  again = Hold { lane: 2, since: nine - each(10m, 24h * 365), length: 1m }
+  expect rode.confirmed(again, again.since).passage == again
+}
+
+test "a turn names its pass after one or more spaces" {
+  expect parse_turn(each("turned 7", "turned   007")) == 7
+  expect parse_turn("turned" + each("", " ", "7", "\t7", " \t7", " -7", " +7", " 7 8", " x"))
+    is none
+  expect parse_turn("turned 999999999999999999") == 999_999_999_999_999_999
+  expect parse_turn("turned 1000000000000000000") is none
 }
 
 test "a record is stale a day after its lap, or at once if it holds nothing" {
