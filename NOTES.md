@@ -6,9 +6,6 @@
   lane that dies between a turn and its record can cost the resort that ride.
 - **How recent is "recent"?** A pass's place in the file may be given to another pass a day after
   its last ride could have ended. Until then it's always kept.
-- **Should SIGTERM or Ctrl-C stop a lane cleanly?** They end it as a kill does, with no `CLOSE`, and a
-  postponed turn is lost. To stop one cleanly, close its input. They could do the same, but a locked
-  bucket or a failing disk would then hold up the stop.
 - **Can the clock be stepped during the day?** Passages are timed by the wall clock, and refuse their
   pass while it's within one lap of them. Set forward, it ends laps early. Set back an hour, it lets
   a pass be handed back, and 50 minutes later accuses a skier with a 10-minute lap who hasn't ridden
@@ -30,6 +27,8 @@
 7. Every pass that's shown gets a decision, with a reason that an attendant can read.
 8. A turn that names one pass never counts against another.
 9. Once a lane prints `PASSED`, late or not, that pass is admitted nowhere until its lap is over.
+10. A lane that's asked once to stop leaves no gate open and no turn unsaved, unless its output or the
+    disk fails.
 
 ## Other rules
 - A pass number is a whole number below 10^18, and leading zeros don't make it another pass. Any
@@ -54,6 +53,13 @@
   `FAULT` if the lap ends first. A cancel or an admission that meets a fault isn't tried again, so
   its pass may get `WAIT` until the gate's time is up.
 - A late turn is retried like any turn, but doesn't hold its pass in the meantime.
+- A pass that's still being decided when a signal comes gets `WAIT`, and loses nothing. An `OPEN` that
+  was already waiting for a slow display still goes out, and that gate then ends like any other.
+- A lane that's ending, or whose output has failed, doesn't wait for a late turn.
+- After a second signal a lane still reads what's waiting, closes its gate and tries once to save each new
+  outcome. It gives a stuck display 2 seconds, and then exits with 1.
+- Two signals of one kind may count as one if they come within 20 ms, or while the lane is frozen or
+  waiting for the disk.
 - A damaged bucket opens no gate, and isn't repaired. To start afresh, stop the lanes and remove the
   file. If it's removed while they run, they print `FAULT` until a lane's start makes a new one.
 - If the file is cut short, the buckets that were lost count as damaged from then on, however it grows.

@@ -29,8 +29,8 @@ A lane reads one line for each event: a pass number, `turned 4711` when the turn
 | `PASSED` | The turnstile turned, and the passage is on the disk. |
 | `CLOSE`, then `FREE` | The gate closes unused, and then that admission holds the pass no longer. |
 | `STOP` | The pass went through too recently to have come back down. |
-| `WAIT` | Try again: a gate is open, the number was unreadable, or the bucket stayed locked for `--lock-wait` (2s). |
-| `FAULT` | The disk failed or the bucket is damaged. The lane goes on with the next skier. After a turn it keeps trying, so `PASSED` may follow, and it holds the pass unless the turn was late. |
+| `WAIT` | Try again: a gate is open, the lane is stopping, the number was unreadable, or the bucket stayed locked for `--lock-wait` (2s). |
+| `FAULT` | The disk failed or the bucket is damaged, or a second signal left something unsaved. A running lane goes on with the next skier. After a turn it keeps trying, so `PASSED` may follow, and it holds the pass unless the turn was late. |
 | `NOTE` | Something happened that needed no decision. |
 
 A skier can go through just as the gate closes, so have the turnstile name its pass. A bare `turned`
@@ -40,6 +40,11 @@ A named turn may be late. It counts, once, if it names the pass of this lane's l
 within the `--turnstile` time after that `CLOSE`, and the lane hasn't opened for that pass since. A
 freed pass is good until its late turn is saved, so it can open a gate in between. Any other turn that
 names a pass whose gate isn't open here gets a `NOTE`, and changes nothing.
+
+To stop a lane, end its input, or send it SIGTERM or Ctrl-C. After a signal it opens no further gate, but
+still reads up to 100,000 lines that are waiting: a turn counts, and a pass gets `WAIT`. Either way, an
+open gate gets `CLOSE` and `FREE`, and whatever was postponed is saved, however long that takes. A second
+signal gives up that wait: each pass whose turn or cancel is unsaved gets `FAULT`, and the lane exits with 1.
 
 Two more commands only read the file, and can run while the lanes work.
 
@@ -63,7 +68,7 @@ Each bucket is labeled with the passes that it's for, so a page can't stand in f
 | passes, buckets | The rules, and a bucket's records, with no I/O |
 | layout, pages | The file's format, and its locks, writes and splits |
 | memory, audit | Admitting, confirming and canceling, and `check` |
-| lane, inputs, notices, main | A lane's loop, its reading, its words, and the command line |
+| lane, inputs, stops, notices, main | A lane's loop, its reading, SIGTERM and Ctrl-C, its words, and the command line |
 
 On a four-core virtual machine, eight lanes let 500,000 skiers through in about a minute, which made
 a file of 190 MB. A lane needs under 3 MB of memory.

@@ -1,6 +1,7 @@
 // Reads a lane's standard input by lines, without waiting too long or keeping too much.
 import io
 import tasks
+import ./stops { Stop }
 
 const max_line_bytes = 4096
 
@@ -13,10 +14,9 @@ pub type Input { reader: io.Reader, is_in_noise: Bool = false }
 
 pub fn Input.new() -> Input { Input { reader: io.stdin() } }
 
-// Returns a line that's waiting even if there's no time to wait. That takes a race, because a time
-// limit that has already run out would end the read before it had looked.
-pub fn Input.next(edit self, wait: Duration) -> Event {
-  tasks.race(() => @read(), () => tasks.sleep(wait)).0
+// Returns a line that's waiting even if there's no time to wait. A signal ends the wait.
+pub fn Input.next(edit self, wait: Duration, edit stop: Stop) -> Event {
+  stop.limit_read(wait, () => @read())
 }
 
 fn Input.read(edit self) -> Event {

@@ -1,12 +1,12 @@
 // One lane: a pass reader and a turnstile on standard input, and a gate on standard output.
 import io
-import tasks
 import zone { Zone }
 import ./inputs { Input }
-import ./memory { Admission, Obstacle, Outcome, Unsettled }
+import ./memory { Admission, Decision, Obstacle, Outcome, Unsettled }
 import ./notices { Notice, Signal }
 import ./pages { Trouble }
 import ./passes { Hold, LaneNumber, Pass }
+import ./stops { Stop }
 
 pub data Settings {
   memory: Path,
@@ -16,7 +16,8 @@ pub data Settings {
   lock_wait: Duration,
 }
 
-// More lines than a pipe holds. A gate whose time is up doesn't wait for a longer flood to end.
+// More lines than a pipe holds. Neither a gate's timeout nor a stop waits for a longer flood to
+// end.
 const max_backlog = 100_000
 
 type Gate { admission: Admission, was_told_to_open: Bool }
@@ -35,9 +36,15 @@ type Told = nothing | of_lock | of_fault
 
 const retry_interval = 100ms
 
+// How often a wait for a bucket is broken off, to look for signals.
+const look_interval = 20ms
+
+const lost_cancel = "the pass may be held until this gate's time is up"
+
 type Lane {
   settings: Settings,
   local: Zone,
+  stop: Stop,
   gate: Gate? = none,
   last_closed: Closed? = none,
   postponed: List<Owed> = [],
@@ -45,10 +52,14 @@ type Lane {
   output_error: io.Error? = none,  // From then on, the gate may hear nothing.
 }
 
-// Serves skiers until the input ends. Returns false if the memory failed any of them.
-pub fn run(settings: Settings, local: Zone) -> Bool {
-  // However many are postponed at once, the lane doesn't end with an outcome unrecorded.
-  claim owes_only([])
+// Serves skiers until the input ends, or it's asked to stop. Returns false if it printed a FAULT.
+pub fn run(settings: Settings, local: Zone, stop: Stop) -> Bool {
+  // However many are postponed at once, only a second signal ends the lane with an outcome
+  // unrecorded.
+  claim every pass: Pass, outcome: Outcome {
+    not has_ended(pass, outcome) or is_done(pass, outcome) or is_abandoned(pass)
+  }
+
   claim before Lane.finish_postponed(ending) { ending.gate is none }
 
   claim never uses Stdout except [Lane.print]
@@ -57,7 +68,7 @@ pub fn run(settings: Settings, local: Zone) -> Bool {
   claim never uses Stdin except [io.stdin, io.Reader.read_line]
   claim before io.Reader.read_line(_, limit) { limit <= 4096 }
 
-  // Only the turnstile's word and a cancel end an admission, and nothing else decides on a pass.
+  // Only the turnstile's word and a cancel shut a gate, and nothing else decides on a pass.
   claim never uses memory.admit except [Lane.decide]
   claim never uses Lane.settle except [Lane.confirm, Lane.confirm_late, Lane.cancel]
   claim never uses Lane.confirm_late except [Lane.confirm_named]
@@ -69,7 +80,7 @@ pub fn run(settings: Settings, local: Zone) -> Bool {
   // A wrong file is best found at the start.
   _ = pages.Pages.open(settings.memory, can_write: true)
 
-  var lane = Lane { settings, local }
+  var lane = Lane { settings, local, stop }
   var input_error: io.Error? = none
   lane.serve() catch e { input_error = e }
   lane.cancel("the lane is shutting down")
@@ -80,7 +91,7 @@ pub fn run(settings: Settings, local: Zone) -> Bool {
 
 fn Lane.serve(edit self) {
   claim owes_only(@postponed)
-  claim after Input.next returned :line(line) { Lane.handle(_, line.trim()) called }
+  claim handles_every_line()
 
   // A gate doesn't time out with the turnstile's word unread, unless that's behind a flood.
   claim before Lane.cancel(_, _) {
@@ -92,13 +103,14 @@ fn Lane.serve(edit self) {
   var input = Input()
   loop {
     @retry_postponed()
-    if @has_to_stop() { return }
+    if @stop.is_asked() { return @finish_input(edit input) }
+    if @is_cut_off() { return }
     if @gate is some(gate) and Clock.monotonic() >= gate.admission.closes {
       @time_out(edit input)
       continue
     }
 
-    match input.next(@time_to_next_chore()) {
+    match input.next(@time_to_next_chore(), edit @stop) {
       :line(line) => @handle(line.trim())
       :quiet => {}
       :ended => return
@@ -108,7 +120,7 @@ fn Lane.serve(edit self) {
 }
 
 // A lane that can't print serves nobody new, but a skier at its open gate can still go through.
-fn Lane.has_to_stop(self) -> Bool {
+fn Lane.is_cut_off(self) -> Bool {
   @output_error is not none and not (@gate is some(gate) and gate.was_told_to_open)
 }
 
@@ -122,16 +134,34 @@ fn Lane.time_to_next_chore(self) -> Duration {
 // turnstile's word may be in there, so it catches up first.
 fn Lane.time_out(edit self, edit input: Input) {
   claim keeps_gate(old @gate, self)
+  claim keeps_debts(old @postponed, @postponed) and handles_every_line()
 
   for _ in 0..max_backlog {
     invariant if old @gate is not none { @gate is not none and keeps_gate(old @gate, self) }
 
-    :line(line) = input.next(0s) else break
+    :line(line) = input.next(0s, edit @stop) else break
     @handle(line.trim())
     if @gate is none { return }
   }
 
   @cancel("the turnstile never moved")
+}
+
+// Answers the lines that are waiting when the lane is asked to stop, since one may be a turn.
+fn Lane.finish_input(edit self, edit input: Input) {
+  claim @output_error is not none
+    or Input.next.calls.size >= max_backlog
+    or (last Input.next returned event and event is not :line(_))
+  claim keeps_debts(old @postponed, @postponed) and handles_every_line()
+
+  for _ in 0..max_backlog {
+    if @is_cut_off() { return }
+    match input.next(0s, edit @stop) {
+      :line(line) => @handle(line.trim())
+      :quiet | :ended => return
+      :broken(e) => fail e
+    }
+  }
 }
 
 fn Lane.handle(edit self, line: [u8]) {
@@ -159,7 +189,7 @@ fn Lane.handle(edit self, line: [u8]) {
 
   if line.is_empty() { return }
   if line == "turned".bytes { return @confirm() }
-  if passes.parse_turn(line) is some(named) { return @confirm_named(named) }
+  if passes.parse_turn(line) is some(named) { return @confirm_named(named, Clock.monotonic()) }
   if line == "cancel".bytes {
     if @gate is none { return @say(:note, none, "nothing to cancel") }
     return @cancel("canceled before the turnstile moved")
@@ -183,27 +213,35 @@ fn Lane.decide(edit self, pass: Pass) {
       and wait == old @settings.turnstile_wait
   }
 
-  // It prints one decision. After an admission that's OPEN, and the lane keeps the admission.
+  // It prints one decision. After an admission that's OPEN, and the lane keeps the admission,
+  // unless it has been asked to stop by then.
   claim Lane.print.calls.size == 1
   claim last Lane.print(_, notice) returned _
     and notice.pass == pass
     and notice.signal is :open | :stop | :wait | :fault
   claim if memory.admit returned :admitted(_) {
-    @gate is some(gate) and gate.admission.pass == pass
+    if last Stop.is_asked returned false {
+      @gate is some(gate) and gate.admission.pass == pass
+    } else {
+      is_among(@postponed, pass, :never_opened)
+    }
   }
 
   // Once the lane has opened for a pass again, its earlier gate can't have a late turn.
-  claim if memory.admit returned :admitted(_) and @last_closed is some(closed) {
+  claim if last Lane.print(_, notice) returned _
+      and notice.signal == :open
+      and @last_closed is some(closed) {
     closed.pass != pass
   }
 
   claim before Lane.print(_, notice) {
-    (notice.signal == :open) == (memory.admit returned :admitted(_))
+    (notice.signal == :open)
+      == (memory.admit returned :admitted(_) and last Stop.is_asked returned false)
   }
 
-  Settings { memory: path, number, turnstile_wait, .. } = @settings
-  deadline = Clock.monotonic() + @settings.lock_wait
-  decision = memory.admit(path, pass, number, turnstile_wait, deadline) catch e {
+  claim after memory.admit returned :admitted(_) { Stop.is_asked called }
+
+  decision = @ask_memory(pass) catch e {
     if e is Trouble.busy {
       return @say(:wait, pass, "another lane is holding up this pass's record. Show the pass again")
     }
@@ -211,14 +249,40 @@ fn Lane.decide(edit self, pass: Pass) {
     return @report(pass, "the gate stays shut", "{e}")
   }
 
+  stopping = "this lane is shutting down. Use another lane"
   match take decision {
-    :admitted(admission) => {
+    none => @say(:wait, pass, stopping)
+    some(:admitted(admission)) => {
+      // The signal may have come while the admission was being saved.
+      if @stop.is_asked() {
+        @postponed.push(Owed { debt: :at_gate(admission, :never_opened) })
+        return @say(:wait, pass, stopping)
+      }
+
       @print(notices.admitted(pass, admission.last_passage, Clock.now()))
       @gate = Gate { admission, was_told_to_open: @output_error is none }
       if @last_closed?.pass == pass { @last_closed = none }
     }
-    :refused(refusal, now) => @print(notices.refused(pass, refusal, now, @local))
+    some(:refused(refusal, now)) => @print(notices.refused(pass, refusal, now, @local))
   }
+}
+
+// Returns none if the lane is asked to stop first, even while it waits for the bucket.
+fn Lane.ask_memory(edit self, pass: Pass) -> Decision? {
+  Settings { memory: path, number, turnstile_wait, lock_wait, .. } = @settings
+  deadline = Clock.monotonic() + lock_wait
+  while not @stop.is_asked() {
+    return memory.admit(path, pass, number, turnstile_wait, next_look(deadline)) catch e {
+      if e is Trouble.busy and Clock.monotonic() < deadline { continue }
+      fail e
+    }
+  }
+
+  none
+}
+
+fn next_look(deadline: MonotonicTime) -> MonotonicTime {
+  min(deadline, Clock.monotonic() + look_interval)
 }
 
 fn Lane.confirm(edit self) {
@@ -238,13 +302,13 @@ fn Lane.confirm(edit self) {
   @settle(:at_gate(admission, :turned(@lap_from_now())))
 }
 
-fn Lane.confirm_named(edit self, pass: Pass) {
+fn Lane.confirm_named(edit self, pass: Pass, read_at: MonotonicTime) {
   // A turn is late if it's for the gate that closed last, and in time. That counts only once.
   claim (Lane.confirm_late called)
     == (not (old @gate is some(gate) and gate.admission.pass == pass)
       and old @last_closed is some(closed)
       and closed.pass == pass
-      and any Clock.monotonic returned now { now <= closed.turn_deadline })
+      and read_at <= closed.turn_deadline)
   claim if Lane.confirm_late called { @last_closed is none }
 
   // Another skier's gate stays open.
@@ -253,9 +317,7 @@ fn Lane.confirm_named(edit self, pass: Pass) {
   }
 
   if @gate is some(gate) and gate.admission.pass == pass { return @confirm() }
-  if @last_closed is some(closed)
-      and closed.pass == pass
-      and Clock.monotonic() <= closed.turn_deadline {
+  if @last_closed is some(closed) and closed.pass == pass and read_at <= closed.turn_deadline {
     return @confirm_late(pass)
   }
 
@@ -315,11 +377,31 @@ fn Lane.retry_postponed(edit self) {
 }
 
 fn Lane.finish_postponed(edit self) {
-  claim every earlier in old @postponed { is_done(earlier.debt.pass(), earlier.debt.outcome()) }
+  claim every earlier in old @postponed {
+    is_done(earlier.debt.pass(), earlier.debt.outcome()) or is_abandoned(earlier.debt.pass())
+  }
 
   while not @postponed.is_empty() {
-    _ = tasks.sleep(retry_interval)
+    invariant every earlier in old @postponed {
+      is_kept(@postponed, earlier.debt.pass(), earlier.debt.outcome())
+    }
+
+    @stop.sleep(retry_interval)
+    if @stop.is_asked_twice() { return @abandon_postponed() }
     @retry_postponed()
+  }
+}
+
+// A pass gets one FAULT, even if it's owed both a cancel and a late turn.
+fn Lane.abandon_postponed(edit self) {
+  claim every owed in old @postponed { is_reported(owed.debt.pass()) }
+
+  abandoned = replace(edit @postponed, [])
+  for pass in Set.of(abandoned.map(owed => owed.debt.pass())) {
+    has_turned =
+      abandoned.any(owed => owed.debt.pass() == pass and owed.debt.outcome() is :turned(_))
+    loss = if has_turned { "went through, but that may not be recorded" } else { lost_cancel }
+    @report(pass, loss, "a second signal stopped the lane")
   }
 }
 
@@ -339,12 +421,12 @@ fn Lane.record(edit self, take owed: Owed, deadline: MonotonicTime) {
 
   Owed { debt, told } = take owed
   (pass, outcome) = (debt.pass(), debt.outcome())
-  (unsaved, obstacle) = debt.save(@settings.memory, deadline) else return @announce(pass, outcome)
+  (unsaved, obstacle) = @save(debt, deadline) else return @announce(pass, outcome)
 
   if obstacle is :fault(cause) and not is_worth_holding(outcome, Clock.now()) {
     loss = match outcome {
       :turned(_) => "its lap is over, and may never have been recorded"
-      :never_moved => "the pass may be held until this gate's time is up"
+      :never_moved | :never_opened => lost_cancel
     }
 
     return @report(pass, loss, cause)
@@ -352,6 +434,21 @@ fn Lane.record(edit self, take owed: Owed, deadline: MonotonicTime) {
 
   now_told = @explain_delay(unsaved, obstacle, told)
   @postponed.push(Owed { debt: unsaved, told: now_told })
+}
+
+// Waits for a locked bucket until the deadline, or a second signal.
+fn Lane.save(edit self, take debt: Debt, deadline: MonotonicTime) -> (Debt, Obstacle)? {
+  var waiting = debt
+  loop {
+    invariant waiting.pass() == (old debt).pass() and waiting.outcome() == (old debt).outcome()
+
+    (unsaved, obstacle) = try waiting.save(@settings.memory, next_look(deadline))
+    if obstacle != :locked or Clock.monotonic() >= deadline or @stop.is_asked_twice() {
+      return (unsaved, obstacle)
+    }
+
+    waiting = unsaved
+  }
 }
 
 fn Debt.pass(self) -> Pass {
@@ -389,7 +486,7 @@ fn is_worth_holding(outcome: Outcome, now: Moment) -> Bool {
 // Tells the attendant once, and not at each try.
 fn Lane.explain_delay(edit self, debt: Debt, obstacle: Obstacle, told: Told) -> Told {
   match obstacle {
-    :locked if told == :nothing => {
+    :locked if told == :nothing and not @stop.is_asked_twice() => {
       delay = "another lane is holding up this pass's record, which will be written later"
       @say(:note, debt.pass(), delay)
       :of_lock
@@ -412,6 +509,7 @@ fn Lane.announce(edit self, pass: Pass, outcome: Outcome) {
     :turned(passage) =>
       @say(:passed, pass, "the turnstile turned. Good again at {notices.end_of(passage, @local)}")
     :never_moved => @say(:free, pass, "that admission doesn't count")
+    :never_opened => {}  // The skier was told to wait, and never heard of the admission.
   }
 }
 
@@ -432,7 +530,8 @@ fn Lane.print(edit self, notice: Notice) {
       and written == notice.line(old @settings.number, now, old @local).bytes
   }
 
-  io.write_stdout(notice.line(@settings.number, Clock.now(), @local)) catch e { @output_error = e }
+  line = notice.line(@settings.number, Clock.now(), @local)
+  @stop.limit_print(() => io.write_stdout(line) catch e { @output_error = e })
 }
 
 // The rest are terms for the claims.
@@ -477,6 +576,12 @@ spec fn may_drop(outcome: Outcome, obstacle: Obstacle) -> Bool {
     }
 }
 
+spec fn is_reported(pass: Pass) -> Bool {
+  any Lane.print(_, notice) returned _ { notice.signal == :fault and notice.pass == pass }
+}
+
+spec fn is_abandoned(pass: Pass) -> Bool { Stop.is_asked_twice returned true and is_reported(pass) }
+
 spec fn is_among(debts: [Owed], pass: Pass, outcome: Outcome) -> Bool {
   any owed in debts { owed.debt.pass() == pass and owed.debt.outcome() == outcome }
 }
@@ -495,6 +600,16 @@ spec fn owes_only(postponed: [Owed]) -> Bool {
   every pass: Pass, outcome: Outcome {
     not has_ended(pass, outcome) or is_kept(postponed, pass, outcome)
   }
+}
+
+// Whether that holds of the later list, and nothing has been lost from the earlier one.
+spec fn keeps_debts(earlier: [Owed], later: [Owed]) -> Bool {
+  owes_only(later)
+    and every owed in earlier { is_kept(later, owed.debt.pass(), owed.debt.outcome()) }
+}
+
+spec fn handles_every_line() -> Bool {
+  after Input.next returned :line(line) { Lane.handle(_, line.trim()) called }
 }
 
 // Whether a gate that was open still holds its pass, has had its outcome, or couldn't be told to

@@ -5,6 +5,7 @@
 // Runs one lane of a ski lift, or looks into the file MEMORY that the lanes share.
 import cli
 import io
+import sockets
 import system
 import zone { Zone }
 import ./audit
@@ -12,6 +13,7 @@ import ./lane
 import ./memory
 import ./notices
 import ./passes { LaneNumber, Pass }
+import ./stops { Stop }
 
 // Catches a ski pass that's handed back, with one process for each lane and one file for them all.
 type Command =
@@ -38,7 +40,8 @@ LaneOptions is cli.Cli
 // An answer only backs a notice about the same line of input, or the same try at recording.
 claim before lane.Lane.print(_, notice) inside lane.Lane.handle,
     lane.Lane.cancel,
-    lane.Lane.record {
+    lane.Lane.record,
+    lane.Lane.abandon_postponed {
   lane.is_backed(notice)
 }
 
@@ -67,7 +70,10 @@ fn run(command: Command) -> Bool {
         lock_wait: options.lock_wait,
       }
 
-      lane.run(settings, local_zone())
+      sockets.receive_signals(
+        [:term, :int],
+        signals => lane.run(settings, local_zone(), Stop(signals)),
+      )
     }
     :show(file, pass) => {
       show(file.path(), pass)

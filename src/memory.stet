@@ -16,7 +16,7 @@ pub unique type Admission {
 
 pub type Decision = admitted(Admission) | refused(Refusal, Moment)
 
-pub type Outcome = turned(passage: Hold) | never_moved
+pub type Outcome = turned(passage: Hold) | never_moved | never_opened
 
 // A bucket whose page is locked.
 data Place { page: PageNumber, branch: Branch, bucket: Bucket }
@@ -200,7 +200,7 @@ pub fn Admission.settle(take self, outcome: Outcome, deadline: MonotonicTime) ->
       and match outcome {
         :turned(passage) => last Clock.now returned now
           and saved.passage == place.bucket.record_of(@pass).with_passage(passage, now).passage
-        :never_moved => saved.passage == place.bucket.record_of(@pass).passage
+        :never_moved | :never_opened => saved.passage == place.bucket.record_of(@pass).passage
       }
   }
 
@@ -249,7 +249,7 @@ fn save_change(path: Path, pass: Pass, change: Change, deadline: MonotonicTime) 
   record = place.bucket.record_of(pass)
   changed = match change {
     :settle(:turned(passage)) => record.confirmed(passage, Clock.now())
-    :settle(:never_moved) => record.canceled()
+    :settle(:never_moved | :never_opened) => record.canceled()
     :add_late_turn(passage) => record.with_passage(passage, Clock.now())
   }
 

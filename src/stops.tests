@@ -1,6 +1,6 @@
 // Asks real lanes to stop, by SIGTERM and Ctrl-C.
-import server/scenarios { wait }
-import ./scenes { at_the_resort, feed, freeze_on, send, signals, start_lane }
+import server/scenarios { set_disk_fault, start_command, wait }
+import ./scenes { at_the_resort, feed, freeze_on, lane_command, send, signals, start_lane }
 
 with scenarios
 
@@ -29,6 +29,117 @@ test "a lane that's stopped saves a postponed turn, however long that takes" {
     expect lane.wait_for_exit(1s) == 0
     expect signals(lane.stdout()) == ["OPEN 7", "NOTE 7", "PASSED 7"]
     expect feed(2, "7\n") == ["STOP 7"]
+  })
+}
+
+test "a lane that's stopped counts a turn that's waiting, and admits nobody else" {
+  at_the_resort(() => {
+    lane = start_lane(1)
+    expect send(lane, "7") == ["OPEN 7"]
+    (input, answers) = each(
+      ("turned\n", "PASSED 7"),
+      ("8\nturned 7\n7\n8\nturned\n", "WAIT 8, PASSED 7, WAIT 7, WAIT 8, NOTE"),
+      ("cancel\n8\nturned 7\n", "CLOSE 7, FREE 7, WAIT 8, PASSED 7"),
+    )
+    lane.signal(:stop)
+    lane.type_text(input)
+    lane.signal(:term)
+    wait(each(1s, 1m))
+    lane.signal(:cont)
+    expect lane.wait_for_exit(1s) == 0
+    expect signals(lane.stdout())[1..].join(", ") == answers
+    expect feed(2, "7\n8\nturned\n") == ["STOP 7", "OPEN 8", "PASSED 8"]
+  })
+}
+
+test "a pass that's waiting for its bucket when the lane is stopped gets WAIT, and loses nothing" {
+  at_the_resort(() => {
+    lane = start_command("{lane_command(1)} --lock-wait 1h")
+    expect send(lane, "cancel") == ["NOTE"]
+    frozen = freeze_on(1)
+    lane.type_text("7\nturned\n")
+    wait(1s + 30ms * each(0..4))
+    lane.signal(:term)
+    if each(false, true) { frozen.unlock(1) }
+    expect lane.wait_for_exit(1s) == 0
+    frozen.unlock(1)
+    expect signals(lane.stdout()) == ["NOTE", "WAIT 7", "NOTE"]
+    expect feed(2, "7\nturned\n") == ["OPEN 7", "PASSED 7"]
+  })
+}
+
+test "a lane that's stopped outwaits a failing disk" {
+  at_the_resort(() => {
+    lane = start_lane(1)
+    expect send(lane, "7") == ["OPEN 7"]
+    set_disk_fault(:full)
+    expect send(lane, "turned") == ["FAULT 7"]
+    lane.signal(:term)
+    expect lane.wait_for_exit(1m) is none
+    set_disk_fault(:ok)
+    expect lane.wait_for_exit(1s) == 1
+    expect feed(2, "7\n") == ["STOP 7"]
+  })
+}
+
+test "a lane that's stopped, and can't tell its gate, leaves the pass held" {
+  at_the_resort(() => {
+    lane = start_lane(1)
+    expect send(lane, "7") == ["OPEN 7"]
+    lane.close_output()
+    lane.signal(:int)
+    expect lane.wait_for_exit(1s) == 1
+    expect feed(2, "7\n") == ["WAIT 7"]
+  })
+}
+
+test "a second signal gives up, with one FAULT for each pass that's owed anything" {
+  at_the_resort(() => {
+    lane = start_lane(1)
+    expect send(lane, "6\ncancel\n7", 4) == ["OPEN 6", "CLOSE 6", "FREE 6", "OPEN 7"]
+    _frozen = freeze_on(1)
+    (input, answers) = each(
+      ("turned\n", "NOTE 7, FAULT 7"),
+      ("", "CLOSE 7, NOTE 7, FAULT 7"),
+      ("cancel\nturned 7\n", "CLOSE 7, NOTE 7, NOTE 7, FAULT 7"),
+      ("turned 6\nturned 7\n", "NOTE 6, NOTE 7, FAULT 6, FAULT 7"),
+    )
+    lane.type_text(input)
+    wait(5s)
+    lane.signal(each(:term, :int))
+    expect lane.wait_for_exit(10s) is none
+    lane.signal(each(:term, :int))
+    expect lane.wait_for_exit(1s) == 1
+    expect signals(lane.stdout())[4..].join(", ") == answers
+  })
+}
+
+test "a second signal doesn't sit out --lock-wait, but the gate still closes" {
+  at_the_resort(() => {
+    lane = start_command("{lane_command(1)} --lock-wait 1h")
+    expect send(lane, "6\ncancel\n7", 4) == ["OPEN 6", "CLOSE 6", "FREE 6", "OPEN 7"]
+    _frozen = freeze_on(1)
+    lane.type_text("turned 6\n")
+    wait(1s)
+    lane.signal(:term)
+    wait(each(60ms, 5s))
+    lane.signal(:term)
+    expect lane.wait_for_exit(1s) == 1
+    expect signals(lane.stdout())[4..] == ["CLOSE 7", "FAULT 6", "FAULT 7"]
+  })
+}
+
+test "a second signal changes nothing for a lane that has nothing to wait for" {
+  at_the_resort(() => {
+    lane = start_lane(1)
+    expect send(lane, "7") == ["OPEN 7"]
+    lane.signal(:stop)
+    lane.type_text("turned\n")
+    lane.signal(:term)
+    lane.signal(:int)
+    lane.signal(:cont)
+    expect lane.wait_for_exit(1s) == 0
+    expect signals(lane.stdout()) == ["OPEN 7", "PASSED 7"]
   })
 }
 

@@ -1,0 +1,80 @@
+#!/usr/bin/env python3
+"""Stops real lanes by real signals."""
+import fcntl
+import subprocess
+import time
+from signal import SIGCONT, SIGINT, SIGSTOP, SIGTERM
+
+from lanes import Lane, assert_all_refused
+
+
+def ending(lane):
+    """Returns the signals that the lane prints from here on, and its exit code."""
+    return [line.split()[3] for line in lane.process.stdout], lane.process.wait()
+
+
+def lock_first_bucket():
+    file = open("memory", "r+b")
+    fcntl.lockf(file, fcntl.LOCK_EX, 4095, 4096)
+    return file
+
+
+def ask_and_see_it_wait(lane):
+    lane.process.send_signal(SIGTERM)
+    time.sleep(1)
+    assert lane.process.poll() is None
+
+
+# The gate closes, and the next lane admits the pass at once.
+for request in SIGTERM, SIGINT:
+    lane = Lane(1)
+    assert lane.ask(7) == "OPEN"
+    lane.process.send_signal(request)
+    assert ending(lane) == (["CLOSE", "FREE"], 0)
+
+# A frozen lane wakes to a signal, and to a turn that's the last of 100,000 lines.
+lane = Lane(2)
+fcntl.fcntl(lane.process.stdin, fcntl.F_SETPIPE_SZ, 1 << 18)
+assert lane.ask(7) == "OPEN"
+lane.process.send_signal(SIGSTOP)
+try:
+    lane.send("8\n" * 99_999 + "turned")
+    lane.process.send_signal(SIGTERM)
+finally:
+    lane.process.send_signal(SIGCONT)
+assert ending(lane) == (["WAIT"] * 99_999 + ["PASSED"], 0)
+
+# A reader that never stops talking doesn't hold up a stop.
+lane = Lane(3)
+assert lane.ask(8) == "OPEN"
+flood = subprocess.Popen(["timeout", "30", "yes", ""], stdout=lane.process.stdin)
+time.sleep(0.2)
+lane.process.send_signal(SIGTERM)
+assert ending(lane) == (["CLOSE", "FREE"], 0)
+assert flood.wait() != 124, "the flood ran out first"
+
+# A postponed turn is waited for.
+lane = Lane(4, lock_wait="10ms")
+assert lane.ask(8) == "OPEN"
+with lock_first_bucket():
+    assert lane.ask("turned 8") == "NOTE"
+    ask_and_see_it_wait(lane)
+assert ending(lane) == (["PASSED"], 0)
+assert_all_refused([7, 8])
+
+# A second signal gives up that wait.
+lane = Lane(5, lock_wait="10ms")
+assert lane.ask(9) == "OPEN"
+with lock_first_bucket():
+    assert lane.ask("turned 9") == "NOTE"
+    ask_and_see_it_wait(lane)
+    lane.process.send_signal(SIGTERM)
+    assert ending(lane) == (["FAULT"], 1)
+
+# It also ends a lane whose display has stopped reading.
+lane = Lane(6)
+fcntl.fcntl(lane.process.stdout, fcntl.F_SETPIPE_SZ, 4096)
+assert lane.ask("10\n" * 1000) == "OPEN"
+ask_and_see_it_wait(lane)
+lane.process.send_signal(SIGTERM)
+assert lane.process.wait(20) == 1
