@@ -52,7 +52,8 @@
   keeps trying, even after its input has ended. It prints `PASSED` once the turn is saved, or a second
   `FAULT` if the lap ends first. A cancel or an admission that meets a fault isn't tried again, so
   its pass may get `WAIT` until the gate's time is up.
-- A late turn is retried like any turn, but doesn't hold its pass in the meantime.
+- A late turn is retried like any turn, but doesn't hold its pass in the meantime. If a gate is open,
+  its first wait for a locked bucket ends with that gate's time, even within `--lock-wait`.
 - A pass that's still being decided when a signal comes gets `WAIT`, and loses nothing. An `OPEN` that
   was already waiting for a slow display still goes out, and that gate then ends like any other.
 - A lane that's ending, or whose output has failed, doesn't wait for a late turn.

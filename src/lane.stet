@@ -363,7 +363,14 @@ fn Lane.cancel(edit self, why: Str) {
 }
 
 fn Lane.settle(edit self, take debt: Debt) {
-  @record(Owed { debt }, Clock.monotonic() + @settings.lock_wait)
+  // A late turn's wait for its bucket doesn't keep the next skier's gate open past its time.
+  claim before Lane.record(_, _, until) {
+    if old @gate is some(gate) { until <= gate.admission.closes }
+  }
+
+  var deadline = Clock.monotonic() + @settings.lock_wait
+  if @gate is some(gate) { deadline = min(deadline, gate.admission.closes) }
+  @record(Owed { debt }, deadline)
 }
 
 // This waits for no bucket, so one that stays locked doesn't hold up what's owed to another.

@@ -1,6 +1,6 @@
 // Real lanes whose turnstiles name their passes, sometimes after the gate has closed.
-import server/scenarios { HostProcess, run_command, set_disk_fault, start_command, wait }
-import ./scenes { at_the_resort, feed, freeze_on, lane_command, send, signals, start_lane }
+import server/scenarios { HostProcess, set_disk_fault, start_command, wait }
+import ./scenes { at_the_resort, feed, freeze_on, lane_command, rides, send, signals, start_lane }
 
 with scenarios
 
@@ -110,5 +110,21 @@ test "a late turn is retried after a locked bucket or a fault, and its lap runs 
     expect feed(2, "7\n") == ["STOP 7"]
     wait(9m)
     expect feed(2, "7\nturned\n") == ["OPEN 7", "PASSED 7"]
+  })
+}
+
+test "a late turn whose bucket is locked doesn't keep the next skier's gate open past its time" {
+  at_the_resort(() => {
+    _ = feed(1, rides(List.filled_by(32, index => 100 + index)))  // Odd passes are now in page 3.
+    lane = start_command("{lane_command(1)} --lock-wait 1m")
+    admit_and_cancel(lane, 7)
+    expect send(lane, "8") == ["OPEN 8"]
+    odds = freeze_on(3)
+    lane.type_text("turned 7\n")
+    wait(11s)
+    expect signals(lane.stdout())[4..] == ["NOTE 7", "CLOSE 8", "FREE 8"]
+    odds.unlock(3)
+    wait(1s)
+    expect signals(lane.stdout())[7..] == ["PASSED 7"]
   })
 }
