@@ -1,20 +1,8 @@
 # Notes
 
 ## Open questions
-- **A lane dies with its gate open. Did the skier go through?** Nobody can know. The skier gets the
-  benefit of the doubt: the pass is held until the turnstile's time is up, and is then free. So a
-  lane that dies between a turn and its record can cost the resort that ride.
-- **How recent is "recent"?** A pass's place in the file may be given to another pass a day after
-  its last ride could have ended. Until then it's always kept.
-- **Can the clock be stepped during the day?** Passages are timed by the wall clock, and refuse their
-  pass while it's within one lap of them. Set forward, it ends laps early. Set back an hour, it lets
-  a pass be handed back, and 50 minutes later accuses a skier with a 10-minute lap who hasn't ridden
-  since. So rules 2 and 3 take a steady clock. The time since boot would mend that, with a new format.
-- **Does a gate's time run from the decision, or from `OPEN`?** From the decision, so a slow disk
-  shortens it, even to nothing. Timing it from `OPEN` would let a dead lane's gate outlast its record.
-- **Must the lanes survive their file being swapped?** A new file forgets the open gates, so one of
-  those passes can open a second. An older copy of the file, or of a page, isn't noticed either.
-  Noticing would take something that's kept outside the file.
+- **Does a second signal mean exit code 1 even if nothing is unsaved?** It's taken to give up a wait. So
+  a lane that has nothing to wait for ends as it would have after one signal, usually with 0.
 
 ## Rules that must always hold
 1. The same pass shown at two lanes together opens only one.
@@ -31,6 +19,11 @@
     disk fails.
 
 ## Other rules
+- If a lane dies with its gate open, its skier gets the benefit of the doubt: the pass is held until the
+  gate's time is up, and is then free. So a death between a turn and its record can cost that ride.
+- A record is kept for a day after its lap. Then its place in the file may be given to another pass.
+- A gate's time runs from the decision, so a slow disk shortens it, even to nothing.
+- While lanes run, the clock mustn't be stepped, nor the file swapped. The rules above depend on both.
 - A pass number is a whole number below 10^18, and leading zeros don't make it another pass. Any
   such number is a valid pass. Lanes are numbered from 1 to 9999, and the number is only a label.
 - A passage has the lap of its own lane, from when that read `turned`. Of two passages, the one whose
@@ -50,8 +43,9 @@
   and keeps trying, and the pass stays held. At the end of its input it waits for as long as that takes.
 - If the memory fails when a turn has to be recorded, the lane prints `FAULT`, holds the pass and
   keeps trying, even after its input has ended. It prints `PASSED` once the turn is saved, or a second
-  `FAULT` if the lap ends first. A cancel or an admission that meets a fault isn't tried again, so
-  its pass may get `WAIT` until the gate's time is up.
+  `FAULT` if the lap ends first.
+- A cancel or an admission that meets a disk error isn't retried, so its pass may get `WAIT` until the
+  gate's time is up.
 - A late turn is retried like any turn, but doesn't hold its pass in the meantime. If a gate is open,
   its first wait for a locked bucket ends with that gate's time, even within `--lock-wait`.
 - A pass that's still being decided when a signal comes gets `WAIT`, and loses nothing. An `OPEN` that

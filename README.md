@@ -10,6 +10,8 @@ while the others keep working. There's no server.
     ./demo.sh tmp/main        # five lanes, some made-up skiers and one cheat
 
 Start each lane on the same file, which has to be on a local disk. The first to start makes it.
+While lanes run, don't step the clock, and don't swap the file. Either can let a pass be handed back,
+and a stepped clock can also accuse an honest skier.
 
     printf '4711\nturned 4711\n' | tmp/main lane tmp/memory --number 1 --ride 6m --descent 4m
     echo 4711 | tmp/main lane tmp/memory --number 2 --ride 6m --descent 4m
@@ -86,8 +88,11 @@ a file of 190 MB. A lane needs under 3 MB of memory.
 - The rules are asked about the pass's record in that bucket, the time, and what the kernel said of
   the pass's byte. An admission is only granted after they have allowed it, the byte has been locked,
   and that record has been synced with the admission added.
-- A turn saves its passage, with the lane's lap. A cancel saves the record with no admission and the
-  passage that it had. Each is written to the slot that was chosen for it, before the page is unlocked.
+- A turn, late or not, saves a record that refuses its pass for the lane's whole lap, and cuts short
+  no lap that's running, given a steady clock. A late turn keeps any admission that the record has.
+  A cancel saves the record with no admission and the passage that it had. Each is written to the
+  slot that was chosen for it, before the page is unlocked.
+- A line that's read as a turn for one pass is never charged to another, and leaves another's gate open.
 - A split writes past the end of the file, puts each half in the page that its passes will be looked
   for in, and syncs both before it points to them. It takes no other bucket's lock.
 - The bytes that are written for a record or a new bucket decode as that record or bucket.
@@ -95,9 +100,10 @@ a file of 190 MB. A lane needs under 3 MB of memory.
   or `FREE` only once that turn or cancel has been synced, each for that same pass. Each line that it
   reads as a pass number gets exactly one answer.
 - Once a gate has been told to open, no cancel is recorded until its `CLOSE` has really been written.
-- A lane that ends by itself has saved every turn that it read at an open gate, and every cancel,
-  however many it had to postpone. The exceptions are a cancel after a fault or a failed print, and
-  a turn whose lap ended during a fault.
+- Between an admission and its `OPEN`, a lane looks for a signal, and only opens if it's told of none.
+- A lane that ends without being killed has saved every turn that it counted, late or not, and every
+  cancel, however many it had to postpone. The exceptions are a cancel after a fault or a failed print,
+  a turn whose lap ended during a fault, and a pass that got `FAULT` at a lane that had a second signal.
 
 Each of these is about the calls that one lane makes, and stops at the kernel. None says that a call
 succeeds or that a wait ends, so a lane that answered `FAULT` to every pass would keep them all. And
@@ -112,12 +118,14 @@ succeeds or that a wait ends, so a lane that answered `FAULT` to every pass woul
 - That damage is noticed, and that a damaged or shortened file lets no old passage through as it grows.
 - That a late lane finds a turn that's waiting. It's proved to read until it's told of no more lines
   before a gate times out, but only for its first 100,000 reads.
-- Reading the command line and the pass numbers, the timeouts, the wording, `show` and `check`.
+- That signals are noticed and counted, and that a stop then reads the waiting input and closes the gate.
+- Which named turns are late: those for the latest `CLOSE`, and in time.
+- Reading the command line, the pass numbers and the named turns, the timeouts, the wording, `show` and `check`.
 
 The tests run the real lanes on a simulated machine, with faults at each file operation. They also
-compare them with a plain model, over days of hundreds of steps that have different laps, kills, locked
-buckets, reused slots and a clock that's set back. The scripts in test/ race, freeze, flood and kill real
-processes. Disk errors are only simulated.
+compare them with a plain model, over days of hundreds of steps that have different laps, late turns, kills,
+locked buckets, reused slots and a clock that's set back. The scripts in test/ race, freeze, flood, stop
+and kill real processes. Disk errors are only simulated.
 
 Checksums are checked on every read, and that a record fits its cell on every write.
 
