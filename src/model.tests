@@ -47,6 +47,8 @@ data ModelLane {
 
 fn Ride.end(self) -> (Int, Int) { (@hour + @lap, @order) }
 
+fn Ride.is_on(self, hour: Int) -> Bool { (hour - @hour).abs() < @lap }
+
 type Model {
   hour: Int = 0,
   latest_hour: Int = 0,
@@ -62,9 +64,7 @@ fn Model.side_of(self, pass: Int) -> Int {
   if @has_split { pass % 2 } else { 0 }
 }
 
-fn Model.is_riding(self, pass: Int) -> Bool {
-  @rides.get(pass) is some(ride) and (@hour - ride.hour).abs() < ride.lap
-}
+fn Model.is_riding(self, pass: Int) -> Bool { @rides.get(pass) is some(ride) and ride.is_on(@hour) }
 
 fn Model.answer(self, lane: Int, pass: Int) -> Text {
   if @lanes[lane].gate is not none or @is_frozen[@side_of(pass)] { return "WAIT" }
@@ -114,11 +114,11 @@ fn Model.owe(edit self, lane: Int, outcome: Outcome) {
   @record_what_is_owed()
 }
 
-// The lap that ends later counts, unless the clock has been set back to before it holds the pass.
+// The lap that ends later counts, unless the clock has been set back so that only the other is on.
 fn Model.record_ride(edit self, pass: Int, ride: Ride) {
-  is_outlasted =
-    @rides.get(pass) is some(known) and known.end() > ride.end() and @hour > known.hour - known.lap
-  if not is_outlasted { @rides[pass] = ride }
+  known = @rides.get(pass) else ride
+  (shorter, longer) = if known.end() < ride.end() { (known, ride) } else { (ride, known) }
+  @rides[pass] = if shorter.is_on(@hour) and not longer.is_on(@hour) { shorter } else { longer }
 }
 
 fn Model.record_what_is_owed(edit self) {
@@ -319,6 +319,11 @@ fn long_day(seed: u64) -> List<Step> {
 test "the lanes agree with it for hundreds of steps on end" (seed: u64) with scenarios {
   set_time_limit(120s)
   at_the_resort(() => { _ = play(long_day(seed)) })
+}
+
+test "the lanes agree with it when two owe turns for one pass, and the clock goes back"
+    with scenarios {
+  at_the_resort(() => { _ = play(long_day(176093659154)) })
 }
 
 test "the lanes agree with it on a day that has every step" with scenarios {

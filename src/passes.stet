@@ -26,10 +26,6 @@ pub fn Hold.covers(self, now: Moment) -> Bool {
   (now - @since).abs() < @length
 }
 
-fn Hold.ends_after(self, other: Hold) -> Bool {
-  @since.micros() + @length.micros() > other.since.micros() + other.length.micros()
-}
-
 // What's remembered about a pass.
 // - `passage`: the turn whose lap ends last, which holds it for the shortest ride and descent.
 // - `admission`: a gate that was opened for it, and whose turnstile hasn't confirmed.
@@ -78,24 +74,25 @@ pub fn Record.confirmed(self, passage: Hold, now: Moment) -> Record {
   Record { ..@with_passage(passage, now), admission: none }
 }
 
-// Keeps whichever lap ends later, and leaves any admission alone. But once the clock has been set
-// back so far that the known passage no longer holds the pass, that can't stand in for a new one.
+// Keeps whichever lap ends later, and leaves any admission alone.
 pub fn Record.with_passage(self, passage: Hold, now: Moment) -> Record {
   claim result == self or result == Record { ..self, passage }
 
   // Neither lap is cut short, whichever was saved first.
   claim every later: Moment {
-    if later >= now
-        and (lasts(passage, now, later) or lasts(@passage, now, later))
-        and passage.since <= now {
+    if later >= now and (lasts(passage, now, later) or lasts(@passage, now, later)) {
       is_held(result.passage, later)
     }
   }
 
-  is_outlasted = @passage is some(known)
-    and known.ends_after(passage)
-    and (known.since <= now or known.covers(now))
-  if is_outlasted { self } else { Record { ..self, passage } }
+  if @passage is some(known) and known.rank(now) > passage.rank(now) { return self }
+  Record { ..self, passage }
+}
+
+// On a steady clock only the end matters. But a passage from before the clock was set back may end
+// later without holding the pass now, and mustn't stand in for one that does.
+fn Hold.rank(self, now: Moment) -> (Bool, Int) {
+  (@covers(now), @since.micros() + @length.micros())
 }
 
 spec fn lasts(hold: Hold?, from: Moment, to: Moment) -> Bool {

@@ -34,7 +34,7 @@ test "a cancel keeps the earlier passage, and a turn replaces it" {
 test "the lap that ends later counts, whichever is saved first" {
   short = Hold { lane: 2, since: nine + 1m, length: 2m }
   (first, second) = each((passage, short), (short, passage))
-  now = nine + each(1m, 5m, 1h)
+  now = nine + each(-1h, 1m, 5m, 1h)
   expect Record { pass: 7, passage: first, admission }.with_passage(second, now)
     == rode.admitted(admission)
   expect Record { pass: 7, passage: first, admission }.confirmed(second, now) == rode
