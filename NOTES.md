@@ -1,38 +1,56 @@
 # Notes
 
 ## Open questions
-- **Does a second signal mean exit code 1 even if nothing is unsaved?** It's taken to give up a wait. So
-  a lane that has nothing to wait for ends as it would have after one signal, usually with 0.
+- **Does a turn keep its pass's strikes if it's read before they lapse, but saved after?** It's taken not
+  to, since they lapse "for good", and `suspects` may already have left them out.
+- **Is a turn that's saved again after an excuse a new passage?** It's taken to be, since it "counts in
+  full". This only matters if its first save failed but could be read, it earned a strike, and a second
+  turn's longer lap then replaced it and was excused, all before its lane's retry. It can then earn another.
 
 ## Rules that must always hold
 1. The same pass shown at two lanes together opens only one.
 2. A pass that went through a turnstile opens no gate until its ride and descent could be over. But a
-   pass that was freed is good until its late turn is saved.
+   pass that was freed is good until its late turn is saved, and an excuse ends a lap.
 3. A skier who could have made the ride and descent is never accused of handing a pass back.
 4. An admission that's canceled because the turnstile never moved doesn't count against the skier.
 5. A bucket split never hides a recorded passage, even if the splitter dies or the power fails.
 6. A lane that's slow, frozen or dead holds up only the passes in the bucket that it has locked.
 7. Every pass that's shown gets a decision, with a reason that an attendant can read.
 8. A turn that names one pass never counts against another.
-9. Once a lane prints `PASSED`, late or not, that pass is admitted nowhere until its lap is over.
+9. Once a lane prints `PASSED`, late or not, that pass is admitted nowhere until its lap is over or excused.
 10. A lane that's asked once to stop leaves no gate open and no turn unsaved, unless its output or the
     disk fails.
+11. Once a block is reported, no lane grants that pass an admission until it's unblocked. No turn, cancel,
+    excuse, split, kill, power cut or length of time lifts it.
+12. A passage earns one strike at most, and only by a `STOP`.
+13. Only an excuse shortens a lap, and only that of the pass it names.
+14. Strikes never refuse a pass or lengthen a wait.
 
 ## Other rules
 - If a lane dies with its gate open, its skier gets the benefit of the doubt: the pass is held until the
   gate's time is up, and is then free. So a death between a turn and its record can cost that ride.
-- A record is kept for a day after its lap. Then its place in the file may be given to another pass.
+- A record is kept for a day after its lap, and while it's blocked. Then its place may go to another pass.
 - A gate's time runs from the decision, so a slow disk shortens it, even to nothing.
 - While lanes run, the clock mustn't be stepped, nor the file swapped. The rules above depend on both.
 - A pass number is a whole number below 10^18, and leading zeros don't make it another pass. Any
   such number is a valid pass. Lanes are numbered from 1 to 9999, and the number is only a label.
 - A passage has the lap of its own lane, from when that read `turned`. Of two passages, the one whose
-  lap ends later counts, whichever is saved first. A pass is good again at the very end of the lap.
+  lap ends later counts, whichever is saved first. In a tie, the one that's saved first stays.
+- A pass is good again at the very end of its lap.
 - Only spaces, one or more, come between `turned` and its pass. Any other form gets `WAIT`, as noise does.
 - A late turn leaves alone any gate that's open, here or at another lane, and a cancel there doesn't
   erase it. That cancel still gets `FREE`, as does the pass's own if it was postponed.
 - A late turn is timed by when it's read, so a lane that's held up after a `CLOSE` can miss one.
-- A refusal isn't recorded, so trying again doesn't lengthen the wait.
+- A refusal records nothing but a strike, so trying again doesn't lengthen the wait.
+- The 2 seconds without a strike run until the `STOP` is decided, so a lane that's held up for that long
+  can give one for a double read. They also cover any time before the passage, if the clock was set back.
+- A strike that may not be saved isn't retried. If it's missing, the passage's next `STOP` earns it. If it
+  can be read it's counted, though a power cut may still lose it.
+- Strikes lapse 24 hours after an excuse, if that ended the latest lap. Excusing a pass that already had
+  999 earlier strikes leaves it with 999.
+- A blocked pass also gets `BLOCKED` while it's held by a dead lane's gate, or by any lane's unsaved outcome.
+- A `block`, `unblock` or `excuse` that fails may still have taken effect. Running it again makes sure, since
+  each saves the record even if it's unchanged. So a failing disk can fail an `excuse` of a lap that's over.
 - A lane has one turnstile. While its gate is open every pass gets `WAIT`, and the gate's time isn't
   extended. But a lane that's behind first answers the lines that are waiting, up to 100,000.
 - A line of over 4,096 bytes, with its ending, is never a pass number, and gets one `WAIT`.
@@ -51,6 +69,7 @@
 - A pass that's still being decided when a signal comes gets `WAIT`, and loses nothing. An `OPEN` that
   was already waiting for a slow display still goes out, and that gate then ends like any other.
 - A lane that's ending, or whose output has failed, doesn't wait for a late turn.
+- A second signal with nothing unsaved ends a lane as one signal would.
 - After a second signal a lane still reads what's waiting, closes its gate and tries once to save each new
   outcome. It gives a stuck display 2 seconds, and then exits with 1.
 - Two signals of one kind may count as one if they come within 20 ms, or while the lane is frozen or
@@ -58,6 +77,6 @@
 - A damaged bucket opens no gate, and isn't repaired. To start afresh, stop the lanes and remove the
   file. If it's removed while they run, they print `FAULT` until a lane's start makes a new one.
 - If the file is cut short, the buckets that were lost count as damaged from then on, however it grows.
-- A file from before buckets had labels still works, but stop the older lanes before starting new
-  ones, since they take a labeled bucket for a damaged one.
+- A file from any older version still works, but stop the older lanes first. They take a bucket for a
+  damaged one if it has a strike, a block or a label that they don't know.
 - The file never shrinks. A split that's cut short leaves two pages unused.
