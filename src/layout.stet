@@ -40,14 +40,41 @@ pub type Head =
   | split(Halves)      // A head that leads to the halves is on the disk too.
   | labeled(Branch)    // The page's slots are the bucket for these passes.
 
-// A record is saved without its fields' names, which wouldn't fit.
-type Cell = head(Head) | free | record(Pass, passage: SavedHold?, admission: SavedHold?)
+// A record is saved without its fields' names, which wouldn't fit. A lane from before there were
+// marks takes a `marked` cell for damage, so it can't overlook a block.
+type Cell =
+  | head(Head)
+  | free
+  | record(Pass, passage: SavedHold?, admission: SavedHold?)
+  | marked(Pass, passage: SavedHold?, admission: SavedHold?, marks: Marks)
+
 type SavedHold = (LaneNumber, Moment, Duration)
 Cell is Bytes { is_saved = true }
+
+// A record's strikes and block share one number, since the largest leaves only three bytes spare.
+type Marks = Int where 0 <= it < 4000
 
 fn to_saved(hold: Hold) -> SavedHold { (hold.lane, hold.since, hold.length) }
 
 fn from_saved(saved: SavedHold) -> Hold { Hold { lane: saved.0, since: saved.1, length: saved.2 } }
+
+fn to_cell(record: Record) -> Cell {
+  (passage, admission) = (record.passage.map(to_saved), record.admission.map(to_saved))
+  marks = 4 * record.earlier_strikes + 2 * Int(record.is_struck) + Int(record.is_blocked)
+  if marks == 0 { return :record(record.pass, passage, admission) }
+  :marked(record.pass, passage, admission, marks)
+}
+
+fn to_record(pass: Pass, passage: SavedHold?, admission: SavedHold?, marks: Marks) -> Record {
+  Record {
+    pass,
+    passage: passage.map(from_saved),
+    admission: admission.map(from_saved),
+    is_struck: marks / 2 % 2 == 1,
+    earlier_strikes: marks / 4,
+    is_blocked: marks % 2 == 1,
+  }
+}
 
 pub fn head_offset(page: PageNumber) -> Int { page * page_size }
 
@@ -111,6 +138,8 @@ spec fn holds(offset: Int, encoded: [u8], record: Record?) -> Bool {
   match decode_cell(offset, encoded) {
     some(:record(pass, passage, admission)) => record
       == Record { pass, passage: passage.map(from_saved), admission: admission.map(from_saved) }
+    some(:marked(pass, passage, admission, marks)) =>
+      record == to_record(pass, passage, admission, marks)
     some(:free) => record is none
     some(:head(_)) | none => false
   }
@@ -132,7 +161,7 @@ pub fn encode_slot(page: PageNumber, slot: Slot, record: Record?) -> List<u8> {
 
   offset = slot_offset(page, slot)
   kept = record else return encode_cell(offset, :free)
-  encode_cell(offset, :record(kept.pass, kept.passage.map(to_saved), kept.admission.map(to_saved)))
+  encode_cell(offset, to_cell(kept))
 }
 
 // Returns a whole page that's in use.
@@ -167,11 +196,9 @@ pub fn decode_bucket(page: PageNumber, encoded: [u8]) -> Bucket? {
     start = (1 + slot) * cell_size
     cell = try encoded.slice(start, start + cell_size)
     match try decode_cell(slot_offset(page, slot), cell) {
-      :record(pass, passage, admission) => slots.push(Record {
-        pass,
-        passage: passage.map(from_saved),
-        admission: admission.map(from_saved),
-      })
+      :record(pass, passage, admission) => slots.push(to_record(pass, passage, admission, 0))
+      :marked(pass, passage, admission, marks) =>
+        slots.push(to_record(pass, passage, admission, marks))
       :free => slots.push(none)
       :head(_) => return none
     }

@@ -1,3 +1,5 @@
+import codec
+
 fn bucket_with(slot: Slot, record: Record) -> Bucket {
   Bucket { slots: List.filled_by(buckets.slot_count, at => if at == slot { record } else { none }) }
 }
@@ -16,9 +18,27 @@ test "a bucket fills a page, and reads back" (
 
 test "the largest record fits in a cell" {
   hold = Hold { lane: 9999, since: Moment.epoch() + forever, length: forever }
-  record = Record { pass: 999_999_999_999_999_999, passage: hold, admission: hold }
+  record = Record {
+    pass: 999_999_999_999_999_999,
+    passage: hold,
+    admission: hold,
+    is_struck: each(false, true),
+    earlier_strikes: each(0, 999),
+    is_blocked: each(false, true),
+  }
+
   expect decode_bucket(1, encode_bucket(1, buckets.every_pass, bucket_with(0, record)))
     == bucket_with(0, record)
+}
+
+test "a record that was saved before there were strikes and blocks has neither" {
+  saved = codec.from_hex(
+    "14c3fc010763011e1440fcdb8264061b0046c323e0" + "00".repeat(39) + "b187e74b"
+  ) else panic("it's hexadecimal")
+  var encoded = encode_bucket(1, buckets.every_pass, Bucket.empty())
+  encoded[cell_size..][..cell_size].copy_from(saved + saved)
+  passage = Hold { lane: 1, since: Moment.epoch() + 1us * 1_799_363_059_531_796, length: 10m }
+  expect decode_bucket(1, encoded) == bucket_with(0, Record { pass: 7, passage })
 }
 
 test "a split's head reads back, unless it leads backward" {

@@ -4,6 +4,10 @@
 pub type Pass = Int where 0 <= it < 1_000_000_000_000_000_000
 pub type LaneNumber = Int where 1 <= it <= 9999
 
+const max_strikes = 999
+
+pub type Strikes = Int where 0 <= it <= max_strikes
+
 pub fn parse(digits: [u8]) -> Pass? { Pass.of(try digits.parse_digits(10)) }
 
 // Returns the pass that a line such as "turned 4711" names.
@@ -29,7 +33,16 @@ pub fn Hold.covers(self, now: Moment) -> Bool {
 // What's remembered about a pass.
 // - `passage`: the turn whose lap ends last, which holds it for the shortest ride and descent.
 // - `admission`: a gate that was opened for it, and whose turnstile hasn't confirmed.
-pub data Record { pass: Pass, passage: Hold? = none, admission: Hold? = none }
+// - `is_struck`: whether that passage has earned a strike.
+// - `earlier_strikes`: those of the passages that it replaced.
+pub data Record {
+  pass: Pass,
+  passage: Hold? = none,
+  admission: Hold? = none,
+  is_struck: Bool = false,
+  earlier_strikes: Strikes = 0,
+  is_blocked: Bool = false,
+}
 
 pub type Refusal =
   | too_soon(Hold)     // It couldn't have got back down since this passage.
