@@ -218,7 +218,7 @@ fn Lane.decide(edit self, pass: Pass) {
   claim Lane.print.calls.size == 1
   claim last Lane.print(_, notice) returned _
     and notice.pass == pass
-    and notice.signal is :open | :stop | :wait | :fault
+    and notice.signal is :open | :stop | :blocked | :wait | :fault
   claim if memory.admit returned :admitted(_) {
     if last Stop.is_asked returned false {
       @gate is some(gate) and gate.admission.pass == pass
@@ -548,6 +548,9 @@ pub spec fn is_backed(notice: Notice) -> Bool {
   match notice.signal {
     :open => any memory.admit(_, pass, _, _, _) returned :admitted(_) { notice.pass == pass }
     :stop => any memory.admit(_, pass, _, _, _) returned :refused(:too_soon(_), _) {
+      notice.pass == pass
+    }
+    :blocked => any memory.admit(_, pass, _, _, _) returned :refused(:blocked, _) {
       notice.pass == pass
     }
     :passed | :free => any Admission.settle(admission, outcome, _) returned none {

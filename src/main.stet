@@ -1,8 +1,10 @@
 // liftgate lane MEMORY --number N --ride TIME --descent TIME
 // liftgate show MEMORY PASS
 // liftgate check MEMORY
+// liftgate block|unblock MEMORY PASS
 //
-// Runs one lane of a ski lift, or looks into the file MEMORY that the lanes share.
+// Runs one lane of a ski lift, or lets the staff see and change the file MEMORY that the lanes
+// share.
 import cli
 import io
 import sockets
@@ -19,8 +21,10 @@ import ./stops { Stop }
 type Command =
   // read pass numbers, "turned [PASS]" and "cancel", and work the gate
   | lane(memory: cli.File, LaneOptions)
-  | show(memory: cli.File, pass: Pass)  // say whether a pass can ride, without admitting it
-  | check(memory: cli.File)             // count the buckets and passes, and look for damage
+  | show(memory: cli.File, pass: Pass)     // say whether a pass can ride, without admitting it
+  | check(memory: cli.File)                // count the buckets and passes, and look for damage
+  | block(memory: cli.File, pass: Pass)    // bar a pass from every lane, until it's unblocked
+  | unblock(memory: cli.File, pass: Pass)  // lift a pass's block
 
 data LaneOptions {
   number: LaneNumber,                 // this lane's number
@@ -58,6 +62,13 @@ fn show(path: Path, pass: Pass) {
   }
 }
 
+fn set_block(path: Path, pass: Pass, is_blocked: Bool) {
+  claim before Console.print(_) { memory.set_block(path, pass, is_blocked, _) returned _ }
+
+  memory.set_block(path, pass, is_blocked, Clock.monotonic() + usual_lock_wait)
+  Console.print(if is_blocked { "{pass} is blocked" } else { "{pass} is not blocked" })
+}
+
 // Returns false if something was wrong, which has then been printed.
 fn run(command: Command) -> Bool {
   match command {
@@ -84,6 +95,10 @@ fn run(command: Command) -> Bool {
       Console.print(report.summary())
       for problem in report.problems { Console.print(problem) }
       report.problems.is_empty()
+    }
+    :block(file, pass) | :unblock(file, pass) => {
+      set_block(file.path(), pass, is_blocked: command is :block(_, _))
+      true
     }
   }
 }

@@ -1,5 +1,6 @@
 // The memory that the lanes share. Each decision and each try at recording an outcome opens the
 // file afresh, so whatever goes wrong, closing it leaves no bucket locked.
+import io
 import ./buckets { Branch, Bucket, Slot }
 import ./layout { PageNumber }
 import ./pages { Pages, Trouble }
@@ -129,15 +130,12 @@ pub fn admit(
     last Record.refusal returned some(given) and given == reason and Pages.save_record never called
   }
 
-  // What's saved is that record with this admission, and with its passage as it was.
+  // What's saved is that record with this admission, and with all else as it was.
   claim before Pages.save_record(_, page, at, saved) {
     is_slot_found(page, at)
       and last Record.refusal(asked, time, _) returned none
-      and saved == Record {
-        pass,
-        passage: asked.passage,
-        admission: Hold { lane, since: time, length: turnstile_wait },
-      }
+      and saved
+        == Record { ..asked, pass, admission: Hold { lane, since: time, length: turnstile_wait } }
   }
 
   claim if succeeds and result is :admitted(granted) {
@@ -191,16 +189,21 @@ pub fn Admission.settle(take self, outcome: Outcome, deadline: MonotonicTime) ->
   claim before Disk.lock(_, _, _, mode) { mode != :unlock or not is_changing_record() }
 
   // Both take the admission away. A turn adds its passage, and a cancel leaves the one that's
-  // there.
+  // there. Neither touches a block.
   claim before Pages.save_record(_, page, slot, saved) {
     is_slot_found(page, slot)
       and saved.pass == @pass
       and saved.admission is none
       and last lock_slot returned (place, _)
+      and saved.is_blocked == place.bucket.record_of(@pass).is_blocked
       and match outcome {
         :turned(passage) => last Clock.now returned now
-          and saved.passage == place.bucket.record_of(@pass).with_passage(passage, now).passage
-        :never_moved | :never_opened => saved.passage == place.bucket.record_of(@pass).passage
+          and saved == Record {
+            ..place.bucket.record_of(@pass).with_passage(passage, now),
+            admission: none,
+          }
+        :never_moved | :never_opened => saved
+          == Record { ..place.bucket.record_of(@pass), admission: none }
       }
   }
 
@@ -228,6 +231,7 @@ pub fn save_late_turn(path: Path, pass: Pass, passage: Hold, deadline: Monotonic
       and saved == place.bucket.record_of(pass).with_passage(passage, now)
       and saved.pass == pass
       and saved.admission == place.bucket.record_of(pass).admission
+      and saved.is_blocked == place.bucket.record_of(pass).is_blocked
   }
 
   try_to_save(path, pass, :add_late_turn(passage), deadline)
@@ -255,6 +259,36 @@ fn save_change(path: Path, pass: Pass, change: Change, deadline: MonotonicTime) 
 
   // Even a record that's unchanged is saved, since it may be readable without being on the disk.
   file.save_record(place.page, slot, changed)
+}
+
+// The lane that made the file may have died before its name was on the disk. A lane makes sure of
+// that when it starts, and the staff's commands do here.
+fn open_for_staff(path: Path) -> Pages {
+  file = Pages.open(path, can_write: true)
+  io.sync_parent(path)
+  file
+}
+
+// The record is saved even if it's unchanged, since it may be readable without being on the disk.
+pub fn set_block(path: Path, pass: Pass, is_blocked: Bool, deadline: MonotonicTime) {
+  claim if succeeds {
+    io.sync_parent(path) returned _ and Pages.save_record returned _
+  }
+
+  claim before Pages.open(opened, can_write) { opened == path and can_write }
+  claim before lock_slot(_, sought, _) { sought == pass }
+  claim before Disk.lock(_, _, _, mode) { mode != :unlock or not is_changing_record() }
+
+  // Nothing changes but the block.
+  claim before Pages.save_record(_, page, at, saved) {
+    is_slot_found(page, at)
+      and last lock_slot returned (found, _)
+      and saved == Record { ..found.bucket.record_of(pass), is_blocked }
+  }
+
+  file = open_for_staff(path)
+  (place, slot) = lock_slot(file, pass, deadline)
+  file.save_record(place.page, slot, place.bucket.record_of(pass).with_block(is_blocked))
 }
 
 pub data Status { record: Record, refusal: Refusal?, now: Moment }

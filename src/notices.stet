@@ -3,14 +3,15 @@ import zone { Zone }
 import ./passes { Hold, LaneNumber, Pass, Refusal }
 
 pub table Signal | word: Str {
-  open           | "OPEN"    // The gate opens.
-  passed         | "PASSED"  // The skier has gone through, and that's on the disk.
-  close          | "CLOSE"   // The gate closes without having turned.
-  free           | "FREE"    // The cancel is on the disk.
-  stop           | "STOP"    // The pass seems to have been handed back.
-  wait           | "WAIT"    // The pass may work in a moment.
-  fault          | "FAULT"   // The memory couldn't be used.
-  note           | "NOTE"    // Nothing was decided.
+  open           | "OPEN"     // The gate opens.
+  passed         | "PASSED"   // The skier has gone through, and that's on the disk.
+  close          | "CLOSE"    // The gate closes without having turned.
+  free           | "FREE"     // The cancel is on the disk.
+  stop           | "STOP"     // The pass seems to have been handed back.
+  blocked        | "BLOCKED"  // The staff have barred the pass.
+  wait           | "WAIT"     // The pass may work in a moment.
+  fault          | "FAULT"    // The memory couldn't be used.
+  note           | "NOTE"     // Nothing was decided.
 }
 
 pub data Notice { signal: Signal, pass: Pass?, reason: Text }
@@ -57,9 +58,18 @@ pub fn admitted(pass: Pass, last_passage: Hold?, now: Moment) -> Notice {
 
 pub fn refused(pass: Pass, refusal: Refusal, now: Moment, local: Zone) -> Notice {
   // A refusal never opens the gate, and only a passage that's too recent accuses the skier.
-  claim result.signal == if refusal is :too_soon(_) { Signal.stop } else { Signal.wait }
+  claim result.signal == match refusal {
+    :blocked => Signal.blocked
+    :too_soon(_) => Signal.stop
+    :gate_open(_) | :unconfirmed(_) => Signal.wait
+  }
 
   match refusal {
+    :blocked => Notice {
+      signal: :blocked,
+      pass,
+      reason: "this pass is blocked. Please go to the ticket office",
+    }
     :too_soon(passage) => {
       lap = "the ride and descent take {spoken(passage.length)}"
       reason =

@@ -45,6 +45,7 @@ pub data Record {
 }
 
 pub type Refusal =
+  | blocked            // The staff have barred it.
   | too_soon(Hold)     // It couldn't have got back down since this passage.
   | gate_open(Hold?)   // A running lane has its gate open for it.
   | unconfirmed(Hold)  // A lane stopped while its gate was open, and that gate's time isn't up.
@@ -55,11 +56,14 @@ pub fn Record.refusal(self, now: Moment, is_gate_open: Bool) -> Refusal? {
   // A second gate never opens beside the first.
   claim if is_gate_open { result is not none }
 
+  // A block outranks every other reason, at any time.
+  claim (result == :blocked) == @is_blocked
+
   // A pass that's handed back is caught, however close to the end of the lap that is.
   claim if @passage is some(passage)
       and passage.since <= now
       and now.micros() < passage.since.micros() + passage.length.micros() {
-    result == :too_soon(passage)
+    if @is_blocked { result == :blocked } else { result == :too_soon(passage) }
   }
 
   // Only a confirmed passage accuses a skier, and never one who had time to get down.
@@ -68,8 +72,10 @@ pub fn Record.refusal(self, now: Moment, is_gate_open: Bool) -> Refusal? {
   }
 
   // Nothing else refuses a pass.
-  claim (result is none) == not (is_gate_open or is_held(@passage, now) or is_held(@admission, now))
+  claim (result is none)
+    == not (@is_blocked or is_gate_open or is_held(@passage, now) or is_held(@admission, now))
 
+  if @is_blocked { return :blocked }
   if @passage is some(passage) and passage.covers(now) { return :too_soon(passage) }
   if is_gate_open { return :gate_open(@admission) }
   if @admission is some(admission) and admission.covers(now) { return :unconfirmed(admission) }
@@ -82,6 +88,8 @@ spec fn is_held(hold: Hold?, now: Moment) -> Bool { hold is some(held) and held.
 pub fn Record.admitted(self, admission: Hold) -> Record { Record { ..self, admission } }
 
 pub fn Record.canceled(self) -> Record { Record { ..self, admission: none } }
+
+pub fn Record.with_block(self, is_blocked: Bool) -> Record { Record { ..self, is_blocked } }
 
 pub fn Record.confirmed(self, passage: Hold, now: Moment) -> Record {
   Record { ..@with_passage(passage, now), admission: none }
@@ -117,11 +125,11 @@ pub fn Record.is_stale(self, now: Moment) -> Bool {
   // Forgetting a record never lets a pass in, now or at any later time.
   claim every later: Moment {
     if result and later >= now {
-      not is_held(@passage, later) and not is_held(@admission, later)
+      not @is_blocked and not is_held(@passage, later) and not is_held(@admission, later)
     }
   }
 
-  is_long_over(@passage, now) and is_long_over(@admission, now)
+  not @is_blocked and is_long_over(@passage, now) and is_long_over(@admission, now)
 }
 
 fn is_long_over(hold: Hold?, now: Moment) -> Bool {
@@ -151,18 +159,18 @@ pub proof fn admission_outlives_its_lane(record: Record, admission: Hold, now: M
 }
 
 // Once the turnstile has turned, the pass is refused for the whole lap, and after that only for
-// another passage.
+// another passage or a block.
 pub proof fn passage_lasts_one_lap(record: Record, passage: Hold, saved: Moment, now: Moment) {
   require passage.since <= saved <= now
 
   spec is_free = record.confirmed(passage, saved).refusal(now, false) is none
   spec is_over = now - passage.since >= passage.length
   claim if is_free { is_over }
-  claim if is_over and not is_held(record.passage, now) { is_free }
+  claim if is_over and not is_held(record.passage, now) and not record.is_blocked { is_free }
 }
 
 // A gate may be open for the pass when its late turn is saved. However that gate's admission ends,
-// the pass is refused for the late turn's whole lap.
+// the pass is refused for the late turn's whole lap, even if it's then unblocked.
 pub proof fn late_turn_outlives_a_gate(
   record: Record,
   late: Hold,
@@ -175,6 +183,7 @@ pub proof fn late_turn_outlives_a_gate(
   require other.since <= settled
 
   spec charged = record.with_passage(late, saved)
-  claim charged.canceled().refusal(now, false) is some(:too_soon(_))
-  claim charged.confirmed(other, settled).refusal(now, false) is some(:too_soon(_))
+  claim charged.canceled().with_block(false).refusal(now, false) is some(:too_soon(_))
+  claim charged.confirmed(other, settled).with_block(false).refusal(now, false)
+    is some(:too_soon(_))
 }

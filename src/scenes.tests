@@ -37,3 +37,10 @@ pub fn freeze_on(page: Int) -> Pages {
   frozen.lock(page, Clock.monotonic())
   frozen
 }
+
+// Runs a command that has to succeed, and returns the lines that it printed.
+pub fn staff(command: Str) -> List<Text> {
+  ran = run_command(command)
+  expect ran.exit_code == 0 and ran.stderr == ""
+  ran.stdout.lines().map(line => copy line)
+}

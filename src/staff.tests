@@ -1,0 +1,54 @@
+// What all of the staff's commands do when they can't do their work.
+import server/scenarios {
+  CommandResult, read_file, read_file_bytes, run_command, set_disk_fault, start_command, write_file,
+}
+import ./scenes { at_the_resort, feed, freeze_on, rides, staff }
+
+with scenarios
+
+const changes: List<Text> = ["block memory 7", "unblock memory 7"]
+
+fn failure(message: Str) -> CommandResult {
+  CommandResult { exit_code: 1, stderr: "liftgate: {message}\n" }
+}
+
+test "no command makes a memory, or changes some other file" {
+  at_the_resort(() => {
+    command = each(changes)
+    expect run_command(command) == failure("\"memory\": no such file or folder")
+    expect read_file_bytes("memory") is none
+    write_file("memory", "season tickets")
+    expect run_command(command) == failure("that file isn't a liftgate memory")
+    expect read_file("memory") == "season tickets"
+  })
+}
+
+test "a command needs a pass number" {
+  at_the_resort(() => {
+    command = each(changes).replace("7", each("x", "-7", "1000000000000000000"))
+    expect run_command(command).exit_code == 2
+  })
+}
+
+test "a change that can't be saved isn't reported" {
+  at_the_resort(() => {
+    _ = feed(1, rides([7]))
+    set_disk_fault(:full)
+    ran = run_command(each(changes))
+    expect ran.exit_code == 1 and ran.stdout == "" and ran.stderr.starts_with("liftgate: ")
+  })
+}
+
+test "a change gives up on its own bucket after 2 seconds, and waits for no other" {
+  at_the_resort(() => {
+    _ = feed(1, rides(List.filled_by(32, index => 100 + index)))  // Odd passes are now in page 3.
+    odds = freeze_on(3)
+    expect staff("block memory 8") == ["8 is blocked"]
+    command = start_command(each(changes))
+    expect command.wait_for_exit(1900ms) is none
+    expect command.wait_for_exit(300ms) == 1 and command.stdout() == ""
+    expect command.stderr() == "liftgate: a lane is keeping part of the memory locked\n"
+    odds.unlock(3)
+    expect feed(1, rides([7])) == ["OPEN 7", "PASSED 7"]
+  })
+}
