@@ -2,7 +2,9 @@
 import server/scenarios {
   CommandResult, check_all_or_nothing, power_loss, read_file_bytes, run_command, wait,
 }
-import ./scenes { at_the_resort, feed, freeze_on, lane_command, rides, send, staff, start_lane }
+import ./scenes {
+  at_the_resort, feed, freeze_on, lane_command, rides, send, staff, start_lane, stop_count,
+}
 
 with scenarios
 
@@ -50,7 +52,7 @@ test "an admission runs its course after a block, and doesn't lift it" {
     expect send(first, "turned 7") == ["PASSED 7"]
     expect send(second, "7") == ["BLOCKED 7"]
     _ = staff("unblock memory 7")
-    expect send(second, "7") == ["STOP 7"]
+    expect stop_count(second, 7) == "1 strike"
   })
 }
 

@@ -52,7 +52,8 @@ type Lane {
   output_error: io.Error? = none,  // From then on, the gate may hear nothing.
 }
 
-// Serves skiers until the input ends, or it's asked to stop. Returns false if it printed a FAULT.
+// Serves skiers until the input ends, or it's asked to stop. Returns false if it printed a FAULT,
+// or couldn't save a strike.
 pub fn run(settings: Settings, local: Zone, stop: Stop) -> Bool {
   // However many are postponed at once, only a second signal ends the lane with an outcome
   // unrecorded.
@@ -240,6 +241,7 @@ fn Lane.decide(edit self, pass: Pass) {
   }
 
   claim after memory.admit returned :admitted(_) { Stop.is_asked called }
+  claim if memory.admit returned :refused(_, _, :unsaved) { @had_fault }
 
   decision = @ask_memory(pass) catch e {
     if e is Trouble.busy {
@@ -263,7 +265,11 @@ fn Lane.decide(edit self, pass: Pass) {
       @gate = Gate { admission, was_told_to_open: @output_error is none }
       if @last_closed?.pass == pass { @last_closed = none }
     }
-    some(:refused(refusal, now)) => @print(notices.refused(pass, refusal, now, @local))
+    some(:refused(refusal, now, tally)) => {
+      if tally == :unsaved { @had_fault = true }
+      answer = notices.refused(pass, refusal, now, @local)
+      @print(if answer.signal == :stop { answer.with_tally(tally) } else { answer })
+    }
   }
 }
 
@@ -547,10 +553,10 @@ fn Lane.print(edit self, notice: Notice) {
 pub spec fn is_backed(notice: Notice) -> Bool {
   match notice.signal {
     :open => any memory.admit(_, pass, _, _, _) returned :admitted(_) { notice.pass == pass }
-    :stop => any memory.admit(_, pass, _, _, _) returned :refused(:too_soon(_), _) {
+    :stop => any memory.admit(_, pass, _, _, _) returned :refused(:too_soon(_), _, _) {
       notice.pass == pass
     }
-    :blocked => any memory.admit(_, pass, _, _, _) returned :refused(:blocked, _) {
+    :blocked => any memory.admit(_, pass, _, _, _) returned :refused(:blocked, _, _) {
       notice.pass == pass
     }
     :passed | :free => any Admission.settle(admission, outcome, _) returned none {

@@ -14,7 +14,7 @@ import ./audit
 import ./lane
 import ./memory
 import ./notices
-import ./passes { LaneNumber, Pass }
+import ./passes { LaneNumber, Pass, Tally }
 import ./stops { Stop }
 
 // Catches a ski pass that's handed back, with one process for each lane and one file for them all.
@@ -53,11 +53,12 @@ fn local_zone() -> Zone { zone.local(system.time_zone()) }
 
 fn show(path: Path, pass: Pass) {
   status = memory.look_up(path, pass, Clock.monotonic() + usual_lock_wait)
+  tally = Tally.counted(status.record.strikes(status.now))
   if status.refusal is some(refusal) {
-    notice = notices.refused(pass, refusal, status.now, local_zone())
+    notice = notices.refused(pass, refusal, status.now, local_zone()).with_tally(tally)
     Console.print("{pass} can't ride: {notice.reason}")
   } else {
-    notice = notices.admitted(pass, status.record.passage, status.now)
+    notice = notices.admitted(pass, status.record.passage, status.now).with_tally(tally)
     Console.print("{pass} can ride: {notice.reason}")
   }
 }

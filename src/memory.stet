@@ -4,7 +4,7 @@ import io
 import ./buckets { Branch, Bucket, Slot }
 import ./layout { PageNumber }
 import ./pages { Pages, Trouble }
-import ./passes { Hold, LaneNumber, Pass, Record, Refusal }
+import ./passes { Hold, LaneNumber, Pass, Record, Refusal, Tally }
 
 // The right to have a gate open for a pass. No lane can admit that pass while this exists.
 pub unique type Admission {
@@ -15,7 +15,7 @@ pub unique type Admission {
   pub readonly closes: MonotonicTime,
 }
 
-pub type Decision = admitted(Admission) | refused(Refusal, Moment)
+pub type Decision = admitted(Admission) | refused(Refusal, Moment, Tally)
 
 pub type Outcome = turned(passage: Hold) | never_moved | never_opened
 
@@ -125,17 +125,34 @@ pub fn admit(
       and answer == is_open
   }
 
-  // A pass is only refused for the reason that the rules give, and then nothing is recorded.
-  claim if succeeds and result is :refused(reason, _) {
-    last Record.refusal returned some(given) and given == reason and Pages.save_record never called
+  // A pass is only refused for the reason that the rules give, and then nothing is recorded but a
+  // strike that it has earned. That's only counted once it's saved.
+  claim if succeeds and result is :refused(reason, _, tally) {
+    last Record.refusal(asked, time, _) returned some(given)
+      and given == reason
+      and if not asked.earns_strike(reason, lane, time) {
+        Pages.save_record never called and tally == :counted(asked.strikes(time))
+      } else if Pages.save_record returned _ {
+        tally == :counted(asked.struck().strikes(time))
+      } else {
+        tally == :unsaved
+      }
   }
 
-  // What's saved is that record with this admission, and with all else as it was.
+  // A strike that can't be saved doesn't turn a refusal into a fault.
+  claim if Record.refusal returned some(_) { succeeds }
+
+  // What's saved is that record with this admission or that strike, and with all else as it was.
   claim before Pages.save_record(_, page, at, saved) {
     is_slot_found(page, at)
-      and last Record.refusal(asked, time, _) returned none
-      and saved
-        == Record { ..asked, pass, admission: Hold { lane, since: time, length: turnstile_wait } }
+      and saved.pass == pass
+      and last Record.refusal(asked, time, _) returned answer
+      and match answer {
+        none => saved
+          == Record { ..asked, admission: Hold { lane, since: time, length: turnstile_wait } }
+        some(reason) => asked.earns_strike(reason, lane, time)
+          and saved == Record { ..asked, is_struck: true }
+      }
   }
 
   claim if succeeds and result is :admitted(granted) {
@@ -160,7 +177,15 @@ pub fn admit(
   (place, slot) = lock_slot(file, pass, deadline)
   (now, closes) = (Clock.now(), Clock.monotonic() + turnstile_wait)
   record = place.bucket.record_of(pass)
-  if record.refusal(now, file.is_gate_open(pass)) is some(refusal) { return :refused(refusal, now) }
+  if record.refusal(now, file.is_gate_open(pass)) is some(refusal) {
+    if not record.earns_strike(refusal, lane, now) {
+      return :refused(refusal, now, :counted(record.strikes(now)))
+    }
+
+    struck = record.struck()
+    file.save_record(place.page, slot, struck) catch _ { return :refused(refusal, now, :unsaved) }
+    return :refused(refusal, now, :counted(struck.strikes(now)))
+  }
 
   file.mark_gate_open(pass)
   admission = Hold { lane, since: now, length: turnstile_wait }

@@ -22,7 +22,7 @@ test "a pass that has gone through is refused at every lane for one lap" {
   pages.create("memory")
   ride(7)
   sim.sleep(9m)
-  expect show(7, each(1, 2)) is :refused(:too_soon(_), _)
+  expect show(7, each(1, 2)) is :refused(:too_soon(_), _, _)
   sim.sleep(1m)
   expect show(7, 2) is :admitted(_)
 }
@@ -31,7 +31,7 @@ test "an open gate holds its pass for as long as it takes, and a cancel frees it
   pages.create("memory")
   admission = admission_for(7)
   sim.sleep(1h)
-  expect show(7, 2) is :refused(:gate_open(some(Hold { lane: 1, .. })), _)
+  expect show(7, 2) is :refused(:gate_open(some(Hold { lane: 1, .. })), _, _)
   expect admission.settle(:never_moved, soon()) is none
   expect look_up("memory", 7, soon()).record == Record { pass: 7 }
   expect show(7, 2) is :admitted(_)
@@ -40,7 +40,7 @@ test "an open gate holds its pass for as long as it takes, and a cancel frees it
 test "an admission whose lane has gone lapses with its gate" {
   pages.create("memory")
   _ = admission_for(7)
-  expect show(7, 2) is :refused(:unconfirmed(_), _)
+  expect show(7, 2) is :refused(:unconfirmed(_), _, _)
   sim.sleep(10s)
   expect show(7, 2) is :admitted(_)
 }
@@ -55,9 +55,9 @@ test "a turn that finds its bucket locked goes on holding the pass" {
   expect obstacle == :locked
   sim.sleep(1m)
   other.unlock(1)
-  expect show(7, 2) is :refused(:gate_open(_), _)
+  expect show(7, 2) is :refused(:gate_open(_), _, _)
   expect waiting.settle(turned(), soon()) is none
-  expect show(7, 2) is :refused(:too_soon(_), _)
+  expect show(7, 2) is :refused(:too_soon(_), _, _)
 }
 
 test "of three lanes that are shown a pass together, one opens" {
@@ -102,9 +102,9 @@ test "a gate that has been open for days holds its pass, even once its slot is u
   admission = admission_for(999)
   sim.sleep(48h)
   for pass in 0..buckets.slot_count { ride(pass) }
-  expect show(999, 2) is :refused(:gate_open(none), _)
+  expect show(999, 2) is :refused(:gate_open(none), _, _)
   expect admission.settle(turned(), soon()) is none
-  expect show(999, 2) is :refused(:too_soon(_), _)
+  expect show(999, 2) is :refused(:too_soon(_), _, _)
   for pass in 0..buckets.slot_count { expect has_passage(pass) }
 }
 
@@ -112,9 +112,9 @@ test "an admission is confirmed in whichever bucket it has moved to" {
   pages.create("memory")
   admission = admission_for(999)
   for pass in 0..70 { ride(pass) }
-  expect show(999, 2) is :refused(:gate_open(some(_)), _)
+  expect show(999, 2) is :refused(:gate_open(some(_)), _, _)
   expect admission.settle(turned(), soon()) is none
-  expect show(999, 2) is :refused(:too_soon(_), _)
+  expect show(999, 2) is :refused(:too_soon(_), _, _)
 }
 
 test "a lock holds up only the passes in its bucket" {

@@ -1,6 +1,6 @@
 // What a lane prints. Each notice has a signal for the gate and a reason for the attendant.
 import zone { Zone }
-import ./passes { Hold, LaneNumber, Pass, Refusal }
+import ./passes { Hold, LaneNumber, Pass, Refusal, Strikes, Tally }
 
 pub table Signal | word: Str {
   open           | "OPEN"     // The gate opens.
@@ -85,4 +85,17 @@ pub fn refused(pass: Pass, refusal: Refusal, now: Moment, local: Zone) -> Notice
       Notice { signal: :wait, pass, reason }
     }
   }
+}
+
+fn spoken_strikes(count: Strikes) -> Text { count.with_noun("strike", "strikes") }
+
+// Ends the reason with the pass's strikes, if it has any.
+pub fn Notice.with_tally(self, tally: Tally) -> Notice {
+  ending = match tally {
+    :counted(0) => ""
+    :counted(count) => " ({spoken_strikes(count)})"
+    :unsaved => " (strike may not be saved)"
+  }
+
+  Notice { ..self, reason: @reason + ending }
 }

@@ -8,6 +8,9 @@ const max_strikes = 999
 
 pub type Strikes = Int where 0 <= it <= max_strikes
 
+// A pass's strikes, unless the one that it has just been given may not be on the disk.
+pub type Tally = counted(Strikes) | unsaved
+
 pub fn parse(digits: [u8]) -> Pass? { Pass.of(try digits.parse_digits(10)) }
 
 // Returns the pass that a line such as "turned 4711" names.
@@ -16,8 +19,11 @@ pub fn parse_turn(line: [u8]) -> Pass? {
   parse(rest[rest.skip(0, " ")..])
 }
 
-// How long a record is kept after it has stopped mattering.
+// How long a record is kept after its holds have ended, and so how long its strikes last.
 const retention = 24h
+
+// For this long after a passage, its lane's reader may see the pass a second time.
+const double_read_time = 2s
 
 // A time during which a lane keeps a pass from being used again.
 pub data Hold { lane: LaneNumber, since: Moment, length: Duration }
@@ -95,9 +101,12 @@ pub fn Record.confirmed(self, passage: Hold, now: Moment) -> Record {
   Record { ..@with_passage(passage, now), admission: none }
 }
 
-// Keeps whichever lap ends later, and leaves any admission alone.
+// Keeps whichever lap ends later, and leaves any admission alone. A turn that's saved twice
+// changes nothing the second time, so it keeps the strike that it has earned in between.
 pub fn Record.with_passage(self, passage: Hold, now: Moment) -> Record {
-  claim result == self or result == Record { ..self, passage }
+  claim result == self
+    or result == Record { ..self, passage, is_struck: false, earlier_strikes: @strikes(now) }
+  claim if @passage == passage { result == self }
 
   // Neither lap is cut short, whichever was saved first.
   claim every later: Moment {
@@ -106,8 +115,8 @@ pub fn Record.with_passage(self, passage: Hold, now: Moment) -> Record {
     }
   }
 
-  if @passage is some(known) and known.rank(now) > passage.rank(now) { return self }
-  Record { ..self, passage }
+  if @passage is some(known) and known.rank(now) >= passage.rank(now) { return self }
+  Record { ..self, passage, is_struck: false, earlier_strikes: @strikes(now) }
 }
 
 // On a steady clock only the end matters. But a passage from before the clock was set back may end
@@ -120,12 +129,44 @@ spec fn lasts(hold: Hold?, from: Moment, to: Moment) -> Bool {
   is_held(hold, from) and is_held(hold, to)
 }
 
+pub fn Record.strikes(self, now: Moment) -> Strikes {
+  // They all lapse 24 hours after the end of the latest lap, and none does before.
+  claim if @passage is some(passage) {
+    end = passage.since.micros() + passage.length.micros()
+    if now.micros() >= end + 24h.micros() {
+      result == 0
+    } else {
+      result == min(@earlier_strikes + Int(@is_struck), 999)
+    }
+  }
+
+  if is_long_over(@passage, now) { return 0 }
+  min(@earlier_strikes + Int(@is_struck), max_strikes)
+}
+
+// Returns whether the pass gets a strike when that lane refuses it for that reason.
+pub fn Record.earns_strike(self, refusal: Refusal, lane: LaneNumber, now: Moment) -> Bool {
+  claim result
+    == (refusal is :too_soon(cited)
+      and not @is_struck
+      and (lane != cited.lane or now.micros() >= cited.since.micros() + 2_000_000))
+
+  :too_soon(passage) = refusal else return false
+  is_double_read = lane == passage.lane and now - passage.since < double_read_time
+  not @is_struck and not is_double_read
+}
+
+pub fn Record.struck(self) -> Record { Record { ..self, is_struck: true } }
+
 // Returns whether the record's place may be given to another pass.
 pub fn Record.is_stale(self, now: Moment) -> Bool {
-  // Forgetting a record never lets a pass in, now or at any later time.
+  // Forgetting a record never lets a pass in or loses a strike, now or at any later time.
   claim every later: Moment {
     if result and later >= now {
-      not @is_blocked and not is_held(@passage, later) and not is_held(@admission, later)
+      not @is_blocked
+        and @strikes(later) == 0
+        and not is_held(@passage, later)
+        and not is_held(@admission, later)
     }
   }
 
@@ -134,7 +175,7 @@ pub fn Record.is_stale(self, now: Moment) -> Bool {
 
 fn is_long_over(hold: Hold?, now: Moment) -> Bool {
   held = hold else return true
-  now - held.since >= held.length + retention
+  now - held.since - held.length >= retention
 }
 
 // After a cancel, a pass is treated as if it had never been shown.
@@ -186,4 +227,30 @@ pub proof fn late_turn_outlives_a_gate(
   claim charged.canceled().with_block(false).refusal(now, false) is some(:too_soon(_))
   claim charged.confirmed(other, settled).with_block(false).refusal(now, false)
     is some(:too_soon(_))
+}
+
+// Strikes never refuse a pass or lengthen a wait.
+pub proof fn strikes_refuse_nobody(record: Record, now: Moment, is_gate_open: Bool) {
+  spec clean = Record { ..record, is_struck: false, earlier_strikes: 0 }
+  claim record.refusal(now, is_gate_open) == clean.refusal(now, is_gate_open)
+}
+
+// A turn gives no strike, and brings back none that had lapsed. Nor can a skier ride strikes off.
+pub proof fn turn_keeps_the_count(record: Record, passage: Hold, saved: Moment, later: Moment) {
+  require saved <= later
+
+  spec ridden = record.confirmed(passage, saved)
+  claim ridden.strikes(later) <= record.strikes(saved)
+  claim if passage.covers(saved) { ridden.strikes(saved) == record.strikes(saved) }
+}
+
+// A passage that has earned its strike earns no other, at any lane or time.
+pub proof fn passage_earns_one_strike(
+  record: Record,
+  refusal: Refusal,
+  lane: LaneNumber,
+  now: Moment,
+) {
+  claim record.strikes(now) <= record.struck().strikes(now) <= record.strikes(now) + 1
+  claim not record.struck().earns_strike(refusal, lane, now)
 }

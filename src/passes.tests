@@ -59,3 +59,24 @@ test "a record is stale a day after its lap, or at once if it holds nothing" {
   expect rode.is_stale(nine + 24h + 10m)
   expect Record { pass: 7 }.is_stale(nine)
 }
+
+test "a passage's own lane gives no strike for just under 2 seconds" {
+  expect not rode.earns_strike(:too_soon(passage), 1, nine + each(-1m, 0s, 2s - 1us))
+  expect rode.earns_strike(:too_soon(passage), 1, nine + 2s)
+  expect rode.earns_strike(:too_soon(passage), 2, nine)
+}
+
+test "strikes lapse exactly a day after the lap" {
+  suspect = Record { ..rode.struck(), earlier_strikes: 4 }
+  expect suspect.strikes(nine + 24h + 10m - 1us) == 5
+  expect suspect.strikes(nine + 24h + 10m) == 0
+}
+
+test "counts stop at 999" {
+  var record = Record { pass: 7 }
+  for lap in 1..=1002 {
+    next = Hold { ..passage, since: nine + 1h * lap }
+    record = record.confirmed(next, next.since).struck()
+    expect record.strikes(next.since) == min(lap, 999)
+  }
+}

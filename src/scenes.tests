@@ -44,3 +44,11 @@ pub fn staff(command: Str) -> List<Text> {
   expect ran.exit_code == 0 and ran.stderr == ""
   ran.stdout.lines().map(line => copy line)
 }
+
+// Shows a lane a pass that has to get STOP, and returns what that ends with in parentheses.
+pub fn stop_count(lane: HostProcess, pass: Int) -> Text? {
+  expect send(lane, "{pass}") == ["STOP {pass}"]
+  output = lane.stdout()
+  line = try output.lines().last()
+  copy try (try line.cut_text(" (").1).strip_suffix(")")
+}
