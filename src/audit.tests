@@ -1,6 +1,7 @@
+import tasks
 import server/scenarios { CommandResult, read_file_bytes, run_command, wait, write_file }
 import ./passes { Record }
-import ./scenes { at_the_resort, feed, lane_command, rides }
+import ./scenes { at_the_resort, feed, freeze_on, lane_command, rides, staff }
 
 with scenarios
 
@@ -68,5 +69,71 @@ test "check finds a record that's in the wrong bucket, or there twice" {
     overwrite(layout.slot_offset(2, 29), layout.encode_slot(2, 29, Record { pass }))
     expect run_command("check memory").stdout.lines()[1]
       == "page 2 has a record of pass {pass} that no lane would find"
+  })
+}
+
+test "suspects lists the most strikes first, and then the lowest number, and only reads" {
+  after_one_split(() => {
+    wait(10m)
+    rounds: List<List<Int>> = [[10, 9, 30], [30]]
+    for cheats in rounds {
+      for pass in cheats {
+        _ = run_command("lane memory --number 1 --ride 1s --descent 1s", input: rides([pass]))
+        expect feed(2, "{pass}\n") == ["STOP {pass}"]
+      }
+
+      wait(3s)
+    }
+
+    _ = staff("block memory 5")
+    before = read_file_bytes("memory")
+    expect staff("suspects memory")
+      == ["30: 2 strikes", "9: 1 strike", "10: 1 strike", "5: 0 strikes, blocked"]
+    expect read_file_bytes("memory") == before
+  })
+}
+
+test "suspects lists the rest if a bucket is damaged or stays locked" {
+  after_one_split(() => {
+    for pass in [6, 7] { _ = staff("block memory {pass}") }
+    (page, other) = each((2, 7), (3, 6))
+    is_locked = each(false, true)
+    _frozen = if is_locked { freeze_on(page) } else { none }
+    if not is_locked {
+      overwrite(layout.slot_offset(page, 8), List.filled(layout.cell_size, u8(0)))
+    }
+
+    problem = if is_locked { "is locked, so it wasn't checked" } else { "of the memory is damaged" }
+    expect run_command("suspects memory") == CommandResult {
+      exit_code: 1,
+      stdout: "{other}: 0 strikes, blocked\n",
+      stderr: "liftgate: page {page} {problem}\n",
+    }
+  })
+}
+
+test "suspects doesn't list a record that no lane would find" {
+  after_one_split(() => {
+    pass = each(7, 8)
+    _ = staff("block memory {pass}")
+    overwrite(
+      layout.slot_offset(2, 29),
+      layout.encode_slot(2, 29, Record { pass, is_blocked: true }),
+    )
+    listed = run_command("suspects memory")
+    expect listed.stdout == "{pass}: 0 strikes, blocked\n" and listed.exit_code == 1
+  })
+}
+
+test "suspects lists each pass once, at every moment of a split" {
+  set_time_limit(120s)
+  at_the_resort(() => {
+    _ = feed(1, "")
+    for pass in 0..31 { _ = staff("block memory {pass}") }
+    (_, listed) = simulate(
+      only: [],
+      () => tasks.all(() => feed(1, rides([40])), () => staff("suspects memory")),
+    )
+    expect listed == List.filled_by(31, pass => "{pass}: 0 strikes, blocked")
   })
 }

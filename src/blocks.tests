@@ -37,6 +37,7 @@ test "a block outlasts a power cut, three days and 5,000 other skiers" {
 
     expect feed(1, "7\n") == ["BLOCKED 7"]
     _ = staff("unblock memory 7")
+    expect staff("suspects memory").is_empty()
     expect feed(1, rides([7])) == ["OPEN 7", "PASSED 7"]
   })
 }
@@ -51,6 +52,7 @@ test "an admission runs its course after a block, and doesn't lift it" {
     if each(false, true) { expect send(first, "cancel", 2) == ["CLOSE 7", "FREE 7"] }
     expect send(first, "turned 7") == ["PASSED 7"]
     expect send(second, "7") == ["BLOCKED 7"]
+    expect staff("suspects memory") == ["7: 0 strikes, blocked"]
     _ = staff("unblock memory 7")
     expect stop_count(second, 7) == "1 strike"
   })

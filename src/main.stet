@@ -1,6 +1,6 @@
 // liftgate lane MEMORY --number N --ride TIME --descent TIME
 // liftgate show MEMORY PASS
-// liftgate check MEMORY
+// liftgate check|suspects MEMORY
 // liftgate block|unblock MEMORY PASS
 //
 // Runs one lane of a ski lift, or lets the staff see and change the file MEMORY that the lanes
@@ -23,6 +23,7 @@ type Command =
   | lane(memory: cli.File, LaneOptions)
   | show(memory: cli.File, pass: Pass)     // say whether a pass can ride, without admitting it
   | check(memory: cli.File)                // count the buckets and passes, and look for damage
+  | suspects(memory: cli.File)             // list the passes that have strikes or a block
   | block(memory: cli.File, pass: Pass)    // bar a pass from every lane, until it's unblocked
   | unblock(memory: cli.File, pass: Pass)  // lift a pass's block
 
@@ -96,6 +97,12 @@ fn run(command: Command) -> Bool {
       Console.print(report.summary())
       for problem in report.problems { Console.print(problem) }
       report.problems.is_empty()
+    }
+    :suspects(file) => {
+      (suspects, problems) = audit.find_suspects(file.path(), usual_lock_wait)
+      for suspect in suspects { Console.print(notices.suspect_line(suspect)) }
+      for problem in problems { io.print_error("liftgate: {problem}") }
+      problems.is_empty()
     }
     :block(file, pass) | :unblock(file, pass) => {
       set_block(file.path(), pass, is_blocked: command is :block(_, _))

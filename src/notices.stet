@@ -1,6 +1,6 @@
 // What a lane prints. Each notice has a signal for the gate and a reason for the attendant.
 import zone { Zone }
-import ./passes { Hold, LaneNumber, Pass, Refusal, Strikes, Tally }
+import ./passes { Hold, LaneNumber, Pass, Refusal, Strikes, Suspect, Tally }
 
 pub table Signal | word: Str {
   open           | "OPEN"     // The gate opens.
@@ -98,4 +98,9 @@ pub fn Notice.with_tally(self, tally: Tally) -> Notice {
   }
 
   Notice { ..self, reason: @reason + ending }
+}
+
+pub fn suspect_line(suspect: Suspect) -> Text {
+  block = if suspect.is_blocked { ", blocked" } else { "" }
+  "{suspect.pass}: {spoken_strikes(suspect.strikes)}{block}"
 }

@@ -158,6 +158,15 @@ pub fn Record.earns_strike(self, refusal: Refusal, lane: LaneNumber, now: Moment
 
 pub fn Record.struck(self) -> Record { Record { ..self, is_struck: true } }
 
+pub data Suspect { pass: Pass, strikes: Strikes, is_blocked: Bool }
+
+// Returns none if the pass has neither strikes nor a block.
+pub fn Record.as_suspect(self, now: Moment) -> Suspect? {
+  strikes = @strikes(now)
+  if strikes == 0 and not @is_blocked { return none }
+  Suspect { pass: @pass, strikes, is_blocked: @is_blocked }
+}
+
 // Returns whether the record's place may be given to another pass.
 pub fn Record.is_stale(self, now: Moment) -> Bool {
   // Forgetting a record never lets a pass in or loses a strike, now or at any later time.

@@ -14,7 +14,7 @@ fn failure(message: Str) -> CommandResult {
 
 test "no command makes a memory, or changes some other file" {
   at_the_resort(() => {
-    command = each(changes)
+    command = each(changes + ["suspects memory"])
     expect run_command(command) == failure("\"memory\": no such file or folder")
     expect read_file_bytes("memory") is none
     write_file("memory", "season tickets")

@@ -14,6 +14,7 @@ test "a passage earns one strike at any number of lanes, and none for a double r
     lanes = [start_lane(1), start_lane(2), start_lane(3)]
     expect send(lanes[0], "7\nturned", 2) == ["OPEN 7", "PASSED 7"]
     expect stop_count(lanes[0], 7) is none
+    expect staff("suspects memory").is_empty()
     for index in [1, 1, 2] { expect stop_count(lanes[index], 7) == "1 strike" }
 
     said = lanes.map(lane => lane.stdout()).join("")
@@ -21,6 +22,7 @@ test "a passage earns one strike at any number of lanes, and none for a double r
     expect said.count("Handed back? Good again at {time[..8]}") == 4
     power_loss()
     expect staff("show memory 7")[0].ends_with("{time[..8]} (1 strike)")
+    expect staff("suspects memory") == ["7: 1 strike"]
   })
 }
 
@@ -48,6 +50,24 @@ test "show always gives the count, and a lane only does with STOP" {
     expect send(lane, "7\nturned", 2) == ["OPEN 7", "PASSED 7"]
     expect lane.stdout().count("strike") == 1
     expect stop_count(lane, 7) == "1 strike"  // This is a double read.
+  })
+}
+
+test "strikes lapse for good a day after the latest lap, and another lap in time keeps them" {
+  at_the_resort(() => {
+    (first, second) = (start_lane(1), start_lane(2))
+    expect send(first, "7\nturned", 2) == ["OPEN 7", "PASSED 7"]
+    expect stop_count(second, 7) == "1 strike"
+    rides_in_time = each(false, true)
+    wait(24h + 5m, jumps: 4)
+    if rides_in_time { _ = feed(1, rides([7])) }
+    wait(5m - 1s)
+    expect staff("suspects memory") == ["7: 1 strike"]
+    wait(1s)
+    expect staff("suspects memory").is_empty() == not rides_in_time
+    if not rides_in_time { _ = feed(1, rides([7])) }
+    wait(1m)
+    expect stop_count(second, 7) == if rides_in_time { "2 strikes" } else { "1 strike" }
   })
 }
 
