@@ -76,6 +76,13 @@ pub fn run(settings: Settings, local: Zone, stop: Stop) -> Bool {
   claim never uses Admission.settle except [Lane.settle, Lane.retry_postponed]
   claim never uses memory.save_late_turn except [Lane.settle, Lane.retry_postponed]
 
+  // A lane has no other way to change a record, so it can't lift a block or shorten a lap.
+  claim never uses pages.Pages.save_record except [
+    memory.admit,
+    Admission.settle,
+    memory.save_late_turn,
+  ]
+
   pages.create(settings.memory)
 
   // A wrong file is best found at the start.

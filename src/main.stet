@@ -1,7 +1,7 @@
 // liftgate lane MEMORY --number N --ride TIME --descent TIME
 // liftgate show MEMORY PASS
 // liftgate check|suspects MEMORY
-// liftgate block|unblock MEMORY PASS
+// liftgate block|unblock|excuse MEMORY PASS
 //
 // Runs one lane of a ski lift, or lets the staff see and change the file MEMORY that the lanes
 // share.
@@ -26,6 +26,7 @@ type Command =
   | suspects(memory: cli.File)             // list the passes that have strikes or a block
   | block(memory: cli.File, pass: Pass)    // bar a pass from every lane, until it's unblocked
   | unblock(memory: cli.File, pass: Pass)  // lift a pass's block
+  | excuse(memory: cli.File, pass: Pass)   // end a pass's lap now, and take back that lap's strike
 
 data LaneOptions {
   number: LaneNumber,                 // this lane's number
@@ -71,6 +72,13 @@ fn set_block(path: Path, pass: Pass, is_blocked: Bool) {
   Console.print(if is_blocked { "{pass} is blocked" } else { "{pass} is not blocked" })
 }
 
+fn excuse(path: Path, pass: Pass) {
+  claim before Console.print(_) { memory.excuse(path, pass, _) returned _ }
+
+  had_lap = memory.excuse(path, pass, Clock.monotonic() + usual_lock_wait)
+  Console.print(if had_lap { "{pass} is excused" } else { "{pass} has no lap to excuse" })
+}
+
 // Returns false if something was wrong, which has then been printed.
 fn run(command: Command) -> Bool {
   match command {
@@ -106,6 +114,10 @@ fn run(command: Command) -> Bool {
     }
     :block(file, pass) | :unblock(file, pass) => {
       set_block(file.path(), pass, is_blocked: command is :block(_, _))
+      true
+    }
+    :excuse(file, pass) => {
+      excuse(file.path(), pass)
       true
     }
   }

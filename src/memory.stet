@@ -316,6 +316,40 @@ pub fn set_block(path: Path, pass: Pass, is_blocked: Bool, deadline: MonotonicTi
   file.save_record(place.page, slot, place.bucket.record_of(pass).with_block(is_blocked))
 }
 
+// Returns false if the pass has no lap running. That changes nothing, so no bucket is split here.
+pub fn excuse(path: Path, pass: Pass, deadline: MonotonicTime) -> Bool {
+  claim if succeeds { result == (Record.excused returned some(_)) }
+  claim if succeeds and result {
+    io.sync_parent(path) returned _ and Pages.save_record returned _
+  }
+
+  claim before Pages.open(opened, can_write) { opened == path and can_write }
+  claim before lock_bucket(_, sought, _) { sought == pass }
+
+  // It only saves this pass's record, as the rules leave it, and in its own slot.
+  claim before Pages.save_record(_, page, at, saved) {
+    pages.is_locked(page)
+      and last lock_bucket returned found
+      and last Clock.now returned time
+      and page == found.page
+      and found.bucket.slot_for(pass, time) == at
+      and saved == (found.bucket.record_of(pass).excused(time) else found.bucket.record_of(pass))
+  }
+
+  file = open_for_staff(path)
+  place = lock_bucket(file, pass, deadline)
+  record = place.bucket.record_of(pass)
+  if record.passage is none { return false }
+
+  now = Clock.now()
+  slot = place.bucket.slot_for(pass, now) else panic("a pass that has a passage has a slot")
+  excused = record.excused(now)
+
+  // A lap may be over because of an excuse that's readable without being on the disk.
+  file.save_record(place.page, slot, excused else record)
+  excused is not none
+}
+
 pub data Status { record: Record, refusal: Refusal?, now: Moment }
 
 // Returns what a lane would find, and changes nothing.

@@ -158,6 +158,21 @@ pub fn Record.earns_strike(self, refusal: Refusal, lane: LaneNumber, now: Moment
 
 pub fn Record.struck(self) -> Record { Record { ..self, is_struck: true } }
 
+// Ends the lap now, and takes back its strike. Returns none if no lap is running. The passage
+// stays, since the earlier strikes lapse by its end.
+pub fn Record.excused(self, now: Moment) -> Record? {
+  claim (result is not none) == is_held(@passage, now)
+  claim if result is some(freed) {
+    freed == Record { ..self, passage: freed.passage, is_struck: false }
+      and freed.passage is some(ended)
+      and ended.since.micros() + ended.length.micros() == now.micros()
+  }
+
+  passage = try @passage
+  if not passage.covers(now) { return none }
+  Record { ..self, passage: Hold { ..passage, length: now - passage.since }, is_struck: false }
+}
+
 pub data Suspect { pass: Pass, strikes: Strikes, is_blocked: Bool }
 
 // Returns none if the pass has neither strikes nor a block.
@@ -262,4 +277,28 @@ pub proof fn passage_earns_one_strike(
 ) {
   claim record.strikes(now) <= record.struck().strikes(now) <= record.strikes(now) + 1
   claim not record.struck().earns_strike(refusal, lane, now)
+}
+
+// An excused skier is never stopped for that passage, and has just the strikes from before it.
+pub proof fn excuse_clears_one_passage(record: Record, now: Moment, later: Moment) {
+  require now <= later
+
+  claim if record.excused(now) is some(freed) {
+    freed.refusal(later, false) is not some(:too_soon(_))
+      and freed.strikes(now) == record.earlier_strikes
+  }
+}
+
+// Nothing but an unblock lets a blocked pass in, or gives its place away.
+pub proof fn block_outlasts_everything(record: Record, passage: Hold, now: Moment, other: Moment) {
+  require record.is_blocked
+
+  claim is_barred(record, other) and is_barred(record.canceled(), other)
+  claim is_barred(record.confirmed(passage, now), other)
+  claim is_barred(record.with_passage(passage, now), other)
+  claim if record.excused(now) is some(freed) { is_barred(freed, other) }
+}
+
+spec fn is_barred(record: Record, now: Moment) -> Bool {
+  record.refusal(now, false) is not none and not record.is_stale(now)
 }

@@ -6,7 +6,7 @@ import ./scenes { at_the_resort, feed, freeze_on, rides, staff }
 
 with scenarios
 
-const changes: List<Text> = ["block memory 7", "unblock memory 7"]
+const changes: List<Text> = ["block memory 7", "unblock memory 7", "excuse memory 7"]
 
 fn failure(message: Str) -> CommandResult {
   CommandResult { exit_code: 1, stderr: "liftgate: {message}\n" }
