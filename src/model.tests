@@ -2,7 +2,7 @@
 import random
 import server/scenarios { HostProcess, becomes_true, move_clock, run_command, start_command, wait }
 import ./pages { Pages }
-import ./scenes { at_the_resort, rides, signals }
+import ./scenes { at_the_resort, rides, signals, staff }
 import ./layout
 import ./buckets
 
@@ -32,10 +32,13 @@ type Step =
   // The clock goes to two or eight hours before the latest that it showed.
   | set_back(is_far: Bool)
   | crowd  // Other skiers come, and fill the buckets.
+  | block(Skier)
+  | unblock(Skier)
+  | excuse(Skier)
 
 type Steps = List<Step> where it.size <= 40
 
-data Ride { hour: Int, lap: Int, order: Int }
+data Ride { lane: Int?, hour: Int, lap: Int, order: Int }
 data Outcome { pass: Int, ride: Ride?, is_late: Bool = false }
 
 data ModelLane {
@@ -47,7 +50,8 @@ data ModelLane {
 
 fn Ride.end(self) -> (Int, Int) { (@hour + @lap, @order) }
 
-fn Ride.is_on(self, hour: Int) -> Bool { (hour - @hour).abs() < @lap }
+// Only an excused lap can end on one of the clock's hours, and it's then just over.
+fn Ride.is_on(self, hour: Int) -> Bool { -@lap <= hour - @hour < @lap }
 
 type Model {
   hour: Int = 0,
@@ -56,6 +60,10 @@ type Model {
   rides: Map<Int, Ride> = Map(),
   ride_count: Int = 0,
   admitted_at: Map<Int, Int> = Map(),  // These passes have neither gone through nor been canceled.
+  blocked: Set<Int> = Set(),
+  strikes: Map<Int, Int> = Map(),  // the pass of each ride that has earned one, by its order
+  // Whether these passes' lapsed strikes came back with the clock depends on their slots.
+  unsure: Set<Int> = Set(),
   has_split: Bool = false,
   is_frozen: [Bool; 2] = [false, false],  // by side
 }
@@ -66,8 +74,43 @@ fn Model.side_of(self, pass: Int) -> Int {
 
 fn Model.is_riding(self, pass: Int) -> Bool { @rides.get(pass) is some(ride) and ride.is_on(@hour) }
 
+fn Model.strike_count(self, pass: Int) -> Int {
+  ride = @rides.get(pass) else return 0
+  if @hour >= ride.hour + ride.lap + 24 { 0 } else { @strikes.count((_, struck) => struck == pass) }
+}
+
+fn Model.suspects(self) -> List<Text> {
+  var lines = List<Text>()
+  for pass in skiers.sorted().sorted_by(pass => -@strike_count(pass)) {
+    count = @strike_count(pass)
+    line = if count == 1 { "{pass}: 1 strike" } else { "{pass}: {count} strikes" }
+    if @blocked.has(pass) { lines.push("{line}, blocked") } else if count > 0 { lines.push(line) }
+  }
+
+  lines
+}
+
+fn Model.sure_of(self, lines: [Text]) -> List<Text> {
+  lines.filter(line => not @unsure.any(pass => line.starts_with("{pass}:")))
+}
+
+fn Model.excuse(edit self, pass: Int) -> Text {
+  if not @is_riding(pass) { return "{pass} has no lap to excuse" }
+  edit ride = @rides.get(pass) else panic("it's riding")
+  ride.lap = @hour - ride.hour
+  _ = @strikes.swap_remove(ride.order)
+  "{pass} is excused"
+}
+
+fn Model.set_back(edit self, hour: Int) {
+  clean = skiers.filter(pass => @strike_count(pass) == 0)
+  @hour = hour
+  @unsure.extend(clean.filter(pass => @strike_count(pass) > 0))
+}
+
 fn Model.answer(self, lane: Int, pass: Int) -> Text {
   if @lanes[lane].gate is not none or @is_frozen[@side_of(pass)] { return "WAIT" }
+  if @blocked.has(pass) { return "BLOCKED" }
   if @is_riding(pass) { return "STOP" }
   is_held = @lanes.any(
     other => other.gate == pass or other.owed.any(owed => owed.pass == pass and not owed.is_late)
@@ -79,21 +122,27 @@ fn Model.answer(self, lane: Int, pass: Int) -> Text {
 fn Model.show(edit self, lane: Int, pass: Int) {
   answer = @answer(lane, pass)
   @lanes[lane].printed.push("{answer} {pass}")
+  if answer == "STOP"
+      and @rides.get(pass) is some(ride)
+      and (ride.lane != lane or @hour >= ride.hour) {
+    @strikes[ride.order] = pass
+  }
+
   if answer != "OPEN" { return }
   (@lanes[lane].gate, @admitted_at[pass]) = (pass, @hour)
   if @lanes[lane].may_turn_late == pass { @lanes[lane].may_turn_late = none }
 }
 
-fn Model.start_ride(edit self, lap: Int) -> Ride {
+fn Model.start_ride(edit self, lane: Int?, lap: Int) -> Ride {
   @ride_count += 1
-  Ride { hour: @hour, lap, order: @ride_count }
+  Ride { lane, hour: @hour, lap, order: @ride_count }
 }
 
 fn Model.named_turn(edit self, lane: Int, pass: Int) {
   if @lanes[lane].gate == pass { return @end_admission(lane, has_turned: true) }
   if @lanes[lane].may_turn_late != pass { return @lanes[lane].printed.push("NOTE {pass}") }
   @lanes[lane].may_turn_late = none
-  ride = @start_ride(laps[lane])
+  ride = @start_ride(lane, laps[lane])
   @owe(lane, Outcome { pass, ride, is_late: true })
 }
 
@@ -104,7 +153,7 @@ fn Model.end_admission(edit self, lane: Int, has_turned: Bool) {
     @lanes[lane].may_turn_late = pass
   }
 
-  ride = if has_turned { @start_ride(laps[lane]) } else { none }
+  ride = if has_turned { @start_ride(lane, laps[lane]) } else { none }
   @owe(lane, Outcome { pass, ride })
 }
 
@@ -116,6 +165,7 @@ fn Model.owe(edit self, lane: Int, outcome: Outcome) {
 
 // The lap that ends later counts, unless the clock has been set back so that only the other is on.
 fn Model.record_ride(edit self, pass: Int, ride: Ride) {
+  if @strike_count(pass) == 0 { @strikes.retain((_, struck) => struck != pass) }
   known = @rides.get(pass) else ride
   (shorter, longer) = if known.end() < ride.end() { (known, ride) } else { (ride, known) }
   @rides[pass] = if shorter.is_on(@hour) and not longer.is_on(@hour) { shorter } else { longer }
@@ -154,7 +204,6 @@ fn feed(input: Str) -> List<Text> {
 }
 
 fn freeze_bucket_of(pass: Int) -> Pages {
-  _ = feed("")  // A lane that has just started may not have made the file yet.
   file = Pages.open("memory", can_write: true)
   var page = layout.first_bucket, branch = buckets.every_pass
   while file.visit(page, branch, Clock.monotonic() + 1s) is :replaced(halves) {
@@ -175,6 +224,8 @@ type Resort {
 fn Resort.take_step(edit self, step: Step) {
   match step {
     :show(lane, skier) => {
+      // The model has no seconds, so this mustn't be a double read.
+      if @model.rides.get(skiers[skier])?.lane == lane { wait(2s) }
       @lanes[lane].type_text("{skiers[skier]}\n")
       @model.show(lane, skiers[skier])
     }
@@ -209,9 +260,12 @@ fn Resort.take_step(edit self, step: Step) {
     :set_back(is_far) => {
       hour = min(@model.hour, @model.latest_hour - if is_far { 8 } else { 2 })
       move_clock(1h * (hour - @model.hour))
-      @model.hour = hour
+      @model.set_back(hour)
     }
     :crowd => @let_crowd_in()
+    :block(skier) => @ask_staff("block", skiers[skier])
+    :unblock(skier) => @ask_staff("unblock", skiers[skier])
+    :excuse(skier) => @ask_staff("excuse", skiers[skier])
   }
 
   for index, lane in @lanes {
@@ -227,6 +281,31 @@ fn Resort.take_step(edit self, step: Step) {
       expect printed == expected
     }
   }
+
+  if not @model.is_frozen.has(true) {
+    expect @model.sure_of(staff("suspects memory")) == @model.sure_of(@model.suspects())
+  }
+}
+
+fn Resort.ask_staff(edit self, verb: Str, pass: Int) {
+  if @model.is_frozen[@model.side_of(pass)] {
+    expect run_command("{verb} memory {pass}").exit_code == 1
+    return
+  }
+
+  expected = match verb {
+    "block" => {
+      @model.blocked.add(pass)
+      "{pass} is blocked"
+    }
+    "unblock" => {
+      _ = @model.blocked.swap_remove(pass)
+      "{pass} is not blocked"
+    }
+    else => @model.excuse(pass)
+  }
+
+  expect staff("{verb} memory {pass}") == [expected]
 }
 
 // The crowd keeps away from a side that has a frozen bucket.
@@ -235,7 +314,7 @@ fn Resort.let_crowd_in(edit self) {
     .filled_by(32, index => @next_stranger + index)
     .filter(pass => not @model.is_frozen[@model.side_of(pass)])
   expect feed(rides(crowd)).count(line => line.starts_with("PASSED")) == crowd.size
-  ride = @model.start_ride(crowd_lap)
+  ride = @model.start_ride(none, crowd_lap)
   for pass in crowd { @model.rides[pass] = ride }
 
   if crowd.size == 32 { @model.has_split = true }
@@ -248,11 +327,13 @@ fn play(steps: [Step]) -> Int {
     lanes: List.filled_by(3, lane => start_command(command(1 + lane, laps[lane]))),
   }
 
+  _ = feed("")  // A lane that has just started may not have made the file yet.
   for step in steps + [:thaw(0), :thaw(2)] { resort.take_step(step) }
 
   model = resort.model
   riding = model.rides.keys().filter(pass => model.is_riding(pass))
-  expect feed(riding.map(pass => "{pass}\n").join("")) == riding.map(pass => "STOP {pass}")
+  expect feed(riding.map(pass => "{pass}\n").join(""))
+    == riding.map(pass => if model.blocked.has(pass) { "BLOCKED {pass}" } else { "STOP {pass}" })
 
   checked = run_command("check memory")
   kept = checked.stdout.cut(' ').0.replace(",", "").to_int() else panic("it begins with a count")
@@ -319,6 +400,24 @@ fn long_day(seed: u64) -> List<Step> {
 test "the lanes agree with it for hundreds of steps on end" (seed: u64) with scenarios {
   set_time_limit(120s)
   at_the_resort(() => { _ = play(long_day(seed)) })
+}
+
+test "the lanes and the staff's commands agree with it for hundreds of steps" (seed: u64)
+    with scenarios {
+  set_time_limit(120s)
+  var rng = random.new(~seed), steps = List<Step>()
+  for step in long_day(seed) {
+    steps.push(step)
+    match rng.below(40) {
+      0 => steps.push(:block(rng.below(3)))
+      1..=4 => steps.push(:unblock(rng.below(3)))
+      5..=8 => steps.push(:excuse(rng.below(3)))
+      9..=16 => steps.push(:show(rng.below(3), rng.below(3)))
+      else => {}
+    }
+  }
+
+  at_the_resort(() => { _ = play(steps) })
 }
 
 test "the lanes agree with it when two owe turns for one pass, and the clock goes back"
