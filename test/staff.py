@@ -1,0 +1,56 @@
+#!/usr/bin/env python3
+"""Runs the staff's commands while real lanes split the same buckets, and are killed."""
+import fcntl
+import subprocess
+import time
+
+from lanes import PROGRAM, assert_all_refused, check, printed, start_batch
+
+
+def run(verb, *passes):
+    return subprocess.run([PROGRAM, verb, "memory", *map(str, passes)], capture_output=True,
+                          text=True)
+
+
+def staff(verb, *passes):
+    ran = run(verb, *passes)
+    assert (ran.returncode, ran.stderr) == (0, ""), ran
+    return ran.stdout.splitlines()
+
+
+# A bucket that stays locked is given up on.
+assert start_batch(1, []).wait() == 0
+with open("memory", "r+b") as file:
+    fcntl.lockf(file, fcntl.LOCK_EX, 4095, 4096)
+    began = time.monotonic()
+    ran = run("block", 1)
+    assert (ran.returncode, ran.stdout) == (1, "") and time.monotonic() - began >= 2
+
+cheats = range(60)
+assert start_batch(1, cheats).wait() == 0
+assert_all_refused(cheats)
+
+# Each cheat is blocked, excused or left with a strike.
+lines = {each: f"{each}: 1 strike" for each in cheats}
+batches = [start_batch(lane, range(lane * 100_000, (lane + 1) * 100_000)) for lane in (2, 3, 4)]
+try:
+    for each in cheats:
+        assert staff("block", each) == [f"{each} is blocked"]
+        if each % 3 == 0:
+            lines[each] += ", blocked"
+        else:
+            assert staff("unblock", each) == [f"{each} is not blocked"]
+        if each % 3 == 1:
+            assert staff("excuse", each) == [f"{each} is excused"]
+            del lines[each]
+        assert staff("suspects") == list(lines.values())
+finally:
+    for batch in batches:
+        batch.kill()
+        batch.wait()
+
+assert start_batch(5, cheats, after="cancel").wait() == 0
+for first, signal in enumerate(["BLOCKED", "OPEN", "STOP"]):
+    assert printed(5, signal) == list(cheats[first::3])
+assert staff("suspects") == list(lines.values())
+print(check())
