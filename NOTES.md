@@ -47,7 +47,7 @@
 - A strike that may not be saved isn't retried. If it's missing, the passage's next `STOP` earns it. If it
   can be read it's counted, though a power cut may still lose it.
 - Strikes lapse 24 hours after an excuse, if that ended the latest lap. Excusing a pass that already had
-  999 earlier strikes leaves it with 999.
+  999 earlier strikes leaves it with 999. Setting the clock back can bring back strikes that had lapsed.
 - A blocked pass also gets `BLOCKED` while it's held by a dead lane's gate, or by any lane's unsaved outcome.
 - A `block`, `unblock` or `excuse` that fails may still have taken effect. Running it again makes sure, since
   each saves the record even if it's unchanged. So a failing disk can fail an `excuse` of a lap that's over.

@@ -19,7 +19,7 @@ and a stepped clock can also accuse an honest skier.
 ```text
 09:00:00 lane 1 OPEN 4711: no recent passage
 09:00:00 lane 1 PASSED 4711: the turnstile turned. Good again at 09:10:01
-09:00:40 lane 2 STOP 4711: went through lane 1, 40s ago, but the ride and descent take 10m. Handed back? Good again at 09:10:01
+09:00:40 lane 2 STOP 4711: went through lane 1, 40s ago, but the ride and descent take 10m. Handed back? Good again at 09:10:01 (1 strike)
 ```
 
 A lane reads one line for each event: a pass number, `turned 4711` when the turnstile confirms, or
@@ -31,6 +31,7 @@ A lane reads one line for each event: a pass number, `turned 4711` when the turn
 | `PASSED` | The turnstile turned, and the passage is on the disk. |
 | `CLOSE`, then `FREE` | The gate closes unused, and then that admission holds the pass no longer. |
 | `STOP` | The pass went through too recently to have come back down. |
+| `BLOCKED` | The staff have blocked the pass, and the skier has to go to the ticket office. |
 | `WAIT` | Try again: a gate is open, the lane is stopping, the number was unreadable, or the bucket stayed locked for `--lock-wait` (2s). |
 | `FAULT` | The disk failed or the bucket is damaged, or a second signal left something unsaved. A running lane goes on with the next skier. After a turn it keeps trying, so `PASSED` may follow, and it holds the pass unless the turn was late. |
 | `NOTE` | Something happened that needed no decision. |
@@ -55,6 +56,32 @@ Two more commands only read the file, and can run while the lanes work.
 
 The exit code is 2 for a wrong command line, and 1 after a fault, an error or a failed check.
 
+## Acting on a STOP
+
+A passage's first `STOP` gives its pass a strike, except at the passage's own lane within 2 seconds, since
+readers see passes twice. `STOP` and `show` end with the count, which stops at 999. If the disk fails, the
+`STOP` ends with `(strike may not be saved)`, and the lane's exit code will be 1. Strikes never refuse a
+pass, and they all lapse 24 hours after the end of its latest lap.
+
+    tmp/main suspects tmp/memory        # lines such as "4711: 1 strike, blocked", the most strikes first
+    tmp/main block tmp/memory 4711      # 4711 is blocked
+    tmp/main unblock tmp/memory 4711    # 4711 is not blocked
+    tmp/main excuse tmp/memory 4711     # 4711 is excused, or has no lap to excuse
+
+- A block lasts until `unblock`, which leaves the lap and the strikes alone. It outranks `STOP`, and the
+  `WAIT` for another lane's gate, and earns no strike. An admission that was already granted runs its course.
+- An excuse is for a skier who went through but never boarded. It ends the running lap, and takes back that
+  passage's strike. Earlier strikes, a block and any admission stay, and a turn that's saved later counts in full.
+
+All four run while the lanes work, and none makes a memory. They exit with 1 after a fault, or if a bucket
+stays locked for 2 seconds. If one is locked or damaged, `suspects` still lists the rest.
+
+**Stop all older lanes before you start a new one, or use these commands.** Their memory still works. But
+an older lane gives no strikes, and answers `FAULT` for every pass in a bucket that has a strike or a block.
+
+**Removing the memory loses its blocks,** as well as its laps and strikes. Keep what `suspects` prints, and
+block those passes again. It can't list the blocks in a damaged bucket.
+
 ## How it works
 
 The file is a tree of 4 KB pages, and the bits of a pass's number lead to its bucket. A lane decides
@@ -69,7 +96,7 @@ Each bucket is labeled with the passes that it's for, so a page can't stand in f
 |-|-|
 | passes, buckets | The rules, and a bucket's records, with no I/O |
 | layout, pages | The file's format, and its locks, writes and splits |
-| memory, audit | Admitting, confirming and canceling, and `check` |
+| memory, audit | Admitting, confirming, canceling, blocking and excusing, and `check` and `suspects` |
 | lane, inputs, stops, notices, main | A lane's loop, its reading, SIGTERM and Ctrl-C, its words, and the command line |
 
 On a four-core virtual machine, eight lanes let 500,000 skiers through in about a minute, which made
@@ -80,7 +107,17 @@ a file of 190 MB. A lane needs under 3 MB of memory.
 - Given a pass's record, the pass is refused from its passage until the end of its lap, and while a
   gate is open for it or a dead lane's gate may be. Only a confirmed passage gets a `STOP`, and never
   once the lap is over.
-- No record refuses its pass for any other reason, and a canceled admission leaves no trace in it.
+- No record refuses its pass for any other reason but a block, and so never for its strikes. A canceled
+  admission leaves no trace in it.
+- A blocked record refuses its pass at any time, and never gives up its slot. No turn, cancel, strike or
+  excuse lifts the block. `block` and `unblock` change nothing else, and only answer once the record and
+  the file's name have been synced.
+- A lane saves a strike just when it refuses a pass for a passage that its record has as unstruck, other than
+  at that passage's lane within 2 seconds. A refusal saves nothing else, and is still a refusal if that fails.
+- Strikes lapse exactly 24 hours after the record's lap ends. A turn adds none and brings none back, and
+  saving the record's own passage again doesn't let it earn a second.
+- An excuse ends the running lap now and takes back its strike, in the record of the pass that it names.
+  It changes nothing else, and only reports that once it has been synced.
 - A bucket's half has the same record for each of its passes as the bucket had. Putting a record in
   a bucket hides no other, unless that one can no longer refuse anyone.
 - A lookup follows the pass's own bits from the first bucket, reads its bucket under that page's lock,
@@ -96,9 +133,9 @@ a file of 190 MB. A lane needs under 3 MB of memory.
 - A split writes past the end of the file, puts each half in the page that its passes will be looked
   for in, and syncs both before it points to them. It takes no other bucket's lock.
 - The bytes that are written for a record or a new bucket decode as that record or bucket.
-- A lane prints `OPEN` only for an admission, `STOP` only for a passage that's too recent, and `PASSED`
-  or `FREE` only once that turn or cancel has been synced, each for that same pass. Each line that it
-  reads as a pass number gets exactly one answer.
+- A lane prints `OPEN` only for an admission, `STOP` only for a passage that's too recent, `BLOCKED` only
+  for a block, and `PASSED` or `FREE` only once that turn or cancel has been synced, each for that same
+  pass. Each line that it reads as a pass number gets exactly one answer.
 - Once a gate has been told to open, no cancel is recorded until its `CLOSE` has really been written.
 - Between an admission and its `OPEN`, a lane looks for a signal, and only opens if it's told of none.
 - A lane that ends without being killed has saved every turn that it counted, late or not, and every
@@ -113,19 +150,20 @@ succeeds or that a wait ends, so a lane that answered `FAULT` to every pass woul
 
 - Everything between processes: that the locks let only one of two lanes open, that a pass's byte
   stays locked for as long as its admission lasts, and that a frozen lane holds up only its bucket.
-- That skiers get through, and that a lookup finds their passages after a kill, a power cut or a
-  disk error.
+- That skiers get through, and that a lookup finds their passages, strikes, blocks and excuses after a
+  kill, a power cut or a disk error.
 - That damage is noticed, and that a damaged or shortened file lets no old passage through as it grows.
 - That a late lane finds a turn that's waiting. It's proved to read until it's told of no more lines
   before a gate times out, but only for its first 100,000 reads.
 - That signals are noticed and counted, and that a stop then reads the waiting input and closes the gate.
 - Which named turns are late: those for the latest `CLOSE`, and in time.
-- Reading the command line, the pass numbers and the named turns, the timeouts, the wording, `show` and `check`.
+- Reading the command line, the pass numbers and the named turns, the timeouts, the exit codes, the
+  wording and its counts, `show`, `check` and `suspects`.
 
 The tests run the real lanes on a simulated machine, with faults at each file operation. They also
 compare them with a plain model, over days of hundreds of steps that have different laps, late turns, kills,
-locked buckets, reused slots and a clock that's set back. The scripts in test/ race, freeze, flood, stop
-and kill real processes. Disk errors are only simulated.
+locked buckets, reused slots, blocks, excuses and a clock that's set back. The scripts in test/ race,
+freeze, flood, stop and kill real processes. Disk errors are only simulated.
 
 Checksums are checked on every read, and that a record fits its cell on every write.
 
