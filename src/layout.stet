@@ -138,8 +138,11 @@ spec fn holds(offset: Int, encoded: [u8], record: Record?) -> Bool {
   match decode_cell(offset, encoded) {
     some(:record(pass, passage, admission)) => record
       == Record { pass, passage: passage.map(from_saved), admission: admission.map(from_saved) }
-    some(:marked(pass, passage, admission, marks)) =>
-      record == to_record(pass, passage, admission, marks)
+    some(:marked(pass, passage, admission, marks)) => record is some(kept)
+      and kept.pass == pass
+      and kept.passage == passage.map(from_saved)
+      and kept.admission == admission.map(from_saved)
+      and marks == 4 * kept.earlier_strikes + 2 * Int(kept.is_struck) + Int(kept.is_blocked)
     some(:free) => record is none
     some(:head(_)) | none => false
   }
