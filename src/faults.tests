@@ -3,7 +3,7 @@
 import sim
 import tasks
 import server/scenarios { HostProcess, power_loss, run_command, start_command, wait }
-import ./scenes { at_the_resort, rides, send, signals }
+import ./scenes { at_the_resort, rides, send, signals, staff }
 
 with scenarios
 
@@ -57,12 +57,22 @@ test "of three lanes that start together and are shown one pass, exactly one ope
   })
 }
 
+// After a disk error, the power cut comes at the end. With both in one simulation, a general check
+// rejects the next STOP's strike, as a write after a failed sync, though nothing leads to the lost
+// pages.
 test "whatever fails, one pass doesn't open two gates, even in the middle of a split" {
   set_time_limit(120s)
   at_the_resort(() => {
-    _ = let_crowd_in()
-    lanes = simulate(() => tasks.map_index(2, lane => let_ride(1 + lane, 77)))
+    crowd = let_crowd_in()
+    left_out: sim.FaultKind = each(:error, :power_loss)
+    lanes = simulate(except: [left_out], () => tasks.map_index(2, lane => let_ride(1 + lane, 77)))
     expect lanes.count(lane => printed_by(lane).has("OPEN 77")) <= 1
+
+    is_stopped = run_lane(3, "77\n") == ["STOP 77"]
+    if lanes.any(lane => printed_by(lane).has("PASSED 77")) { expect is_stopped }
+    power_loss()
+    expect staff("suspects memory").has("77: 1 strike") == is_stopped
+    expect_refused(crowd)
   })
 }
 
