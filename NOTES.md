@@ -1,11 +1,9 @@
 # Notes
 
 ## Open questions
-- **Does a turn keep its pass's strikes if it's read before they lapse, but saved after?** It's taken not
-  to, since they lapse "for good", and `suspects` may already have left them out.
-- **Is a turn that's saved again after an excuse a new passage?** It's taken to be, since it "counts in
-  full". This only matters if its first save failed but could be read, it earned a strike, and a second
-  turn's longer lap then replaced it and was excused, all before its lane's retry. It can then earn another.
+- **Should `forget` wipe a pass that's blocked, in a lap or at a gate?** The ticket makes no exception, but
+  such a pass can't be "like one that was never seen" without breaking rule 11, rules 2, 9 and 13, or rule 1.
+  So it's refused, and keeps its strikes. The office can `unblock` or `excuse` it first, or wait.
 
 ## Rules that must always hold
 1. The same pass shown at two lanes together opens only one.
@@ -22,9 +20,12 @@
     disk fails.
 11. Once a block is reported, no lane grants that pass an admission until it's unblocked. No turn, cancel,
     excuse, split, kill, power cut or length of time lifts it.
-12. A passage earns one strike at most, and only by a `STOP`.
+12. A passage earns one strike at most, and only by a `STOP`. A turn that's saved again after an excuse
+    is a new passage.
 13. Only an excuse shortens a lap, and only that of the pass it names.
 14. Strikes never refuse a pass or lengthen a wait.
+15. Once a pass is reported forgotten, no split, kill or power cut brings back its old strikes.
+16. Forgetting one pass changes no other pass's signal or strikes.
 
 ## Other rules
 - If a lane dies with its gate open, its skier gets the benefit of the doubt: the pass is held until the
@@ -48,9 +49,13 @@
   can be read it's counted, though a power cut may still lose it.
 - Strikes lapse 24 hours after an excuse, if that ended the latest lap. Excusing a pass that already had
   999 earlier strikes leaves it with 999. Setting the clock back can bring back strikes that had lapsed.
+- A turn that's read before its pass's strikes lapse, but saved after, doesn't bring them back.
 - A blocked pass also gets `BLOCKED` while it's held by a dead lane's gate, or by any lane's unsaved outcome.
-- A `block`, `unblock` or `excuse` that fails may still have taken effect. Running it again makes sure, since
-  each saves the record even if it's unchanged. So a failing disk can fail an `excuse` of a lap that's over.
+- A `block`, `unblock`, `excuse` or `forget` that meets a fault may still have taken effect. Running it again
+  makes sure, since each saves even what's unchanged. So a failing disk can fail an `excuse` of a lap that's
+  over, or a `forget` of a pass that was never seen.
+- `forget` can't see a late turn that's still to be saved. That turn then counts in full, as the pass's first
+  passage, and brings back no strikes.
 - A lane has one turnstile. While its gate is open every pass gets `WAIT`, and the gate's time isn't
   extended. But a lane that's behind first answers the lines that are waiting, up to 100,000.
 - A line of over 4,096 bytes, with its ending, is never a pass number, and gets one `WAIT`.
