@@ -68,6 +68,16 @@ pub fn Bucket.slot_for(self, pass: Pass, now: Moment) -> Slot? {
   try @slots.find_where(slot => slot is not some(record) or record.is_stale(now))
 }
 
+// Frees the pass's slot, if it has one.
+pub fn Bucket.without(self, pass: Pass) -> Bucket {
+  claim every at in 0..slot_count {
+    result.slots[at]
+      == if @slots[at] is some(record) and record.pass == pass { none } else { @slots[at] }
+  }
+
+  Bucket { slots: @slots.map(slot => if is_for(slot, pass) { none } else { slot }) }
+}
+
 // Returns one of the two buckets that replace this one. Records keep their slots.
 pub fn Bucket.half(self, depth: Depth, side: Side) -> Bucket {
   claim every at in 0..slot_count {
@@ -118,5 +128,13 @@ pub proof fn write_hides_nothing(
   claim after.record_of(record.pass) == record
   claim if other != record.pass and not before.record_of(other).is_stale(now) {
     after.record_of(other) == before.record_of(other)
+  }
+}
+
+// A forgotten pass is found as one that was never seen, and every other pass as it was.
+pub proof fn forgetting_wipes_one_pass(bucket: Bucket, pass: Pass, other: Pass) {
+  claim bucket.without(pass).record_of(pass) == Record { pass }
+  claim if other != pass {
+    bucket.without(pass).record_of(other) == bucket.record_of(other)
   }
 }

@@ -82,6 +82,7 @@ pub fn run(settings: Settings, local: Zone, stop: Stop) -> Bool {
     Admission.settle,
     memory.save_late_turn,
   ]
+  claim never uses pages.Pages.save_slots
 
   pages.create(settings.memory)
 

@@ -350,6 +350,52 @@ pub fn excuse(path: Path, pass: Pass, deadline: MonotonicTime) -> Bool {
   excused is not none
 }
 
+// Wipes the pass's record, unless a lane would refuse the pass, and then returns why. Wiping that
+// record would lift a block, cut a lap short, or let a second gate open.
+pub fn forget(path: Path, pass: Pass, deadline: MonotonicTime) -> Refusal? {
+  claim if succeeds { last Record.refusal returned answer and answer == result }
+  claim if succeeds and result is none {
+    io.sync_parent(path) returned _ and Pages.save_slots returned _
+  }
+
+  claim before Pages.open(opened, can_write) { opened == path and can_write }
+  claim never uses Pages.lock except [lock_bucket]
+  claim before lock_bucket(_, sought, _) { sought == pass and lock_bucket never called }
+  claim before Pages.is_gate_open(_, _) { lock_bucket returned _ }
+
+  // The rules are asked what a lane would ask them.
+  claim before Record.refusal(asked, at, is_open) {
+    last lock_bucket returned found
+      and asked == found.bucket.record_of(pass)
+      and last Clock.now returned time
+      and time == at
+      and last Pages.is_gate_open(_, pass) returned answer
+      and answer == is_open
+  }
+
+  // It saves nothing but the bucket that it has locked, less this pass.
+  claim never uses io.File.write_at except [lock_bucket, Pages.save_slots]
+  claim before Pages.save_slots(_, page, _, saved) {
+    pages.is_locked(page)
+      and last lock_bucket returned found
+      and page == found.page
+      and saved == found.bucket.without(pass)
+  }
+
+  // It never lets in a pass that was being kept out.
+  claim before Pages.save_slots(_, _, _, _) { last Record.refusal returned none }
+
+  file = open_for_staff(path)
+  place = lock_bucket(file, pass, deadline)
+  refusal = place.bucket.record_of(pass).refusal(Clock.now(), file.is_gate_open(pass))
+  if refusal is not none { return refusal }
+
+  // After a kill or a failed sync, a record that reads as gone may still be on the disk. Nothing
+  // says which slot it had, so they're all saved, even if the pass isn't there.
+  file.save_slots(place.page, place.branch, place.bucket.without(pass))
+  none
+}
+
 pub data Status { record: Record, refusal: Refusal?, now: Moment }
 
 // Returns what a lane would find, and changes nothing.

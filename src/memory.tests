@@ -163,3 +163,54 @@ test "two lanes split two buckets at once" {
 
   for pass in 0..66 { expect has_passage(pass) }
 }
+
+test "forgetting a pass frees its slot, and one that was never seen takes nobody's" {
+  crowd = crowd_in()
+  sim.sleep(each(1h, 48h))
+  before = io.read("memory")
+  expect forget("memory", 77, soon()) is none
+  expect io.read("memory") == before
+
+  expect forget("memory", 7, soon()) is none
+  expect crowd.all(pass => has_passage(pass) == (pass != 7))
+  ride(77)
+  expect page_count() == 2
+}
+
+// Forgetting's changes are a sync of the folder, and a write and a sync of the slots.
+test "a pass that's forgotten at the second try stays so, even if its slot seems to be taken" {
+  crowd = crowd_in()
+  sim.sleep(1h)
+  Disk.failing_changes = [each(0..3)]
+  expect forget("memory", 7, soon()) fails io.Error { .. }
+  if each(false, true) {
+    Disk.failing_syncs = 1
+    expect show(77) fails io.Error { .. }
+  }
+
+  expect forget("memory", 7, soon()) is none
+  Disk.restart(each(0..3))
+  expect crowd.all(pass => has_passage(pass) == (pass != 7))
+}
+
+test "a pass that's forgotten after a disk error at any point in a split stays so" {
+  crowd = crowd_in()
+  sim.sleep(1h)
+  Disk.failing_changes = [each(0..7)]
+  expect show(31) fails io.Error { .. }
+  expect forget("memory", 7, soon()) is none
+  Disk.restart(each(0..3))
+  expect crowd.all(pass => has_passage(pass) == (pass != 7))
+}
+
+test "a pass isn't forgotten while it's at a gate, in a lap or blocked" {
+  pages.create("memory")
+  admission = admission_for(7)
+  expect forget("memory", 7, soon()) is some(:gate_open(_))
+  expect admission.settle(turned(), soon()) is none
+  expect forget("memory", 7, soon()) is some(:too_soon(_))
+  sim.sleep(10m)
+  set_block("memory", 7, true, soon())
+  expect forget("memory", 7, soon()) == :blocked
+  expect has_passage(7)
+}

@@ -165,6 +165,19 @@ pub fn Pages.save_record(self, page: PageNumber, slot: Slot, record: Record) {
   @save(layout.slot_offset(page, slot), layout.encode_slot(page, slot, record))
 }
 
+// Saves all of a page but its head. The caller has to hold the page's lock, and may only have
+// changed one slot, since the write can be torn.
+pub fn Pages.save_slots(self, page: PageNumber, branch: Branch, bucket: Bucket) {
+  claim before Pages.save(_, offset, encoded) {
+    offset == layout.head_offset(page) + layout.cell_size
+      and encoded == layout.encode_bucket(page, branch, bucket)[layout.cell_size..]
+  }
+
+  claim if succeeds { Pages.save returned _ }
+
+  @save(layout.slot_offset(page, 0), layout.encode_bucket(page, branch, bucket)[layout.cell_size..])
+}
+
 // Returns the halves if the page's split is complete. That's final, so this needs no lock. A head
 // that's read in the middle of a write fails its checksum, and the caller then takes the lock.
 fn Pages.peek_split(self, page: PageNumber) -> Halves? {
