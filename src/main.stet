@@ -1,7 +1,7 @@
 // liftgate lane MEMORY --number N --ride TIME --descent TIME
 // liftgate show MEMORY PASS
 // liftgate check|suspects MEMORY
-// liftgate block|unblock|excuse MEMORY PASS
+// liftgate block|unblock|excuse|forget MEMORY PASS
 //
 // Runs one lane of a ski lift, or lets the staff see and change the file MEMORY that the lanes
 // share.
@@ -27,6 +27,7 @@ type Command =
   | block(memory: cli.File, pass: Pass)    // bar a pass from every lane, until it's unblocked
   | unblock(memory: cli.File, pass: Pass)  // lift a pass's block
   | excuse(memory: cli.File, pass: Pass)   // end a pass's lap now, and take back that lap's strike
+  | forget(memory: cli.File, pass: Pass)   // wipe a returned pass's history, if it's free to ride
 
 data LaneOptions {
   number: LaneNumber,                 // this lane's number
@@ -79,6 +80,20 @@ fn excuse(path: Path, pass: Pass) {
   Console.print(if had_lap { "{pass} is excused" } else { "{pass} has no lap to excuse" })
 }
 
+// Returns false if the pass can't be forgotten yet.
+fn forget(path: Path, pass: Pass) -> Bool {
+  claim before Console.print(_) { memory.forget(path, pass, _) returned none }
+  claim if succeeds { result == (Console.print called) }
+
+  if memory.forget(path, pass, Clock.monotonic() + usual_lock_wait) is some(refusal) {
+    io.print_error("liftgate: can't forget {pass}: {notices.why_kept(refusal, local_zone())}")
+    return false
+  }
+
+  Console.print("{pass} is forgotten")
+  true
+}
+
 // Returns false if something was wrong, which has then been printed.
 fn run(command: Command) -> Bool {
   match command {
@@ -120,6 +135,7 @@ fn run(command: Command) -> Bool {
       excuse(file.path(), pass)
       true
     }
+    :forget(file, pass) => forget(file.path(), pass)
   }
 }
 

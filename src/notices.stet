@@ -87,6 +87,18 @@ pub fn refused(pass: Pass, refusal: Refusal, now: Moment, local: Zone) -> Notice
   }
 }
 
+// Tells the ticket office why a pass can't be forgotten, and what to do about it.
+pub fn why_kept(refusal: Refusal, local: Zone) -> Text {
+  match refusal {
+    :blocked => "it's blocked. Unblock it first"
+    :too_soon(passage) =>
+      "its lap is still running. Excuse it first, or try again at {end_of(passage, local)}"
+    :gate_open(_) => "a gate has just opened for it. Try again once that lane has finished"
+    :unconfirmed(admission) =>
+      "lane {admission.lane}'s gate may be open for it. Try again at {end_of(admission, local)}"
+  }
+}
+
 fn spoken_strikes(count: Strikes) -> Text { count.with_noun("strike", "strikes") }
 
 // Ends the reason with the pass's strikes, if it has any.

@@ -1,12 +1,15 @@
 // What all of the staff's commands do when they can't do their work.
 import server/scenarios {
-  CommandResult, read_file, read_file_bytes, run_command, set_disk_fault, start_command, write_file,
+  CommandResult, read_file, read_file_bytes, run_command, set_disk_fault, start_command, wait,
+  write_file,
 }
 import ./scenes { at_the_resort, feed, freeze_on, rides, staff }
 
 with scenarios
 
-const changes: List<Text> = ["block memory 7", "unblock memory 7", "excuse memory 7"]
+const changes: List<Text> = [
+  "block memory 7", "unblock memory 7", "excuse memory 7", "forget memory 7",
+]
 
 fn failure(message: Str) -> CommandResult {
   CommandResult { exit_code: 1, stderr: "liftgate: {message}\n" }
@@ -33,8 +36,10 @@ test "a command needs a pass number" {
 test "a change that can't be saved isn't reported" {
   at_the_resort(() => {
     _ = feed(1, rides([7]))
+    command = each(changes)
+    if command.starts_with("forget") { wait(10m) }  // It wouldn't try during the lap.
     set_disk_fault(:full)
-    ran = run_command(each(changes))
+    ran = run_command(command)
     expect ran.exit_code == 1 and ran.stdout == "" and ran.stderr.starts_with("liftgate: ")
   })
 }

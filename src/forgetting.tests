@@ -1,0 +1,162 @@
+// The ticket office forgets returned cards, while real lanes work.
+import server/scenarios { CommandResult, move_clock, read_file_bytes, run_command, wait }
+import ./scenes {
+  at_the_resort, feed, freeze_on, rides, send, signals, staff, start_lane, stop_count,
+}
+
+with scenarios
+
+fn hand_back(pass: Int) {
+  expect feed(1, rides([pass])) == ["OPEN {pass}", "PASSED {pass}"]
+  expect feed(2, "{pass}\n") == ["STOP {pass}"]
+}
+
+// Pass 7 has two strikes, and its latest lap ended an hour ago. It's then just after 10:20.
+fn with_returned_card(scene: fn()) {
+  at_the_resort(() => {
+    for _ in 0..2 {
+      hand_back(7)
+      move_clock(10m)
+    }
+
+    move_clock(1h)
+    expect staff("suspects memory") == ["7: 2 strikes"]
+    scene()
+  })
+}
+
+fn forget(pass: Int) {
+  expect staff("forget memory {pass}") == ["{pass} is forgotten"]
+}
+
+fn expect_forgotten() {
+  expect staff("show memory 7") == ["7 can ride: no recent passage"]
+}
+
+fn expect_kept(why: Str) {
+  before = read_file_bytes("memory")
+  expect run_command("forget memory 7")
+    == CommandResult { exit_code: 1, stderr: "liftgate: can't forget 7: {why}\n" }
+  expect read_file_bytes("memory") == before
+}
+
+test "the help shows forget" {
+  at_the_resort(() => {
+    expect run_command("--help").stdout.contains("\n  forget MEMORY PASS ")
+  })
+}
+
+test "a forgotten pass is like one that was never seen" {
+  with_returned_card(() => {
+    expect staff("forget memory 007") == ["7 is forgotten"]
+    expect staff("suspects memory").is_empty()
+    expect_forgotten()
+    expect staff("check memory")[0].starts_with("0 passes with a passage")
+  })
+}
+
+test "running lanes know nothing of a forgotten pass, and its next strike is its first" {
+  with_returned_card(() => {
+    (first, second) = (start_lane(1), start_lane(2))
+    expect send(first, "cancel") == ["NOTE"] and send(second, "cancel") == ["NOTE"]
+    forget(7)
+    expect send(first, "7\nturned", 2) == ["OPEN 7", "PASSED 7"]
+    expect first.stdout().contains("OPEN 7: no recent passage\n")
+    expect stop_count(second, 7) == "1 strike"
+    expect staff("suspects memory") == ["7: 1 strike"]
+  })
+}
+
+test "a pass that was never seen, or is already forgotten, gets the same answer" {
+  with_returned_card(() => {
+    forget(12)
+    expect staff("suspects memory") == ["7: 2 strikes"]
+    for _ in 0..2 { forget(7) }
+  })
+}
+
+test "forgetting a pass leaves another's passage and strike" {
+  with_returned_card(() => {
+    hand_back(8)
+    move_clock(11m)
+    forget(7)
+    expect staff("suspects memory") == ["8: 1 strike"]
+    expect staff("show memory 8") == ["8 can ride: last went through lane 1, 11m ago (1 strike)"]
+    expect staff("check memory")[0].starts_with("1 pass with a passage")
+  })
+}
+
+test "a pass keeps its strikes if its bucket stays locked" {
+  with_returned_card(() => {
+    frozen = freeze_on(1)
+    ran = run_command("forget memory 7")
+    expect ran.exit_code == 1 and ran.stdout == ""
+    frozen.unlock(1)
+    expect staff("suspects memory") == ["7: 2 strikes"]
+  })
+}
+
+test "a blocked pass is only forgotten once it's unblocked" {
+  with_returned_card(() => {
+    _ = staff("block memory 7")
+    expect_kept("it's blocked. Unblock it first")
+    expect feed(1, "7\n") == ["BLOCKED 7"]
+    _ = staff("unblock memory 7")
+    forget(7)
+    expect_forgotten()
+  })
+}
+
+test "a pass is only forgotten once its lap is over or excused" {
+  with_returned_card(() => {
+    hand_back(7)
+    wait(10m - 2s)
+    expect_kept("its lap is still running. Excuse it first, or try again at 10:30:01")
+    expect feed(2, "7\n") == ["STOP 7"]
+    if each(false, true) { _ = staff("excuse memory 7") } else { wait(2s) }
+    forget(7)
+    expect_forgotten()
+  })
+}
+
+test "a pass is only forgotten once its gate has closed, even if the lane is frozen" {
+  with_returned_card(() => {
+    lane = start_lane(1)
+    expect send(lane, "7") == ["OPEN 7"]
+    lane.signal(:stop)
+    wait(each(1s, 1m))
+    expect_kept("a gate has just opened for it. Try again once that lane has finished")
+    lane.signal(:cont)
+    wait(10s)
+    forget(7)
+    expect_forgotten()
+  })
+}
+
+test "a pass is only forgotten once a dead lane's gate has had its time" {
+  with_returned_card(() => {
+    lane = start_lane(1)
+    expect send(lane, "7") == ["OPEN 7"]
+    lane.signal(:kill)
+    expect_kept("lane 1's gate may be open for it. Try again at 10:20:11")
+    wait(10s)
+    forget(7)
+    expect_forgotten()
+  })
+}
+
+test "a late turn that's saved after its pass is forgotten counts, and brings back no strikes" {
+  with_returned_card(() => {
+    lane = start_lane(1)
+    expect send(lane, "7\ncancel", 3) == ["OPEN 7", "CLOSE 7", "FREE 7"]
+    frozen = freeze_on(1)
+    expect send(lane, "turned 7") == ["NOTE 7"]
+    lane.signal(:stop)
+    frozen.unlock(1)
+    forget(7)
+    lane.signal(:cont)
+    wait(1s)
+    expect signals(lane.stdout()).last() == "PASSED 7"
+    expect stop_count(start_lane(2), 7) == "1 strike"
+  })
+}
