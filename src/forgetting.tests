@@ -1,7 +1,11 @@
 // The ticket office forgets returned cards, while real lanes work.
-import server/scenarios { CommandResult, move_clock, read_file_bytes, run_command, wait }
+import tasks
+import server/scenarios {
+  CommandResult, check_all_or_nothing, check_concurrent, move_clock, power_loss, read_file_bytes,
+  run_command, wait,
+}
 import ./scenes {
-  at_the_resort, feed, freeze_on, rides, send, signals, staff, start_lane, stop_count,
+  at_the_resort, feed, freeze_on, lane_command, rides, send, signals, staff, start_lane, stop_count,
 }
 
 with scenarios
@@ -158,5 +162,69 @@ test "a late turn that's saved after its pass is forgotten counts, and brings ba
     wait(1s)
     expect signals(lane.stdout()).last() == "PASSED 7"
     expect stop_count(start_lane(2), 7) == "1 strike"
+  })
+}
+
+test "a pass that's forgotten among 5,000 skiers stays so after a power cut" {
+  set_time_limit(120s)
+  with_returned_card(() => {
+    for first in 100..5100 by 100 {
+      (crowd, _) = tasks.all(
+        () => feed(1, rides(List.filled_by(100, index => first + index))),
+        () => {
+          if first == 2600 { forget(7) }
+        },
+      )
+      expect crowd.count(line => line.starts_with("PASSED")) == 100
+    }
+
+    power_loss()
+    expect staff("suspects memory").is_empty()
+    expect staff("check memory")[0].starts_with("5,000 passes with a passage")
+    expect run_command(lane_command(1), input: "7\n").stdout.contains("OPEN 7: no recent passage\n")
+  })
+}
+
+test "whatever fails, forgetting is whole, and lasts once it or a second try has answered" {
+  with_returned_card(() => {
+    hand_back(8)
+    check_all_or_nothing("forget memory 7", reads: ["suspects memory", "check memory"])
+  })
+}
+
+// The next new pass has to split the first bucket.
+fn fill_bucket() { _ = feed(1, rides(List.filled_by(30, index => 100 + index))) }
+
+test "a split brings back no forgotten pass, however they overlap or are cut off" {
+  set_time_limit(120s)
+  with_returned_card(() => {
+    fill_bucket()
+    (printed, ran) = simulate(
+      only: [:slow, :crash, :power_loss],
+      () => tasks.all(() => feed(1, rides([77])), () => run_command("forget memory 7")),
+    )
+    power_loss()
+    if ran.stdout != "" { expect_forgotten() }
+    if printed.has("PASSED 77") { expect staff("show memory 77")[0].contains("went through") }
+  })
+}
+
+test "a block that's given while its pass is being forgotten isn't lost" {
+  with_returned_card(() => {
+    (first, second) = each(("forget", "block"), ("block", "forget"))
+    check_concurrent("{first} memory 7", "{second} memory 7", reads: ["suspects memory"], busy: [
+      "keeping",
+    ])
+  })
+}
+
+test "nor is a passage" {
+  with_returned_card(() => {
+    (printed, ran) = simulate(
+      only: [],
+      () => tasks.all(() => feed(1, rides([7])), () => run_command("forget memory 7")),
+    )
+    expect printed == ["OPEN 7", "PASSED 7"]
+    expect stop_count(start_lane(2), 7) == if ran.exit_code == 0 { "1 strike" } else { "3 strikes" }
   })
 }
