@@ -35,6 +35,7 @@ type Step =
   | block(Skier)
   | unblock(Skier)
   | excuse(Skier)
+  | forget(Skier)
 
 type Steps = List<Step> where it.size <= 40
 
@@ -102,6 +103,16 @@ fn Model.excuse(edit self, pass: Int) -> Text {
   "{pass} is excused"
 }
 
+// Returns false if that would lift a block, shorten a lap or free a pass that's at a gate.
+fn Model.forget(edit self, pass: Int) -> Bool {
+  if @blocked.has(pass) or @is_riding(pass) or @is_at_a_gate(pass) { return false }
+  _ = @rides.swap_remove(pass)
+  _ = @admitted_at.swap_remove(pass)
+  _ = @unsure.swap_remove(pass)
+  @strikes.retain((_, struck) => struck != pass)
+  true
+}
+
 fn Model.set_back(edit self, hour: Int) {
   clean = skiers.filter(pass => @strike_count(pass) == 0)
   @hour = hour
@@ -112,11 +123,15 @@ fn Model.answer(self, lane: Int, pass: Int) -> Text {
   if @lanes[lane].gate is not none or @is_frozen[@side_of(pass)] { return "WAIT" }
   if @blocked.has(pass) { return "BLOCKED" }
   if @is_riding(pass) { return "STOP" }
+  if @is_at_a_gate(pass) { "WAIT" } else { "OPEN" }
+}
+
+fn Model.is_at_a_gate(self, pass: Int) -> Bool {
   is_held = @lanes.any(
     other => other.gate == pass or other.owed.any(owed => owed.pass == pass and not owed.is_late)
   )
   may_be_open = @admitted_at.get(pass) == @hour
-  if is_held or may_be_open { "WAIT" } else { "OPEN" }
+  is_held or may_be_open
 }
 
 fn Model.show(edit self, lane: Int, pass: Int) {
@@ -266,6 +281,7 @@ fn Resort.take_step(edit self, step: Step) {
     :block(skier) => @ask_staff("block", skiers[skier])
     :unblock(skier) => @ask_staff("unblock", skiers[skier])
     :excuse(skier) => @ask_staff("excuse", skiers[skier])
+    :forget(skier) => @return_card(skiers[skier])
   }
 
   for index, lane in @lanes {
@@ -306,6 +322,16 @@ fn Resort.ask_staff(edit self, verb: Str, pass: Int) {
   }
 
   expect staff("{verb} memory {pass}") == [expected]
+}
+
+fn Resort.return_card(edit self, pass: Int) {
+  ran = run_command("forget memory {pass}")
+  if not @model.is_frozen[@model.side_of(pass)] and @model.forget(pass) {
+    expect ran.exit_code == 0 and ran.stdout == "{pass} is forgotten\n"
+    expect staff("show memory {pass}") == ["{pass} can ride: no recent passage"]
+  } else {
+    expect ran.exit_code == 1 and ran.stdout == "" and ran.stderr != ""
+  }
 }
 
 // The crowd keeps away from a side that has a frozen bucket.
@@ -413,6 +439,7 @@ test "the lanes and the staff's commands agree with it for hundreds of steps" (s
       1..=4 => steps.push(:unblock(rng.below(3)))
       5..=8 => steps.push(:excuse(rng.below(3)))
       9..=16 => steps.push(:show(rng.below(3), rng.below(3)))
+      17..=19 => steps.push(:forget(rng.below(3)))
       else => {}
     }
   }

@@ -5,9 +5,9 @@ import subprocess
 PROGRAM = os.environ["PROGRAM"]
 
 
-def command(number, turnstile="1h", lock_wait="1h"):
-    return [PROGRAM, "lane", "memory", "--number", str(number), "--ride", "1h", "--descent", "1h",
-            "--turnstile", turnstile, "--lock-wait", lock_wait]
+def command(number, turnstile="1h", lock_wait="1h", half_lap="1h"):
+    return [PROGRAM, "lane", "memory", "--number", str(number), "--ride", half_lap,
+            "--descent", half_lap, "--turnstile", turnstile, "--lock-wait", lock_wait]
 
 
 def signal_of(line):

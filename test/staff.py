@@ -4,7 +4,7 @@ import fcntl
 import subprocess
 import time
 
-from lanes import PROGRAM, assert_all_refused, check, printed, start_batch
+from lanes import PROGRAM, Lane, assert_all_refused, check, printed, start_batch
 
 
 def run(verb, *passes):
@@ -30,8 +30,18 @@ cheats = range(60)
 assert start_batch(1, cheats).wait() == 0
 assert_all_refused(cheats)
 
+# These cards' laps are over, and each keeps a strike until it's forgotten.
+returned = range(1000, 1060)
+lanes = Lane(1, half_lap="3s"), Lane(2)
+for each in returned:
+    assert (lanes[0].ask(each), lanes[0].ask("turned"), lanes[1].ask(each)) == (
+        "OPEN", "PASSED", "STOP")
+for lane in lanes:
+    lane.finish()
+time.sleep(6)
+
 # Each cheat is blocked, excused or left with a strike.
-lines = {each: f"{each}: 1 strike" for each in cheats}
+lines = {each: f"{each}: 1 strike" for each in [*cheats, *returned]}
 batches = [start_batch(lane, range(lane * 100_000, (lane + 1) * 100_000)) for lane in (2, 3, 4)]
 try:
     for each in cheats:
@@ -43,6 +53,11 @@ try:
         if each % 3 == 1:
             assert staff("excuse", each) == [f"{each} is excused"]
             del lines[each]
+        else:
+            ran = run("forget", each)
+            assert (ran.returncode, ran.stdout) == (1, "") and "can't forget" in ran.stderr
+        assert staff("forget", returned[each]) == [f"{returned[each]} is forgotten"]
+        del lines[returned[each]]
         assert staff("suspects") == list(lines.values())
 finally:
     for batch in batches:
