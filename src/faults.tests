@@ -2,7 +2,7 @@
 // operations.
 import sim
 import tasks
-import server/scenarios { HostProcess, power_loss, run_command, start_command, wait }
+import server/scenarios { HostProcess, main_host, power_loss, run_command, start_command, wait }
 import ./scenes { at_the_resort, rides, send, signals, staff }
 
 with scenarios
@@ -57,9 +57,9 @@ test "of three lanes that start together and are shown one pass, exactly one ope
   })
 }
 
-// After a disk error, the power cut comes at the end. With both in one simulation, a general check
+// After a disk error, the power cut comes at the end. If `simulate` chooses both, a general check
 // rejects the next STOP's strike, as a write after a failed sync, though nothing leads to the lost
-// pages.
+// pages. The next test pairs them.
 test "whatever fails, one pass doesn't open two gates, even in the middle of a split" {
   set_time_limit(120s)
   at_the_resort(() => {
@@ -73,6 +73,32 @@ test "whatever fails, one pass doesn't open two gates, even in the middle of a s
     power_loss()
     expect staff("suspects memory").has("77: 1 strike") == is_stopped
     expect_refused(crowd)
+  })
+}
+
+// The test places the error, and `simulate` the cut. There are five writes and syncs in the split,
+// two in the admission and two in the turn.
+test "nor does it with a disk error and a power cut together, wherever each comes" {
+  set_time_limit(120s)
+  at_the_resort(() => {
+    var recorded = let_crowd_in()
+    lanes = [1, 2].map(number => start_command(patient_lane(number)))
+    for lane in lanes { expect send(lane, "cancel") == ["NOTE"] }
+
+    failing = each(0..9)
+    main_host().edit_disk(disk => { disk.failing_changes = [failing] })
+    simulate(
+      only: [:crash, :power_loss],
+      () => tasks.each_index(2, index => end_input(lanes[index], rides([77]))),
+    )
+    main_host().edit_disk(disk => { disk.failing_changes = [] })  // The cut may have come first.
+
+    var printed = lanes.flat_map(lane => printed_by(lane)) + run_lane(3, rides([77]))
+    power_loss()
+    printed += run_lane(4, rides([77]))
+    expect printed.count(line => line == "OPEN 77") <= 1
+    if printed.has("PASSED 77") { recorded.push(77) }
+    expect_refused(recorded)
   })
 }
 
