@@ -63,17 +63,25 @@ readers see passes twice. `STOP` and `show` end with the count, which stops at 9
 `STOP` ends with `(strike may not be saved)`, and the lane's exit code will be 1. Strikes never refuse a
 pass, and they all lapse 24 hours after the end of its latest lap.
 
+One strike for each passage has a limit: a turn that's saved again after an excuse counts as a new passage,
+so it can earn a second. That takes a first save that failed but could be read, a `STOP`, another turn with a
+longer lap and an excuse, all before the first turn's lane tries again.
+
     tmp/main suspects tmp/memory        # lines such as "4711: 1 strike, blocked", the most strikes first
     tmp/main block tmp/memory 4711      # 4711 is blocked
     tmp/main unblock tmp/memory 4711    # 4711 is not blocked
     tmp/main excuse tmp/memory 4711     # 4711 is excused, or has no lap to excuse
+    tmp/main forget tmp/memory 4711     # 4711 is forgotten
 
 - A block lasts until `unblock`, which leaves the lap and the strikes alone. It outranks `STOP`, and the
   `WAIT` for another lane's gate, and earns no strike. An admission that was already granted runs its course.
 - An excuse is for a skier who went through but never boarded. It ends the running lap, and takes back that
   passage's strike. Earlier strikes, a block and any admission stay, and a turn that's saved later counts in full.
+- `forget` is for a card that's returned to be sold again. It wipes the passage and the strikes, so the pass is
+  like one that was never seen. It won't while the pass is blocked, in a lap or held by a gate: it then changes
+  nothing, says why on standard error, and exits with 1. Unblock or excuse the pass first, or wait.
 
-All four run while the lanes work, and none makes a memory. They exit with 1 after a fault, or if a bucket
+All five run while the lanes work, and none makes a memory. They exit with 1 after a fault, or if a bucket
 stays locked for 2 seconds. If one is locked or damaged, `suspects` still lists the rest.
 
 **Stop all older lanes before you start a new one, or use these commands.** Their memory still works. But
@@ -96,7 +104,7 @@ Each bucket is labeled with the passes that it's for, so a page can't stand in f
 |-|-|
 | passes, buckets | The rules, and a bucket's records, with no I/O |
 | layout, pages | The file's format, and its locks, writes and splits |
-| memory, audit | Admitting, confirming, canceling, blocking and excusing, and `check` and `suspects` |
+| memory, audit | Admitting, confirming, canceling, blocking, excusing and forgetting, and `check` and `suspects` |
 | lane, inputs, stops, notices, main | A lane's loop, its reading, SIGTERM and Ctrl-C, its words, and the command line |
 
 On a four-core virtual machine, eight lanes let 500,000 skiers through in about a minute, which made
@@ -118,6 +126,9 @@ a file of 190 MB. A lane needs under 3 MB of memory.
   saving the record's own passage again doesn't let it earn a second.
 - An excuse ends the running lap now and takes back its strike, in the record of the pass that it names.
   It changes nothing else, and only reports that once it has been synced.
+- `forget` refuses a pass just when the rules would refuse it at a lane, and then saves no record. Otherwise it
+  saves the pass's bucket with no record of that pass and every other as it was, and only reports that once the
+  bucket and the file's name have been synced.
 - A bucket's half has the same record for each of its passes as the bucket had. Putting a record in
   a bucket hides no other, unless that one can no longer refuse anyone.
 - A lookup follows the pass's own bits from the first bucket, reads its bucket under that page's lock,
@@ -152,6 +163,7 @@ succeeds or that a wait ends, so a lane that answered `FAULT` to every pass woul
   stays locked for as long as its admission lasts, and that a frozen lane holds up only its bucket.
 - That skiers get through, and that a lookup finds their passages, strikes, blocks and excuses after a
   kill, a power cut or a disk error.
+- That no split, kill or power cut brings back a forgotten pass's strikes, even if the first try met a disk error.
 - That damage is noticed, and that a damaged or shortened file lets no old passage through as it grows.
 - That a late lane finds a turn that's waiting. It's proved to read until it's told of no more lines
   before a gate times out, but only for its first 100,000 reads.
@@ -162,8 +174,12 @@ succeeds or that a wait ends, so a lane that answered `FAULT` to every pass woul
 
 The tests run the real lanes on a simulated machine, with faults at each file operation. They also
 compare them with a plain model, over days of hundreds of steps that have different laps, late turns, kills,
-locked buckets, reused slots, blocks, excuses and a clock that's set back. The scripts in test/ race,
-freeze, flood, stop and kill real processes. Disk errors are only simulated.
+locked buckets, reused slots, blocks, excuses, forgotten passes and a clock that's set back. The scripts in
+test/ race, freeze, flood, stop and kill real processes. Disk errors are only simulated.
+
+That one pass can't open two gates during a split is also tried with a disk error and a power cut together:
+each write or sync fails in turn, and the power is cut before or after it. After any other error, such as a
+failed read or a disk that stays full, the cut only comes once the lanes have finished.
 
 Checksums are checked on every read, and that a record fits its cell on every write.
 
