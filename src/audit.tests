@@ -1,3 +1,4 @@
+import sim
 import tasks
 import server/scenarios { CommandResult, read_file_bytes, run_command, wait, write_file }
 import ./passes { Record }
@@ -130,6 +131,7 @@ test "suspects lists each pass once, at every moment of a split" {
   at_the_resort(() => {
     _ = feed(1, "")
     for pass in 0..31 { _ = staff("block memory {pass}") }
+    sim.set_max_delay(100ms)  // It rightly gives up on a lane that's paused for 2 seconds.
     (_, listed) = simulate(
       only: [],
       () => tasks.all(() => feed(1, rides([40])), () => staff("suspects memory")),

@@ -1,4 +1,5 @@
 // The ticket office forgets returned cards, while real lanes work.
+import sim
 import tasks
 import server/scenarios {
   CommandResult, check_all_or_nothing, check_concurrent, move_clock, power_loss, read_file_bytes,
@@ -220,6 +221,7 @@ test "a block that's given while its pass is being forgotten isn't lost" {
 
 test "nor is a passage" {
   with_returned_card(() => {
+    sim.set_max_delay(100ms)  // A lane rightly gives up on a bucket that's locked for 2 seconds.
     (printed, ran) = simulate(
       only: [],
       () => tasks.all(() => feed(1, rides([7])), () => run_command("forget memory 7")),
