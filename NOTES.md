@@ -45,8 +45,8 @@
 - A refusal records nothing but a strike, so trying again doesn't lengthen the wait.
 - The 2 seconds without a strike run until the `STOP` is decided, so a lane that's held up for that long
   can give one for a double read. They also cover any time before the passage, if the clock was set back.
-- A strike that may not be saved isn't retried. If it's missing, the passage's next `STOP` earns it. If it
-  can be read it's counted, though a power cut may still lose it.
+- A strike whose save fails, or is cut off by a kill, isn't retried. If it's missing, the passage's next
+  `STOP` earns it. If it can be read it's counted, though a power cut may still lose it.
 - Strikes lapse 24 hours after an excuse, if that ended the latest lap. Excusing a pass that already had
   999 earlier strikes leaves it with 999. Setting the clock back can bring back strikes that had lapsed.
 - A turn that's read before its pass's strikes lapse, but saved after, doesn't bring them back.

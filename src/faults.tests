@@ -68,10 +68,16 @@ test "whatever fails, one pass doesn't open two gates, even in the middle of a s
     lanes = simulate(except: [left_out], () => tasks.map_index(2, lane => let_ride(1 + lane, 77)))
     expect lanes.count(lane => printed_by(lane).has("OPEN 77")) <= 1
 
+    // A strike that can be read isn't saved again, even if its lane never got it onto the disk.
+    may_lose_strike = staff("suspects memory").has("77: 1 strike")
+      and not lanes.any(lane => lane.stdout().contains("(1 strike)"))
     is_stopped = run_lane(3, "77\n") == ["STOP 77"]
     if lanes.any(lane => printed_by(lane).has("PASSED 77")) { expect is_stopped }
     power_loss()
-    expect staff("suspects memory").has("77: 1 strike") == is_stopped
+    if not may_lose_strike {
+      expect staff("suspects memory").has("77: 1 strike") == is_stopped
+    }
+
     expect_refused(crowd)
   })
 }
