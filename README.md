@@ -112,50 +112,56 @@ a file of 190 MB. A lane needs under 3 MB of memory.
 
 ## What's proved
 
-- Given a pass's record, the pass is refused from its passage until the end of its lap, and while a
-  gate is open for it or a dead lane's gate may be. Only a confirmed passage gets a `STOP`, and never
-  once the lap is over.
-- No record refuses its pass for any other reason but a block, and so never for its strikes. A canceled
-  admission leaves no trace in it.
-- A blocked record refuses its pass at any time, and never gives up its slot. No turn, cancel, strike or
-  excuse lifts the block. `block` and `unblock` change nothing else, and only answer once the record and
-  the file's name have been synced.
-- A lane saves a strike just when it refuses a pass for a passage that its record has as unstruck, other than
-  at that passage's lane within 2 seconds. A refusal saves nothing else, and is still a refusal if that fails.
-- Strikes lapse exactly 24 hours after the record's lap ends. A turn adds none and brings none back, and
-  saving the record's own passage again doesn't let it earn a second.
-- An excuse ends the running lap now and takes back its strike, in the record of the pass that it names.
-  It changes nothing else, and only reports that once it has been synced.
-- `forget` refuses a pass just when the rules would refuse it at a lane, and then saves no record. Otherwise it
-  saves the pass's bucket with no record of that pass and every other as it was, and only reports that once the
-  bucket and the file's name have been synced.
-- A bucket's half has the same record for each of its passes as the bucket had. Putting a record in
-  a bucket hides no other, unless that one can no longer refuse anyone.
-- A lookup follows the pass's own bits from the first bucket, reads its bucket under that page's lock,
-  and takes no bucket that's labeled for other passes.
-- The rules are asked about the pass's record in that bucket, the time, and what the kernel said of
-  the pass's byte. An admission is only granted after they have allowed it, the byte has been locked,
-  and that record has been synced with the admission added.
-- A turn, late or not, saves a record that refuses its pass for the lane's whole lap, and cuts short
-  no lap that's running, given a steady clock. A late turn keeps any admission that the record has.
-  A cancel saves the record with no admission and the passage that it had. Each is written to the
-  slot that was chosen for it, before the page is unlocked.
-- A line that's read as a turn for one pass is never charged to another, and leaves another's gate open.
-- A split writes past the end of the file, puts each half in the page that its passes will be looked
-  for in, and syncs both before it points to them. It takes no other bucket's lock.
+Each proof is about what one lane or command does, and stops at the kernel. None says that a call
+succeeds or that a wait ends, so a lane that answered `FAULT` to every pass would keep them all. And
+"prints" means that it tries to, since the gate may have stopped listening.
+
+A pass's *record* is what the memory has for it: its latest passage, any admission, its strikes and any
+block. A *lap* is the shortest ride and descent. It runs from when the lane reads the turn, so a lane
+that's held up starts it late, and an honest skier can then get a `STOP`.
+
+**Who may ride**
+- Going by its record, a pass is refused while it's blocked, until its lap ends, and while a gate is open
+  for it or a dead lane's gate may be. Nothing else in the record refuses it, so strikes never do.
+- Only a confirmed passage gets a `STOP`, and never once its lap is over.
+- A lane only admits a pass once those rules allow it, its gate is marked open for other lanes to see,
+  and the admission is on the disk.
+- Saving a turn, late or not, bars its pass for the lane's whole lap and shortens no other lap, given a
+  steady clock. A late turn leaves any admission in place.
+- A canceled admission leaves no trace in the record.
+- A turn that's read as naming one pass is never charged to another, and leaves another's gate open.
+
+**Strikes and the staff's commands**
+- A `STOP` earns a strike unless that passage already has one, or it's at the passage's own lane within
+  2 seconds. The strike is either saved or reported as unsaved, and the pass is refused either way. A
+  refusal changes nothing else in the record.
+- Strikes lapse exactly 24 hours after the latest lap ends. A turn adds none and brings none back.
+  Saving the latest passage again doesn't let it earn a second.
+- No turn, cancel, strike, excuse or length of time lifts a block. `block` and `unblock` change nothing
+  else in the record.
+- An excuse ends the named pass's running lap now, takes back that lap's strike, and leaves the rest.
+- `forget` keeps a pass just when the rules above refuse it, and then changes no record. Otherwise it
+  removes that pass's record from its bucket, and leaves every other as it was.
+- `block`, `unblock`, `excuse` and `forget` only report a change once it and the memory's name are on
+  the disk. With a symbolic link, that's the link's name and not the file's own.
+
+**The file**
+- A pass is looked up in the bucket that its number leads to, under that bucket's lock, and never in one
+  that's labeled for other passes.
+- Saving a record hides no other, unless that one has no strikes left and can no longer refuse its pass.
+- A split puts each record in the new bucket where its pass will be looked for. Both new buckets go past
+  the end of the file, and are on the disk before it points to them. It locks no other bucket.
 - The bytes that are written for a record or a new bucket decode as that record or bucket.
+
+**What a lane prints, and how it ends**
 - A lane prints `OPEN` only for an admission, `STOP` only for a passage that's too recent, `BLOCKED` only
-  for a block, and `PASSED` or `FREE` only once that turn or cancel has been synced, each for that same
-  pass. Each line that it reads as a pass number gets exactly one answer.
-- Once a gate has been told to open, no cancel is recorded until its `CLOSE` has really been written.
-- Between an admission and its `OPEN`, a lane looks for a signal, and only opens if it's told of none.
+  for a block, and `PASSED` or `FREE` only once that turn or cancel is on the disk, each for that same pass.
+- Each line that it reads as a pass number gets exactly one answer.
+- Once it has noted that a gate was told to open, it saves no cancel until `CLOSE` has really been written.
+- It prints no `OPEN` if its latest look for SIGTERM or Ctrl-C found one.
 - A lane that ends without being killed has saved every turn that it counted, late or not, and every
   cancel, however many it had to postpone. The exceptions are a cancel after a fault or a failed print,
   a turn whose lap ended during a fault, and a pass that got `FAULT` at a lane that had a second signal.
-
-Each of these is about the calls that one lane makes, and stops at the kernel. None says that a call
-succeeds or that a wait ends, so a lane that answered `FAULT` to every pass would keep them all. And
-"prints" means that it tries to, since the gate may have stopped listening.
 
 ## What's only tested
 
@@ -168,6 +174,9 @@ succeeds or that a wait ends, so a lane that answered `FAULT` to every pass woul
 - That a late lane finds a turn that's waiting. It's proved to read until it's told of no more lines
   before a gate times out, but only for its first 100,000 reads.
 - That signals are noticed and counted, and that a stop then reads the waiting input and closes the gate.
+- That a lane looks for a signal between saving an admission and printing `OPEN`, and that it notes
+  whether the gate was told to open.
+- That a lane tries to save each strike that's earned, and that its lap is `--ride` plus `--descent`.
 - Which named turns are late: those for the latest `CLOSE`, and in time.
 - Reading the command line, the pass numbers and the named turns, the timeouts, the exit codes, the
   wording and its counts, `show`, `check` and `suspects`.
