@@ -67,3 +67,68 @@ none of them. README.md now calls each of these parts only tested.
 - `Lane.decide` looks for a signal after it prints `OPEN`, and not before.
 - `memory.admit` never tries to save lane 2's strikes, and answers that they may not be saved.
 - `main` takes the ride less the descent for the lap.
+
+## 2027-01-08, a second look, at 295b8d7
+
+I ran the built program where the review above didn't. All of these gave the right answers:
+
+- **Time.** With a faked clock, 27,000 random rides and staff commands matched a model, 791 of them within a
+  microsecond of the 24-hour lapse. I also tried 1,002 strikes, midnight, 2038 and Zurich's changes of time.
+- **Power cuts.** From the real writes and syncs of 311 rides and commands, with 7 splits, I made 1,168 files
+  that had lost random unsynced sectors. None lost a reported change or brought back a forgotten strike.
+- **System errors.** In 402 runs of a lane through a split, one open, read, write, sync or lock failed.
+- **Upgrades.** Five older versions filled one memory in turn. Today's found all their passages, and could
+  excuse and forget them.
+- **Readers.** A terminal, a socket and a non-blocking pipe sent turns a byte at a time, around stops and
+  timeouts. Terminals and a socket were also cut off with a gate open.
+- **Size.** 500,000 skiers took 39 seconds and 190 MB. A lane stayed at 2.5 MB over 2.4 million lines.
+
+### Bugs, worst first
+
+1. **A lane that reads a file can lose a waiting turn when it's stopped.** I saw this when the file wasn't in
+   the kernel's cache, as after a reboot. I never saw it with a pipe, a terminal or a socket.
+   - Input: with no memory, and on ext4, run these. strace only sends SIGTERM as `OPEN 10215` is printed.
+
+         seq 10000 10999 | awk '{ print; print "turned " $1 }' > in
+         sync in; dd if=in iflag=nocache count=0
+         strace -o /dev/null -P $PWD/out -e inject=write:signal=TERM:when=431 \
+           tmp/main lane memory --number 1 --ride 6m --descent 4m < in > out
+
+   - Right answer: `PASSED 10215`, since its turn is the next line, and then `WAIT` for the other 784 passes.
+     README.md says that after a signal a lane reads up to 100,000 waiting lines, and that a turn counts.
+     See also rules 7 and 10 in NOTES.md. Without the `dd`, all 20 runs gave that answer.
+   - In 7 runs of 20, it printed `CLOSE 10215` and `FREE 10215`, answered nothing more, and exited with 0 and
+     no warning. Lane 2 then gave `OPEN 10215`.
+   - With no strace and a SIGTERM after 20 ms, all 20 runs answered only 216 of the 1,000 passes.
+   - A gate's timeout can miss a turn too. I used `--turnstile 1us`, no signal, and an uncached file of 1,000
+     rides with 4,000 spaces before each turn. All 10 runs lost one passage, and none did once it was cached.
+2. **A second signal doesn't end a lane whose stuck display is also its standard error.** That's so for a lane
+   that's run in a terminal, or with `2>&1`.
+   - Input: run a lane that reads a pipe, with both outputs on one terminal. Send `7`. After `OPEN 7`, press
+     Ctrl-S. Send SIGTERM twice, half a second apart.
+   - Right answer: NOTES.md says that it "gives a stuck display 2 seconds, and then exits with 1". It does
+     that when standard error goes elsewhere.
+   - It was still running 8 seconds later, and a third SIGTERM killed it. A full pipe or socket did the same.
+
+### For the owner to decide
+
+I saw each of these. README.md or NOTES.md allows them, or doesn't say, but they could hurt.
+
+- **A skier who gives up on a slow lane gets a strike.** With 7's bucket locked, show lane 1 `7` twice and
+  then `8`, from another bucket. After 2.5 seconds with no answer, 8 goes through lane 2. Lane 1 then reaches
+  the old line, and prints `STOP 8 … Handed back? … (1 strike)`. A frozen lane does the same when it wakes.
+  So a locked bucket does hold up other passes in the queue, which rule 6 seems to rule out.
+- **One wait for a locked bucket uses up the time for a double read,** since both are 2 seconds. With 8's gate
+  open and 7's bucket locked, send `turned 8`, `7` and `8` together. Pass 8 gets a strike.
+- **SIGHUP, as from a closed terminal, kills a lane.** An open gate got no `CLOSE`. A postponed turn was lost
+  after the lane had said that it "will be written later", and its pass got `OPEN` within the lap.
+- **Ctrl-C on `lane | gate` stops both, so the gate never hears `CLOSE`.** With `cat` as the gate, the last
+  line was `OPEN 7`, and 7 was free at once.
+- **A skier who goes through just as a lane stops isn't recorded.** After SIGTERM and `CLOSE 7`, `turned 7`
+  got no answer, though the lane was still waiting for 7's bucket. It printed `FREE 7` and exited with 0.
+- **Stopping the lanes doesn't make it safe to step the clock,** though README.md only warns of running lanes.
+  With the clock set back an hour, a skier who came back after 55 minutes got `STOP` and a strike. With it at
+  1970, as after a boot with no clock, a pass got `OPEN` within its lap. After that ride its strike was gone,
+  even once the clock was right.
+- **The staff can't free a pass from a frozen lane's gate.** After the gate's time, lanes still say that
+  lane 1 "has just opened for this pass", `excuse` finds no lap, and `forget` refuses.
