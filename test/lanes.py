@@ -1,6 +1,7 @@
 """Helpers for the scripts that run the built program as real processes."""
 import os
 import subprocess
+import time
 
 PROGRAM = os.environ["PROGRAM"]
 
@@ -36,6 +37,20 @@ class Lane:
     def finish(self):
         self.process.stdin.close()
         assert self.process.wait() == 0
+
+
+def fill(pipe):
+    """Leaves no room in a pipe, as if its reader had stalled. Returns how many bytes that took."""
+    size = 0
+    with open(f"/proc/self/fd/{pipe.fileno()}", "wb", buffering=0) as writer:
+        os.set_blocking(writer.fileno(), False)
+        while written := writer.write(b"\n" * 4096):
+            size += written
+    return size
+
+
+def sleep_until(deadline):
+    time.sleep(max(0, deadline - time.monotonic()))
 
 
 def start_batch(number, passes, after="turned"):
