@@ -1,5 +1,6 @@
 // Keeps real lanes from their input, so that they fall behind.
-import server/scenarios { HostProcess, start_command, wait }
+import server/scenarios { HostProcess, main_host, start_command, wait }
+import ./memory
 import ./scenes {
   at_the_resort, feed, freeze_on, rides, send, signals, staff, start_lane, stop_count,
 }
@@ -74,5 +75,83 @@ test "a late turn that's behind a locked bucket has its lap from the OPEN" {
     expect staff("show memory 8")[0].starts_with("8 can't ride")
     wait_until(opened + 11s)
     expect feed(2, "8\n")[0] == "OPEN 8"
+  })
+}
+
+// A paused machine is a freeze that no signal announces.
+type Cause = frozen | paused | locked_bucket | stalled_disk
+
+type Tenths = Int where 0 <= it <= 40
+type Chatter = Int where 0 <= it <= 3
+
+// The lane's input comes after the first part of the hold-up, behind some lines of noise.
+data HoldUp { cause: Cause, before_input: Tenths, after_input: Tenths, chatter: Chatter }
+
+// Holds the lane up, and returns whether that has to put it behind. That's none for a short freeze,
+// which may count or not, and for a hold-up that's too close to a second to tell. For a bucket or
+// the disk to be in its way, the lane is first sent `errand`, a line that needs an odd pass's
+// record.
+fn HoldUp.play(self, lane: HostProcess, errand: Str, input: Str) -> Bool? {
+  (first_part, second_part) = (10ms + 100ms * @before_input, 100ms * @after_input)
+  (began, printed) = (Clock.now(), lane.stdout().size)
+  is_freeze = @cause is :frozen | :paused
+  odds = if @cause == :locked_bucket { freeze_on(odd_passes_page) } else { none }
+  if @cause == :frozen { lane.signal(:stop) }
+  if @cause == :paused { main_host().pause(first_part + second_part) }
+  if @cause == :stalled_disk { expect main_host().edit_disk(disk => disk.stall("memory")) }
+  if not is_freeze { lane.type_text("{errand}\n") }
+
+  wait(first_part)
+  lane.type_text("ski\n".repeat(@chatter) + input)
+  wait(second_part)
+
+  if odds is some(file) { file.unlock(odd_passes_page) }
+  if @cause == :frozen { lane.signal(:cont) }
+  if @cause == :stalled_disk { _ = main_host().edit_disk(disk => disk.stall(none)) }
+
+  // The simulated disk takes a while to come back.
+  while not is_freeze and lane.stdout().size == printed { wait(10ms) }
+  length = Clock.now() - began
+  if length > 1050ms { true } else if length < 950ms and not is_freeze { false } else { none }
+}
+
+fn start_patient_lane() -> HostProcess { start_lift(5m, "--turnstile 1m --lock-wait 1m") }
+
+// Both moments are to within the time that a lane takes over a few lines.
+fn is_about(actual: Moment, expected: Moment) -> Bool { (actual - expected).abs() < 100ms }
+
+type Turn = bare | named | late
+
+test "whatever holds a lane up, a lap runs from the OPEN just if its turn is read behind" (
+  hold_up: HoldUp,
+  turn: Turn,
+  idle: Tenths,
+  is_sent_afterward: Bool,
+) {
+  at_the_resort(() => {
+    split_odds_from_evens()
+    lane = start_patient_lane()
+    expect send(lane, "7\ncancel", 3) == ["OPEN 7", "CLOSE 7", "FREE 7"]
+    opened = open_for(lane, 8)
+    if turn == :late { expect send(lane, "cancel", 2) == ["CLOSE 8", "FREE 8"] }
+    wait(100ms * idle)
+
+    line = if turn == :bare { "turned\n" } else { "turned 8\n" }
+    errand = if turn == :late { "9" } else { "turned 7" }
+    puts_behind = hold_up.play(lane, errand, if is_sent_afterward { "" } else { line })
+    if is_sent_afterward {
+      wait(200ms)
+      lane.type_text(line)
+    }
+
+    read = Clock.now()
+    wait(1s)
+    expect signals(lane.stdout()).last() == "PASSED 8"
+    lap = memory.look_up("memory", 8, Clock.monotonic()).record.passage else panic("8 has PASSED")
+    expect lap.length == 10m
+    expect match if is_sent_afterward { false } else { puts_behind } {
+      some(is_behind) => is_about(lap.since, if is_behind { opened } else { read })
+      none => is_about(lap.since, opened) or is_about(lap.since, read)
+    }
   })
 }
