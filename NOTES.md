@@ -1,15 +1,18 @@
 # Notes
 
 ## Open questions
-- **Should `forget` wipe a pass that's blocked, in a lap or at a gate?** The ticket makes no exception, but
-  such a pass can't be "like one that was never seen" without breaking rule 11, rules 2, 9 and 13, or rule 1.
-  So it's refused, and keeps its strikes. The office can `unblock` or `excuse` it first, or wait.
+- **Which `OPEN` does a turn belong to, if a lane that's behind has opened twice for its pass?** Say that `cancel`,
+  `7` and `turned 7` are all waiting, with 7's gate open. The lane opens again before it reads the turn, and takes
+  that for the second gate's. If the skier really used the first, the lap starts late, against rule 17. But the
+  lane can't tell, and the earlier start could be any time ago.
 
 ## Rules that must always hold
 1. The same pass shown at two lanes together opens only one.
 2. A pass that went through a turnstile opens no gate until its ride and descent could be over. But a
-   pass that was freed is good until its late turn is saved, and an excuse ends a lap.
-3. A skier who could have made the ride and descent is never accused of handing a pass back.
+   pass that was freed is good until its late turn is saved, an excuse ends a lap, and a lane that's
+   behind starts the lap at its decision to open.
+3. A skier who could have made the ride and descent is never accused of handing a pass back. But a
+   hold-up of a second or less, or a freeze that the lane can't notice, isn't allowed for.
 4. An admission that's canceled because the turnstile never moved doesn't count against the skier.
 5. A bucket split never hides a recorded passage, even if the splitter dies or the power fails.
 6. A lane that's slow, frozen or dead holds up only the passes in the bucket that it has locked.
@@ -26,6 +29,7 @@
 14. Strikes never refuse a pass or lengthen a wait.
 15. Once a pass is reported forgotten, no split, kill or power cut brings back its old strikes.
 16. Forgetting one pass changes no other pass's signal or strikes.
+17. A lane that's behind never starts a lap later than the skier went through.
 
 ## Other rules
 - If a lane dies with its gate open, its skier gets the benefit of the doubt: the pass is held until the
@@ -35,8 +39,11 @@
 - While lanes run, the clock mustn't be stepped, nor the file swapped. The rules above depend on both.
 - A pass number is a whole number below 10^18, and leading zeros don't make it another pass. Any
   such number is a valid pass. Lanes are numbered from 1 to 9999, and the number is only a label.
-- A passage has the lap of its own lane, from when that read `turned`. Of two passages, the one whose
-  lap ends later counts, whichever is saved first. In a tie, the one that's saved first stays.
+- A passage has the lap of its own lane, from when that read `turned` unless it was behind. Of two passages,
+  the one whose lap ends later counts, whichever is saved first. In a tie, the one that's saved first stays.
+- A hold-up is timed from one line's reading to the next, so several short ones in a row don't add up. The time
+  that a lane takes to start counts, and so does a machine that's too busy to run it.
+- A lane that's held up between reading a turn and timing it counts as behind for that turn.
 - A pass is good again at the very end of its lap.
 - Only spaces, one or more, come between `turned` and its pass. Any other form gets `WAIT`, as noise does.
 - A late turn leaves alone any gate that's open, here or at another lane, and a cancel there doesn't

@@ -56,6 +56,19 @@ Two more commands only read the file, and can run while the lanes work.
 
 The exit code is 2 for a wrong command line, and 1 after a fault, an error or a failed check.
 
+## A lane that's held up
+
+A lane can't know how long a line has waited, so the skier gets the benefit of the doubt. A lane falls
+*behind* when its display, a locked bucket, the disk or a freeze keeps it from its input for over a second at
+a stretch. A shorter freeze may count too, but waiting for input doesn't. It's behind until it next finds no
+line waiting.
+
+- A lap usually runs from when the lane reads the turn. If the lane is behind then, it runs from the decision
+  that opened the gate, for a late turn too. So a pass can be good again early, even by the time of its `PASSED`.
+
+Shorter hold-ups aren't allowed for. Nor is a freeze that a lane can't notice, such as a suspended machine,
+whose timers stop too. Either can still start a lap late.
+
 ## Acting on a STOP
 
 A passage's first `STOP` gives its pass a strike, except at the passage's own lane within 2 seconds, since
@@ -105,7 +118,7 @@ Each bucket is labeled with the passes that it's for, so a page can't stand in f
 | passes, buckets | The rules, and a bucket's records, with no I/O |
 | layout, pages | The file's format, and its locks, writes and splits |
 | memory, audit | Admitting, confirming, canceling, blocking, excusing and forgetting, and `check` and `suspects` |
-| lane, inputs, stops, notices, main | A lane's loop, its reading, SIGTERM and Ctrl-C, its words, and the command line |
+| lane, inputs, paces, stops, notices, main | A lane's loop, its reading, whether it's behind, SIGTERM and Ctrl-C, its words, and the command line |
 
 On a four-core virtual machine, eight lanes let 500,000 skiers through in about a minute, which made
 a file of 190 MB. A lane needs under 3 MB of memory.
@@ -117,8 +130,7 @@ succeeds or that a wait ends, so a lane that answered `FAULT` to every pass woul
 "prints" means that it tries to, since the gate may have stopped listening.
 
 A pass's *record* is what the memory has for it: its latest passage, any admission, its strikes and any
-block. A *lap* is the shortest ride and descent. It runs from when the lane reads the turn, so a lane
-that's held up starts it late, and an honest skier can then get a `STOP`.
+block. A *lap* is the shortest ride and descent.
 
 **Who may ride**
 - Going by its record, a pass is refused while it's blocked, until its lap ends, and while a gate is open
@@ -128,6 +140,8 @@ that's held up starts it late, and an honest skier can then get a `STOP`.
   and the admission is on the disk.
 - Saving a turn, late or not, bars its pass for the lane's whole lap and shortens no other lap, given a
   steady clock. A late turn leaves any admission in place.
+- A lap starts at the decision that opened its gate if the lane counts itself as behind, and otherwise when
+  it handles the turn.
 - A canceled admission leaves no trace in the record.
 - A turn that's read as naming one pass is never charged to another, and leaves another's gate open.
 
@@ -173,6 +187,8 @@ that's held up starts it late, and an honest skier can then get a `STOP`.
 - That damage is noticed, and that a damaged or shortened file lets no old passage through as it grows.
 - That a late lane finds a turn that's waiting. It's proved to read until it's told of no more lines
   before a gate times out, but only for its first 100,000 reads.
+- That a lane notices each hold-up, and when it has caught up. The rule for that is proved, but not the timing
+  that the lane feeds it.
 - That signals are noticed and counted, and that a stop then reads the waiting input and closes the gate.
 - That a lane looks for a signal between saving an admission and printing `OPEN`, and that it notes
   whether the gate was told to open.

@@ -1,6 +1,7 @@
 // Reads a lane's standard input by lines, without waiting too long or keeping too much.
 import io
 import tasks
+import ./paces { Pace }
 import ./stops { Stop }
 
 const max_line_bytes = 4096
@@ -14,9 +15,13 @@ pub type Input { reader: io.Reader, is_in_noise: Bool = false }
 
 pub fn Input.new() -> Input { Input { reader: io.stdin() } }
 
-// Returns a line that's waiting even if there's no time to wait. A signal ends the wait.
-pub fn Input.next(edit self, wait: Duration, edit stop: Stop) -> Event {
-  stop.limit_read(wait, () => @read())
+// Returns a line that's waiting even if there's no time to wait. A signal or the pace may end the
+// wait early.
+pub fn Input.next(edit self, wait: Duration, edit stop: Stop, edit pace: Pace) -> Event {
+  allowed = pace.begin_look(Clock.monotonic())
+  event = stop.limit_read(min(wait, allowed), () => @read())
+  pace.end_look(Clock.monotonic(), found_nothing: event is :quiet)
+  event
 }
 
 fn Input.read(edit self) -> Event {

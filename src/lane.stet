@@ -4,6 +4,7 @@ import zone { Zone }
 import ./inputs { Input }
 import ./memory { Admission, Decision, Obstacle, Outcome, Unsettled }
 import ./notices { Notice, Signal }
+import ./paces { Pace }
 import ./pages { Trouble }
 import ./passes { Hold, LaneNumber, Pass }
 import ./stops { Stop }
@@ -23,7 +24,7 @@ const max_backlog = 100_000
 type Gate { admission: Admission, was_told_to_open: Bool }
 
 // A gate that has closed, and whose turnstile may yet say that it turned.
-type Closed { pass: Pass, turn_deadline: MonotonicTime }
+type Closed { pass: Pass, decided: Moment, turn_deadline: MonotonicTime }
 
 // An outcome that isn't on the disk yet. An admission goes on holding its pass, while the lane
 // serves other skiers. A late turn holds nothing.
@@ -45,6 +46,7 @@ type Lane {
   settings: Settings,
   local: Zone,
   stop: Stop,
+  pace: Pace,
   gate: Gate? = none,
   last_closed: Closed? = none,
   postponed: List<Owed> = [],
@@ -84,12 +86,14 @@ pub fn run(settings: Settings, local: Zone, stop: Stop) -> Bool {
   ]
   claim never uses pages.Pages.save_slots
 
+  // Lines may be waiting already.
+  pace = Pace(Clock.monotonic())
   pages.create(settings.memory)
 
   // A wrong file is best found at the start.
   _ = pages.Pages.open(settings.memory, can_write: true)
 
-  var lane = Lane { settings, local, stop }
+  var lane = Lane { settings, local, stop, pace }
   var input_error: io.Error? = none
   lane.serve() catch e { input_error = e }
   lane.cancel("the lane is shutting down")
@@ -119,7 +123,7 @@ fn Lane.serve(edit self) {
       continue
     }
 
-    match input.next(@time_to_next_chore(), edit @stop) {
+    match input.next(@time_to_next_chore(), edit @stop, edit @pace) {
       :line(line) => @handle(line.trim())
       :quiet => {}
       :ended => return
@@ -148,7 +152,7 @@ fn Lane.time_out(edit self, edit input: Input) {
   for _ in 0..max_backlog {
     invariant if old @gate is not none { @gate is not none and keeps_gate(old @gate, self) }
 
-    :line(line) = input.next(0s, edit @stop) else break
+    :line(line) = input.next(0s, edit @stop, edit @pace) else break
     @handle(line.trim())
     if @gate is none { return }
   }
@@ -165,7 +169,7 @@ fn Lane.finish_input(edit self, edit input: Input) {
 
   for _ in 0..max_backlog {
     if @is_cut_off() { return }
-    match input.next(0s, edit @stop) {
+    match input.next(0s, edit @stop, edit @pace) {
       :line(line) => @handle(line.trim())
       :quiet | :ended => return
       :broken(e) => fail e
@@ -300,20 +304,20 @@ fn next_look(deadline: MonotonicTime) -> MonotonicTime {
 }
 
 fn Lane.confirm(edit self) {
-  // The open gate's pass is owed a passage, which lasts this lane's lap from now.
+  // The open gate's pass is owed a passage, which lasts this lane's lap.
   claim if old @gate is not none { Lane.settle called }
   claim before Lane.settle(_, debt) {
     debt is :at_gate(settled, outcome)
       and old @gate is some(gate)
       and settled.pass == gate.admission.pass
-      and last Clock.now returned now
-      and outcome
-        == :turned(Hold { lane: old @settings.number, since: now, length: old @settings.lap })
+      and outcome is :turned(passage)
+      and is_lap_of(old self, gate.admission.decided, passage)
   }
 
   Gate { admission, .. } =
     @gate.take() else return @say(:note, none, "the turnstile moved, but no pass was admitted")
-  @settle(:at_gate(admission, :turned(@lap_from_now())))
+  passage = @start_lap(admission.decided)
+  @settle(:at_gate(admission, :turned(passage)))
 }
 
 fn Lane.confirm_named(edit self, pass: Pass, read_at: MonotonicTime) {
@@ -324,6 +328,9 @@ fn Lane.confirm_named(edit self, pass: Pass, read_at: MonotonicTime) {
       and closed.pass == pass
       and read_at <= closed.turn_deadline)
   claim if Lane.confirm_late called { @last_closed is none }
+  claim before Lane.confirm_late(_, _, decided) {
+    old @last_closed is some(closed) and decided == closed.decided
+  }
 
   // Another skier's gate stays open.
   claim if old @gate is some(gate) and gate.admission.pass != pass {
@@ -332,27 +339,32 @@ fn Lane.confirm_named(edit self, pass: Pass, read_at: MonotonicTime) {
 
   if @gate is some(gate) and gate.admission.pass == pass { return @confirm() }
   if @last_closed is some(closed) and closed.pass == pass and read_at <= closed.turn_deadline {
-    return @confirm_late(pass)
+    return @confirm_late(pass, closed.decided)
   }
 
   @say(:note, pass, "the turnstile moved, but this lane wasn't expecting a turn for that pass")
 }
 
-fn Lane.confirm_late(edit self, pass: Pass) {
+fn Lane.confirm_late(edit self, pass: Pass, decided: Moment) {
   claim Lane.settle called
   claim before Lane.settle(_, debt) {
     debt is :late_turn(charged, passage)
       and charged == pass
-      and last Clock.now returned now
-      and passage == Hold { lane: old @settings.number, since: now, length: old @settings.lap }
+      and is_lap_of(old self, decided, passage)
   }
 
   @last_closed = none
-  @settle(:late_turn(pass, @lap_from_now()))
+  @settle(:late_turn(pass, @start_lap(decided)))
 }
 
-fn Lane.lap_from_now(self) -> Hold {
-  Hold { lane: @settings.number, since: Clock.now(), length: @settings.lap }
+// A lane that's behind only knows that the skier went through after it decided to open. The time is
+// read first, so that a freeze between these two lines is noticed.
+fn Lane.start_lap(self, decided: Moment) -> Hold {
+  claim before Clock.monotonic() { Clock.now returned _ }
+
+  now = Clock.now()
+  since = if @pace.is_behind(Clock.monotonic()) { decided } else { now }
+  Hold { lane: @settings.number, since, length: @settings.lap }
 }
 
 // The gate is told to close before the pass is freed, so it's never open beside another. If it
@@ -368,11 +380,18 @@ fn Lane.cancel(edit self, why: Str) {
       and if old @gate is some(gate) and gate.was_told_to_open { last io.write_stdout returned _ }
   }
 
+  // A late turn's lap may have to run from this gate's decision.
+  claim if Lane.settle called {
+    old @gate is some(gate)
+      and @last_closed is some(closed)
+      and (closed.pass, closed.decided) == (gate.admission.pass, gate.admission.decided)
+  }
+
   Gate { admission, was_told_to_open } = @gate.take() else return
   @say(:close, admission.pass, why)
   if was_told_to_open and @output_error is not none { return }
   turn_deadline = Clock.monotonic() + @settings.turnstile_wait
-  @last_closed = Closed { pass: admission.pass, turn_deadline }
+  @last_closed = Closed { pass: admission.pass, decided: admission.decided, turn_deadline }
   @settle(:at_gate(admission, :never_moved))
 }
 
@@ -575,6 +594,15 @@ pub spec fn is_backed(notice: Notice) -> Bool {
       }
     :close | :wait | :fault | :note => true
   }
+}
+
+// Whether it's the lane's lap, from the decision if the lane is behind, and otherwise from now.
+spec fn is_lap_of(lane: Lane, decided: Moment, passage: Hold) -> Bool {
+  last Clock.now returned now
+    and last Clock.monotonic returned checked
+    and passage.lane == lane.settings.number
+    and passage.length == lane.settings.lap
+    and passage.since == if lane.pace.is_behind(checked) { decided } else { now }
 }
 
 // Whether this outcome has been saved for the pass, or needn't be.

@@ -12,6 +12,7 @@ pub unique type Admission {
   gate_mark: Pages,  // This stays open only to keep the pass's byte locked.
   pub readonly pass: Pass,
   pub readonly last_passage: Hold?,
+  pub readonly decided: Moment,
   pub readonly closes: MonotonicTime,
 }
 
@@ -156,7 +157,10 @@ pub fn admit(
   }
 
   claim if succeeds and result is :admitted(granted) {
-    granted.pass == pass and granted.path == path
+    granted.pass == pass
+      and granted.path == path
+      and last Record.refusal(_, time, _) returned none
+      and granted.decided == time
   }
 
   // A pass is only admitted if the rules allow it, and once its gate is marked and its record
@@ -191,7 +195,14 @@ pub fn admit(
   admission = Hold { lane, since: now, length: turnstile_wait }
   file.save_record(place.page, slot, record.admitted(admission))
   file.unlock(place.page)
-  :admitted(Admission { path, gate_mark: file, pass, last_passage: record.passage, closes })
+  :admitted(Admission {
+    path,
+    gate_mark: file,
+    pass,
+    last_passage: record.passage,
+    decided: now,
+    closes,
+  })
 }
 
 // An admission whose outcome may not be on the disk. It goes on holding its pass.
