@@ -155,3 +155,58 @@ test "whatever holds a lane up, a lap runs from the OPEN just if its turn is rea
     }
   })
 }
+
+test "a skier who gave up on a lane that was waiting for a bucket gets no strike" {
+  at_the_resort(() => {
+    split_odds_from_evens()
+    lane = start_lane(1)
+    odds = freeze_on(odd_passes_page)
+    lane.type_text("7\n7\n8\n")
+    wait(2500ms)
+    expect feed(2, rides([8])) == ["OPEN 8", "PASSED 8"]
+    wait(2s)
+    expect signals(lane.stdout()) == ["WAIT 7", "WAIT 7", "STOP 8"]
+    expect not lane.stdout().contains("strike")
+    odds.unlock(odd_passes_page)
+    expect staff("suspects memory").is_empty()
+    wait(3s)
+    expect stop_count(lane, 8) == "1 strike"
+  })
+}
+
+test "a skier who gave up on a frozen lane gets no strike" {
+  at_the_resort(() => {
+    lane = start_lane(1)
+    wait(1s)
+    lane.signal(:stop)
+    lane.type_text("8\n")
+    expect feed(2, rides([8])) == ["OPEN 8", "PASSED 8"]
+    wait(3s)
+    lane.signal(:cont)
+    wait(100ms)
+    expect signals(lane.stdout()) == ["STOP 8"] and not lane.stdout().contains("strike")
+  })
+}
+
+test "a double read that's behind a locked bucket earns no strike, but another lane's STOP does" {
+  at_the_resort(() => {
+    split_odds_from_evens()
+    lane = start_lane(1)
+    _ = open_for(lane, 8)
+    _odds = freeze_on(odd_passes_page)
+    expect send(lane, "turned 8\n7\n8", 3) == ["PASSED 8", "WAIT 7", "STOP 8"]
+    expect not lane.stdout().contains("strike")
+    expect stop_count(start_lane(2), 8) == "1 strike"
+  })
+}
+
+test "a double read just after a freeze earns no strike" {
+  at_the_resort(() => {
+    lane = start_lane(1)
+    _ = open_for(lane, 8)
+    freeze_with_unread(lane, "turned 8\n", 3s)
+    expect signals(lane.stdout()) == ["OPEN 8", "PASSED 8"]
+    wait(400ms)
+    expect stop_count(lane, 8) is none
+  })
+}

@@ -34,5 +34,24 @@ for each in 7, 8:
     assert other.ask("turned") == "PASSED"
 assert staff("suspects") == ""
 
+# A skier gives up on both lanes, and goes through a third.
+filling = fill(stalled.process.stdout)
+frozen.process.send_signal(SIGSTOP)
+try:
+    stalled.send("turned 7\n9")
+    frozen.send(9)
+    assert (other.ask(9), other.ask("turned")) == ("OPEN", "PASSED")
+    time.sleep(3)
+finally:
+    frozen.process.send_signal(SIGCONT)
+stalled.process.stdout.read(filling)
+assert (stalled.hear(), stalled.hear(), frozen.hear()) == ("NOTE", "STOP", "STOP")
+assert staff("suspects") == ""
+
+# Once a lane has caught up, it gives strikes again.
+time.sleep(3)
+assert frozen.ask(9) == "STOP"
+assert staff("suspects") == "9: 1 strike\n"
+
 for lane in stalled, frozen, other:
     lane.finish()
