@@ -210,3 +210,46 @@ test "a double read just after a freeze earns no strike" {
     expect stop_count(lane, 8) is none
   })
 }
+
+// When the lane is shown the pass. It's held up over the pass's own record, or has the line
+// waiting, or gets it some time after the hold-up.
+type Showing = as_the_errand | meanwhile | afterward(Tenths)
+
+test "whatever holds a lane up, a STOP has no strike just if it's behind or was 2 seconds ago" (
+  hold_up: HoldUp,
+  shown: Showing,
+  is_own_passage: Bool,
+) {
+  at_the_resort(() => {
+    split_odds_from_evens()
+    _ = feed(if is_own_passage { 1 } else { 2 }, rides([7, 9]))
+    lane = start_patient_lane()
+    wait(3s)
+    expect stop_count(lane, 9) == "1 strike"
+
+    // A pass that's sent to a frozen lane is just waiting.
+    is_errand = shown == :as_the_errand and hold_up.cause is :locked_bucket | :stalled_disk
+    is_waiting = not is_errand and shown is not :afterward(_)
+    puts_behind =
+      hold_up.play(lane, if is_errand { "7" } else { "9" }, if is_waiting { "7\n" } else { "" })
+    delay = if shown is :afterward(tenths) { 50ms + 100ms * tenths } else { 0s }
+    wait(delay)
+    if shown is :afterward(_) { lane.type_text("7\n") }
+    wait(100ms)
+
+    expect signals(lane.stdout()).has("STOP 7")
+    has_strike = staff("suspects memory").has("7: 1 strike")
+    expect lane.stdout().lines().any(line => line.contains("STOP 7") and line.ends_with("strike)"))
+      == has_strike
+    if delay > 2s or puts_behind == false {
+      expect has_strike
+    } else if puts_behind == true {
+      expect not has_strike
+    }
+
+    // The passage's strike can still be earned, and the pass's count is still given.
+    expect stop_count(lane, 9) == "1 strike"
+    wait(3s)
+    expect stop_count(lane, 7) == "1 strike"
+  })
+}
