@@ -29,7 +29,7 @@
 14. Strikes never refuse a pass or lengthen a wait.
 15. Once a pass is reported forgotten, no split, kill or power cut brings back its old strikes.
 16. Forgetting one pass changes no other pass's signal or strikes.
-17. A lane that's behind never starts a lap later than the skier went through.
+17. A lane that's behind never starts a lap later than the skier went through, and gives no strike.
 
 ## Other rules
 - If a lane dies with its gate open, its skier gets the benefit of the doubt: the pass is held until the
@@ -50,8 +50,10 @@
   erase it. That cancel still gets `FREE`, as does the pass's own if it was postponed.
 - A late turn is timed by when it's read, so a lane that's held up after a `CLOSE` can miss one.
 - A refusal records nothing but a strike, so trying again doesn't lengthen the wait.
-- The 2 seconds without a strike run until the `STOP` is decided, so a lane that's held up for that long
-  can give one for a double read. They also cover any time before the passage, if the clock was set back.
+- A double read's 2 seconds run until the `STOP` is decided. They also cover any time before the passage, if
+  the clock was set back.
+- The wait for a pass's own bucket can put its lane behind, and so spare it a strike. A lane that wakes from a
+  freeze gives none for 2 seconds, even if no line was waiting.
 - A strike whose save fails, or is cut off by a kill, isn't retried. If it's missing, the passage's next
   `STOP` earns it. If it can be read it's counted, though a power cut may still lose it.
 - Strikes lapse 24 hours after an excuse, if that ended the latest lap. Excusing a pass that already had

@@ -65,16 +65,18 @@ line waiting.
 
 - A lap usually runs from when the lane reads the turn. If the lane is behind then, it runs from the decision
   that opened the gate, for a late turn too. So a pass can be good again early, even by the time of its `PASSED`.
+- A `STOP` earns no strike if its lane is behind, or was in the 2 seconds before. The pass is still refused, with
+  the count that it had. So a cheat can miss a strike, though a later `STOP`, at any lane, can still earn it.
 
 Shorter hold-ups aren't allowed for. Nor is a freeze that a lane can't notice, such as a suspended machine,
-whose timers stop too. Either can still start a lap late.
+whose timers stop too. Either can still start a lap late, or give an honest skier a strike.
 
 ## Acting on a STOP
 
-A passage's first `STOP` gives its pass a strike, except at the passage's own lane within 2 seconds, since
-readers see passes twice. `STOP` and `show` end with the count, which stops at 999. If the disk fails, the
-`STOP` ends with `(strike may not be saved)`, and the lane's exit code will be 1. Strikes never refuse a
-pass, and they all lapse 24 hours after the end of its latest lap.
+A passage's first `STOP` gives its pass a strike, except at a lane that's been held up, or at the passage's
+own lane within 2 seconds, since readers see passes twice. `STOP` and `show` end with the count, which stops
+at 999. If the disk fails, the `STOP` ends with `(strike may not be saved)`, and the lane's exit code will be
+1. Strikes never refuse a pass, and they all lapse 24 hours after the end of its latest lap.
 
 One strike for each passage has a limit: a turn that's saved again after an excuse counts as a new passage,
 so it can earn a second. That takes a first save that failed but could be read, a `STOP`, another turn with a
@@ -146,9 +148,9 @@ block. A *lap* is the shortest ride and descent.
 - A turn that's read as naming one pass is never charged to another, and leaves another's gate open.
 
 **Strikes and the staff's commands**
-- A `STOP` earns a strike unless that passage already has one, or it's at the passage's own lane within
-  2 seconds. The strike is either saved or reported as unsaved, and the pass is refused either way. A
-  refusal changes nothing else in the record.
+- A `STOP` earns a strike unless that passage already has one, it's at the passage's own lane within
+  2 seconds, or its lane counts itself as behind, then or in the 2 seconds before. The strike is either saved
+  or reported as unsaved, and the pass is refused either way. A refusal changes nothing else in the record.
 - Strikes lapse exactly 24 hours after the latest lap ends. A turn adds none and brings none back.
   Saving the latest passage again doesn't let it earn a second.
 - No turn, cancel, strike, excuse or length of time lifts a block. `block` and `unblock` change nothing

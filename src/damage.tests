@@ -4,6 +4,7 @@ import system { FakeDisk }
 import ./audit
 import ./layout { cell_size, page_size }
 import ./memory
+import ./paces { Pace }
 import ./pages { Trouble }
 import ./passes { Hold, Pass }
 
@@ -14,7 +15,14 @@ type Answer = opened | stopped | damaged
 // Shows a pass, and goes through if the gate opens.
 fn try_to_ride(pass: Pass) -> Answer {
   deadline = Clock.monotonic()
-  decision = memory.admit("memory", pass, 1, 10s, deadline) catch Trouble.damaged(_) {
+  decision = memory.admit(
+    "memory",
+    pass,
+    1,
+    10s,
+    Pace(Clock.monotonic()),
+    deadline,
+  ) catch Trouble.damaged(_) {
     return :damaged
   }
 

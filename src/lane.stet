@@ -219,11 +219,12 @@ fn Lane.handle(edit self, line: [u8]) {
 }
 
 fn Lane.decide(edit self, pass: Pass) {
-  claim before memory.admit(path, asked, number, wait, _) {
+  claim before memory.admit(path, asked, number, wait, pace, _) {
     asked == pass
       and path == old @settings.memory
       and number == old @settings.number
       and wait == old @settings.turnstile_wait
+      and pace == old @pace
   }
 
   // It prints one decision. After an admission that's OPEN, and the lane keeps the admission,
@@ -290,7 +291,7 @@ fn Lane.ask_memory(edit self, pass: Pass) -> Decision? {
   Settings { memory: path, number, turnstile_wait, lock_wait, .. } = @settings
   deadline = Clock.monotonic() + lock_wait
   while not @stop.is_asked() {
-    return memory.admit(path, pass, number, turnstile_wait, next_look(deadline)) catch e {
+    return memory.admit(path, pass, number, turnstile_wait, @pace, next_look(deadline)) catch e {
       if e is Trouble.busy and Clock.monotonic() < deadline { continue }
       fail e
     }
@@ -579,11 +580,11 @@ fn Lane.print(edit self, notice: Notice) {
 // Whether the memory has given the answer that the notice passes on, and for the same pass.
 pub spec fn is_backed(notice: Notice) -> Bool {
   match notice.signal {
-    :open => any memory.admit(_, pass, _, _, _) returned :admitted(_) { notice.pass == pass }
-    :stop => any memory.admit(_, pass, _, _, _) returned :refused(:too_soon(_), _, _) {
+    :open => any memory.admit(_, pass, _, _, _, _) returned :admitted(_) { notice.pass == pass }
+    :stop => any memory.admit(_, pass, _, _, _, _) returned :refused(:too_soon(_), _, _) {
       notice.pass == pass
     }
-    :blocked => any memory.admit(_, pass, _, _, _) returned :refused(:blocked, _, _) {
+    :blocked => any memory.admit(_, pass, _, _, _, _) returned :refused(:blocked, _, _) {
       notice.pass == pass
     }
     :passed | :free => any Admission.settle(admission, outcome, _) returned none {

@@ -3,6 +3,7 @@
 import io
 import ./buckets { Branch, Bucket, Slot }
 import ./layout { PageNumber }
+import ./paces { Pace }
 import ./pages { Pages, Trouble }
 import ./passes { Hold, LaneNumber, Pass, Record, Refusal, Tally }
 
@@ -106,6 +107,7 @@ pub fn admit(
   pass: Pass,
   lane: LaneNumber,
   turnstile_wait: Duration,
+  pace: Pace,
   deadline: MonotonicTime,
 ) -> Decision {
   // The pass's bucket is locked just once, for writing, and before its gate is looked at.
@@ -127,11 +129,12 @@ pub fn admit(
   }
 
   // A pass is only refused for the reason that the rules give, and then nothing is recorded but a
-  // strike that it has earned. That's only counted once it's saved.
+  // strike that it has earned, at a lane that's keeping up. That's only counted once it's saved.
   claim if succeeds and result is :refused(reason, _, tally) {
     last Record.refusal(asked, time, _) returned some(given)
       and given == reason
-      and if not asked.earns_strike(reason, lane, time) {
+      and last Clock.monotonic returned steady
+      and if not (asked.earns_strike(reason, lane, time) and pace.allows_strike(steady)) {
         Pages.save_record never called and tally == :counted(asked.strikes(time))
       } else if Pages.save_record returned _ {
         tally == :counted(asked.struck().strikes(time))
@@ -139,6 +142,9 @@ pub fn admit(
         tally == :unsaved
       }
   }
+
+  // The wait for the bucket may be what puts the lane behind, so its pace is judged after that.
+  claim after lock_slot returned _ { Clock.monotonic called }
 
   // A strike that can't be saved doesn't turn a refusal into a fault.
   claim if Record.refusal returned some(_) { succeeds }
@@ -152,6 +158,8 @@ pub fn admit(
         none => saved
           == Record { ..asked, admission: Hold { lane, since: time, length: turnstile_wait } }
         some(reason) => asked.earns_strike(reason, lane, time)
+          and last Clock.monotonic returned steady
+          and pace.allows_strike(steady)
           and saved == Record { ..asked, is_struck: true }
       }
   }
@@ -179,10 +187,10 @@ pub fn admit(
 
   file = Pages.open(path, can_write: true)
   (place, slot) = lock_slot(file, pass, deadline)
-  (now, closes) = (Clock.now(), Clock.monotonic() + turnstile_wait)
+  (now, steady_now) = (Clock.now(), Clock.monotonic())
   record = place.bucket.record_of(pass)
   if record.refusal(now, file.is_gate_open(pass)) is some(refusal) {
-    if not record.earns_strike(refusal, lane, now) {
+    if not (record.earns_strike(refusal, lane, now) and pace.allows_strike(steady_now)) {
       return :refused(refusal, now, :counted(record.strikes(now)))
     }
 
@@ -201,7 +209,7 @@ pub fn admit(
     pass,
     last_passage: record.passage,
     decided: now,
-    closes,
+    closes: steady_now + turnstile_wait,
   })
 }
 

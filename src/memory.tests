@@ -7,7 +7,9 @@ with Fs, Disk, FileInfo, FileControl = FakeDisk.new()
 
 fn soon() -> MonotonicTime { Clock.monotonic() + 2s }
 
-fn show(pass: Pass, lane: LaneNumber = 1) -> Decision { admit("memory", pass, lane, 10s, soon()) }
+fn show(pass: Pass, lane: LaneNumber = 1) -> Decision {
+  admit("memory", pass, lane, 10s, Pace(Clock.monotonic()), soon())
+}
 
 fn admission_for(pass: Pass) -> Admission {
   :admitted(admission) = show(pass) else panic("pass {pass} was refused")
@@ -63,7 +65,7 @@ test "a turn that finds its bucket locked goes on holding the pass" {
 test "of three lanes that are shown a pass together, one opens" {
   pages.create("memory")
   decisions = simulate(only: [], () => tasks.map_index(3, index => {
-    admit("memory", 7, 1 + index, 10s, MonotonicTime.distant_future())
+    admit("memory", 7, 1 + index, 10s, Pace(Clock.monotonic()), MonotonicTime.distant_future())
   }))
 
   expect decisions.count(decision => decision is :admitted(_)) == 1
@@ -156,8 +158,14 @@ test "two lanes split two buckets at once" {
   pages.create("memory")
   for pass in 0..62 { ride(pass) }
   simulate(only: [], () => tasks.each_index(4, index => {
-    :admitted(admission) = admit("memory", 62 + index, 1, 10s, MonotonicTime.distant_future())
-      else panic("it's a new pass")
+    :admitted(admission) = admit(
+      "memory",
+      62 + index,
+      1,
+      10s,
+      Pace(Clock.monotonic()),
+      MonotonicTime.distant_future(),
+    ) else panic("it's a new pass")
     expect admission.settle(turned(), MonotonicTime.distant_future()) is none
   }))
 

@@ -239,8 +239,9 @@ type Resort {
 fn Resort.take_step(edit self, step: Step) {
   match step {
     :show(lane, skier) => {
-      // The model has no seconds, so this mustn't be a double read.
-      if @model.rides.get(skiers[skier])?.lane == lane { wait(2s) }
+      // The model has no seconds, so this mustn't be a double read, or follow a hold-up. A lane
+      // takes a jump of the simulator's clock for one.
+      if @model.rides.has(skiers[skier]) { wait(3s) }
       @lanes[lane].type_text("{skiers[skier]}\n")
       @model.show(lane, skiers[skier])
     }

@@ -1,4 +1,5 @@
 // Real lanes give strikes to passes that are handed back.
+import sim
 import tasks
 import server/scenarios {
   main_host, power_loss, read_file_bytes, run_command, set_disk_fault, start_command, wait,
@@ -111,8 +112,15 @@ fn show_patiently(number: Int, input: Str) -> Text {
 test "three lanes that stop a pass together give it one strike" {
   at_the_resort(() => {
     _ = show_patiently(9, rides([7]))
+    may_fall_behind = each(false, true)
+    if not may_fall_behind { sim.set_max_delay(10ms) }
     said = simulate(only: [], () => tasks.map_index(3, lane => show_patiently(1 + lane, "7\n")))
-    expect said.all(line => line.ends_with(" (1 strike)\n"))
+    for line in said {
+      is_spared = may_fall_behind and line.contains("STOP 7") and not line.contains("strike")
+      expect line.ends_with(" (1 strike)\n") or is_spared
+    }
+
+    expect show_patiently(4, "7\n").ends_with(" (1 strike)\n")
   })
 }
 
