@@ -25,6 +25,8 @@ type Step =
   | named_turn(LaneIndex, Skier)
   | cancel(LaneIndex)
   | kill(LaneIndex)
+  // The lane is frozen for two hours, with this skier's pass waiting, or else a turn.
+  | hold_up(LaneIndex, Skier?)
   | freeze(Skier)  // Some lane freezes with this skier's bucket locked.
   | thaw(Skier)
   | two_hours
@@ -44,6 +46,7 @@ data Outcome { pass: Int, ride: Ride?, is_late: Bool = false }
 
 data ModelLane {
   gate: Int? = none,
+  ride_from_opening: Ride? = none,
   may_turn_late: Int? = none,
   owed: List<Outcome> = [],
   printed: List<Text> = [],
@@ -134,10 +137,11 @@ fn Model.is_at_a_gate(self, pass: Int) -> Bool {
   is_held or may_be_open
 }
 
-fn Model.show(edit self, lane: Int, pass: Int) {
+fn Model.show(edit self, lane: Int, pass: Int, is_behind: Bool = false) {
   answer = @answer(lane, pass)
   @lanes[lane].printed.push("{answer} {pass}")
   if answer == "STOP"
+      and not is_behind
       and @rides.get(pass) is some(ride)
       and (ride.lane != lane or @hour >= ride.hour) {
     @strikes[ride.order] = pass
@@ -145,6 +149,7 @@ fn Model.show(edit self, lane: Int, pass: Int) {
 
   if answer != "OPEN" { return }
   (@lanes[lane].gate, @admitted_at[pass]) = (pass, @hour)
+  @lanes[lane].ride_from_opening = @start_ride(lane, laps[lane])
   if @lanes[lane].may_turn_late == pass { @lanes[lane].may_turn_late = none }
 }
 
@@ -201,12 +206,28 @@ fn Model.record_what_is_owed(edit self) {
   }
 }
 
-fn Model.pass_time(edit self, hours: Int) {
+fn Model.pass_time(edit self, hours: Int, frozen_lane: Int? = none) {
   @hour += hours
   @latest_hour = max(@latest_hour, @hour)
   for lane in 0..3 {
-    if @lanes[lane].gate is not none { @end_admission(lane, has_turned: false) }
+    if @lanes[lane].gate is not none and lane != frozen_lane {
+      @end_admission(lane, has_turned: false)
+    }
+
     @lanes[lane].may_turn_late = none
+  }
+}
+
+// The lane wakes up behind, and answers its line before it closes a gate whose time is up.
+fn Model.hold_up(edit self, lane: Int, shown: Int?) {
+  @pass_time(2, frozen_lane: lane)
+  gate = @lanes[lane].gate
+  if shown is some(pass) {
+    @show(lane, pass, is_behind: true)
+    if gate is not none { @end_admission(lane, has_turned: false) }
+  } else {
+    pass = @lanes[lane].gate.take() else return @lanes[lane].printed.push("NOTE")
+    @owe(lane, Outcome { pass, ride: @lanes[lane].ride_from_opening })
   }
 }
 
@@ -241,7 +262,7 @@ fn Resort.take_step(edit self, step: Step) {
     :show(lane, skier) => {
       // The model has no seconds, so this mustn't be a double read, or follow a hold-up. A lane
       // takes a jump of the simulator's clock for one.
-      if @model.rides.has(skiers[skier]) { wait(3s) }
+      if @model.is_riding(skiers[skier]) { wait(3s) }
       @lanes[lane].type_text("{skiers[skier]}\n")
       @model.show(lane, skiers[skier])
     }
@@ -257,6 +278,15 @@ fn Resort.take_step(edit self, step: Step) {
       @lanes[lane].signal(:kill)
       @lanes[lane] = start_command(command(1 + lane, laps[lane]))
       @model.lanes[lane] = ModelLane {}
+    }
+    :hold_up(lane, skier) => {
+      shown = skier.map(index => skiers[index])
+      wait(1s)  // It can't notice a freeze until it has started.
+      @lanes[lane].signal(:stop)
+      @lanes[lane].type_text(if shown is some(pass) { "{pass}\n" } else { "turned\n" })
+      wait(2h, jumps: 4)
+      @lanes[lane].signal(:cont)
+      @model.hold_up(lane, shown)
     }
     :freeze(skier) => {
       side = @model.side_of(skiers[skier])
@@ -443,6 +473,20 @@ test "the lanes and the staff's commands agree with it for hundreds of steps" (s
       17..=19 => steps.push(:forget(rng.below(3)))
       else => {}
     }
+  }
+
+  at_the_resort(() => { _ = play(steps) })
+}
+
+test "the lanes agree with it when many of their lines have to wait" (seed: u64) with scenarios {
+  set_time_limit(120s)
+  var rng = random.new(~seed), steps = List<Step>()
+  for step in long_day(seed) {
+    steps.push(match step {
+      :show(lane, skier) if rng.below(6) == 0 => :hold_up(lane, skier)
+      :turn(lane) if rng.below(2) == 0 => :hold_up(lane, none)
+      else => step
+    })
   }
 
   at_the_resort(() => { _ = play(steps) })
