@@ -1,6 +1,6 @@
-// Asks real lanes to stop, by SIGTERM and Ctrl-C.
+// Asks real lanes to stop, by SIGTERM, Ctrl-C and SIGHUP.
 import server/scenarios { set_disk_fault, start_command, wait }
-import ./scenes { at_the_resort, feed, freeze_on, lane_command, send, signals, start_lane }
+import ./scenes { at_the_resort, feed, freeze_on, lane_command, rides, send, signals, start_lane }
 
 with scenarios
 
@@ -140,6 +140,26 @@ test "a second signal changes nothing for a lane that has nothing to wait for" {
     lane.signal(:cont)
     expect lane.wait_for_exit(1s) == 0
     expect signals(lane.stdout()) == ["OPEN 7", "PASSED 7"]
+  })
+}
+
+test "a lane that's hung up on twice closes its gate, and waits to save a postponed turn" {
+  at_the_resort(() => {
+    _ = feed(1, rides(List.filled_by(32, index => 100 + index)))  // Odd passes are now in page 3.
+    lane = start_lane(1)
+    expect send(lane, "7") == ["OPEN 7"]
+    odds = freeze_on(3)
+    expect send(lane, "turned\n8", 2) == ["NOTE 7", "OPEN 8"]
+    for _ in 0..2 {
+      lane.signal(:hup)
+      expect lane.wait_for_exit(1s) is none
+    }
+
+    expect signals(lane.stdout())[3..] == ["CLOSE 8", "FREE 8"]
+    odds.unlock(3)
+    expect lane.wait_for_exit(1s) == 0
+    expect signals(lane.stdout())[5..] == ["PASSED 7"]
+    expect feed(2, "7\n") == ["STOP 7"]
   })
 }
 

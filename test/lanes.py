@@ -1,4 +1,5 @@
 """Helpers for the scripts that run the built program as real processes."""
+import fcntl
 import os
 import subprocess
 import time
@@ -20,9 +21,9 @@ def signal_of(line):
 class Lane:
     """A lane that's spoken to through pipes. It ends by itself when this script does."""
 
-    def __init__(self, number, **options):
-        self.process = subprocess.Popen(command(number, **options), stdin=subprocess.PIPE,
-                                        stdout=subprocess.PIPE, text=True, bufsize=1)
+    def __init__(self, number, prefix=(), **options):
+        self.process = subprocess.Popen([*prefix, *command(number, **options)], text=True,
+                                        stdin=subprocess.PIPE, stdout=subprocess.PIPE, bufsize=1)
 
     def send(self, line):
         self.process.stdin.write(f"{line}\n")
@@ -37,6 +38,12 @@ class Lane:
     def finish(self):
         self.process.stdin.close()
         assert self.process.wait() == 0
+
+
+def lock_first_bucket():
+    file = open("memory", "r+b")
+    fcntl.lockf(file, fcntl.LOCK_EX, 4095, 4096)
+    return file
 
 
 def fill(pipe):

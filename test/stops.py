@@ -5,18 +5,12 @@ import subprocess
 import time
 from signal import SIGCONT, SIGINT, SIGSTOP, SIGTERM
 
-from lanes import Lane, assert_all_refused
+from lanes import Lane, assert_all_refused, lock_first_bucket
 
 
 def ending(lane):
     """Returns the signals that the lane prints from here on, and its exit code."""
     return [line.split()[3] for line in lane.process.stdout], lane.process.wait()
-
-
-def lock_first_bucket():
-    file = open("memory", "r+b")
-    fcntl.lockf(file, fcntl.LOCK_EX, 4095, 4096)
-    return file
 
 
 def ask_and_see_it_wait(lane):

@@ -1,0 +1,48 @@
+#!/usr/bin/env python3
+"""Runs real lanes on terminals that are closed."""
+import fcntl
+import os
+import subprocess
+import termios
+import time
+from signal import SIGHUP
+
+from lanes import Lane, assert_all_refused, command, lock_first_bucket, signal_of
+
+
+def start_on_terminal(number):
+    """Returns a lane whose three streams are a new terminal, and that terminal's other end."""
+    outside, inside = os.openpty()
+    modes = termios.tcgetattr(inside)
+    modes[3] &= ~termios.ECHO
+    termios.tcsetattr(inside, termios.TCSANOW, modes)
+    process = subprocess.Popen(command(number, lock_wait="10ms"), stdin=inside, stdout=inside,
+                               stderr=inside, start_new_session=True,
+                               preexec_fn=lambda: fcntl.ioctl(0, termios.TIOCSCTTY, 0))
+    os.close(inside)
+    return process, open(outside, "r+b", buffering=0)
+
+
+def ask(terminal, line):
+    terminal.write(f"{line}\n".encode())
+    return signal_of(terminal.readline().decode())[0]
+
+
+# A postponed turn outlives the lane's terminal.
+process, terminal = start_on_terminal(1)
+assert ask(terminal, 7) == "OPEN"
+with lock_first_bucket():
+    assert ask(terminal, "turned 7") == "NOTE"
+    terminal.close()
+    time.sleep(1)
+    assert process.poll() is None
+assert process.wait(20) == 1
+assert_all_refused([7])
+
+# Under nohup, a hangup is ignored.
+lane = Lane(2, prefix=["nohup"])
+assert (lane.ask(8), lane.ask("turned")) == ("OPEN", "PASSED")
+lane.process.send_signal(SIGHUP)
+time.sleep(0.5)
+assert lane.ask(9) == "OPEN"
+lane.finish()
