@@ -1,4 +1,5 @@
 // Asks real lanes to stop, by SIGTERM, Ctrl-C and SIGHUP.
+import unix { SignalKind }
 import server/scenarios { set_disk_fault, start_command, wait }
 import ./scenes { at_the_resort, feed, freeze_on, lane_command, rides, send, signals, start_lane }
 
@@ -163,6 +164,42 @@ test "a lane that's hung up on twice closes its gate, and waits to save a postpo
   })
 }
 
+table Request | signal: SignalKind {
+  term        | :term
+  ctrl_c      | :int
+  hangup      | :hup
+}
+
+type Requests = List<Request> where it.size <= 4
+
+test "only a SIGTERM or Ctrl-C after an earlier signal makes a lane give up a turn" (
+  first: Request,
+  later: Requests,
+  has_input_ended: Bool,
+) {
+  at_the_resort(() => {
+    lane = start_lane(1)
+    expect send(lane, "7") == ["OPEN 7"]
+    frozen = freeze_on(1)
+    expect send(lane, "turned") == ["NOTE 7"]
+    if has_input_ended { lane.close_input() }
+    lane.signal(first.signal)
+    expect lane.wait_for_exit(1s) is none
+    for request in later {
+      lane.signal(request.signal)
+      expect lane.wait_for_exit(1s) == if request == :hangup { none } else { 1 }
+      if request != :hangup {
+        expect signals(lane.stdout())[2..] == ["FAULT 7"]
+        return
+      }
+    }
+
+    frozen.unlock(1)
+    expect lane.wait_for_exit(1s) == 0
+    expect feed(2, "7\n") == ["STOP 7"]
+  })
+}
+
 type Skier = Int where 0 <= it < 3
 type Line = show(Skier) | turned | named_turn(Skier) | cancel
 type Lines = List<Line> where it.size <= 30
@@ -202,6 +239,8 @@ test "whenever a lane is stopped, it leaves no gate open and no turn unsaved" (
   delay_ms: u8,
   is_locked: Bool,
   is_slow_to_stop: Bool,
+  request: Request,
+  is_then_hung_up: Bool,
 ) {
   at_the_resort(() => {
     lane = start_lane(1)
@@ -210,7 +249,8 @@ test "whenever a lane is stopped, it leaves no gate open and no turn unsaved" (
     lane.type_text(lines.map(typed).join(""))
     wait(1ms * Int(delay_ms) + if is_slow_to_stop { 2s } else { 0s })
     under_way = lane.stdout().lines().size  // This line may be on its way out already.
-    lane.signal(:term)
+    lane.signal(request.signal)
+    if is_then_hung_up { lane.signal(:hup) }
     wait(1s)
     if frozen is some(file) { file.unlock(1) }
     expect lane.wait_for_exit(5s) == 0

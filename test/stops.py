@@ -3,7 +3,7 @@
 import fcntl
 import subprocess
 import time
-from signal import SIGCONT, SIGINT, SIGSTOP, SIGTERM
+from signal import SIGCONT, SIGHUP, SIGINT, SIGSTOP, SIGTERM
 
 from lanes import Lane, assert_all_refused, lock_first_bucket
 
@@ -20,7 +20,7 @@ def ask_and_see_it_wait(lane):
 
 
 # The gate closes, and the next lane admits the pass at once.
-for request in SIGTERM, SIGINT:
+for request in SIGTERM, SIGINT, SIGHUP:
     lane = Lane(1)
     assert lane.ask(7) == "OPEN"
     lane.process.send_signal(request)
@@ -55,6 +55,20 @@ with lock_first_bucket():
     ask_and_see_it_wait(lane)
 assert ending(lane) == (["PASSED"], 0)
 assert_all_refused([7, 8])
+
+# The kernel hands over a waiting SIGHUP first, even if it was sent last. It's still no second signal.
+for each, unread in (20, ""), (21, "turned 5\n"):
+    lane = Lane(4, lock_wait="10ms")
+    assert lane.ask(each) == "OPEN"
+    with lock_first_bucket():
+        assert lane.ask("turned") == "NOTE"
+        lane.process.send_signal(SIGSTOP)
+        lane.process.stdin.write(unread)
+        for request in SIGTERM, SIGHUP, SIGCONT:
+            lane.process.send_signal(request)
+        time.sleep(1)
+        assert lane.process.poll() is None
+    assert ending(lane) == (["NOTE", "PASSED"] if unread else ["PASSED"], 0)
 
 # A second signal gives up that wait.
 lane = Lane(5, lock_wait="10ms")
