@@ -19,8 +19,8 @@
 7. Every pass that's shown gets a decision, with a reason that an attendant can read.
 8. A turn that names one pass never counts against another.
 9. Once a lane prints `PASSED`, late or not, that pass is admitted nowhere until its lap is over or excused.
-10. A lane that's asked once to stop leaves no gate open and no turn unsaved, unless its output or the
-    disk fails.
+10. A lane that's asked once to stop, or is hung up on, leaves no gate open and no turn unsaved, unless
+    its output or the disk fails.
 11. Once a block is reported, no lane grants that pass an admission until it's unblocked. No turn, cancel,
     excuse, split, kill, power cut or length of time lifts it.
 12. A passage earns one strike at most, and only by a `STOP`. A turn that's saved again after an excuse
@@ -87,7 +87,7 @@
 - After a second signal a lane still reads what's waiting, closes its gate and tries once to save each new
   outcome. It gives a stuck display 2 seconds, and then exits with 1.
 - Two signals of one kind may count as one if they come within 20 ms, or while the lane is frozen or
-  waiting for the disk.
+  waiting for the disk. So may a first SIGHUP and a SIGTERM or Ctrl-C, since the lane can't tell which came first.
 - A damaged bucket opens no gate, and isn't repaired. To start afresh, stop the lanes and remove the
   file. If it's removed while they run, they print `FAULT` until a lane's start makes a new one.
 - If the file is cut short, the buckets that were lost count as damaged from then on, however it grows.

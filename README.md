@@ -44,10 +44,11 @@ within the `--turnstile` time after that `CLOSE`, and the lane hasn't opened for
 freed pass is good until its late turn is saved, so it can open a gate in between. Any other turn that
 names a pass whose gate isn't open here gets a `NOTE`, and changes nothing.
 
-To stop a lane, end its input, or send it SIGTERM or Ctrl-C. After a signal it opens no further gate, but
-still reads up to 100,000 lines that are waiting: a turn counts, and a pass gets `WAIT`. Either way, an
-open gate gets `CLOSE` and `FREE`, and whatever was postponed is saved, however long that takes. A second
+To stop a lane, end its input, or send it SIGTERM, Ctrl-C or SIGHUP. After a signal it opens no further
+gate, but still reads up to 100,000 lines that are waiting: a turn counts, and a pass gets `WAIT`. Either way,
+an open gate gets `CLOSE` and `FREE`, and whatever was postponed is saved, however long that takes. A second
 signal gives up that wait: each pass whose turn or cancel is unsaved gets `FAULT`, and the lane exits with 1.
+SIGHUP is never that second signal, since closing a terminal can send two. Under `nohup` it's ignored.
 
 Two more commands only read the file, and can run while the lanes work.
 
@@ -120,7 +121,7 @@ Each bucket is labeled with the passes that it's for, so a page can't stand in f
 | passes, buckets | The rules, and a bucket's records, with no I/O |
 | layout, pages | The file's format, and its locks, writes and splits |
 | memory, audit | Admitting, confirming, canceling, blocking, excusing and forgetting, and `check` and `suspects` |
-| lane, inputs, paces, stops, notices, main | A lane's loop, its reading, whether it's behind, SIGTERM and Ctrl-C, its words, and the command line |
+| lane, inputs, paces, stops, notices, main | A lane's loop, its reading, whether it's behind, its signals, its words, and the command line |
 
 On a four-core virtual machine, eight lanes let 500,000 skiers through in about a minute, which made
 a file of 190 MB. A lane needs under 3 MB of memory.
@@ -174,7 +175,7 @@ block. A *lap* is the shortest ride and descent.
   for a block, and `PASSED` or `FREE` only once that turn or cancel is on the disk, each for that same pass.
 - Each line that it reads as a pass number gets exactly one answer.
 - Once it has noted that a gate was told to open, it saves no cancel until `CLOSE` has really been written.
-- It prints no `OPEN` if its latest look for SIGTERM or Ctrl-C found one.
+- It prints no `OPEN` if its latest look for a signal found one.
 - A lane that ends without being killed has saved every turn that it counted, late or not, and every
   cancel, however many it had to postpone. The exceptions are a cancel after a fault or a failed print,
   a turn whose lap ended during a fault, and a pass that got `FAULT` at a lane that had a second signal.

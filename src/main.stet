@@ -107,7 +107,7 @@ fn run(command: Command) -> Bool {
       }
 
       sockets.receive_signals(
-        [:term, :int],
+        [:term, :int, :hup],
         signals => lane.run(settings, local_zone(), Stop(signals)),
       )
     }

@@ -10,13 +10,17 @@ const last_words_wait = 2s
 
 type Stage = not_asked | asked | asked_twice(gives_up: MonotonicTime)
 
-// Waits that long for one signal.
+// Waits that long for one signal. SIGHUP is never a second, since one hangup can send two.
 fn Stage.listen(self, signals: SignalQueue, wait: Duration) -> Stage {
-  if signals.next(wait) is none { return self }
+  signal = signals.next(wait) else return self
   match self {
-    :not_asked => :asked
-    :asked => :asked_twice(Clock.monotonic() + last_words_wait)
-    :asked_twice(_) => self
+    :not_asked => {
+      // The kernel hands over SIGHUP first, so a signal that's waiting with it may be the earlier.
+      if signal == :hup { _ = as_cleanup(() => signals.next(0s)) }
+      :asked
+    }
+    :asked if signal != :hup => :asked_twice(Clock.monotonic() + last_words_wait)
+    :asked | :asked_twice(_) => self
   }
 }
 
