@@ -1,0 +1,58 @@
+#!/usr/bin/env python3
+"""Feeds real lanes files that aren't in the kernel's cache."""
+import fcntl
+import os
+import subprocess
+from signal import SIGTERM
+
+from lanes import command, signal_of
+
+PASSES = range(10_000, 11_000)
+
+
+def start_on_uncached(text, **options):
+    """Starts a lane on a new memory. It can't get far ahead of whoever reads its output."""
+    if os.path.exists("memory"):
+        os.remove("memory")
+    with open("in", "w") as file:
+        file.write(text)
+        file.flush()
+        os.fsync(file.fileno())
+    reader, writer = os.pipe()
+    fcntl.fcntl(writer, fcntl.F_SETPIPE_SZ, 4096)
+    with open("in") as source, open(writer) as sink:
+        os.posix_fadvise(source.fileno(), 0, 0, os.POSIX_FADV_DONTNEED)
+        os.posix_fadvise(source.fileno(), 0, 0, os.POSIX_FADV_RANDOM)  # Nothing is read ahead.
+        process = subprocess.Popen(command(1, **options), stdin=source, stdout=sink)
+    return process, (signal_of(line) for line in open(reader))
+
+
+def rides(padding=0):
+    return "".join(f"{each}\n{' ' * padding}turned {each}\n" for each in PASSES)
+
+
+def assert_stop_misses_nothing(text, last_heard):
+    """Sends SIGTERM once a pass has its OPEN. The lane may have let in a few more by then."""
+    process, lines = start_on_uncached(text)
+    printed = []
+    for line in lines:
+        printed.append(line)
+        if line == ("OPEN", last_heard):
+            process.send_signal(SIGTERM)
+    admitted = {each for signal, each in printed if signal == "OPEN"}
+    assert last_heard in admitted and len(admitted) < len(PASSES)
+    assert printed == [(signal, each) for each in PASSES
+                       for signal in (("OPEN", "PASSED") if each in admitted else ("WAIT", "NOTE"))]
+    assert process.wait() == 0
+
+
+def assert_timeout_misses_nothing(text):
+    process, lines = start_on_uncached(text, turnstile="1us")
+    assert list(lines) == [(signal, each) for each in PASSES for signal in ("OPEN", "PASSED")]
+    assert process.wait() == 0
+
+
+# The turn of 10215 straddles the end of the first 4 KB.
+for _ in range(20):
+    assert_stop_misses_nothing(rides(), 10_215)
+assert_timeout_misses_nothing(rides(padding=4000))
