@@ -67,6 +67,8 @@
   passage, and brings back no strikes.
 - A lane has one turnstile. While its gate is open every pass gets `WAIT`, and the gate's time isn't
   extended. But a lane that's behind first answers the lines that are waiting, up to 100,000.
+- A lane that reads a file waits for each line's disk, even past a gate's time or a second signal. Once it's
+  behind, it stays so to the end of the file.
 - A line of over 4,096 bytes, with its ending, is never a pass number, and gets one `WAIT`.
 - If its input fails, a lane closes its gate and exits with 1. If its output fails, it still waits for
   an open gate's turn, and then exits with 1. With no turn, that pass is held until the gate's time is up.

@@ -50,6 +50,8 @@ an open gate gets `CLOSE` and `FREE`, and whatever was postponed is saved, howev
 signal gives up that wait: each pass whose turn or cancel is unsaved gets `FAULT`, and the lane exits with 1.
 SIGHUP is never that second signal, since closing a terminal can send two. Under `nohup` it's ignored.
 
+If the input is a file, all its unread lines count as waiting, however slow its disk.
+
 Two more commands only read the file, and can run while the lanes work.
 
     tmp/main show tmp/memory 4711    # can this pass ride, and why?

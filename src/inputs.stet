@@ -19,7 +19,10 @@ pub fn Input.new() -> Input { Input { reader: io.stdin() } }
 // wait early.
 pub fn Input.next(edit self, wait: Duration, edit stop: Stop, edit pace: Pace) -> Event {
   allowed = pace.begin_look(Clock.monotonic())
-  event = stop.limit_read(min(wait, allowed), () => @read())
+
+  // A file's lines are all waiting, so its read is never cut short, however slow the disk.
+  is_file = @reader.size() is not none
+  event = if is_file { @read() } else { stop.limit_read(min(wait, allowed), () => @read()) }
   pace.end_look(Clock.monotonic(), found_nothing: event is :quiet)
   event
 }
