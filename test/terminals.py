@@ -1,13 +1,13 @@
 #!/usr/bin/env python3
-"""Runs real lanes on terminals that are closed."""
+"""Runs real lanes on terminals that are closed or paused."""
 import fcntl
 import os
 import subprocess
 import termios
 import time
-from signal import SIGHUP
+from signal import SIGHUP, SIGTERM
 
-from lanes import Lane, assert_all_refused, command, lock_first_bucket, signal_of
+from lanes import Lane, assert_all_refused, command, fill, lock_first_bucket, signal_of
 
 
 def start_on_terminal(number):
@@ -28,6 +28,17 @@ def ask(terminal, line):
     return signal_of(terminal.readline().decode())[0]
 
 
+def assert_second_signal_ends(process):
+    try:
+        process.send_signal(SIGTERM)
+        time.sleep(0.5)
+        assert process.poll() is None
+        process.send_signal(SIGTERM)
+        assert process.wait(3) == 1
+    finally:
+        process.kill()
+
+
 # A postponed turn outlives the lane's terminal.
 process, terminal = start_on_terminal(1)
 assert ask(terminal, 7) == "OPEN"
@@ -46,3 +57,18 @@ lane.process.send_signal(SIGHUP)
 time.sleep(0.5)
 assert lane.ask(9) == "OPEN"
 lane.finish()
+
+# A second signal ends a lane whose two outputs are one terminal, after Ctrl-S.
+process, terminal = start_on_terminal(3)
+assert ask(terminal, 10) == "OPEN"
+terminal.write(b"\x13")
+time.sleep(0.2)
+assert_second_signal_ends(process)
+
+# And one whose two outputs are a pipe that's full.
+process = subprocess.Popen(command(4), stdin=subprocess.PIPE, stdout=subprocess.PIPE,
+                           stderr=subprocess.STDOUT, text=True, bufsize=1)
+process.stdin.write("11\n")
+assert signal_of(process.stdout.readline()) == ("OPEN", 11)
+fill(process.stdout)
+assert_second_signal_ends(process)
