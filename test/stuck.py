@@ -1,0 +1,100 @@
+#!/usr/bin/env python3
+"""Stops real lanes twice, with every pairing of outputs that are stuck, closed or working."""
+import contextlib
+import os
+import socket
+import subprocess
+import termios
+import time
+from signal import SIGHUP, SIGTERM
+
+from lanes import command
+
+kept_open = []
+
+
+def filled(descriptor):
+    """Writes until there's no room, even after the kernel has had time to move things along."""
+    os.set_blocking(descriptor, False)
+    for _ in range(3):
+        with contextlib.suppress(BlockingIOError):
+            while True:
+                os.write(descriptor, b"\n")
+        time.sleep(0.01)
+    os.set_blocking(descriptor, True)
+    return descriptor
+
+
+def full_pipe():
+    return filled(os.pipe()[1])
+
+
+def full_socket():
+    kept_open.append(socket.socketpair())
+    return filled(kept_open[-1][0].fileno())
+
+
+def paused_terminal():
+    _, inside = os.openpty()
+    termios.tcflow(inside, termios.TCOOFF)
+    return inside
+
+
+def closed_pipe():
+    reader, writer = os.pipe()
+    os.close(reader)
+    return writer
+
+
+def log_file():
+    """Returns a file that has a line in it already."""
+    descriptor = os.open(f"log{len(lanes)}", os.O_WRONLY | os.O_CREAT)
+    os.write(descriptor, b"earlier\n")
+    return descriptor
+
+
+STUCK = full_pipe, full_socket, paused_terminal
+lanes = []
+
+
+def start(make_output, make_errors, line=b"cancel\n"):
+    """Starts a lane that has something to print. With no `make_errors`, it has one output."""
+    output = make_output()
+    errors = make_errors() if make_errors else output
+    process = subprocess.Popen(command(1), stdin=subprocess.PIPE, stdout=output, stderr=errors)
+    process.stdin.write(line)
+    process.stdin.flush()
+    lanes.append((make_output, make_errors, process))
+    return process
+
+
+try:
+    for make_output in STUCK:
+        for make_errors in None, *STUCK, closed_pipe, log_file:
+            start(make_output, make_errors)
+
+    # These can't print their CLOSE, and are then stuck on their last message.
+    for number, make_errors in enumerate(STUCK):
+        process = start(lambda: subprocess.PIPE, make_errors, b"%d\n" % number)
+        assert b"OPEN" in process.stdout.readline()
+        process.stdout.close()
+
+    time.sleep(3)
+    for index, (_, _, process) in enumerate(lanes):
+        process.send_signal(SIGHUP if index % 2 else SIGTERM)
+    time.sleep(3)
+    for *outputs, process in lanes:
+        assert process.poll() is None, outputs
+        process.send_signal(SIGTERM)
+
+    signaled = time.monotonic()
+    for index, (make_output, make_errors, process) in enumerate(lanes):
+        with contextlib.suppress(subprocess.TimeoutExpired):
+            process.wait(signaled + 3 - time.monotonic())
+        assert process.returncode == 1, (make_output, make_errors, process.returncode)
+        if make_errors is log_file:
+            with open(f"log{index}") as log:
+                assert log.read() == 'earlier\nliftgate: "standard output": it was stopped\n'
+finally:
+    for *_, process in lanes:
+        process.kill()
