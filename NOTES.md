@@ -87,7 +87,7 @@
 - A lane that's ending, or whose output has failed, doesn't wait for a late turn.
 - A second signal with nothing unsaved ends a lane as one signal would.
 - After a second signal a lane still reads what's waiting, closes its gate and tries once to save each new
-  outcome. It gives a stuck display 2 seconds, and then exits with 1.
+  outcome. It gives a stuck display 2 seconds, or 4 if that took part of a line, and then exits with 1.
 - Two signals of one kind may count as one if they come within 20 ms, or while the lane is frozen or
   waiting for the disk. So may a first SIGHUP and a SIGTERM or Ctrl-C, since the lane can't tell which came first.
 - A damaged bucket opens no gate, and isn't repaired. To start afresh, stop the lanes and remove the

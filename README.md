@@ -48,7 +48,8 @@ To stop a lane, end its input, or send it SIGTERM, Ctrl-C or SIGHUP. After a sig
 gate, but still reads up to 100,000 lines that are waiting: a turn counts, and a pass gets `WAIT`. Either way,
 an open gate gets `CLOSE` and `FREE`, and whatever was postponed is saved, however long that takes. A second
 signal gives up that wait: each pass whose turn or cancel is unsaved gets `FAULT`, and the lane exits with 1.
-SIGHUP is never that second signal, since closing a terminal can send two. Under `nohup` it's ignored.
+It also ends a lane whose display or standard error is stuck, though its last message may then be lost.
+SIGHUP is never a second signal, since closing a terminal can send two. Under `nohup` it's ignored.
 
 If the input is a file, all its unread lines count as waiting, however slow its disk.
 
@@ -190,11 +191,12 @@ block. A *lap* is the shortest ride and descent.
   kill, a power cut or a disk error.
 - That no split, kill or power cut brings back a forgotten pass's strikes, even if the first try met a disk error.
 - That damage is noticed, and that a damaged or shortened file lets no old passage through as it grows.
-- That a late lane finds a turn that's waiting. It's proved to read until it's told of no more lines
-  before a gate times out, but only for its first 100,000 reads.
+- That a late lane finds a turn that's waiting, in a file too. It's proved to read until it's told of no more
+  lines before a gate times out, but only for its first 100,000 reads.
 - That a lane notices each hold-up, and when it has caught up. The rule for that is proved, but not the timing
   that the lane feeds it.
-- That signals are noticed and counted, and that a stop then reads the waiting input and closes the gate.
+- That signals are noticed and counted, that a stop then reads the waiting input and closes the gate, and that
+  a second signal ends a lane whose outputs are stuck.
 - That a lane looks for a signal between saving an admission and printing `OPEN`, and that it notes
   whether the gate was told to open.
 - That a lane tries to save each strike that's earned, and that its lap is `--ride` plus `--descent`.
@@ -204,8 +206,9 @@ block. A *lap* is the shortest ride and descent.
 
 The tests run the real lanes on a simulated machine, with faults at each file operation. They also
 compare them with a plain model, over days of hundreds of steps that have different laps, late turns, kills,
-locked buckets, reused slots, blocks, excuses, forgotten passes and a clock that's set back. The scripts in
-test/ race, freeze, flood, stop and kill real processes. Disk errors are only simulated.
+frozen lanes, locked buckets, reused slots, blocks, excuses, forgotten passes and a clock that's set back. The
+scripts in test/ race, freeze, flood, stop and kill real processes, stall their outputs, close their terminals
+and feed them uncached files. Disk errors are only simulated.
 
 That one pass can't open two gates during a split is also tried with a disk error and a power cut together:
 each write or sync fails in turn, and the power is cut before or after it. After any other error, such as a

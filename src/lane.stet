@@ -56,7 +56,7 @@ type Lane {
 
 // Serves skiers until the input ends, or it's asked to stop. Returns false if it printed a FAULT,
 // or couldn't save a strike.
-pub fn run(settings: Settings, local: Zone, stop: Stop) -> Bool {
+pub fn run(settings: Settings, local: Zone, edit stop: Stop) -> Bool {
   // However many are postponed at once, only a second signal ends the lane with an outcome
   // unrecorded.
   claim every pass: Pass, outcome: Outcome {
@@ -98,6 +98,7 @@ pub fn run(settings: Settings, local: Zone, stop: Stop) -> Bool {
   lane.serve() catch e { input_error = e }
   lane.cancel("the lane is shutting down")
   lane.finish_postponed()
+  stop = lane.stop
   if (input_error else lane.output_error) is some(e) { fail e }
   not lane.had_fault
 }

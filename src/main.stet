@@ -6,7 +6,9 @@
 // Runs one lane of a ski lift, or lets the staff see and change the file MEMORY that the lanes
 // share.
 import cli
+import exec
 import io
+import net
 import sockets
 import system
 import zone { Zone }
@@ -94,6 +96,21 @@ fn forget(path: Path, pass: Pass) -> Bool {
   true
 }
 
+// The log would block for as long as standard error is stuck, whatever signals came. So a lane
+// that has been asked to stop writes its own last message, and gives up on that as on any print.
+fn run_lane(settings: lane.Settings, signals: sockets.SignalQueue) -> Bool {
+  var stop = Stop(signals)
+  lane.run(settings, local_zone(), edit stop) catch e {
+    if not stop.is_asked() { fail e }
+    message: LogLine = "liftgate: {e}"
+    if Exec.standard_stream(:error) is :ok(errors) {
+      _ = stop.limit_print(() => Net.write(errors, "{message}\n"))
+    }
+
+    false
+  }
+}
+
 // Returns false if something was wrong, which has then been printed.
 fn run(command: Command) -> Bool {
   match command {
@@ -106,10 +123,7 @@ fn run(command: Command) -> Bool {
         lock_wait: options.lock_wait,
       }
 
-      sockets.receive_signals(
-        [:term, :int, :hup],
-        signals => lane.run(settings, local_zone(), Stop(signals)),
-      )
+      sockets.receive_signals([:term, :int, :hup], signals => run_lane(settings, signals))
     }
     :show(file, pass) => {
       show(file.path(), pass)
