@@ -66,7 +66,7 @@
 - `forget` can't see a late turn that's still to be saved. That turn then counts in full, as the pass's first
   passage, and brings back no strikes.
 - A lane has one turnstile. While its gate is open every pass gets `WAIT`, and the gate's time isn't
-  extended. But a lane that's behind first answers the lines that are waiting, up to 100,000.
+  extended. But when that time is up, it first answers the lines that are waiting, up to 100,000.
 - A lane that reads a file waits for each line's disk, even past a gate's time or a second signal. Once it's
   behind, it stays so to the end of the file.
 - A line of over 4,096 bytes, with its ending, is never a pass number, and gets one `WAIT`.
@@ -89,7 +89,8 @@
 - After a second signal a lane still reads what's waiting, closes its gate and tries once to save each new
   outcome. It gives a stuck display 2 seconds, or 4 if that took part of a line, and then exits with 1.
 - Two signals of one kind may count as one if they come within 20 ms, or while the lane is frozen or
-  waiting for the disk. So may a first SIGHUP and a SIGTERM or Ctrl-C, since the lane can't tell which came first.
+  waiting for the disk. So may a first SIGHUP and a SIGTERM or Ctrl-C that come like that, since the lane
+  can't tell which was sent first.
 - A damaged bucket opens no gate, and isn't repaired. To start afresh, stop the lanes and remove the
   file. If it's removed while they run, they print `FAULT` until a lane's start makes a new one.
 - If the file is cut short, the buckets that were lost count as damaged from then on, however it grows.

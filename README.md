@@ -77,10 +77,10 @@ whose timers stop too. Either can still start a lap late, or give an honest skie
 
 ## Acting on a STOP
 
-A passage's first `STOP` gives its pass a strike, except at a lane that's been held up, or at the passage's
+A passage's first `STOP` gives its pass a strike, except at a held-up lane, as above, or at the passage's
 own lane within 2 seconds, since readers see passes twice. `STOP` and `show` end with the count, which stops
-at 999. If the disk fails, the `STOP` ends with `(strike may not be saved)`, and the lane's exit code will be
-1. Strikes never refuse a pass, and they all lapse 24 hours after the end of its latest lap.
+at 999. If the disk fails, the `STOP` ends with `(strike may not be saved)`, and the lane's exit code will
+be 1. Strikes never refuse a pass, and they all lapse 24 hours after the end of its latest lap.
 
 One strike for each passage has a limit: a turn that's saved again after an excuse counts as a new passage,
 so it can earn a second. That takes a first save that failed but could be read, a `STOP`, another turn with a
