@@ -1,35 +1,27 @@
 # Notes
 
-## Open questions
-- **Which `OPEN` does a turn belong to, if a lane that's behind has opened twice for its pass?** Say that `cancel`,
-  `7` and `turned 7` are all waiting, with 7's gate open. The lane opens again before it reads the turn, and takes
-  that for the second gate's. If the skier really used the first, the lap starts late, against rule 17. But the
-  lane can't tell, and the earlier start could be any time ago.
-
 ## Rules that must always hold
 1. The same pass shown at two lanes together opens only one.
-2. A pass that went through a turnstile opens no gate until its ride and descent could be over. But a
-   pass that was freed is good until its late turn is saved, an excuse ends a lap, and a lane that's
-   behind starts the lap at its decision to open.
-3. A skier who could have made the ride and descent is never accused of handing a pass back. But a
-   hold-up of a second or less, or a freeze that the lane can't notice, isn't allowed for.
+2. A pass that went through a turnstile is admitted nowhere until its lap is over. Only an excuse shortens a
+   lap, and only that of the pass it names. But a pass that was freed is good until its late turn is saved,
+   which `PASSED` reports.
+3. A skier who could have made the ride and descent is never accused of handing a pass back. So a lane that's
+   behind gives no strike, and starts a lap at its decision to open, which is never after the skier went
+   through. This has two limits. A hold-up of a second or less, or a freeze that the lane can't notice, isn't
+   allowed for. And a turn belongs to the lane's latest `OPEN` for its pass, even if the skier used an earlier one.
 4. An admission that's canceled because the turnstile never moved doesn't count against the skier.
 5. A bucket split never hides a recorded passage, even if the splitter dies or the power fails.
 6. A lane that's slow, frozen or dead holds up only the passes in the bucket that it has locked.
 7. Every pass that's shown gets a decision, with a reason that an attendant can read.
 8. A turn that names one pass never counts against another.
-9. Once a lane prints `PASSED`, late or not, that pass is admitted nowhere until its lap is over or excused.
-10. A lane that's asked once to stop, or is hung up on, leaves no gate open and no turn unsaved, unless
-    its output or the disk fails.
-11. Once a block is reported, no lane grants that pass an admission until it's unblocked. No turn, cancel,
+9. A lane that's asked once to stop, or is hung up on, leaves no gate open and no turn unsaved, unless
+   its output or the disk fails.
+10. Once a block is reported, no lane grants that pass an admission until it's unblocked. No turn, cancel,
     excuse, split, kill, power cut or length of time lifts it.
-12. A passage earns one strike at most, and only by a `STOP`. A turn that's saved again after an excuse
-    is a new passage.
-13. Only an excuse shortens a lap, and only that of the pass it names.
-14. Strikes never refuse a pass or lengthen a wait.
-15. Once a pass is reported forgotten, no split, kill or power cut brings back its old strikes.
-16. Forgetting one pass changes no other pass's signal or strikes.
-17. A lane that's behind never starts a lap later than the skier went through, and gives no strike.
+11. A passage earns one strike at most, and only by a `STOP`. A turn that's saved again after an excuse
+    is a new passage. Strikes never refuse a pass or lengthen a wait.
+12. Once a pass is reported forgotten, no split, kill or power cut brings back its old strikes. Forgetting it
+    changes no other pass's answer or strikes.
 
 ## Other rules
 - If a lane dies with its gate open, its skier gets the benefit of the doubt: the pass is held until the
