@@ -2,14 +2,17 @@ import sim
 import tasks
 import server/scenarios { CommandResult, read_file_bytes, run_command, wait, write_file }
 import ./passes { Record }
-import ./scenes { at_the_resort, feed, freeze_on, lane_command, rides, staff }
+import ./scenes {
+  at_the_resort, even_passes_page, feed, lane_command, lock_bucket_of, odd_passes_page, rides,
+  split_odds_from_evens, staff,
+}
 
 with scenarios
 
-// Passes 0 to 39 go through, which leaves the even ones in page 2 and the odd ones in page 3.
+// Passes 0 to 39 have gone through.
 fn after_one_split(scene: fn()) {
   at_the_resort(() => {
-    _ = feed(1, rides(List.filled_by(40, index => index)))
+    split_odds_from_evens(first: 0, count: 40)
     scene()
   })
 }
@@ -49,16 +52,16 @@ test "neither command makes a file that's missing" {
 
 test "a damaged bucket is reported, opens no gate, and leaves the other buckets working" {
   after_one_split(() => {
-    overwrite(layout.slot_offset(2, 8), List.filled(layout.cell_size, u8(0)))
+    overwrite(layout.slot_offset(even_passes_page, 8), List.filled(layout.cell_size, u8(0)))
     expect run_command("check memory") == CommandResult {
       exit_code: 1,
-      stdout: "20 passes with a passage, in 1 bucket, at most 1 split deep\npage 2 of the memory is damaged\n",
+      stdout: "20 passes with a passage, in 1 bucket, at most 1 split deep\npage {even_passes_page} of the memory is damaged\n",
     }
 
     lane = run_command(lane_command(2), input: "8\n77\nturned\n")
     expect scenes.signals(lane.stdout) == ["FAULT 8", "OPEN 77", "PASSED 77"]
     expect lane.stdout.contains(
-      "the gate stays shut. Call for help: page 2 of the memory is damaged"
+      "the gate stays shut. Call for help: page {even_passes_page} of the memory is damaged"
     )
     expect lane.exit_code == 1
   })
@@ -67,9 +70,12 @@ test "a damaged bucket is reported, opens no gate, and leaves the other buckets 
 test "check finds a record that's in the wrong bucket, or there twice" {
   after_one_split(() => {
     pass = each(77, 8)
-    overwrite(layout.slot_offset(2, 29), layout.encode_slot(2, 29, Record { pass }))
+    overwrite(
+      layout.slot_offset(even_passes_page, 29),
+      layout.encode_slot(even_passes_page, 29, Record { pass }),
+    )
     expect run_command("check memory").stdout.lines()[1]
-      == "page 2 has a record of pass {pass} that no lane would find"
+      == "page {even_passes_page} has a record of pass {pass} that no lane would find"
   })
 }
 
@@ -97,9 +103,9 @@ test "suspects lists the most strikes first, and then the lowest number, and onl
 test "suspects lists the rest if a bucket is damaged or stays locked" {
   after_one_split(() => {
     for pass in [6, 7] { _ = staff("block memory {pass}") }
-    (page, other) = each((2, 7), (3, 6))
+    (page, hidden, other) = each((even_passes_page, 6, 7), (odd_passes_page, 7, 6))
     is_locked = each(false, true)
-    _frozen = if is_locked { freeze_on(page) } else { none }
+    _lock = if is_locked { lock_bucket_of(hidden) } else { none }
     if not is_locked {
       overwrite(layout.slot_offset(page, 8), List.filled(layout.cell_size, u8(0)))
     }
@@ -118,8 +124,8 @@ test "suspects doesn't list a record that no lane would find" {
     pass = each(7, 8)
     _ = staff("block memory {pass}")
     overwrite(
-      layout.slot_offset(2, 29),
-      layout.encode_slot(2, 29, Record { pass, is_blocked: true }),
+      layout.slot_offset(even_passes_page, 29),
+      layout.encode_slot(even_passes_page, 29, Record { pass, is_blocked: true }),
     )
     listed = run_command("suspects memory")
     expect listed.stdout == "{pass}: 0 strikes, blocked\n" and listed.exit_code == 1

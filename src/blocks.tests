@@ -1,9 +1,7 @@
 // The staff block and unblock passes, while real lanes work.
-import server/scenarios {
-  CommandResult, check_all_or_nothing, power_loss, read_file_bytes, run_command, wait,
-}
+import server/scenarios { check_all_or_nothing, power_loss, read_file_bytes, run_command, wait }
 import ./scenes {
-  at_the_resort, feed, freeze_on, lane_command, rides, send, staff, start_lane, stop_count,
+  at_the_resort, feed, lane_command, lock_bucket_of, rides, send, staff, start_lane, stop_count,
 }
 
 with scenarios
@@ -65,7 +63,7 @@ test "a block outranks a dead lane's gate, but not a locked bucket" {
     lane.signal(:kill)
     _ = staff("block memory 7")
     expect feed(2, "7\n") == ["BLOCKED 7"]
-    _frozen = freeze_on(1)
+    _lock = lock_bucket_of(7)
     expect feed(2, "7\n") == ["WAIT 7"]
   })
 }

@@ -3,7 +3,7 @@ import server/scenarios {
   check_all_or_nothing, check_concurrent, move_clock, read_file_bytes, run_command, set_disk_fault,
   start_command, wait,
 }
-import ./scenes { at_the_resort, feed, rides, send, signals, staff, start_lane, stop_count }
+import ./scenes { at_the_resort, feed, rides, send, staff, start_lane, stop_count }
 
 with scenarios
 

@@ -6,7 +6,8 @@ import server/scenarios {
   run_command, wait,
 }
 import ./scenes {
-  at_the_resort, feed, freeze_on, lane_command, rides, send, signals, staff, start_lane, stop_count,
+  at_the_resort, feed, lane_command, lock_bucket_of, rides, send, signals, staff, start_lane,
+  stop_count,
 }
 
 with scenarios
@@ -93,10 +94,10 @@ test "forgetting a pass leaves another's passage and strike" {
 
 test "a pass keeps its strikes if its bucket stays locked" {
   with_returned_card(() => {
-    frozen = freeze_on(1)
+    lock = lock_bucket_of(7)
     ran = run_command("forget memory 7")
     expect ran.exit_code == 1 and ran.stdout == ""
-    frozen.unlock(1)
+    lock.unlock()
     expect staff("suspects memory") == ["7: 2 strikes"]
   })
 }
@@ -154,10 +155,10 @@ test "a late turn that's saved after its pass is forgotten counts, and brings ba
   with_returned_card(() => {
     lane = start_lane(1)
     expect send(lane, "7\ncancel", 3) == ["OPEN 7", "CLOSE 7", "FREE 7"]
-    frozen = freeze_on(1)
+    lock = lock_bucket_of(7)
     expect send(lane, "turned 7") == ["NOTE 7"]
     lane.signal(:stop)
-    frozen.unlock(1)
+    lock.unlock()
     forget(7)
     lane.signal(:cont)
     wait(1s)

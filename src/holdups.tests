@@ -2,14 +2,11 @@
 import server/scenarios { HostProcess, main_host, start_command, wait }
 import ./memory
 import ./scenes {
-  at_the_resort, feed, freeze_on, rides, send, signals, staff, start_lane, stop_count,
+  at_the_resort, feed, lock_bucket_of, rides, send, signals, split_odds_from_evens, staff,
+  start_lane, stop_count,
 }
 
 with scenarios
-
-const odd_passes_page = 3
-
-fn split_odds_from_evens() { _ = feed(9, rides(List.filled_by(32, index => 100 + index))) }
 
 fn start_lift(half_lap: Duration, options: Str = "") -> HostProcess {
   start_command("lane memory --number 1 --ride {half_lap} --descent {half_lap} {options}")
@@ -66,7 +63,7 @@ test "a late turn that's behind a locked bucket has its lap from the OPEN" {
   at_the_resort(() => {
     split_odds_from_evens()
     lane = start_lift(5s)
-    _odds = freeze_on(odd_passes_page)
+    _odds = lock_bucket_of(7)
     opened = Clock.now()
     lane.type_text("8\ncancel\n7\n9\n11\nturned 8\n")
     wait_until(opened + 8s)
@@ -95,7 +92,7 @@ fn HoldUp.play(self, lane: HostProcess, errand: Str, input: Str) -> Bool? {
   (first_part, second_part) = (10ms + 100ms * @before_input, 100ms * @after_input)
   (began, printed) = (Clock.now(), lane.stdout().size)
   is_freeze = @cause is :frozen | :paused
-  odds = if @cause == :locked_bucket { freeze_on(odd_passes_page) } else { none }
+  odds = if @cause == :locked_bucket { lock_bucket_of(7) } else { none }
   if @cause == :frozen { lane.signal(:stop) }
   if @cause == :paused { main_host().pause(first_part + second_part) }
   if @cause == :stalled_disk { expect main_host().edit_disk(disk => disk.stall("memory")) }
@@ -105,7 +102,7 @@ fn HoldUp.play(self, lane: HostProcess, errand: Str, input: Str) -> Bool? {
   lane.type_text("ski\n".repeat(@chatter) + input)
   wait(second_part)
 
-  if odds is some(file) { file.unlock(odd_passes_page) }
+  if odds is some(held) { held.unlock() }
   if @cause == :frozen { lane.signal(:cont) }
   if @cause == :stalled_disk { _ = main_host().edit_disk(disk => disk.stall(none)) }
 
@@ -160,14 +157,14 @@ test "a skier who gave up on a lane that was waiting for a bucket gets no strike
   at_the_resort(() => {
     split_odds_from_evens()
     lane = start_lane(1)
-    odds = freeze_on(odd_passes_page)
+    odds = lock_bucket_of(7)
     lane.type_text("7\n7\n8\n")
     wait(2500ms)
     expect feed(2, rides([8])) == ["OPEN 8", "PASSED 8"]
     wait(2s)
     expect signals(lane.stdout()) == ["WAIT 7", "WAIT 7", "STOP 8"]
     expect not lane.stdout().contains("strike")
-    odds.unlock(odd_passes_page)
+    odds.unlock()
     expect staff("suspects memory").is_empty()
     wait(3s)
     expect stop_count(lane, 8) == "1 strike"
@@ -193,7 +190,7 @@ test "a double read that's behind a locked bucket earns no strike, but another l
     split_odds_from_evens()
     lane = start_lane(1)
     _ = open_for(lane, 8)
-    _odds = freeze_on(odd_passes_page)
+    _odds = lock_bucket_of(7)
     expect send(lane, "turned 8\n7\n8", 3) == ["PASSED 8", "WAIT 7", "STOP 8"]
     expect not lane.stdout().contains("strike")
     expect stop_count(start_lane(2), 8) == "1 strike"

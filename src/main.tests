@@ -2,7 +2,10 @@ import server/scenarios {
   CommandResult, HostProcess, main_host, move_clock, power_loss, remove_file, run_command,
   set_disk_fault, wait, write_file,
 }
-import ./scenes { at_the_resort, feed, freeze_on, lane_command, rides, send, signals, start_lane }
+import ./scenes {
+  at_the_resort, even_passes_page, feed, lane_command, lock_bucket_of, send, signals,
+  split_odds_from_evens, start_lane,
+}
 
 with scenarios
 
@@ -134,16 +137,16 @@ test "a lane that's killed holds its pass only until its gate's time is up" {
 
 test "a lane whose skier's bucket is locked serves others, and records the turn later" {
   at_the_resort(() => {
-    _ = feed(1, rides(List.filled_by(32, index => 100 + index)))  // Even passes are now in page 2.
+    split_odds_from_evens()
     lane = start_lane(1)
     expect send(lane, "8") == ["OPEN 8"]
-    frozen = freeze_on(2)
+    lock = lock_bucket_of(8)
     expect send(lane, "turned") == ["NOTE 8"]
     expect send(lane, "7\nturned", 2) == ["OPEN 7", "PASSED 7"]
     expect send(lane, "10") == ["WAIT 10"]
     if each(false, true) { lane.close_input() }
     wait(1m)
-    frozen.unlock(2)
+    lock.unlock()
 
     wait(1s)
     expect signals(lane.stdout()).last() == "PASSED 8"
@@ -153,12 +156,12 @@ test "a lane whose skier's bucket is locked serves others, and records the turn 
 
 test "a lane that owes two outcomes records each as soon as its own bucket is free" {
   at_the_resort(() => {
-    _ = feed(1, rides(List.filled_by(32, index => 100 + index)))  // Odd passes are now in page 3.
+    split_odds_from_evens()
     lane = start_lane(1)
     expect send(lane, "8") == ["OPEN 8"]
-    evens = freeze_on(2)
+    evens = lock_bucket_of(8)
     expect send(lane, "turned\n7", 2) == ["NOTE 8", "OPEN 7"]
-    odds = freeze_on(3)
+    odds = lock_bucket_of(7)
     is_canceled = each(false, true)
     if is_canceled {
       expect send(lane, "cancel", 2) == ["CLOSE 7", "NOTE 7"]
@@ -170,7 +173,7 @@ test "a lane that owes two outcomes records each as soon as its own bucket is fr
     if is_ending { lane.close_input() }
     for pass in each([7, 8], [8, 7]) {
       wait(1m)
-      if pass == 8 { evens.unlock(2) } else { odds.unlock(3) }
+      if pass == 8 { evens.unlock() } else { odds.unlock() }
       wait(1s)
       (word, next) = if pass == 7 and is_canceled { ("FREE", "OPEN") } else { ("PASSED", "STOP") }
       expect signals(lane.stdout()).last() == "{word} {pass}"
@@ -303,11 +306,11 @@ test "a running lane doesn't quietly start afresh when the file is removed" {
 
 test "check names a bucket that stays locked, and counts the others" {
   at_the_resort(() => {
-    _ = feed(1, rides(List.filled_by(32, index => index)))
-    _frozen = freeze_on(2)
+    split_odds_from_evens()
+    _lock = lock_bucket_of(8)
     expect run_command("check memory").stdout.lines() == [
       "16 passes with a passage, in 1 bucket, at most 1 split deep",
-      "page 2 is locked, so it wasn't checked",
+      "page {even_passes_page} is locked, so it wasn't checked",
     ]
   })
 }
@@ -315,7 +318,7 @@ test "check names a bucket that stays locked, and counts the others" {
 test "show gives up on a bucket that stays locked" {
   at_the_resort(() => {
     _ = feed(1, "")
-    _frozen = freeze_on(1)
+    _lock = lock_bucket_of(7)
     expect run_command("show memory 7") == CommandResult {
       exit_code: 1,
       stderr: "liftgate: a lane is keeping part of the memory locked\n",

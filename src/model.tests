@@ -1,10 +1,7 @@
 // Plays generated days on three real lanes, and on a model that's written from the spec's words.
 import random
 import server/scenarios { HostProcess, becomes_true, move_clock, run_command, start_command, wait }
-import ./pages { Pages }
-import ./scenes { at_the_resort, rides, signals, staff }
-import ./layout
-import ./buckets
+import ./scenes { BucketLock, at_the_resort, lock_bucket_of, rides, signals, staff }
 
 type LaneIndex = Int where 0 <= it < 3
 type Skier = Int where 0 <= it < 3
@@ -239,21 +236,10 @@ fn feed(input: Str) -> List<Text> {
   signals(run_command(command(9, crowd_lap), input: input).stdout)
 }
 
-fn freeze_bucket_of(pass: Int) -> Pages {
-  file = Pages.open("memory", can_write: true)
-  var page = layout.first_bucket, branch = buckets.every_pass
-  while file.visit(page, branch, Clock.monotonic() + 1s) is :replaced(halves) {
-    side = buckets.side_of(pass, branch.depth)
-    (page, branch) = (halves.on(side), branch.half(side) else panic("it isn't that deep"))
-  }
-
-  file
-}
-
 type Resort {
   model: Model = Model {},
   lanes: List<HostProcess>,
-  frozen: List<Pages?> = [none, none],  // by side
+  frozen: List<BucketLock?> = [none, none],  // by side
   next_stranger: Int = 100,
 }
 
@@ -290,7 +276,7 @@ fn Resort.take_step(edit self, step: Step) {
     }
     :freeze(skier) => {
       side = @model.side_of(skiers[skier])
-      if @frozen[side] is none { @frozen[side] = freeze_bucket_of(skiers[skier]) }
+      if @frozen[side] is none { @frozen[side] = lock_bucket_of(skiers[skier]) }
       @model.is_frozen[side] = true
     }
     :thaw(skier) => {

@@ -1,6 +1,8 @@
 // Helpers for tests that run the real main as several processes on a simulated machine. Its clock
 // starts just after 09:00.
 import server/scenarios { HostProcess, becomes_true, run_command, start_command }
+import ./buckets
+import ./layout { PageNumber }
 import ./main
 import ./pages { Pages }
 
@@ -31,13 +33,6 @@ pub fn send(lane: HostProcess, line: Str, count: Int = 1) -> List<Text> {
 // Returns the input for skiers who each show a pass and go through.
 pub fn rides(passes: [Int]) -> Text { passes.map(pass => "{pass}\nturned\n").join("") }
 
-// Plays a lane that has frozen while it has the page locked. Dropping the result thaws it.
-pub fn freeze_on(page: Int) -> Pages {
-  frozen = Pages.open("memory", can_write: true)
-  frozen.lock(page, Clock.monotonic())
-  frozen
-}
-
 // Runs a command that has to succeed, and returns the lines that it printed.
 pub fn staff(command: Str) -> List<Text> {
   ran = run_command(command)
@@ -52,3 +47,28 @@ pub fn stop_count(lane: HostProcess, pass: Int) -> Text? {
   line = try output.lines().last()
   copy try (try line.cut_text(" (").1).strip_suffix(")")
 }
+
+// After `split_odds_from_evens`, these pages have the two buckets.
+pub const even_passes_page = 2
+pub const odd_passes_page = 3
+
+// Lets a run of passes through lane 1, which are enough to split a new memory once.
+pub fn split_odds_from_evens(first: Int = 100, count: Size = 32) {
+  _ = feed(1, rides(List.filled_by(count, index => first + index)))
+}
+
+pub type BucketLock { file: Pages, page: PageNumber }
+
+// Locks the pass's bucket, as a lane that froze there would, until it's unlocked or dropped.
+pub fn lock_bucket_of(pass: Int) -> BucketLock {
+  file = Pages.open("memory", can_write: true)
+  var page = layout.first_bucket, branch = buckets.every_pass
+  while file.visit(page, branch, Clock.monotonic() + 1s) is :replaced(halves) {
+    side = buckets.side_of(pass, branch.depth)
+    (page, branch) = (halves.on(side), branch.half(side) else panic("it isn't that deep"))
+  }
+
+  BucketLock { file, page }
+}
+
+pub fn BucketLock.unlock(self) { @file.unlock(@page) }

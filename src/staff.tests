@@ -3,7 +3,7 @@ import server/scenarios {
   CommandResult, read_file, read_file_bytes, run_command, set_disk_fault, start_command, wait,
   write_file,
 }
-import ./scenes { at_the_resort, feed, freeze_on, rides, staff }
+import ./scenes { at_the_resort, feed, lock_bucket_of, rides, split_odds_from_evens, staff }
 
 with scenarios
 
@@ -46,14 +46,14 @@ test "a change that can't be saved isn't reported" {
 
 test "a change gives up on its own bucket after 2 seconds, and waits for no other" {
   at_the_resort(() => {
-    _ = feed(1, rides(List.filled_by(32, index => 100 + index)))  // Odd passes are now in page 3.
-    odds = freeze_on(3)
+    split_odds_from_evens()
+    odds = lock_bucket_of(7)
     expect staff("block memory 8") == ["8 is blocked"]
     command = start_command(each(changes))
     expect command.wait_for_exit(1900ms) is none
     expect command.wait_for_exit(300ms) == 1 and command.stdout() == ""
     expect command.stderr() == "liftgate: a lane is keeping part of the memory locked\n"
-    odds.unlock(3)
+    odds.unlock()
     expect feed(1, rides([7])) == ["OPEN 7", "PASSED 7"]
   })
 }

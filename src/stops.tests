@@ -1,7 +1,10 @@
 // Asks real lanes to stop, by SIGTERM, Ctrl-C and SIGHUP.
 import unix { SignalKind }
 import server/scenarios { set_disk_fault, start_command, wait }
-import ./scenes { at_the_resort, feed, freeze_on, lane_command, rides, send, signals, start_lane }
+import ./scenes {
+  at_the_resort, feed, lane_command, lock_bucket_of, send, signals, split_odds_from_evens,
+  start_lane,
+}
 
 with scenarios
 
@@ -20,13 +23,13 @@ test "a lane that's stopped saves a postponed turn, however long that takes" {
   at_the_resort(() => {
     lane = start_lane(1)
     expect send(lane, "7") == ["OPEN 7"]
-    frozen = freeze_on(1)
+    lock = lock_bucket_of(7)
     expect send(lane, "turned") == ["NOTE 7"]
     if each(false, true) { lane.close_input() }
     wait(1s)
     lane.signal(:term)
     expect lane.wait_for_exit(1m) is none
-    frozen.unlock(1)
+    lock.unlock()
     expect lane.wait_for_exit(1s) == 0
     expect signals(lane.stdout()) == ["OPEN 7", "NOTE 7", "PASSED 7"]
     expect feed(2, "7\n") == ["STOP 7"]
@@ -57,13 +60,13 @@ test "a pass that's waiting for its bucket when the lane is stopped gets WAIT, a
   at_the_resort(() => {
     lane = start_command("{lane_command(1)} --lock-wait 1h")
     expect send(lane, "cancel") == ["NOTE"]
-    frozen = freeze_on(1)
+    lock = lock_bucket_of(7)
     lane.type_text("7\nturned\n")
     wait(1s + 30ms * each(0..4))
     lane.signal(:term)
-    if each(false, true) { frozen.unlock(1) }
+    if each(false, true) { lock.unlock() }
     expect lane.wait_for_exit(1s) == 0
-    frozen.unlock(1)
+    lock.unlock()
     expect signals(lane.stdout()) == ["NOTE", "WAIT 7", "NOTE"]
     expect feed(2, "7\nturned\n") == ["OPEN 7", "PASSED 7"]
   })
@@ -98,7 +101,7 @@ test "a second signal gives up, with one FAULT for each pass that's owed anythin
   at_the_resort(() => {
     lane = start_lane(1)
     expect send(lane, "6\ncancel\n7", 4) == ["OPEN 6", "CLOSE 6", "FREE 6", "OPEN 7"]
-    _frozen = freeze_on(1)
+    _lock = lock_bucket_of(7)
     (input, answers) = each(
       ("turned\n", "NOTE 7, FAULT 7"),
       ("", "CLOSE 7, NOTE 7, FAULT 7"),
@@ -119,7 +122,7 @@ test "a second signal doesn't sit out --lock-wait, but the gate still closes" {
   at_the_resort(() => {
     lane = start_command("{lane_command(1)} --lock-wait 1h")
     expect send(lane, "6\ncancel\n7", 4) == ["OPEN 6", "CLOSE 6", "FREE 6", "OPEN 7"]
-    _frozen = freeze_on(1)
+    _lock = lock_bucket_of(7)
     lane.type_text("turned 6\n")
     wait(1s)
     lane.signal(:term)
@@ -146,10 +149,10 @@ test "a second signal changes nothing for a lane that has nothing to wait for" {
 
 test "a lane that's hung up on twice closes its gate, and waits to save a postponed turn" {
   at_the_resort(() => {
-    _ = feed(1, rides(List.filled_by(32, index => 100 + index)))  // Odd passes are now in page 3.
+    split_odds_from_evens()
     lane = start_lane(1)
     expect send(lane, "7") == ["OPEN 7"]
-    odds = freeze_on(3)
+    odds = lock_bucket_of(7)
     expect send(lane, "turned\n8", 2) == ["NOTE 7", "OPEN 8"]
     for _ in 0..2 {
       lane.signal(:hup)
@@ -157,7 +160,7 @@ test "a lane that's hung up on twice closes its gate, and waits to save a postpo
     }
 
     expect signals(lane.stdout())[3..] == ["CLOSE 8", "FREE 8"]
-    odds.unlock(3)
+    odds.unlock()
     expect lane.wait_for_exit(1s) == 0
     expect signals(lane.stdout())[5..] == ["PASSED 7"]
     expect feed(2, "7\n") == ["STOP 7"]
@@ -180,7 +183,7 @@ test "only a SIGTERM or Ctrl-C after an earlier signal makes a lane give up a tu
   at_the_resort(() => {
     lane = start_lane(1)
     expect send(lane, "7") == ["OPEN 7"]
-    frozen = freeze_on(1)
+    lock = lock_bucket_of(7)
     expect send(lane, "turned") == ["NOTE 7"]
     if has_input_ended { lane.close_input() }
     lane.signal(first.signal)
@@ -194,7 +197,7 @@ test "only a SIGTERM or Ctrl-C after an earlier signal makes a lane give up a tu
       }
     }
 
-    frozen.unlock(1)
+    lock.unlock()
     expect lane.wait_for_exit(1s) == 0
     expect feed(2, "7\n") == ["STOP 7"]
   })
@@ -245,14 +248,14 @@ test "whenever a lane is stopped, it leaves no gate open and no turn unsaved" (
   at_the_resort(() => {
     lane = start_lane(1)
     expect send(lane, "0") == ["OPEN 0"]
-    frozen = if is_locked { freeze_on(1) } else { none }
+    lock = if is_locked { lock_bucket_of(0) } else { none }
     lane.type_text(lines.map(typed).join(""))
     wait(1ms * Int(delay_ms) + if is_slow_to_stop { 2s } else { 0s })
     under_way = lane.stdout().lines().size  // This line may be on its way out already.
     lane.signal(request.signal)
     if is_then_hung_up { lane.signal(:hup) }
     wait(1s)
-    if frozen is some(file) { file.unlock(1) }
+    if lock is some(held) { held.unlock() }
     expect lane.wait_for_exit(5s) == 0
 
     printed = signals(lane.stdout())

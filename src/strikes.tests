@@ -1,12 +1,8 @@
 // Real lanes give strikes to passes that are handed back.
 import sim
 import tasks
-import server/scenarios {
-  main_host, power_loss, read_file_bytes, run_command, set_disk_fault, start_command, wait,
-}
-import ./scenes {
-  at_the_resort, feed, lane_command, rides, send, signals, staff, start_lane, stop_count,
-}
+import server/scenarios { main_host, power_loss, run_command, set_disk_fault, wait }
+import ./scenes { at_the_resort, feed, rides, send, signals, staff, start_lane, stop_count }
 
 with scenarios
 

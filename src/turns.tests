@@ -1,6 +1,9 @@
 // Real lanes whose turnstiles name their passes, sometimes after the gate has closed.
 import server/scenarios { HostProcess, set_disk_fault, start_command, wait }
-import ./scenes { at_the_resort, feed, freeze_on, lane_command, rides, send, signals, start_lane }
+import ./scenes {
+  at_the_resort, feed, lane_command, lock_bucket_of, send, signals, split_odds_from_evens,
+  start_lane,
+}
 
 with scenarios
 
@@ -98,12 +101,12 @@ test "a late turn is retried after a locked bucket or a fault, and its lap runs 
     lane = start_lane(1)
     admit_and_cancel(lane, 7)
     is_locked = each(false, true)
-    frozen = if is_locked { freeze_on(1) } else { none }
+    lock = if is_locked { lock_bucket_of(7) } else { none }
     if not is_locked { set_disk_fault(:full) }
     expect send(lane, "turned 7") == [if is_locked { "NOTE 7" } else { "FAULT 7" }]
     lane.close_input()
     wait(1m)
-    if frozen is some(file) { file.unlock(1) } else { set_disk_fault(:ok) }
+    if lock is some(held) { held.unlock() } else { set_disk_fault(:ok) }
 
     expect lane.wait_for_exit(1s) == if is_locked { 0 } else { 1 }
     expect signals(lane.stdout())[4..] == ["PASSED 7"]
@@ -115,15 +118,15 @@ test "a late turn is retried after a locked bucket or a fault, and its lap runs 
 
 test "a late turn whose bucket is locked doesn't keep the next skier's gate open past its time" {
   at_the_resort(() => {
-    _ = feed(1, rides(List.filled_by(32, index => 100 + index)))  // Odd passes are now in page 3.
+    split_odds_from_evens()
     lane = start_command("{lane_command(1)} --lock-wait 1m")
     admit_and_cancel(lane, 7)
     expect send(lane, "8") == ["OPEN 8"]
-    odds = freeze_on(3)
+    odds = lock_bucket_of(7)
     lane.type_text("turned 7\n")
     wait(11s)
     expect signals(lane.stdout())[4..] == ["NOTE 7", "CLOSE 8", "FREE 8"]
-    odds.unlock(3)
+    odds.unlock()
     wait(1s)
     expect signals(lane.stdout())[7..] == ["PASSED 7"]
   })
