@@ -3,8 +3,8 @@ import tasks
 import server/scenarios { CommandResult, read_file_bytes, run_command, wait, write_file }
 import ./passes { Record }
 import ./scenes {
-  at_the_resort, even_passes_page, feed, lane_command, lock_bucket_of, odd_passes_page, rides,
-  split_odds_from_evens, staff,
+  at_the_resort, even_passes_page, feed, fill_bucket_with_blocks, lane_command, lift_command,
+  lock_bucket_of, odd_passes_page, rides, split_odds_from_evens, staff,
 }
 
 with scenarios
@@ -85,7 +85,7 @@ test "suspects lists the most strikes first, and then the lowest number, and onl
     rounds: List<List<Int>> = [[10, 9, 30], [30]]
     for cheats in rounds {
       for pass in cheats {
-        _ = run_command("lane memory --number 1 --ride 1s --descent 1s", input: rides([pass]))
+        _ = run_command(lift_command(1s), input: rides([pass]))
         expect feed(2, "{pass}\n") == ["STOP {pass}"]
       }
 
@@ -135,8 +135,7 @@ test "suspects doesn't list a record that no lane would find" {
 test "suspects lists each pass once, at every moment of a split" {
   set_time_limit(120s)
   at_the_resort(() => {
-    _ = feed(1, "")
-    for pass in 0..31 { _ = staff("block memory {pass}") }
+    fill_bucket_with_blocks()
     sim.set_max_delay(100ms)  // It rightly gives up on a lane that's paused for 2 seconds.
     (_, listed) = simulate(
       only: [],

@@ -1,7 +1,8 @@
 // The staff block and unblock passes, while real lanes work.
 import server/scenarios { check_all_or_nothing, power_loss, read_file_bytes, run_command, wait }
 import ./scenes {
-  at_the_resort, feed, lane_command, lock_bucket_of, rides, send, staff, start_lane, stop_count,
+  at_the_resort, feed, fill_bucket_with_blocks, lane_command, lock_bucket_of, make_memory, rides,
+  send, showings, staff, start_lane, stop_count,
 }
 
 with scenarios
@@ -10,7 +11,7 @@ const reason = "this pass is blocked. Please go to the ticket office"
 
 test "a pass that was never seen can be blocked twice, and one unblock frees it" {
   at_the_resort(() => {
-    _ = feed(1, "")
+    make_memory()
     expect staff("unblock memory 7") == ["7 is not blocked"]
     for _ in 0..2 { expect staff("block memory 007") == ["7 is blocked"] }
     lane = run_command(lane_command(1), input: "7\n")
@@ -24,7 +25,7 @@ test "a pass that was never seen can be blocked twice, and one unblock frees it"
 test "a block outlasts a power cut, three days and 5,000 other skiers" {
   set_time_limit(120s)
   at_the_resort(() => {
-    _ = feed(1, "")
+    make_memory()
     _ = staff("block memory 7")
     power_loss()
     wait(72h, jumps: 4)
@@ -68,11 +69,6 @@ test "a block outranks a dead lane's gate, but not a locked bucket" {
   })
 }
 
-fn fill_bucket_with_blocks() {
-  _ = feed(1, "")
-  for pass in 0..31 { _ = staff("block memory {pass}") }
-}
-
 test "a kill or a power cut lifts no block, even if the bucket is being split" {
   set_time_limit(120s)
   at_the_resort(() => {
@@ -92,8 +88,7 @@ test "nor does a disk error, and a block that's tried again lasts" {
     if ran.stdout == "" { _ = staff("block memory 77") }
     power_loss()
     blocked = List.filled_by(31, index => index) + [77]
-    expect feed(1, blocked.map(pass => "{pass}\n").join(""))
-      == blocked.map(pass => "BLOCKED {pass}")
+    expect feed(1, showings(blocked)) == blocked.map(pass => "BLOCKED {pass}")
   })
 }
 
@@ -109,7 +104,7 @@ test "a block lasts even if the memory's maker was killed before it had finished
 
 test "whatever fails, an unblock is whole, and lasts once it's reported" {
   at_the_resort(() => {
-    _ = feed(1, "")
+    make_memory()
     _ = staff("block memory 7")
     check_all_or_nothing("unblock memory 7", reads: ["show memory 7"])
   })

@@ -1,40 +1,37 @@
 // The staff end laps early, while real lanes work.
 import server/scenarios {
   check_all_or_nothing, check_concurrent, move_clock, read_file_bytes, run_command, set_disk_fault,
-  start_command, wait,
+  wait,
 }
-import ./scenes { at_the_resort, feed, rides, send, staff, start_lane, stop_count }
+import ./scenes {
+  admit_and_cancel, at_the_resort, feed, hand_back, patient_command, rides, send, staff, start_lane,
+  start_lift, stop_count,
+}
 
 with scenarios
 
 fn excuse() { expect staff("excuse memory 7") == ["7 is excused"] }
 
-// Pass 7 goes through lane 1, and is shown at lane 2. Returns what that STOP ends with.
-fn hand_back() -> Text? {
-  expect feed(1, rides([7])) == ["OPEN 7", "PASSED 7"]
-  stop_count(start_lane(2), 7)
-}
-
 test "an excuse takes back its lap's strike, and leaves the earlier ones and a block" {
   at_the_resort(() => {
-    expect hand_back() == "1 strike"
+    expect hand_back(7) == "1 strike"
     wait(11m)
-    expect hand_back() == "2 strikes"
+    expect hand_back(7) == "2 strikes"
     _ = staff("block memory 7")
     excuse()
     expect staff("excuse memory 7") == ["7 has no lap to excuse"]
     expect staff("suspects memory") == ["7: 1 strike, blocked"]
     expect feed(1, "7\n") == ["BLOCKED 7"]
     _ = staff("unblock memory 7")
-    expect hand_back() == "2 strikes"
+    expect hand_back(7) == "2 strikes"
   })
 }
 
 test "the earlier strikes lapse a day after the excuse" {
   at_the_resort(() => {
-    _ = hand_back()
+    _ = hand_back(7)
     wait(11m)
-    _ = hand_back()
+    _ = hand_back(7)
     excuse()
     wait(24h - 1s, jumps: 4)
     expect staff("suspects memory") == ["7: 1 strike"]
@@ -45,9 +42,9 @@ test "the earlier strikes lapse a day after the excuse" {
 
 test "a late turn after an excuse counts in full, however short its lap" {
   at_the_resort(() => {
-    first = start_command("lane memory --number 1 --ride 1s --descent 1s")
+    first = start_lift(1s)
     second = start_lane(2)
-    expect send(first, "7\ncancel", 3) == ["OPEN 7", "CLOSE 7", "FREE 7"]
+    admit_and_cancel(first, 7)
     expect send(second, "7\nturned", 2) == ["OPEN 7", "PASSED 7"]
     excuse()
     expect send(first, "turned 7") == ["PASSED 7"]
@@ -61,7 +58,7 @@ test "a late turn after an excuse counts in full, however short its lap" {
 test "an excuse leaves an admission alone, and a turn that's read before it but saved after" {
   at_the_resort(() => {
     (first, second) = (start_lane(1), start_lane(2))
-    expect send(first, "7\ncancel", 3) == ["OPEN 7", "CLOSE 7", "FREE 7"]
+    admit_and_cancel(first, 7)
     expect send(second, "7") == ["OPEN 7"]
     expect send(first, "turned 7") == ["PASSED 7"]
     set_disk_fault(:full)
@@ -100,9 +97,8 @@ test "with no lap running it changes nothing, even in a full bucket" {
   })
 }
 
-// No pause or jump of the clock can end this lap.
 fn strike_a_long_lap() {
-  _ = run_command("lane memory --number 1 --ride 900000h --descent 1h", input: rides([7]))
+  _ = run_command(patient_command(1), input: rides([7]))
   expect feed(2, "7\n") == ["STOP 7"]
 }
 

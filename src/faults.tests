@@ -3,18 +3,15 @@
 import sim
 import tasks
 import server/scenarios { HostProcess, main_host, power_loss, run_command, start_command, wait }
-import ./scenes { at_the_resort, rides, send, signals, staff }
+import ./scenes {
+  admit_and_cancel, at_the_resort, make_memory, patient_command, rides, send, showings, signals,
+  staff, wait_for_start,
+}
 
 with scenarios
 
-// Every time is so long that no pause or jump of the clock can rightly end it.
-fn patient_lane(number: Int) -> Text {
-  times = "--ride 900000h --descent 1h --turnstile 900000h --lock-wait 900000h"
-  "lane memory --number {number} {times}"
-}
-
 fn run_lane(number: Int, input: Str) -> List<Text> {
-  signals(run_command(patient_lane(number), input: input).stdout)
+  signals(run_command(patient_command(number), input: input).stdout)
 }
 
 // A lane that owes a turn doesn't end while the disk is full, which lasts as long as `simulate`.
@@ -26,7 +23,7 @@ fn end_input(lane: HostProcess, input: Str) {
 }
 
 fn let_ride(number: Int, pass: Int) -> HostProcess {
-  lane = start_command(patient_lane(number))
+  lane = start_command(patient_command(number))
   end_input(lane, rides([pass]))
   lane
 }
@@ -37,8 +34,7 @@ fn printed_by(lane: HostProcess) -> List<Text> {
 }
 
 fn expect_refused(passes: [Int]) {
-  shown = passes.map(pass => "{pass}\n").join("")
-  expect run_lane(9, shown) == passes.map(pass => "STOP {pass}")
+  expect run_lane(9, showings(passes)) == passes.map(pass => "STOP {pass}")
   expect run_command("check memory").exit_code == 0
 }
 
@@ -88,8 +84,8 @@ test "nor does it with a disk error and a power cut together, wherever each come
   set_time_limit(120s)
   at_the_resort(() => {
     var recorded = let_crowd_in()
-    lanes = [1, 2].map(number => start_command(patient_lane(number)))
-    for lane in lanes { expect send(lane, "cancel") == ["NOTE"] }
+    lanes = [1, 2].map(number => start_command(patient_command(number)))
+    for lane in lanes { wait_for_start(lane) }
 
     failing = each(0..9)
     main_host().edit_disk(disk => { disk.failing_changes = [failing] })
@@ -164,7 +160,7 @@ test "whatever fails, a skier who didn't go through is never accused" {
 // A lane that's killed between the turn and its record does lose the turn, as NOTES.md says.
 test "whatever the disk does, a lane that lives doesn't lose a turn" {
   at_the_resort(() => {
-    _ = run_lane(9, "")
+    make_memory()
     lane = simulate(except: [:crash, :power_loss], () => let_ride(1, 7))
     printed = printed_by(lane)
     is_turn_unread =
@@ -176,8 +172,8 @@ test "whatever the disk does, a lane that lives doesn't lose a turn" {
 
 test "whatever fails, a late turn that got PASSED is on the disk" {
   at_the_resort(() => {
-    lane = start_command(patient_lane(1))
-    expect send(lane, "7\ncancel", 3) == ["OPEN 7", "CLOSE 7", "FREE 7"]
+    lane = start_command(patient_command(1))
+    admit_and_cancel(lane, 7)
     simulate(except: [:power_loss], () => end_input(lane, "turned 7\n"))
     printed = printed_by(lane)
     power_loss()
@@ -187,9 +183,9 @@ test "whatever fails, a late turn that got PASSED is on the disk" {
 
 test "a late turn counts, however it overlaps the end of that pass's admission at another lane" {
   at_the_resort(() => {
-    first = start_command(patient_lane(1))
-    second = start_command(patient_lane(2).replace("--ride 900000h", "--ride 1h"))
-    expect send(first, "7\ncancel", 3) == ["OPEN 7", "CLOSE 7", "FREE 7"]
+    first = start_command(patient_command(1))
+    second = start_command(patient_command(2, ride: 1h))
+    admit_and_cancel(first, 7)
     expect send(second, "7") == ["OPEN 7"]
     (ending, answer) = each(("cancel\n", "FREE 7"), ("turned 7\n", "PASSED 7"))
     _ = simulate(

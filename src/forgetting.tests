@@ -6,22 +6,17 @@ import server/scenarios {
   run_command, wait,
 }
 import ./scenes {
-  at_the_resort, feed, lane_command, lock_bucket_of, rides, send, signals, staff, start_lane,
-  stop_count,
+  admit_and_cancel, at_the_resort, feed, hand_back, lane_command, lock_bucket_of, rides, send,
+  signals, staff, start_lane, stop_count, wait_for_start,
 }
 
 with scenarios
-
-fn hand_back(pass: Int) {
-  expect feed(1, rides([pass])) == ["OPEN {pass}", "PASSED {pass}"]
-  expect feed(2, "{pass}\n") == ["STOP {pass}"]
-}
 
 // Pass 7 has two strikes, and its latest lap ended an hour ago. It's then just after 10:20.
 fn with_returned_card(scene: fn()) {
   at_the_resort(() => {
     for _ in 0..2 {
-      hand_back(7)
+      _ = hand_back(7)
       move_clock(10m)
     }
 
@@ -64,7 +59,7 @@ test "a forgotten pass is like one that was never seen" {
 test "running lanes know nothing of a forgotten pass, and its next strike is its first" {
   with_returned_card(() => {
     (first, second) = (start_lane(1), start_lane(2))
-    expect send(first, "cancel") == ["NOTE"] and send(second, "cancel") == ["NOTE"]
+    for lane in [first, second] { wait_for_start(lane) }
     forget(7)
     expect send(first, "7\nturned", 2) == ["OPEN 7", "PASSED 7"]
     expect first.stdout().contains("OPEN 7: no recent passage\n")
@@ -83,7 +78,7 @@ test "a pass that was never seen, or is already forgotten, gets the same answer"
 
 test "forgetting a pass leaves another's passage and strike" {
   with_returned_card(() => {
-    hand_back(8)
+    _ = hand_back(8)
     move_clock(11m)
     forget(7)
     expect staff("suspects memory") == ["8: 1 strike"]
@@ -115,7 +110,7 @@ test "a blocked pass is only forgotten once it's unblocked" {
 
 test "a pass is only forgotten once its lap is over or excused" {
   with_returned_card(() => {
-    hand_back(7)
+    _ = hand_back(7)
     wait(10m - 2s)
     expect_kept("its lap is still running. Excuse it first, or try again at 10:30:01")
     expect feed(2, "7\n") == ["STOP 7"]
@@ -154,7 +149,7 @@ test "a pass is only forgotten once a dead lane's gate has had its time" {
 test "a late turn that's saved after its pass is forgotten counts, and brings back no strikes" {
   with_returned_card(() => {
     lane = start_lane(1)
-    expect send(lane, "7\ncancel", 3) == ["OPEN 7", "CLOSE 7", "FREE 7"]
+    admit_and_cancel(lane, 7)
     lock = lock_bucket_of(7)
     expect send(lane, "turned 7") == ["NOTE 7"]
     lane.signal(:stop)
@@ -189,7 +184,7 @@ test "a pass that's forgotten among 5,000 skiers stays so after a power cut" {
 
 test "whatever fails, forgetting is whole, and lasts once it or a second try has answered" {
   with_returned_card(() => {
-    hand_back(8)
+    _ = hand_back(8)
     check_all_or_nothing("forget memory 7", reads: ["suspects memory", "check memory"])
   })
 }

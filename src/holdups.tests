@@ -1,16 +1,12 @@
 // Keeps real lanes from their input, so that they fall behind.
-import server/scenarios { HostProcess, main_host, start_command, wait }
+import server/scenarios { HostProcess, main_host, wait }
 import ./memory
 import ./scenes {
-  at_the_resort, feed, lock_bucket_of, rides, send, signals, split_odds_from_evens, staff,
-  start_lane, stop_count,
+  admit_and_cancel, at_the_resort, feed, lock_bucket_of, rides, send, signals,
+  split_odds_from_evens, staff, start_lane, start_lift, stop_count,
 }
 
 with scenarios
-
-fn start_lift(half_lap: Duration, options: Str = "") -> HostProcess {
-  start_command("lane memory --number 1 --ride {half_lap} --descent {half_lap} {options}")
-}
 
 fn wait_until(time: Moment) { wait(time - Clock.now()) }
 
@@ -112,7 +108,7 @@ fn HoldUp.play(self, lane: HostProcess, errand: Str, input: Str) -> Bool? {
   if length > 1050ms { true } else if length < 950ms and not is_freeze { false } else { none }
 }
 
-fn start_patient_lane() -> HostProcess { start_lift(5m, "--turnstile 1m --lock-wait 1m") }
+fn start_lane_with_long_waits() -> HostProcess { start_lift(5m, "--turnstile 1m --lock-wait 1m") }
 
 // Both moments are to within the time that a lane takes over a few lines.
 fn is_about(actual: Moment, expected: Moment) -> Bool { (actual - expected).abs() < 100ms }
@@ -127,8 +123,8 @@ test "whatever holds a lane up, a lap runs from the OPEN just if its turn is rea
 ) {
   at_the_resort(() => {
     split_odds_from_evens()
-    lane = start_patient_lane()
-    expect send(lane, "7\ncancel", 3) == ["OPEN 7", "CLOSE 7", "FREE 7"]
+    lane = start_lane_with_long_waits()
+    admit_and_cancel(lane, 7)
     opened = open_for(lane, 8)
     if turn == :late { expect send(lane, "cancel", 2) == ["CLOSE 8", "FREE 8"] }
     wait(100ms * idle)
@@ -220,7 +216,7 @@ test "whatever holds a lane up, a STOP has no strike just if it's behind or was 
   at_the_resort(() => {
     split_odds_from_evens()
     _ = feed(if is_own_passage { 1 } else { 2 }, rides([7, 9]))
-    lane = start_patient_lane()
+    lane = start_lane_with_long_waits()
     wait(3s)
     expect stop_count(lane, 9) == "1 strike"
 

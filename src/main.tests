@@ -3,7 +3,7 @@ import server/scenarios {
   set_disk_fault, wait, write_file,
 }
 import ./scenes {
-  at_the_resort, even_passes_page, feed, lane_command, lock_bucket_of, send, signals,
+  at_the_resort, even_passes_page, feed, lane_command, lock_bucket_of, make_memory, send, signals,
   split_odds_from_evens, start_lane,
 }
 
@@ -286,7 +286,7 @@ test "a turn isn't saved to a file that has been removed, but to the next one" {
     expect send(lane, "7") == ["OPEN 7"]
     remove_file("memory")
     expect send(lane, "turned") == ["FAULT 7"]
-    _ = feed(2, "")
+    make_memory()
     wait(1s)
     expect signals(lane.stdout()).last() == "PASSED 7"
     expect feed(2, "7\n") == ["STOP 7"]
@@ -299,7 +299,7 @@ test "a running lane doesn't quietly start afresh when the file is removed" {
     expect send(lane, "7\nturned", 2) == ["OPEN 7", "PASSED 7"]
     remove_file("memory")
     expect send(lane, "7") == ["FAULT 7"]
-    _ = feed(2, "")
+    make_memory()
     expect send(lane, "7") == ["OPEN 7"]
   })
 }
@@ -317,7 +317,7 @@ test "check names a bucket that stays locked, and counts the others" {
 
 test "show gives up on a bucket that stays locked" {
   at_the_resort(() => {
-    _ = feed(1, "")
+    make_memory()
     _lock = lock_bucket_of(7)
     expect run_command("show memory 7") == CommandResult {
       exit_code: 1,

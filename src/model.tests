@@ -1,7 +1,9 @@
 // Plays generated days on three real lanes, and on a model that's written from the spec's words.
 import random
 import server/scenarios { HostProcess, becomes_true, move_clock, run_command, start_command, wait }
-import ./scenes { BucketLock, at_the_resort, lock_bucket_of, rides, signals, staff }
+import ./scenes {
+  BucketLock, at_the_resort, lock_bucket_of, make_memory, rides, showings, signals, staff,
+}
 
 type LaneIndex = Int where 0 <= it < 3
 type Skier = Int where 0 <= it < 3
@@ -232,7 +234,7 @@ fn command(number: Int, lap: Int) -> Text {
   "lane memory --number {number} --ride {lap - 1}h --descent 1h --turnstile {gate_time}"
 }
 
-fn feed(input: Str) -> List<Text> {
+fn feed_crowd_lane(input: Str) -> List<Text> {
   signals(run_command(command(9, crowd_lap), input: input).stdout)
 }
 
@@ -356,7 +358,7 @@ fn Resort.let_crowd_in(edit self) {
   crowd = List
     .filled_by(32, index => @next_stranger + index)
     .filter(pass => not @model.is_frozen[@model.side_of(pass)])
-  expect feed(rides(crowd)).count(line => line.starts_with("PASSED")) == crowd.size
+  expect feed_crowd_lane(rides(crowd)).count(line => line.starts_with("PASSED")) == crowd.size
   ride = @model.start_ride(none, crowd_lap)
   for pass in crowd { @model.rides[pass] = ride }
 
@@ -370,12 +372,12 @@ fn play(steps: [Step]) -> Int {
     lanes: List.filled_by(3, lane => start_command(command(1 + lane, laps[lane]))),
   }
 
-  _ = feed("")  // A lane that has just started may not have made the file yet.
+  make_memory()  // A lane that has just started may not have made the file yet.
   for step in steps + [:thaw(0), :thaw(2)] { resort.take_step(step) }
 
   model = resort.model
   riding = model.rides.keys().filter(pass => model.is_riding(pass))
-  expect feed(riding.map(pass => "{pass}\n").join(""))
+  expect feed_crowd_lane(showings(riding))
     == riding.map(pass => if model.blocked.has(pass) { "BLOCKED {pass}" } else { "STOP {pass}" })
 
   checked = run_command("check memory")

@@ -1,9 +1,9 @@
 // Asks real lanes to stop, by SIGTERM, Ctrl-C and SIGHUP.
 import unix { SignalKind }
-import server/scenarios { set_disk_fault, start_command, wait }
+import server/scenarios { set_disk_fault, wait }
 import ./scenes {
-  at_the_resort, feed, lane_command, lock_bucket_of, send, signals, split_odds_from_evens,
-  start_lane,
+  admit_and_cancel, at_the_resort, feed, lock_bucket_of, send, signals, split_odds_from_evens,
+  start_lane, wait_for_start,
 }
 
 with scenarios
@@ -58,8 +58,8 @@ test "a lane that's stopped counts a turn that's waiting, and admits nobody else
 
 test "a pass that's waiting for its bucket when the lane is stopped gets WAIT, and loses nothing" {
   at_the_resort(() => {
-    lane = start_command("{lane_command(1)} --lock-wait 1h")
-    expect send(lane, "cancel") == ["NOTE"]
+    lane = start_lane(1, "--lock-wait 1h")
+    wait_for_start(lane)
     lock = lock_bucket_of(7)
     lane.type_text("7\nturned\n")
     wait(1s + 30ms * each(0..4))
@@ -67,7 +67,7 @@ test "a pass that's waiting for its bucket when the lane is stopped gets WAIT, a
     if each(false, true) { lock.unlock() }
     expect lane.wait_for_exit(1s) == 0
     lock.unlock()
-    expect signals(lane.stdout()) == ["NOTE", "WAIT 7", "NOTE"]
+    expect signals(lane.stdout())[1..] == ["WAIT 7", "NOTE"]
     expect feed(2, "7\nturned\n") == ["OPEN 7", "PASSED 7"]
   })
 }
@@ -100,7 +100,8 @@ test "a lane that's stopped, and can't tell its gate, leaves the pass held" {
 test "a second signal gives up, with one FAULT for each pass that's owed anything" {
   at_the_resort(() => {
     lane = start_lane(1)
-    expect send(lane, "6\ncancel\n7", 4) == ["OPEN 6", "CLOSE 6", "FREE 6", "OPEN 7"]
+    admit_and_cancel(lane, 6)
+    expect send(lane, "7") == ["OPEN 7"]
     _lock = lock_bucket_of(7)
     (input, answers) = each(
       ("turned\n", "NOTE 7, FAULT 7"),
@@ -120,8 +121,9 @@ test "a second signal gives up, with one FAULT for each pass that's owed anythin
 
 test "a second signal doesn't sit out --lock-wait, but the gate still closes" {
   at_the_resort(() => {
-    lane = start_command("{lane_command(1)} --lock-wait 1h")
-    expect send(lane, "6\ncancel\n7", 4) == ["OPEN 6", "CLOSE 6", "FREE 6", "OPEN 7"]
+    lane = start_lane(1, "--lock-wait 1h")
+    admit_and_cancel(lane, 6)
+    expect send(lane, "7") == ["OPEN 7"]
     _lock = lock_bucket_of(7)
     lane.type_text("turned 6\n")
     wait(1s)

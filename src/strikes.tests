@@ -2,7 +2,10 @@
 import sim
 import tasks
 import server/scenarios { main_host, power_loss, run_command, set_disk_fault, wait }
-import ./scenes { at_the_resort, feed, rides, send, signals, staff, start_lane, stop_count }
+import ./scenes {
+  admit_and_cancel, at_the_resort, feed, patient_command, rides, send, signals, staff, start_lane,
+  stop_count, wait_for_start,
+}
 
 with scenarios
 
@@ -42,7 +45,7 @@ test "show always gives the count, and a lane only does with STOP" {
     expect staff("show memory 7")[0].ends_with("ticket office (1 strike)")
     expect send(lane, "7") == ["BLOCKED 7"]
     _ = staff("unblock memory 7")
-    expect send(lane, "7\ncancel", 3) == ["OPEN 7", "CLOSE 7", "FREE 7"]
+    admit_and_cancel(lane, 7)
     expect staff("show memory 7")[0].ends_with("ago (1 strike)")
     expect send(lane, "7\nturned", 2) == ["OPEN 7", "PASSED 7"]
     expect lane.stdout().count("strike") == 1
@@ -72,14 +75,14 @@ test "a strike that can't be saved still gets one STOP, and the next STOP earns 
   at_the_resort(() => {
     _ = feed(1, rides([7]))
     lane = start_lane(2)
-    expect send(lane, "cancel") == ["NOTE"]
+    wait_for_start(lane)
     set_disk_fault(:full)
     expect stop_count(lane, 7) == "strike may not be saved"
     set_disk_fault(:ok)
     expect stop_count(lane, 7) == "1 strike"
     lane.close_input()
     expect lane.wait_for_exit(1s) == 1
-    expect signals(lane.stdout()) == ["NOTE", "STOP 7", "STOP 7"]
+    expect signals(lane.stdout())[1..] == ["STOP 7", "STOP 7"]
   })
 }
 
@@ -99,10 +102,8 @@ test "a turn that's saved again after a failed sync earns no second strike" {
   })
 }
 
-// No pause or jump of the clock can end this lap, or this wait.
 fn show_patiently(number: Int, input: Str) -> Text {
-  times = "--ride 900000h --descent 1h --lock-wait 900000h"
-  run_command("lane memory --number {number} {times}", input: input).stdout
+  run_command(patient_command(number), input: input).stdout
 }
 
 test "three lanes that stop a pass together give it one strike" {

@@ -1,8 +1,8 @@
 // Real lanes whose turnstiles name their passes, sometimes after the gate has closed.
-import server/scenarios { HostProcess, set_disk_fault, start_command, wait }
+import server/scenarios { set_disk_fault, wait }
 import ./scenes {
-  at_the_resort, feed, lane_command, lock_bucket_of, send, signals, split_odds_from_evens,
-  start_lane,
+  admit_and_cancel, at_the_resort, feed, lock_bucket_of, send, signals, split_odds_from_evens,
+  start_lane, start_lift,
 }
 
 with scenarios
@@ -23,7 +23,7 @@ test "a turn that names some other pass changes nothing" {
 
 test "a late turn counts once, and only within the turnstile's time after CLOSE" {
   at_the_resort(() => {
-    lane = start_command("{lane_command(1)} --turnstile 1s")
+    lane = start_lane(1, "--turnstile 1s")
     expect send(lane, "7", 3) == ["OPEN 7", "CLOSE 7", "FREE 7"]
     if each(false, true) {
       wait(each(0s, 700ms))
@@ -33,10 +33,6 @@ test "a late turn counts once, and only within the turnstile's time after CLOSE"
       expect send(lane, "turned 7\n7", 2) == ["NOTE 7", "OPEN 7"]
     }
   })
-}
-
-fn admit_and_cancel(lane: HostProcess, pass: Int) {
-  expect send(lane, "{pass}\ncancel", 3) == ["OPEN {pass}", "CLOSE {pass}", "FREE {pass}"]
 }
 
 test "only a turn that names the pass of this lane's latest CLOSE can be late" {
@@ -68,13 +64,9 @@ test "a cancel at another lane doesn't erase a late turn" {
   })
 }
 
-fn start_short_lift() -> HostProcess {
-  start_command("lane memory --number 1 --ride 1s --descent 1s")
-}
-
 test "a late turn doesn't shorten the lap of a passage at another lane" {
   at_the_resort(() => {
-    lane = start_short_lift()
+    lane = start_lift(1s)
     admit_and_cancel(lane, 7)
     expect feed(2, "7\nturned\n") == ["OPEN 7", "PASSED 7"]
     expect send(lane, "turned 7") == ["PASSED 7"]
@@ -86,7 +78,7 @@ test "a late turn doesn't shorten the lap of a passage at another lane" {
 
 test "a late turn doesn't free a pass whose gate may be open at a dead lane" {
   at_the_resort(() => {
-    (first, second) = (start_short_lift(), start_lane(2))
+    (first, second) = (start_lift(1s), start_lane(2))
     admit_and_cancel(first, 7)
     expect send(second, "7") == ["OPEN 7"]
     second.signal(:kill)
@@ -119,7 +111,7 @@ test "a late turn is retried after a locked bucket or a fault, and its lap runs 
 test "a late turn whose bucket is locked doesn't keep the next skier's gate open past its time" {
   at_the_resort(() => {
     split_odds_from_evens()
-    lane = start_command("{lane_command(1)} --lock-wait 1m")
+    lane = start_lane(1, "--lock-wait 1m")
     admit_and_cancel(lane, 7)
     expect send(lane, "8") == ["OPEN 8"]
     odds = lock_bucket_of(7)
