@@ -1,4 +1,5 @@
 """Helpers for the scripts that run the built program as real processes."""
+import contextlib
 import fcntl
 import os
 import subprocess
@@ -21,9 +22,9 @@ def signal_of(line):
 class Lane:
     """A lane that's spoken to through pipes. It ends by itself when this script does."""
 
-    def __init__(self, number, prefix=(), **options):
-        self.process = subprocess.Popen([*prefix, *command(number, **options)], text=True,
-                                        stdin=subprocess.PIPE, stdout=subprocess.PIPE, bufsize=1)
+    def __init__(self, number, prefix=(), stderr=None, **options):
+        self.process = subprocess.Popen([*prefix, *command(number, **options)], text=True, bufsize=1,
+                                        stdin=subprocess.PIPE, stdout=subprocess.PIPE, stderr=stderr)
 
     def send(self, line):
         self.process.stdin.write(f"{line}\n")
@@ -34,6 +35,11 @@ class Lane:
     def ask(self, line):
         self.send(line)
         return self.hear()
+
+    def stall_display(self):
+        """Fills the lane's output pipe, and returns how many bytes have to be read to clear it."""
+        with open(f"/proc/self/fd/{self.process.stdout.fileno()}", "wb") as writer:
+            return fill(writer.fileno())
 
     def finish(self):
         self.process.stdin.close()
@@ -46,13 +52,19 @@ def lock_first_bucket():
     return file
 
 
-def fill(pipe):
-    """Leaves no room in a pipe, as if its reader had stalled. Returns how many bytes that took."""
+def fill(descriptor):
+    """Writes until there's no room, even after the kernel has had time to move things along.
+
+    Returns how many bytes that took.
+    """
     size = 0
-    with open(f"/proc/self/fd/{pipe.fileno()}", "wb", buffering=0) as writer:
-        os.set_blocking(writer.fileno(), False)
-        while written := writer.write(b"\n" * 4096):
-            size += written
+    os.set_blocking(descriptor, False)
+    for _ in range(3):
+        with contextlib.suppress(BlockingIOError):
+            while True:
+                size += os.write(descriptor, b"\n")
+        time.sleep(0.01)
+    os.set_blocking(descriptor, True)
     return size
 
 
@@ -79,6 +91,18 @@ def assert_all_refused(passes):
     assert printed(99, "STOP") == list(passes)
 
 
+def try_staff(verb, *passes):
+    return subprocess.run([PROGRAM, verb, "memory", *map(str, passes)], capture_output=True,
+                          text=True)
+
+
+def staff(verb, *passes):
+    """Runs a command that has to succeed, and returns the lines that it printed."""
+    ran = try_staff(verb, *passes)
+    assert (ran.returncode, ran.stderr) == (0, ""), ran
+    return ran.stdout.splitlines()
+
+
 def check():
-    return subprocess.run([PROGRAM, "check", "memory"], check=True, capture_output=True,
-                          text=True).stdout.strip()
+    """Returns the summary of a memory that has to be sound."""
+    return staff("check")[0]

@@ -1,29 +1,15 @@
 #!/usr/bin/env python3
 """Runs the staff's commands while real lanes split the same buckets, and are killed."""
-import fcntl
-import subprocess
 import time
 
-from lanes import PROGRAM, Lane, assert_all_refused, check, printed, start_batch
-
-
-def run(verb, *passes):
-    return subprocess.run([PROGRAM, verb, "memory", *map(str, passes)], capture_output=True,
-                          text=True)
-
-
-def staff(verb, *passes):
-    ran = run(verb, *passes)
-    assert (ran.returncode, ran.stderr) == (0, ""), ran
-    return ran.stdout.splitlines()
-
+from lanes import (Lane, assert_all_refused, check, lock_first_bucket, printed, staff, start_batch,
+                   try_staff)
 
 # A bucket that stays locked is given up on.
 assert start_batch(1, []).wait() == 0
-with open("memory", "r+b") as file:
-    fcntl.lockf(file, fcntl.LOCK_EX, 4095, 4096)
+with lock_first_bucket():
     began = time.monotonic()
-    ran = run("block", 1)
+    ran = try_staff("block", 1)
     assert (ran.returncode, ran.stdout) == (1, "") and time.monotonic() - began >= 2
 
 cheats = range(60)
@@ -54,7 +40,7 @@ try:
             assert staff("excuse", each) == [f"{each} is excused"]
             del lines[each]
         else:
-            ran = run("forget", each)
+            ran = try_staff("forget", each)
             assert (ran.returncode, ran.stdout) == (1, "") and "can't forget" in ran.stderr
         assert staff("forget", returned[each]) == [f"{returned[each]} is forgotten"]
         del lines[returned[each]]

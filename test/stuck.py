@@ -8,30 +8,22 @@ import termios
 import time
 from signal import SIGHUP, SIGTERM
 
-from lanes import command
+from lanes import command, fill
 
 kept_open = []
 
 
-def filled(descriptor):
-    """Writes until there's no room, even after the kernel has had time to move things along."""
-    os.set_blocking(descriptor, False)
-    for _ in range(3):
-        with contextlib.suppress(BlockingIOError):
-            while True:
-                os.write(descriptor, b"\n")
-        time.sleep(0.01)
-    os.set_blocking(descriptor, True)
-    return descriptor
-
-
 def full_pipe():
-    return filled(os.pipe()[1])
+    _, writer = os.pipe()
+    fill(writer)
+    return writer
 
 
 def full_socket():
     kept_open.append(socket.socketpair())
-    return filled(kept_open[-1][0].fileno())
+    writer = kept_open[-1][0].fileno()
+    fill(writer)
+    return writer
 
 
 def paused_terminal():

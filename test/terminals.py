@@ -7,7 +7,7 @@ import termios
 import time
 from signal import SIGHUP, SIGTERM
 
-from lanes import Lane, assert_all_refused, command, fill, lock_first_bucket, signal_of
+from lanes import Lane, assert_all_refused, command, lock_first_bucket, signal_of
 
 
 def start_on_terminal(number):
@@ -66,9 +66,8 @@ time.sleep(0.2)
 assert_second_signal_ends(process)
 
 # And one whose two outputs are a pipe that's full.
-process = subprocess.Popen(command(4), stdin=subprocess.PIPE, stdout=subprocess.PIPE,
-                           stderr=subprocess.STDOUT, text=True, bufsize=1)
-process.stdin.write("11\n")
-assert signal_of(process.stdout.readline()) == ("OPEN", 11)
-fill(process.stdout)
-assert_second_signal_ends(process)
+lane = Lane(4, stderr=subprocess.STDOUT)
+lane.send(11)
+assert signal_of(lane.process.stdout.readline()) == ("OPEN", 11)
+lane.stall_display()
+assert_second_signal_ends(lane.process)
