@@ -3,7 +3,9 @@ import contextlib
 import fcntl
 import os
 import subprocess
+import termios
 import time
+from signal import SIGTERM
 
 PROGRAM = os.environ["PROGRAM"]
 
@@ -44,6 +46,31 @@ class Lane:
     def finish(self):
         self.process.stdin.close()
         assert self.process.wait() == 0
+
+
+class TerminalLane:
+    """A lane whose three streams are a new terminal, of which `terminal` is the other end."""
+
+    def __init__(self, number):
+        outside, inside = os.openpty()
+        modes = termios.tcgetattr(inside)
+        modes[3] &= ~termios.ECHO
+        termios.tcsetattr(inside, termios.TCSANOW, modes)
+        self.process = subprocess.Popen(command(number, lock_wait="10ms"), start_new_session=True,
+                                        stdin=inside, stdout=inside, stderr=inside,
+                                        preexec_fn=lambda: fcntl.ioctl(0, termios.TIOCSCTTY, 0))
+        os.close(inside)
+        self.terminal = open(outside, "r+b", buffering=0)
+
+    def ask(self, line):
+        self.terminal.write(f"{line}\n".encode())
+        return signal_of(self.terminal.readline().decode())[0]
+
+
+def assert_outlives_sigterm(lane):
+    lane.process.send_signal(SIGTERM)
+    time.sleep(1)
+    assert lane.process.poll() is None
 
 
 def lock_first_bucket():

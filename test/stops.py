@@ -1,22 +1,16 @@
 #!/usr/bin/env python3
-"""Stops real lanes by real signals."""
+"""Shuts real lanes down by real signals. Those whose outputs are stuck are in stuck.py."""
 import fcntl
 import subprocess
 import time
 from signal import SIGCONT, SIGHUP, SIGINT, SIGSTOP, SIGTERM
 
-from lanes import Lane, assert_all_refused, lock_first_bucket
+from lanes import Lane, assert_all_refused, assert_outlives_sigterm, lock_first_bucket
 
 
 def ending(lane):
     """Returns the signals that the lane prints from here on, and its exit code."""
     return [line.split()[3] for line in lane.process.stdout], lane.process.wait()
-
-
-def ask_and_see_it_wait(lane):
-    lane.process.send_signal(SIGTERM)
-    time.sleep(1)
-    assert lane.process.poll() is None
 
 
 # The gate closes, and the next lane admits the pass at once.
@@ -52,7 +46,7 @@ lane = Lane(4, lock_wait="10ms")
 assert lane.ask(8) == "OPEN"
 with lock_first_bucket():
     assert lane.ask("turned 8") == "NOTE"
-    ask_and_see_it_wait(lane)
+    assert_outlives_sigterm(lane)
 assert ending(lane) == (["PASSED"], 0)
 assert_all_refused([7, 8])
 
@@ -75,14 +69,6 @@ lane = Lane(5, lock_wait="10ms")
 assert lane.ask(9) == "OPEN"
 with lock_first_bucket():
     assert lane.ask("turned 9") == "NOTE"
-    ask_and_see_it_wait(lane)
+    assert_outlives_sigterm(lane)
     lane.process.send_signal(SIGTERM)
     assert ending(lane) == (["FAULT"], 1)
-
-# It also ends a lane whose display has stopped reading.
-lane = Lane(6)
-fcntl.fcntl(lane.process.stdout, fcntl.F_SETPIPE_SZ, 4096)
-assert lane.ask("10\n" * 1000) == "OPEN"
-ask_and_see_it_wait(lane)
-lane.process.send_signal(SIGTERM)
-assert lane.process.wait(20) == 1

@@ -1,6 +1,7 @@
 #!/usr/bin/env python3
-"""Stops real lanes twice, with every pairing of outputs that are stuck, closed or working."""
+"""Checks that a second signal ends a real lane whose outputs are stuck."""
 import contextlib
+import fcntl
 import os
 import socket
 import subprocess
@@ -8,7 +9,7 @@ import termios
 import time
 from signal import SIGHUP, SIGTERM
 
-from lanes import command, fill
+from lanes import Lane, TerminalLane, assert_outlives_sigterm, command, fill, signal_of
 
 kept_open = []
 
@@ -60,6 +61,36 @@ def start(make_output, make_errors, line=b"cancel\n"):
     return process
 
 
+def assert_second_signal_ends(lane, within=3):
+    try:
+        assert_outlives_sigterm(lane)
+        lane.process.send_signal(SIGTERM)
+        assert lane.process.wait(within) == 1
+    finally:
+        lane.process.kill()
+
+
+# A gate is open, and the display stops reading in the middle of a flood.
+lane = Lane(2)
+fcntl.fcntl(lane.process.stdout, fcntl.F_SETPIPE_SZ, 4096)
+assert lane.ask("10\n" * 1000) == "OPEN"
+assert_second_signal_ends(lane, within=20)
+
+# A gate is open, and both outputs are one terminal, after Ctrl-S.
+lane = TerminalLane(3)
+assert lane.ask(11) == "OPEN"
+lane.terminal.write(b"\x13")
+time.sleep(0.2)
+assert_second_signal_ends(lane)
+
+# A gate is open, and both outputs are one pipe that's full.
+lane = Lane(4, stderr=subprocess.STDOUT)
+lane.send(12)
+assert signal_of(lane.process.stdout.readline()) == ("OPEN", 12)
+lane.stall_display()
+assert_second_signal_ends(lane)
+
+# Every pairing of outputs that are stuck, closed or working.
 try:
     for make_output in STUCK:
         for make_errors in None, *STUCK, closed_pipe, log_file:
