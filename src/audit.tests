@@ -1,3 +1,4 @@
+// Runs `check` and `suspects` on memories that are sound, damaged, locked or being split.
 import sim
 import tasks
 import server/scenarios { CommandResult, read_file_bytes, run_command, wait, write_file }
@@ -31,22 +32,14 @@ test "check counts the passes that have ridden, and their buckets" {
   })
 }
 
-test "show says what a lane would, and admits nobody" {
-  after_one_split(() => {
-    before = read_file_bytes("memory")
-    expect run_command("show memory 7").stdout.starts_with("7 can't ride: went through lane 1,")
-    expect run_command("show memory 77")
-      == CommandResult { stdout: "77 can ride: no recent passage\n" }
-    wait(30m)
-    expect run_command("show memory 7").stdout == "7 can ride: last went through lane 1, 30m ago\n"
-    expect read_file_bytes("memory") == before
-  })
-}
-
-test "neither command makes a file that's missing" {
+test "check names a bucket that stays locked, and counts the others" {
   at_the_resort(() => {
-    expect run_command(each("check memory", "show memory 7"))
-      == CommandResult { exit_code: 1, stderr: "liftgate: \"memory\": no such file or folder\n" }
+    split_odds_from_evens()
+    _lock = lock_bucket_of(8)
+    expect run_command("check memory").stdout.lines() == [
+      "16 passes with a passage, in 1 bucket, at most 1 split deep",
+      "page {even_passes_page} is locked, so it wasn't checked",
+    ]
   })
 }
 

@@ -80,7 +80,7 @@ test "a kill or a power cut lifts no block, even if the bucket is being split" {
 
 // As in faults.tests, the power cut comes last. The general check would object to the lost pages of
 // a split whose sync failed, though nothing leads to them.
-test "nor does a disk error, and a block that's tried again lasts" {
+test "a disk error during a split lifts no block, and a block that's tried again lasts" {
   set_time_limit(120s)
   at_the_resort(() => {
     fill_bucket_with_blocks()

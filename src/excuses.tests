@@ -27,7 +27,7 @@ test "an excuse takes back its lap's strike, and leaves the earlier ones and a b
   })
 }
 
-test "the earlier strikes lapse a day after the excuse" {
+test "an excused pass's earlier strikes lapse a day after the excuse" {
   at_the_resort(() => {
     _ = hand_back(7)
     wait(11m)
@@ -83,7 +83,7 @@ test "an excuse frees only its own pass, even if the clock was set back" {
   })
 }
 
-test "with no lap running it changes nothing, even in a full bucket" {
+test "an excuse changes nothing if no lap is running, even in a full bucket" {
   at_the_resort(() => {
     _ = feed(1, rides(List.filled_by(31, index => index)))
     expect feed(2, "7\n") == ["STOP 7"]

@@ -80,7 +80,7 @@ test "whatever fails, one pass doesn't open two gates, even in the middle of a s
 
 // The test places the error, and `simulate` the cut. There are five writes and syncs in the split,
 // two in the admission and two in the turn.
-test "nor does it with a disk error and a power cut together, wherever each comes" {
+test "one pass doesn't open two gates if a disk error and a power cut both come during a split" {
   set_time_limit(120s)
   at_the_resort(() => {
     var recorded = let_crowd_in()
@@ -209,7 +209,7 @@ test "a lane that can no longer hear its turnstile closes its gate, and says why
   })
 }
 
-test "a lane that can't tell its gate either leaves the pass held" {
+test "a lane whose input and output both fail leaves the pass held" {
   at_the_resort(() => {
     faults = "short_reads(stdin, 1), error(Stdin.read_into, 3, failed(other)), error(Stdout.write_unbuffered, 2, failed(other))"
     lane = simulate(replay: faults, () => let_ride(1, 7))

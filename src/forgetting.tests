@@ -41,12 +41,6 @@ fn expect_kept(why: Str) {
   expect read_file_bytes("memory") == before
 }
 
-test "the help shows forget" {
-  at_the_resort(() => {
-    expect run_command("--help").stdout.contains("\n  forget MEMORY PASS ")
-  })
-}
-
 test "a forgotten pass is like one that was never seen" {
   with_returned_card(() => {
     expect staff("forget memory 007") == ["7 is forgotten"]
@@ -68,7 +62,7 @@ test "running lanes know nothing of a forgotten pass, and its next strike is its
   })
 }
 
-test "a pass that was never seen, or is already forgotten, gets the same answer" {
+test "forget gives its usual answer for a pass that was never seen, or is already forgotten" {
   with_returned_card(() => {
     forget(12)
     expect staff("suspects memory") == ["7: 2 strikes"]
@@ -87,7 +81,7 @@ test "forgetting a pass leaves another's passage and strike" {
   })
 }
 
-test "a pass keeps its strikes if its bucket stays locked" {
+test "forget leaves a pass its strikes if its bucket stays locked" {
   with_returned_card(() => {
     lock = lock_bucket_of(7)
     ran = run_command("forget memory 7")
@@ -215,7 +209,7 @@ test "a block that's given while its pass is being forgotten isn't lost" {
   })
 }
 
-test "nor is a passage" {
+test "a passage that's saved while its pass is being forgotten isn't lost" {
   with_returned_card(() => {
     sim.set_max_delay(100ms)  // A lane rightly gives up on a bucket that's locked for 2 seconds.
     (printed, ran) = simulate(

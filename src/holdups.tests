@@ -25,6 +25,30 @@ fn freeze_with_unread(lane: HostProcess, input: Str, length: Duration) {
   wait(100ms)
 }
 
+test "a turn that came while the lane was frozen still counts" {
+  at_the_resort(() => {
+    lane = start_lane(1)
+    expect send(lane, "7") == ["OPEN 7"]
+    main_host().pause(1m)
+    lane.type_text("8\nturned\n")
+    wait(2m)
+    expect signals(lane.stdout()) == ["OPEN 7", "WAIT 8", "PASSED 7"]
+  })
+}
+
+test "a turn that comes before CLOSE counts, whenever the lane freezes and whatever precedes it" {
+  at_the_resort(() => {
+    lane = start_lane(1)
+    expect send(lane, "7") == ["OPEN 7"]
+    wait(9s + 20ms * each(0..60))  // The gate's time runs out in this range.
+    is_closed = signals(lane.stdout()).has("CLOSE 7")
+    main_host().pause(1m)
+    lane.type_text(each("", "\n", "ski\n", "ski\n\nski\nski\n") + "turned\n")
+    wait(2m)
+    expect feed(2, "7\n")[0] == if is_closed { "OPEN 7" } else { "STOP 7" }
+  })
+}
+
 test "a skier who went through a frozen lane is good again a lap after the OPEN" {
   at_the_resort(() => {
     lane = start_lift(5s)
@@ -55,7 +79,7 @@ test "a frozen lane prints PASSED for a lap that's over, but a slow skier's lap 
   })
 }
 
-test "a late turn that's behind a locked bucket has its lap from the OPEN" {
+test "a late turn that had to wait for a locked bucket has its lap from the OPEN" {
   at_the_resort(() => {
     split_odds_from_evens()
     lane = start_lift(5s)
@@ -77,7 +101,7 @@ type Cause = frozen | paused | locked_bucket | stalled_disk
 type Tenths = Int where 0 <= it <= 40
 type Chatter = Int where 0 <= it <= 3
 
-// The lane's input comes after the first part of the hold-up, behind some lines of noise.
+// The lane's input comes after the first part of the hold-up, and after some lines of noise.
 data HoldUp { cause: Cause, before_input: Tenths, after_input: Tenths, chatter: Chatter }
 
 // Holds the lane up, and returns whether that has to put it behind. That's none for a short freeze,
@@ -181,7 +205,7 @@ test "a skier who gave up on a frozen lane gets no strike" {
   })
 }
 
-test "a double read that's behind a locked bucket earns no strike, but another lane's STOP does" {
+test "a double read that a locked bucket delayed earns no strike, but another lane's STOP does" {
   at_the_resort(() => {
     split_odds_from_evens()
     lane = start_lane(1)

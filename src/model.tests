@@ -442,12 +442,12 @@ fn long_day(seed: u64) -> List<Step> {
   steps
 }
 
-test "the lanes agree with it for hundreds of steps on end" (seed: u64) with scenarios {
+test "the lanes agree with the model for hundreds of steps on end" (seed: u64) with scenarios {
   set_time_limit(120s)
   at_the_resort(() => { _ = play(long_day(seed)) })
 }
 
-test "the lanes and the staff's commands agree with it for hundreds of steps" (seed: u64)
+test "the lanes and the staff's commands agree with the model for hundreds of steps" (seed: u64)
     with scenarios {
   set_time_limit(120s)
   var rng = random.new(~seed), steps = List<Step>()
@@ -466,7 +466,8 @@ test "the lanes and the staff's commands agree with it for hundreds of steps" (s
   at_the_resort(() => { _ = play(steps) })
 }
 
-test "the lanes agree with it when many of their lines have to wait" (seed: u64) with scenarios {
+test "the lanes agree with the model when many of their lines have to wait" (seed: u64)
+    with scenarios {
   set_time_limit(120s)
   var rng = random.new(~seed), steps = List<Step>()
   for step in long_day(seed) {
@@ -480,12 +481,12 @@ test "the lanes agree with it when many of their lines have to wait" (seed: u64)
   at_the_resort(() => { _ = play(steps) })
 }
 
-test "the lanes agree with it when two owe turns for one pass, and the clock goes back"
+test "the lanes agree with the model when two owe turns for one pass, and the clock goes back"
     with scenarios {
   at_the_resort(() => { _ = play(long_day(176093659154)) })
 }
 
-test "the lanes agree with it on a day that has every step" with scenarios {
+test "the lanes agree with the model on a day that has every step" with scenarios {
   at_the_resort(() => {
     reused = play([
       // A turn follows its split.

@@ -14,7 +14,7 @@ test "a saved record survives a power cut, and another lane's start" {
     and bucket.slots[4] == Record { pass: 7 }
 }
 
-test "some other file is refused, and left alone" {
+test "a file that isn't a memory is refused, and left alone" {
   contents = copy each("", "a list of the season's pass holders").bytes
   Fs.files["memory"] = contents
   expect opened() fails Trouble.not_a_memory

@@ -72,7 +72,7 @@ test "strikes lapse exactly a day after the lap" {
   expect suspect.strikes(nine + 24h + 10m) == 0
 }
 
-test "counts stop at 999" {
+test "a pass's count of strikes stops at 999" {
   var record = Record { pass: 7 }
   for lap in 1..=1002 {
     next = Hold { ..passage, since: nine + 1h * lap }

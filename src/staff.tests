@@ -15,9 +15,9 @@ fn failure(message: Str) -> CommandResult {
   CommandResult { exit_code: 1, stderr: "liftgate: {message}\n" }
 }
 
-test "no command makes a memory, or changes some other file" {
+test "none of the staff's commands makes a memory, or changes some other file" {
   at_the_resort(() => {
-    command = each(changes + ["suspects memory"])
+    command = each(changes + ["suspects memory", "check memory", "show memory 7"])
     expect run_command(command) == failure("\"memory\": no such file or folder")
     expect read_file_bytes("memory") is none
     write_file("memory", "season tickets")
@@ -26,14 +26,14 @@ test "no command makes a memory, or changes some other file" {
   })
 }
 
-test "a command needs a pass number" {
+test "block, unblock, excuse and forget each need a pass number" {
   at_the_resort(() => {
     command = each(changes).replace("7", each("x", "-7", "1000000000000000000"))
     expect run_command(command).exit_code == 2
   })
 }
 
-test "a change that can't be saved isn't reported" {
+test "the staff's change isn't reported if it can't be saved" {
   at_the_resort(() => {
     _ = feed(1, rides([7]))
     command = each(changes)
@@ -44,7 +44,7 @@ test "a change that can't be saved isn't reported" {
   })
 }
 
-test "a change gives up on its own bucket after 2 seconds, and waits for no other" {
+test "the staff's change gives up on its own bucket after 2 seconds, and waits for no other" {
   at_the_resort(() => {
     split_odds_from_evens()
     odds = lock_bucket_of(7)
