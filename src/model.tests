@@ -530,6 +530,23 @@ test "the lanes agree with the model on a day that has every step" with scenario
       :turn(0),
       :crowd,
       :show(1, 2),
+      // A turn comes late, and its pass is handed back.
+      :show(0, 0),
+      :cancel(0),
+      :named_turn(0, 0),
+      :show(1, 0),
+      // The pass is only forgotten once it's excused and unblocked.
+      :block(0),
+      :forget(0),
+      :excuse(0),
+      :show(1, 0),
+      :unblock(0),
+      :forget(0),
+      // One lane freezes with a turn waiting, and another with that pass.
+      :show(2, 0),
+      :hold_up(2, none),
+      :hold_up(1, 0),
+      :show(1, 0),
     ])
 
     expect reused > 0
