@@ -79,6 +79,20 @@ test "a frozen lane prints PASSED for a lap that's over, but a slow skier's lap 
   })
 }
 
+test "a turn belongs to the lane's latest OPEN for its pass, even if the lane is behind" {
+  at_the_resort(() => {
+    lane = start_lift(5s)
+    _ = open_for(lane, 7)
+    woke = Clock.now() + 4s
+    freeze_with_unread(lane, "cancel\n7\nturned 7\n", 4s)
+    expect signals(lane.stdout())[1..] == ["CLOSE 7", "FREE 7", "OPEN 7", "PASSED 7"]
+    wait_until(woke + 9s)
+    expect staff("show memory 7")[0].starts_with("7 can't ride")
+    wait_until(woke + 11s)
+    expect staff("show memory 7")[0].starts_with("7 can ride")
+  })
+}
+
 test "a late turn that had to wait for a locked bucket has its lap from the OPEN" {
   at_the_resort(() => {
     split_odds_from_evens()
@@ -214,6 +228,17 @@ test "a double read that a locked bucket delayed earns no strike, but another la
     expect send(lane, "turned 8\n7\n8", 3) == ["PASSED 8", "WAIT 7", "STOP 8"]
     expect not lane.stdout().contains("strike")
     expect stop_count(start_lane(2), 8) == "1 strike"
+  })
+}
+
+test "short hold-ups don't add up, so a STOP after three of them earns its strike" {
+  at_the_resort(() => {
+    split_odds_from_evens()
+    expect feed(2, rides([8])) == ["OPEN 8", "PASSED 8"]
+    _odds = lock_bucket_of(7)
+    lane = start_lane(1, "--lock-wait 600ms")
+    expect send(lane, "7\n9\n11\n8", 4) == ["WAIT 7", "WAIT 9", "WAIT 11", "STOP 8"]
+    expect lane.stdout().ends_with(" (1 strike)\n")
   })
 }
 

@@ -1,6 +1,6 @@
 // What real lanes decide on an ordinary day, and how their gates open and close.
 import server/scenarios { CommandResult, move_clock, run_command, wait }
-import ./scenes { at_the_resort, feed, lane_command, send, signals, start_lane }
+import ./scenes { at_the_resort, feed, full_lines, lane_command, send, signals, start_lane }
 
 with scenarios
 
@@ -55,6 +55,7 @@ test "a gate whose turnstile never moves closes by itself, and the skier loses n
     expect send(first, "7") == ["WAIT 7"]  // This doesn't extend the gate's time.
     wait(2s)
     expect signals(first.stdout())[2..] == ["CLOSE 7", "FREE 7"]
+    expect full_lines(first.stdout())[2] == "CLOSE 7: the turnstile never moved"
     expect send(first, "turned") == ["NOTE"]
     expect send(second, "7") == ["OPEN 7"]
   })
@@ -78,5 +79,30 @@ test "a lane that's killed holds its pass only until its gate's time is up" {
     expect send(second, "7") == ["WAIT 7"]
     wait(10s)
     expect send(second, "7") == ["OPEN 7"]
+  })
+}
+
+test "a lane says why a line opens no gate, and why it closes one at the end of its input" {
+  at_the_resort(() => {
+    ran = run_command(lane_command(1), input: "turned\ncancel\nski\nturned 9\n7\n8\n")
+    expect full_lines(ran.stdout) == [
+      "NOTE: the turnstile moved, but no pass was admitted",
+      "NOTE: nothing to cancel",
+      "WAIT: that isn't a pass number. Show the pass again",
+      "NOTE 9: the turnstile moved, but this lane wasn't expecting a turn for that pass",
+      "OPEN 7: no recent passage",
+      "WAIT 8: this gate is still open for pass 7",
+      "CLOSE 7: the lane is shutting down",
+      "FREE 7: that admission doesn't count",
+    ]
+  })
+}
+
+test "two lanes may have the same number, and still open only one gate for a pass" {
+  at_the_resort(() => {
+    (first, second) = (start_lane(9999), start_lane(9999))
+    expect send(first, "7") == ["OPEN 7"]
+    _ = send(second, "7")
+    expect full_lines(second.stdout()) == ["WAIT 7: lane 9999 has just opened for this pass"]
   })
 }

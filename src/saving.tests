@@ -1,8 +1,8 @@
 // Real lanes whose turns and cancels meet a locked bucket, a failing disk or a removed file.
 import server/scenarios { HostProcess, main_host, power_loss, remove_file, set_disk_fault, wait }
 import ./scenes {
-  at_the_resort, feed, lock_bucket_of, make_memory, send, signals, split_odds_from_evens,
-  start_lane,
+  admit_and_cancel, at_the_resort, feed, full_lines, lock_bucket_of, make_memory, send, signals,
+  split_odds_from_evens, start_lane, start_lift,
 }
 
 with scenarios
@@ -152,6 +152,31 @@ test "a turn isn't saved to a file that has been removed, but to the next one" {
     wait(1s)
     expect signals(lane.stdout()).last() == "PASSED 7"
     expect feed(2, "7\n") == ["STOP 7"]
+  })
+}
+
+test "a turn's FAULT says whether its pass is held, and another follows when its lap is over" {
+  at_the_resort(() => {
+    lane = start_lift(1s)
+    is_late = each(false, true)
+    if is_late { admit_and_cancel(lane, 7) } else { expect send(lane, "7") == ["OPEN 7"] }
+    earlier = lane.stdout().lines().size
+    remove_file("memory")
+    lane.type_text("turned 7\n")
+    lane.close_input()
+    for pause in [100ms, 1800ms] {
+      wait(pause)
+      expect signals(lane.stdout())[earlier..] == ["FAULT 7"]
+    }
+
+    expect lane.wait_for_exit(300ms) == 1
+
+    effect = if is_late { "but may be admitted" } else { "and is held" }
+    help = "Call for help: \"memory\": no such file or folder"
+    expect full_lines(lane.stdout())[earlier..] == [
+      "FAULT 7: went through, {effect} until that's recorded. {help}",
+      "FAULT 7: its lap is over, and may never have been recorded. {help}",
+    ]
   })
 }
 

@@ -36,6 +36,11 @@ pub fn signals(output: Str) -> List<Text> {
   output.lines().map(line => line.cut_text(": ").0.words().list()[3..].join(" "))
 }
 
+// Returns what a lane printed, with its reasons, but without the time and the lane's number.
+pub fn full_lines(output: Str) -> List<Text> {
+  output.lines().map(line => line.split(' ').list()[3..].join(" "))
+}
+
 // Runs a lane on this input to its end.
 pub fn feed(number: Int, input: Str) -> List<Text> {
   signals(run_command(lane_command(number), input: input).stdout)

@@ -2,8 +2,8 @@
 import unix { SignalKind }
 import server/scenarios { set_disk_fault, wait }
 import ./scenes {
-  admit_and_cancel, at_the_resort, feed, lock_bucket_of, send, signals, split_odds_from_evens,
-  start_lane, wait_for_start,
+  admit_and_cancel, at_the_resort, feed, full_lines, lock_bucket_of, send, signals,
+  split_odds_from_evens, start_lane, wait_for_start,
 }
 
 with scenarios
@@ -72,6 +72,30 @@ test "a pass that's waiting for its bucket when the lane is stopped gets WAIT, a
   })
 }
 
+test "a lane that's shutting down sends a skier elsewhere, and hears no turn after its CLOSE" {
+  at_the_resort(() => {
+    split_odds_from_evens()
+    (first, third) = (start_lane(1), start_lane(3))
+    expect send(first, "7") == ["OPEN 7"]
+    lock = lock_bucket_of(7)
+    third.type_text("9\n")
+    wait(1s)
+    third.signal(:term)
+    expect third.wait_for_exit(1s) == 0
+    expect full_lines(third.stdout()) == ["WAIT 9: this lane is shutting down. Use another lane"]
+
+    first.signal(:term)
+    wait(500ms)
+    first.type_text("turned 7\n")
+    wait(500ms)
+    expect signals(first.stdout()) == ["OPEN 7", "CLOSE 7"]
+    lock.unlock()
+    expect first.wait_for_exit(1s) == 0
+    expect signals(first.stdout())[2..] == ["FREE 7"]
+    expect feed(2, "7\n")[0] == "OPEN 7"
+  })
+}
+
 test "a lane that's stopped outwaits a failing disk" {
   at_the_resort(() => {
     lane = start_lane(1)
@@ -116,6 +140,34 @@ test "a second signal gives up, with one FAULT for each pass that's owed anythin
     lane.signal(each(:term, :int))
     expect lane.wait_for_exit(1s) == 1
     expect signals(lane.stdout())[4..].join(", ") == answers
+  })
+}
+
+test "a second signal's FAULT says whether it's a turn or a cancel that may be lost" {
+  at_the_resort(() => {
+    split_odds_from_evens()
+    lane = start_lane(1)
+    expect send(lane, "7") == ["OPEN 7"]
+    _lock = lock_bucket_of(7)
+    has_turned = each(false, true)
+    lane.type_text(if has_turned { "turned\n9\n" } else { "cancel\n" })
+    wait(5s)
+    lane.signal(:term)
+    wait(1s)
+    lane.signal(:term)
+    expect lane.wait_for_exit(1s) == 1
+
+    printed = full_lines(lane.stdout())
+    help = "Call for help: a second signal stopped the lane"
+    if has_turned {
+      expect printed[1..] == [
+        "NOTE 7: another lane is holding up this pass's record, which will be written later",
+        "WAIT 9: another lane is holding up this pass's record. Show the pass again",
+        "FAULT 7: went through, but that may not be recorded. {help}",
+      ]
+    } else {
+      expect printed.last() == "FAULT 7: the pass may be held until this gate's time is up. {help}"
+    }
   })
 }
 
