@@ -92,7 +92,7 @@ test "a file from before buckets had labels keeps its passages, and grows" {
   for pass in 0..early_skiers { expect try_to_ride(pass) == :opened }
   var contents = io.read("memory")
   for page in 4..8 {
-    contents[page * page_size..][..cell_size].copy_from(layout.encode_head(page, :in_use))
+    contents[page * page_size..][..cell_size].copy_from(layout.encode_head(page, :unlabeled))
   }
 
   io.save("memory", contents)

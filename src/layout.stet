@@ -35,10 +35,12 @@ pub fn Halves.on(self, side: buckets.Side) -> PageNumber {
 // If the file is cut short, later splits use the lost pages' numbers again, while older heads still
 // lead there. So a bucket says which passes it's for, and can't be mistaken for one that was lost.
 pub type Head =
-  | in_use             // A bucket from before they had labels. No new page gets this head.
+  | unlabeled          // A bucket from before they had labels. No new page gets this head.
   | splitting(Halves)  // The halves are on the disk, but this head may not be.
   | split(Halves)      // A head that leads to the halves is on the disk too.
   | labeled(Branch)    // The page's slots are the bucket for these passes.
+
+pub Head is Bytes { unlabeled as "in_use" }  // Files have it under its first name.
 
 // A record is saved without its fields' names, which wouldn't fit. A lane from before there were
 // marks takes a `marked` cell for damage, so it can't overlook a block.

@@ -41,6 +41,12 @@ test "a record that was saved before there were strikes and blocks has neither" 
   expect decode_bucket(1, encoded) == bucket_with(0, Record { pass: 7, passage })
 }
 
+test "the head of a bucket that was saved before there were labels still reads" {
+  saved =
+    codec.from_hex("06c1aa79c038d3" + "00".repeat(53) + "a9c4dc8a") else panic("it's hexadecimal")
+  expect decode_head(1, saved + saved) == :unlabeled
+}
+
 test "a split's head reads back, unless it leads backward" {
   halves = Halves { zeros: 4, ones: 5 }
   head = each(Head.splitting(halves), Head.split(halves))
@@ -61,7 +67,7 @@ test "a changed byte is mended by the other copy, and noticed if both have one" 
 
 test "a write that stops at any byte leaves the old cell or the new one" {
   (before, after) = (
-    each(Head.in_use, Head.labeled(buckets.every_pass)),
+    each(Head.unlabeled, Head.labeled(buckets.every_pass)),
     Head.splitting(Halves { zeros: 2, ones: 3 }),
   )
   written = each(0..=cell_size)

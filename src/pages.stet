@@ -21,7 +21,7 @@ Trouble is Shown {
   }
 }
 
-type Page = in_use(Bucket) | splitting(Halves) | split(Halves)
+type Page = bucket(Bucket) | splitting(Halves) | split(Halves)
 
 pub type Visit = locked(Bucket) | replaced(Halves)
 
@@ -125,19 +125,19 @@ pub fn Pages.is_gate_open(self, pass: Pass) -> Bool {
 // The caller has to hold the page's lock. A bucket for some other branch counts as damage.
 fn Pages.read(self, page: PageNumber, branch: Branch) -> Page {
   // A bucket is what the page holds, and is never one that's labeled for other passes.
-  claim if succeeds and result is :in_use(bucket) {
+  claim if succeeds and result is :bucket(bucket) {
     last io.File.read_exact(_, layout.head_offset(page), page_size) returned some(contents)
       and layout.decode_bucket(page, contents) == bucket
       and layout.decode_head(page, contents) is some(head)
-      and (head == :labeled(branch) or head == :in_use)
+      and (head == :labeled(branch) or head == :unlabeled)
   }
 
   encoded = @file.read_exact(layout.head_offset(page), page_size) else fail Trouble.damaged(page)
   head = layout.decode_head(page, encoded) else fail Trouble.damaged(page)
   match head {
     :labeled(other) if other != branch => fail Trouble.damaged(page)
-    :labeled(_) | :in_use =>
-      :in_use(layout.decode_bucket(page, encoded) else fail Trouble.damaged(page))
+    :labeled(_) | :unlabeled =>
+      :bucket(layout.decode_bucket(page, encoded) else fail Trouble.damaged(page))
     :splitting(halves) => :splitting(halves)
     :split(halves) => :split(halves)
   }
@@ -196,7 +196,7 @@ pub fn Pages.visit(self, page: PageNumber, branch: Branch, deadline: MonotonicTi
   }
 
   claim if succeeds and result is :locked(bucket) {
-    is_locked(page) and last Pages.read returned :in_use(found) and found == bucket
+    is_locked(page) and last Pages.read returned :bucket(found) and found == bucket
   }
 
   // The halves are the ones that this page's head names.
@@ -219,7 +219,7 @@ pub fn Pages.visit(self, page: PageNumber, branch: Branch, deadline: MonotonicTi
 
   @lock(page, deadline)
   halves = match @read(page, branch) {
-    :in_use(bucket) => return :locked(bucket)
+    :bucket(bucket) => return :locked(bucket)
     :split(finished) => finished
     :splitting(unfinished) => {
       if @can_write { @finish_split(page, unfinished) }

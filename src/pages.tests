@@ -10,7 +10,7 @@ fn opened(can_write: Bool = true) -> Pages {
 test "a saved record survives a power cut, and another lane's start" {
   opened().save_record(1, 4, Record { pass: 7 })
   Disk.restart(each(0..4))
-  expect opened().read(1, buckets.every_pass) is :in_use(bucket)
+  expect opened().read(1, buckets.every_pass) is :bucket(bucket)
     and bucket.slots[4] == Record { pass: 7 }
 }
 
