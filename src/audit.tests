@@ -52,7 +52,7 @@ test "a damaged bucket is reported, opens no gate, and leaves the other buckets 
     }
 
     lane = run_command(lane_command(2), input: "8\n77\nturned\n")
-    expect scenes.signals(lane.stdout) == ["FAULT 8", "OPEN 77", "PASSED 77"]
+    expect scenes.headlines(lane.stdout) == ["FAULT 8", "OPEN 77", "PASSED 77"]
     expect lane.stdout.contains(
       "the gate stays shut. Call for help: page {even_passes_page} of the memory is damaged"
     )

@@ -4,14 +4,14 @@ import sim
 import tasks
 import server/scenarios { HostProcess, main_host, power_loss, run_command, start_command, wait }
 import ./scenes {
-  admit_and_cancel, at_the_resort, make_memory, patient_command, rides, send, showings, signals,
+  admit_and_cancel, at_the_resort, headlines, make_memory, patient_command, rides, send, showings,
   staff, wait_for_start,
 }
 
 with scenarios
 
 fn run_lane(number: Int, input: Str) -> List<Text> {
-  signals(run_command(patient_command(number), input: input).stdout)
+  headlines(run_command(patient_command(number), input: input).stdout)
 }
 
 // A lane that owes a turn doesn't end while the disk is full, which lasts as long as `simulate`.
@@ -30,7 +30,7 @@ fn let_ride(number: Int, pass: Int) -> HostProcess {
 
 fn printed_by(lane: HostProcess) -> List<Text> {
   expect lane.wait_for_exit(1m) is not none
-  signals(lane.stdout())
+  headlines(lane.stdout())
 }
 
 fn expect_refused(passes: [Int]) {

@@ -6,8 +6,8 @@ import server/scenarios {
   run_command, wait,
 }
 import ./scenes {
-  admit_and_cancel, at_the_resort, feed, hand_back, lane_command, lock_bucket_of, rides, send,
-  signals, staff, start_lane, stop_count, wait_for_start,
+  admit_and_cancel, at_the_resort, feed, hand_back, headlines, lane_command, lock_bucket_of, rides,
+  send, staff, start_lane, stop_count, wait_for_start,
 }
 
 with scenarios
@@ -151,7 +151,7 @@ test "a late turn that's saved after its pass is forgotten counts, and brings ba
     forget(7)
     lane.signal(:cont)
     wait(1s)
-    expect signals(lane.stdout()).last() == "PASSED 7"
+    expect headlines(lane.stdout()).last() == "PASSED 7"
     expect stop_count(start_lane(2), 7) == "1 strike"
   })
 }

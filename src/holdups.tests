@@ -2,7 +2,7 @@
 import server/scenarios { HostProcess, main_host, wait }
 import ./memory
 import ./scenes {
-  admit_and_cancel, at_the_resort, feed, lock_bucket_of, rides, send, signals,
+  admit_and_cancel, at_the_resort, feed, headlines, lock_bucket_of, rides, send,
   split_odds_from_evens, staff, start_lane, start_lift, stop_count,
 }
 
@@ -32,7 +32,7 @@ test "a turn that came while the lane was frozen still counts" {
     main_host().pause(1m)
     lane.type_text("8\nturned\n")
     wait(2m)
-    expect signals(lane.stdout()) == ["OPEN 7", "WAIT 8", "PASSED 7"]
+    expect headlines(lane.stdout()) == ["OPEN 7", "WAIT 8", "PASSED 7"]
   })
 }
 
@@ -41,7 +41,7 @@ test "a turn that comes before CLOSE counts, whenever the lane freezes and whate
     lane = start_lane(1)
     expect send(lane, "7") == ["OPEN 7"]
     wait(9s + 20ms * each(0..60))  // The gate's time runs out in this range.
-    is_closed = signals(lane.stdout()).has("CLOSE 7")
+    is_closed = headlines(lane.stdout()).has("CLOSE 7")
     main_host().pause(1m)
     lane.type_text(each("", "\n", "ski\n", "ski\n\nski\nski\n") + "turned\n")
     wait(2m)
@@ -54,7 +54,7 @@ test "a skier who went through a frozen lane is good again a lap after the OPEN"
     lane = start_lift(5s)
     opened = open_for(lane, 7)
     freeze_with_unread(lane, "7\nturned 7\n", 8s)
-    expect signals(lane.stdout()) == ["OPEN 7", "WAIT 7", "PASSED 7"]
+    expect headlines(lane.stdout()) == ["OPEN 7", "WAIT 7", "PASSED 7"]
     wait_until(opened + 9s)
     expect staff("show memory 7")[0].starts_with("7 can't ride")
     wait_until(opened + 11s)
@@ -69,7 +69,7 @@ test "a frozen lane prints PASSED for a lap that's over, but a slow skier's lap 
     _ = open_for(lane, 9)
     if each(false, true) {
       freeze_with_unread(lane, "turned\n", 3s)
-      expect signals(lane.stdout()) == ["OPEN 9", "PASSED 9"]
+      expect headlines(lane.stdout()) == ["OPEN 9", "PASSED 9"]
       expect feed(2, "9\n")[0] == "OPEN 9"
     } else {
       wait(3s)
@@ -85,7 +85,7 @@ test "a turn belongs to the lane's latest OPEN for its pass, even if the lane is
     _ = open_for(lane, 7)
     woke = Clock.now() + 4s
     freeze_with_unread(lane, "cancel\n7\nturned 7\n", 4s)
-    expect signals(lane.stdout())[1..] == ["CLOSE 7", "FREE 7", "OPEN 7", "PASSED 7"]
+    expect headlines(lane.stdout())[1..] == ["CLOSE 7", "FREE 7", "OPEN 7", "PASSED 7"]
     wait_until(woke + 9s)
     expect staff("show memory 7")[0].starts_with("7 can't ride")
     wait_until(woke + 11s)
@@ -101,7 +101,7 @@ test "a late turn that had to wait for a locked bucket has its lap from the OPEN
     opened = Clock.now()
     lane.type_text("8\ncancel\n7\n9\n11\nturned 8\n")
     wait_until(opened + 8s)
-    expect signals(lane.stdout()).join(", ")
+    expect headlines(lane.stdout()).join(", ")
       == "OPEN 8, CLOSE 8, FREE 8, WAIT 7, WAIT 9, WAIT 11, PASSED 8"
     expect staff("show memory 8")[0].starts_with("8 can't ride")
     wait_until(opened + 11s)
@@ -177,7 +177,7 @@ test "whatever holds a lane up, a lap runs from the OPEN just if its turn is rea
 
     read = Clock.now()
     wait(1s)
-    expect signals(lane.stdout()).last() == "PASSED 8"
+    expect headlines(lane.stdout()).last() == "PASSED 8"
     lap = memory.look_up("memory", 8, Clock.monotonic()).record.passage else panic("8 has PASSED")
     expect lap.length == 10m
     expect match if is_sent_afterward { false } else { puts_behind } {
@@ -196,7 +196,7 @@ test "a skier who gave up on a lane that was waiting for a bucket gets no strike
     wait(2500ms)
     expect feed(2, rides([8])) == ["OPEN 8", "PASSED 8"]
     wait(2s)
-    expect signals(lane.stdout()) == ["WAIT 7", "WAIT 7", "STOP 8"]
+    expect headlines(lane.stdout()) == ["WAIT 7", "WAIT 7", "STOP 8"]
     expect not lane.stdout().contains("strike")
     odds.unlock()
     expect staff("suspects memory").is_empty()
@@ -215,7 +215,7 @@ test "a skier who gave up on a frozen lane gets no strike" {
     wait(3s)
     lane.signal(:cont)
     wait(100ms)
-    expect signals(lane.stdout()) == ["STOP 8"] and not lane.stdout().contains("strike")
+    expect headlines(lane.stdout()) == ["STOP 8"] and not lane.stdout().contains("strike")
   })
 }
 
@@ -247,7 +247,7 @@ test "a double read just after a freeze earns no strike" {
     lane = start_lane(1)
     _ = open_for(lane, 8)
     freeze_with_unread(lane, "turned 8\n", 3s)
-    expect signals(lane.stdout()) == ["OPEN 8", "PASSED 8"]
+    expect headlines(lane.stdout()) == ["OPEN 8", "PASSED 8"]
     wait(400ms)
     expect stop_count(lane, 8) is none
   })
@@ -279,7 +279,7 @@ test "whatever holds a lane up, a STOP has no strike just if it's behind or was 
     if shown is :afterward(_) { lane.type_text("7\n") }
     wait(100ms)
 
-    expect signals(lane.stdout()).has("STOP 7")
+    expect headlines(lane.stdout()).has("STOP 7")
     has_strike = staff("suspects memory").has("7: 1 strike")
     expect lane.stdout().lines().any(line => line.contains("STOP 7") and line.ends_with("strike)"))
       == has_strike

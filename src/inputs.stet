@@ -2,7 +2,7 @@
 import io
 import tasks
 import ./paces { Pace }
-import ./stops { Stop }
+import ./shutdowns { Shutdown }
 
 const max_line_bytes = 4096
 
@@ -17,12 +17,12 @@ pub fn Input.new() -> Input { Input { reader: io.stdin() } }
 
 // Returns a line that's waiting even if there's no time to wait. A signal or the pace may end the
 // wait early.
-pub fn Input.next(edit self, wait: Duration, edit stop: Stop, edit pace: Pace) -> Event {
+pub fn Input.next(edit self, wait: Duration, edit shutdown: Shutdown, edit pace: Pace) -> Event {
   allowed = pace.begin_look(Clock.monotonic())
 
   // A file's lines are all waiting, so its read is never cut short, however slow the disk.
   is_file = @reader.size() is not none
-  event = if is_file { @read() } else { stop.limit_read(min(wait, allowed), () => @read()) }
+  event = if is_file { @read() } else { shutdown.limit_read(min(wait, allowed), () => @read()) }
   pace.end_look(Clock.monotonic(), found_nothing: event is :quiet)
   event
 }

@@ -1,6 +1,6 @@
 // Gives real lanes input that is odd, long or cut off.
 import server/scenarios { run_command, wait }
-import ./scenes { at_the_resort, feed, lane_command, send, signals, start_lane }
+import ./scenes { at_the_resort, feed, headlines, lane_command, send, start_lane }
 
 with scenarios
 
@@ -37,7 +37,7 @@ test "noise that never ends its line is answered, and not stored up" {
     lane = start_lane(1)
     lane.type_text("?".repeat(100_000))
     wait(5s)
-    expect signals(lane.stdout()) == ["WAIT"]
+    expect headlines(lane.stdout()) == ["WAIT"]
   })
 }
 
@@ -54,6 +54,6 @@ test "the input may end in the middle of a long line" {
   at_the_resort(() => {
     line = each("", "\u{feff}") + "?".repeat(each(4096, 8192) + each(-4..=4))
     lane = run_command(lane_command(1), input: line)
-    expect signals(lane.stdout) == ["WAIT"] and lane.exit_code == 0
+    expect headlines(lane.stdout) == ["WAIT"] and lane.exit_code == 0
   })
 }

@@ -3,11 +3,11 @@ import io
 import zone { Zone }
 import ./inputs { Input }
 import ./memory { Admission, Decision, Obstacle, Outcome, Unsettled }
-import ./notices { Notice, Signal }
+import ./notices { Notice, Keyword }
 import ./paces { Pace }
 import ./pages { Trouble }
 import ./passes { Hold, LaneNumber, Pass }
-import ./stops { Stop }
+import ./shutdowns { Shutdown }
 
 pub data Settings {
   memory: Path,
@@ -17,7 +17,7 @@ pub data Settings {
   lock_wait: Duration,
 }
 
-// More lines than a pipe holds. Neither a gate's timeout nor a stop waits for a longer flood to
+// More lines than a pipe holds. Neither a gate's timeout nor a shutdown waits for a longer flood to
 // end.
 const max_backlog = 100_000
 
@@ -45,7 +45,7 @@ const lost_cancel = "the pass may be held until this gate's time is up"
 type Lane {
   settings: Settings,
   local: Zone,
-  stop: Stop,
+  shutdown: Shutdown,
   pace: Pace,
   gate: Gate? = none,
   last_closed: Closed? = none,
@@ -54,9 +54,9 @@ type Lane {
   output_error: io.Error? = none,  // From then on, the gate may hear nothing.
 }
 
-// Serves skiers until the input ends, or it's asked to stop. Returns false if it printed a FAULT,
-// or couldn't save a strike.
-pub fn run(settings: Settings, local: Zone, edit stop: Stop) -> Bool {
+// Serves skiers until the input ends, or it's asked to shut down. Returns false if it printed a
+// FAULT, or couldn't save a strike.
+pub fn run(settings: Settings, local: Zone, edit shutdown: Shutdown) -> Bool {
   // However many are postponed at once, only a second signal ends the lane with an outcome
   // unrecorded.
   claim every pass: Pass, outcome: Outcome {
@@ -93,12 +93,12 @@ pub fn run(settings: Settings, local: Zone, edit stop: Stop) -> Bool {
   // A wrong file is best found at the start.
   _ = pages.Pages.open(settings.memory, can_write: true)
 
-  var lane = Lane { settings, local, stop, pace }
+  var lane = Lane { settings, local, shutdown, pace }
   var input_error: io.Error? = none
   lane.serve() catch e { input_error = e }
   lane.cancel("the lane is shutting down")
   lane.finish_postponed()
-  stop = lane.stop
+  shutdown = lane.shutdown
   if (input_error else lane.output_error) is some(e) { fail e }
   not lane.had_fault
 }
@@ -117,14 +117,14 @@ fn Lane.serve(edit self) {
   var input = Input()
   loop {
     @retry_postponed()
-    if @stop.is_asked() { return @finish_input(edit input) }
+    if @shutdown.is_requested() { return @finish_input(edit input) }
     if @is_cut_off() { return }
     if @gate is some(gate) and Clock.monotonic() >= gate.admission.closes {
       @time_out(edit input)
       continue
     }
 
-    match input.next(@time_to_next_chore(), edit @stop, edit @pace) {
+    match input.next(@time_to_next_chore(), edit @shutdown, edit @pace) {
       :line(line) => @handle(line.trim())
       :quiet => {}
       :ended => return
@@ -153,7 +153,7 @@ fn Lane.time_out(edit self, edit input: Input) {
   for _ in 0..max_backlog {
     invariant if old @gate is not none { @gate is not none and keeps_gate(old @gate, self) }
 
-    :line(line) = input.next(0s, edit @stop, edit @pace) else break
+    :line(line) = input.next(0s, edit @shutdown, edit @pace) else break
     @handle(line.trim())
     if @gate is none { return }
   }
@@ -161,7 +161,7 @@ fn Lane.time_out(edit self, edit input: Input) {
   @cancel("the turnstile never moved")
 }
 
-// Answers the lines that are waiting when the lane is asked to stop, since one may be a turn.
+// Answers the lines that are waiting when the lane is asked to shut down, since one may be a turn.
 fn Lane.finish_input(edit self, edit input: Input) {
   claim @output_error is not none
     or Input.next.calls.size >= max_backlog
@@ -170,7 +170,7 @@ fn Lane.finish_input(edit self, edit input: Input) {
 
   for _ in 0..max_backlog {
     if @is_cut_off() { return }
-    match input.next(0s, edit @stop, edit @pace) {
+    match input.next(0s, edit @shutdown, edit @pace) {
       :line(line) => @handle(line.trim())
       :quiet | :ended => return
       :broken(e) => fail e
@@ -229,13 +229,13 @@ fn Lane.decide(edit self, pass: Pass) {
   }
 
   // It prints one decision. After an admission that's OPEN, and the lane keeps the admission,
-  // unless it has been asked to stop by then.
+  // unless it has been asked to shut down by then.
   claim Lane.print.calls.size == 1
   claim last Lane.print(_, notice) returned _
     and notice.pass == pass
-    and notice.signal is :open | :stop | :blocked | :wait | :fault
+    and notice.keyword is :open | :stop | :blocked | :wait | :fault
   claim if memory.admit returned :admitted(_) {
-    if last Stop.is_asked returned false {
+    if last Shutdown.is_requested returned false {
       @gate is some(gate) and gate.admission.pass == pass
     } else {
       is_among(@postponed, pass, :never_opened)
@@ -244,17 +244,17 @@ fn Lane.decide(edit self, pass: Pass) {
 
   // Once the lane has opened for a pass again, its earlier gate can't have a late turn.
   claim if last Lane.print(_, notice) returned _
-      and notice.signal == :open
+      and notice.keyword == :open
       and @last_closed is some(closed) {
     closed.pass != pass
   }
 
   claim before Lane.print(_, notice) {
-    (notice.signal == :open)
-      == (memory.admit returned :admitted(_) and last Stop.is_asked returned false)
+    (notice.keyword == :open)
+      == (memory.admit returned :admitted(_) and last Shutdown.is_requested returned false)
   }
 
-  claim after memory.admit returned :admitted(_) { Stop.is_asked called }
+  claim after memory.admit returned :admitted(_) { Shutdown.is_requested called }
   claim if memory.admit returned :refused(_, _, :unsaved) { @had_fault }
 
   decision = @ask_memory(pass) catch e {
@@ -270,7 +270,7 @@ fn Lane.decide(edit self, pass: Pass) {
     none => @say(:wait, pass, stopping)
     some(:admitted(admission)) => {
       // The signal may have come while the admission was being saved.
-      if @stop.is_asked() {
+      if @shutdown.is_requested() {
         @postponed.push(Owed { debt: :at_gate(admission, :never_opened) })
         return @say(:wait, pass, stopping)
       }
@@ -282,16 +282,16 @@ fn Lane.decide(edit self, pass: Pass) {
     some(:refused(refusal, now, tally)) => {
       if tally == :unsaved { @had_fault = true }
       answer = notices.refused(pass, refusal, now, @local)
-      @print(if answer.signal == :stop { answer.with_tally(tally) } else { answer })
+      @print(if answer.keyword == :stop { answer.with_tally(tally) } else { answer })
     }
   }
 }
 
-// Returns none if the lane is asked to stop first, even while it waits for the bucket.
+// Returns none if the lane is asked to shut down first, even while it waits for the bucket.
 fn Lane.ask_memory(edit self, pass: Pass) -> Decision? {
   Settings { memory: path, number, turnstile_wait, lock_wait, .. } = @settings
   deadline = Clock.monotonic() + lock_wait
-  while not @stop.is_asked() {
+  while not @shutdown.is_requested() {
     return memory.admit(path, pass, number, turnstile_wait, @pace, next_look(deadline)) catch e {
       if e is Trouble.busy and Clock.monotonic() < deadline { continue }
       fail e
@@ -377,7 +377,7 @@ fn Lane.cancel(edit self, why: Str) {
   claim before Lane.settle(_, debt) {
     debt is :at_gate(settled, :never_moved)
       and last Lane.print(_, notice) returned _
-      and notice.signal == :close
+      and notice.keyword == :close
       and notice.pass == settled.pass
       and if old @gate is some(gate) and gate.was_told_to_open { last io.write_stdout returned _ }
   }
@@ -428,8 +428,8 @@ fn Lane.finish_postponed(edit self) {
       is_kept(@postponed, earlier.debt.pass(), earlier.debt.outcome())
     }
 
-    @stop.sleep(retry_interval)
-    if @stop.is_asked_twice() { return @abandon_postponed() }
+    @shutdown.sleep(retry_interval)
+    if @shutdown.is_requested_twice() { return @abandon_postponed() }
     @retry_postponed()
   }
 }
@@ -485,7 +485,7 @@ fn Lane.save(edit self, take debt: Debt, deadline: MonotonicTime) -> (Debt, Obst
     invariant waiting.pass() == (old debt).pass() and waiting.outcome() == (old debt).outcome()
 
     (unsaved, obstacle) = try waiting.save(@settings.memory, next_look(deadline))
-    if obstacle != :locked or Clock.monotonic() >= deadline or @stop.is_asked_twice() {
+    if obstacle != :locked or Clock.monotonic() >= deadline or @shutdown.is_requested_twice() {
       return (unsaved, obstacle)
     }
 
@@ -528,7 +528,7 @@ fn is_worth_holding(outcome: Outcome, now: Moment) -> Bool {
 // Tells the attendant once, and not at each try.
 fn Lane.explain_delay(edit self, debt: Debt, obstacle: Obstacle, told: Told) -> Told {
   match obstacle {
-    :locked if told == :nothing and not @stop.is_asked_twice() => {
+    :locked if told == :nothing and not @shutdown.is_requested_twice() => {
       delay = "another lane is holding up this pass's record, which will be written later"
       @say(:note, debt.pass(), delay)
       :of_lock
@@ -560,8 +560,8 @@ fn Lane.report(edit self, pass: Pass, effect: Str, cause: Str) {
   @say(:fault, pass, "{effect}. Call for help: {cause}")
 }
 
-fn Lane.say(edit self, signal: Signal, pass: Pass?, reason: Str) {
-  @print(Notice { signal, pass, reason })
+fn Lane.say(edit self, keyword: Keyword, pass: Pass?, reason: Str) {
+  @print(Notice { keyword, pass, reason })
 }
 
 // No bucket is locked here, so a display that has stopped reading holds up only its own lane.
@@ -573,14 +573,14 @@ fn Lane.print(edit self, notice: Notice) {
   }
 
   line = notice.line(@settings.number, Clock.now(), @local)
-  @stop.limit_print(() => io.write_stdout(line) catch e { @output_error = e })
+  @shutdown.limit_print(() => io.write_stdout(line) catch e { @output_error = e })
 }
 
 // The rest are terms for the claims.
 
 // Whether the memory has given the answer that the notice passes on, and for the same pass.
 pub spec fn is_backed(notice: Notice) -> Bool {
-  match notice.signal {
+  match notice.keyword {
     :open => any memory.admit(_, pass, _, _, _, _) returned :admitted(_) { notice.pass == pass }
     :stop => any memory.admit(_, pass, _, _, _, _) returned :refused(:too_soon(_), _, _) {
       notice.pass == pass
@@ -589,10 +589,10 @@ pub spec fn is_backed(notice: Notice) -> Bool {
       notice.pass == pass
     }
     :passed | :free => any Admission.settle(admission, outcome, _) returned none {
-      notice.pass == admission.pass and (notice.signal == :passed) == (outcome is :turned(_))
+      notice.pass == admission.pass and (notice.keyword == :passed) == (outcome is :turned(_))
     }
       or any memory.save_late_turn(_, pass, _, _) returned none {
-        notice.pass == pass and notice.signal == :passed
+        notice.pass == pass and notice.keyword == :passed
       }
     :close | :wait | :fault | :note => true
   }
@@ -631,10 +631,12 @@ spec fn may_drop(outcome: Outcome, obstacle: Obstacle) -> Bool {
 }
 
 spec fn is_reported(pass: Pass) -> Bool {
-  any Lane.print(_, notice) returned _ { notice.signal == :fault and notice.pass == pass }
+  any Lane.print(_, notice) returned _ { notice.keyword == :fault and notice.pass == pass }
 }
 
-spec fn is_abandoned(pass: Pass) -> Bool { Stop.is_asked_twice returned true and is_reported(pass) }
+spec fn is_abandoned(pass: Pass) -> Bool {
+  Shutdown.is_requested_twice returned true and is_reported(pass)
+}
 
 spec fn is_among(debts: [Owed], pass: Pass, outcome: Outcome) -> Bool {
   any owed in debts { owed.debt.pass() == pass and owed.debt.outcome() == outcome }

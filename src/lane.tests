@@ -1,6 +1,6 @@
 // What real lanes decide on an ordinary day, and how their gates open and close.
 import server/scenarios { CommandResult, move_clock, run_command, wait }
-import ./scenes { at_the_resort, feed, full_lines, lane_command, send, signals, start_lane }
+import ./scenes { at_the_resort, feed, full_lines, headlines, lane_command, send, start_lane }
 
 with scenarios
 
@@ -54,7 +54,7 @@ test "a gate whose turnstile never moves closes by itself, and the skier loses n
     wait(9s)
     expect send(first, "7") == ["WAIT 7"]  // This doesn't extend the gate's time.
     wait(2s)
-    expect signals(first.stdout())[2..] == ["CLOSE 7", "FREE 7"]
+    expect headlines(first.stdout())[2..] == ["CLOSE 7", "FREE 7"]
     expect full_lines(first.stdout())[2] == "CLOSE 7: the turnstile never moved"
     expect send(first, "turned") == ["NOTE"]
     expect send(second, "7") == ["OPEN 7"]

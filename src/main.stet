@@ -17,7 +17,7 @@ import ./lane
 import ./memory
 import ./notices
 import ./passes { LaneNumber, Pass, Tally }
-import ./stops { Stop }
+import ./shutdowns { Shutdown }
 
 // Catches a ski pass that's handed back, with one process for each lane and one file for them all.
 type Command =
@@ -97,14 +97,15 @@ fn forget(path: Path, pass: Pass) -> Bool {
 }
 
 // The log would block for as long as standard error is stuck, whatever signals came. So a lane
-// that has been asked to stop writes its own last message, and gives up on that as on any print.
+// that has been asked to shut down writes its own last message, and gives up on that as on any
+// print.
 fn run_lane(settings: lane.Settings, signals: sockets.SignalQueue) -> Bool {
-  var stop = Stop(signals)
-  lane.run(settings, local_zone(), edit stop) catch e {
-    if not stop.is_asked() { fail e }
+  var shutdown = Shutdown(signals)
+  lane.run(settings, local_zone(), edit shutdown) catch e {
+    if not shutdown.is_requested() { fail e }
     message: LogLine = "liftgate: {e}"
     if Exec.standard_stream(:error) is :ok(errors) {
-      _ = stop.limit_print(() => Net.write(errors, "{message}\n"))
+      _ = shutdown.limit_print(() => Net.write(errors, "{message}\n"))
     }
 
     false

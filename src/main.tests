@@ -1,7 +1,7 @@
 // The command line, and the file that it names.
 import file_details
 import server/scenarios { CommandResult, read_file_bytes, run_command, write_file }
-import ./scenes { at_the_resort, feed, lane_command, rides, signals }
+import ./scenes { at_the_resort, feed, headlines, lane_command, rides }
 
 with scenarios
 
@@ -32,7 +32,7 @@ test "a lane follows a symbolic link to the memory, but doesn't make its missing
 
     expect feed(1, rides([7])) == ["OPEN 7", "PASSED 7"]
     output = run_command(on_link, input: "7\n").stdout
-    expect signals(output) == ["STOP 7"] and output.ends_with(" (1 strike)\n")
+    expect headlines(output) == ["STOP 7"] and output.ends_with(" (1 strike)\n")
   })
 }
 

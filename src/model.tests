@@ -2,7 +2,7 @@
 import random
 import server/scenarios { HostProcess, becomes_true, move_clock, run_command, start_command, wait }
 import ./scenes {
-  BucketLock, at_the_resort, lock_bucket_of, make_memory, rides, showings, signals, staff,
+  BucketLock, at_the_resort, headlines, lock_bucket_of, make_memory, rides, showings, staff,
 }
 
 type LaneIndex = Int where 0 <= it < 3
@@ -235,7 +235,7 @@ fn command(number: Int, lap: Int) -> Text {
 }
 
 fn feed_crowd_lane(input: Str) -> List<Text> {
-  signals(run_command(command(9, crowd_lap), input: input).stdout)
+  headlines(run_command(command(9, crowd_lap), input: input).stdout)
 }
 
 type Resort {
@@ -306,7 +306,7 @@ fn Resort.take_step(edit self, step: Step) {
   for index, lane in @lanes {
     expected = @model.lanes[index].printed
     _ = becomes_true(5s, () => lane.stdout().lines().size >= expected.size)
-    printed = signals(lane.stdout())
+    printed = headlines(lane.stdout())
     if step is :thaw(_) {
       // A lane can owe one bucket a late turn and an outcome, and the thaw may come between its
       // tries.

@@ -1,24 +1,24 @@
-// What a lane prints. Each notice has a signal for the gate and a reason for the attendant.
+// What a lane prints. Each notice has a keyword for the gate and a reason for the attendant.
 import zone { Zone }
 import ./passes { Hold, LaneNumber, Pass, Refusal, Strikes, Suspect, Tally }
 
-pub table Signal | word: Str {
-  open           | "OPEN"     // The gate opens.
-  passed         | "PASSED"   // The skier has gone through, and that's on the disk.
-  close          | "CLOSE"    // The gate closes without having turned.
-  free           | "FREE"     // The cancel is on the disk.
-  stop           | "STOP"     // The pass seems to have been handed back.
-  blocked        | "BLOCKED"  // The staff have barred the pass.
-  wait           | "WAIT"     // The pass may work in a moment.
-  fault          | "FAULT"    // The memory couldn't be used.
-  note           | "NOTE"     // Nothing was decided.
+pub table Keyword | text: Str {
+  open            | "OPEN"     // The gate opens.
+  passed          | "PASSED"   // The skier has gone through, and that's on the disk.
+  close           | "CLOSE"    // The gate closes without having turned.
+  free            | "FREE"     // The cancel is on the disk.
+  stop            | "STOP"     // The pass seems to have been handed back.
+  blocked         | "BLOCKED"  // The staff have barred the pass.
+  wait            | "WAIT"     // The pass may work in a moment.
+  fault           | "FAULT"    // The memory couldn't be used.
+  note            | "NOTE"     // Nothing was decided.
 }
 
-pub data Notice { signal: Signal, pass: Pass?, reason: Text }
+pub data Notice { keyword: Keyword, pass: Pass?, reason: Text }
 
 pub fn Notice.line(self, lane: LaneNumber, now: Moment, local: Zone) -> Text {
   subject = if @pass is some(pass) { " {pass}" } else { "" }
-  "{clock_time(now, local)} lane {lane} {@signal.word}{subject}: {@reason}\n"
+  "{clock_time(now, local)} lane {lane} {@keyword.text}{subject}: {@reason}\n"
 }
 
 fn clock_time(moment: Moment, local: Zone) -> Text { local.format("%H:%M:%S", moment) }
@@ -53,20 +53,20 @@ pub fn admitted(pass: Pass, last_passage: Hold?, now: Moment) -> Notice {
     "no recent passage"
   }
 
-  Notice { signal: :open, pass, reason }
+  Notice { keyword: :open, pass, reason }
 }
 
 pub fn refused(pass: Pass, refusal: Refusal, now: Moment, local: Zone) -> Notice {
   // A refusal never opens the gate, and only a passage that's too recent accuses the skier.
-  claim result.signal == match refusal {
-    :blocked => Signal.blocked
-    :too_soon(_) => Signal.stop
-    :gate_open(_) | :unconfirmed(_) => Signal.wait
+  claim result.keyword == match refusal {
+    :blocked => Keyword.blocked
+    :too_soon(_) => Keyword.stop
+    :gate_open(_) | :unconfirmed(_) => Keyword.wait
   }
 
   match refusal {
     :blocked => Notice {
-      signal: :blocked,
+      keyword: :blocked,
       pass,
       reason: "this pass is blocked. Please go to the ticket office",
     }
@@ -74,15 +74,15 @@ pub fn refused(pass: Pass, refusal: Refusal, now: Moment, local: Zone) -> Notice
       lap = "the ride and descent take {spoken(passage.length)}"
       reason =
         "{describe(passage, now)}, but {lap}. Handed back? Good again at {end_of(passage, local)}"
-      Notice { signal: :stop, pass, reason }
+      Notice { keyword: :stop, pass, reason }
     }
     :gate_open(admission) => {
       lane = if admission is some(held) { "lane {held.lane}" } else { "another lane" }
-      Notice { signal: :wait, pass, reason: "{lane} has just opened for this pass" }
+      Notice { keyword: :wait, pass, reason: "{lane} has just opened for this pass" }
     }
     :unconfirmed(admission) => {
       reason = "lane {admission.lane} lost track of this pass, and its gate may be open. Good again at {end_of(admission, local)}"
-      Notice { signal: :wait, pass, reason }
+      Notice { keyword: :wait, pass, reason }
     }
   }
 }

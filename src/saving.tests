@@ -1,7 +1,7 @@
 // Real lanes whose turns and cancels meet a locked bucket, a failing disk or a removed file.
 import server/scenarios { HostProcess, main_host, power_loss, remove_file, set_disk_fault, wait }
 import ./scenes {
-  admit_and_cancel, at_the_resort, feed, full_lines, lock_bucket_of, make_memory, send, signals,
+  admit_and_cancel, at_the_resort, feed, full_lines, headlines, lock_bucket_of, make_memory, send,
   split_odds_from_evens, start_lane, start_lift,
 }
 
@@ -21,7 +21,7 @@ test "a lane whose skier's bucket is locked serves others, and records the turn 
     lock.unlock()
 
     wait(1s)
-    expect signals(lane.stdout()).last() == "PASSED 8"
+    expect headlines(lane.stdout()).last() == "PASSED 8"
     expect feed(2, "8\n") == ["STOP 8"]
   })
 }
@@ -48,7 +48,7 @@ test "a lane that owes two outcomes records each as soon as its own bucket is fr
       if pass == 8 { evens.unlock() } else { odds.unlock() }
       wait(1s)
       (word, next) = if pass == 7 and is_canceled { ("FREE", "OPEN") } else { ("PASSED", "STOP") }
-      expect signals(lane.stdout()).last() == "{word} {pass}"
+      expect headlines(lane.stdout()).last() == "{word} {pass}"
       expect feed(2, "{pass}\n")[0] == "{next} {pass}"
     }
 
@@ -65,7 +65,7 @@ test "a lane reports a failing disk, and works again once it's mended" {
     expect send(lane, "8") == ["FAULT 8"]
     set_disk_fault(:ok)
     wait(1s)
-    expect signals(lane.stdout())[3..] == ["PASSED 7"]
+    expect headlines(lane.stdout())[3..] == ["PASSED 7"]
     expect send(lane, "9\nturned", 2) == ["OPEN 9", "PASSED 9"]
     lane.close_input()
     expect lane.wait_for_exit(1s) == 1
@@ -84,7 +84,7 @@ test "a turn counts, whichever of its calls to the disk fails" {
     fail_one_call(each(0..7))  // It opens, reads twice, locks, reads, writes and syncs.
     lane.type_text("turned\n")
     wait(1m)
-    expect signals(lane.stdout()) == ["OPEN 7", "FAULT 7", "PASSED 7"]
+    expect headlines(lane.stdout()) == ["OPEN 7", "FAULT 7", "PASSED 7"]
     power_loss()
     expect feed(2, "7\n") == ["STOP 7"]
   })
@@ -109,7 +109,7 @@ test "a turn that can't be saved holds its pass, but not its bucket, until the d
     expect feed(2, "7\n8\nturned\n") == ["WAIT 7", "OPEN 8", "PASSED 8"]
     lane.signal(:cont)
     wait(1s)
-    expect signals(lane.stdout()) == ["OPEN 7", "FAULT 7", "PASSED 7"]
+    expect headlines(lane.stdout()) == ["OPEN 7", "FAULT 7", "PASSED 7"]
     expect feed(2, "7\n") == ["STOP 7"]
     wait(9m)  // The lap began at the turn, and not when that was saved.
     expect feed(2, "7\nturned\n") == ["OPEN 7", "PASSED 7"]
@@ -123,7 +123,7 @@ test "a turn that's never saved holds its pass for the whole lap, and no longer"
     wait(9m + 58s)
     expect feed(2, "7\n") == ["WAIT 7"]
     expect lane.wait_for_exit(3s) == 1
-    expect signals(lane.stdout()) == ["OPEN 7", "FAULT 7", "FAULT 7"]
+    expect headlines(lane.stdout()) == ["OPEN 7", "FAULT 7", "FAULT 7"]
     set_disk_fault(:ok)
     expect feed(2, "7\nturned\n") == ["OPEN 7", "PASSED 7"]
   })
@@ -150,7 +150,7 @@ test "a turn isn't saved to a file that has been removed, but to the next one" {
     expect send(lane, "turned") == ["FAULT 7"]
     make_memory()
     wait(1s)
-    expect signals(lane.stdout()).last() == "PASSED 7"
+    expect headlines(lane.stdout()).last() == "PASSED 7"
     expect feed(2, "7\n") == ["STOP 7"]
   })
 }
@@ -166,7 +166,7 @@ test "a turn's FAULT says whether its pass is held, and another follows when its
     lane.close_input()
     for pause in [100ms, 1800ms] {
       wait(pause)
-      expect signals(lane.stdout())[earlier..] == ["FAULT 7"]
+      expect headlines(lane.stdout())[earlier..] == ["FAULT 7"]
     }
 
     expect lane.wait_for_exit(300ms) == 1

@@ -31,8 +31,8 @@ pub fn start_lift(half_lap: Duration, options: Str = "") -> HostProcess {
   start_command("{lift_command(half_lap)} {options}")
 }
 
-// Returns what a lane printed, as lines such as "OPEN 7".
-pub fn signals(output: Str) -> List<Text> {
+// Returns the keyword and the pass of each line that a lane printed, such as "OPEN 7".
+pub fn headlines(output: Str) -> List<Text> {
   output.lines().map(line => line.cut_text(": ").0.words().list()[3..].join(" "))
 }
 
@@ -41,20 +41,20 @@ pub fn full_lines(output: Str) -> List<Text> {
   output.lines().map(line => line.split(' ').list()[3..].join(" "))
 }
 
-// Runs a lane on this input to its end.
+// Runs a lane on this input to its end, and returns its headlines.
 pub fn feed(number: Int, input: Str) -> List<Text> {
-  signals(run_command(lane_command(number), input: input).stdout)
+  headlines(run_command(lane_command(number), input: input).stdout)
 }
 
 // Makes the memory if it's missing, as any lane does when it starts.
 pub fn make_memory() { _ = feed(1, "") }
 
-// Sends a running lane a line, and returns its signals once it has printed `count` more.
+// Sends a running lane a line, and returns its new headlines once it has printed `count` more.
 pub fn send(lane: HostProcess, line: Str, count: Int = 1) -> List<Text> {
   before = lane.stdout().lines().size
   lane.type_text("{line}\n")
   expect becomes_true(5s, () => lane.stdout().lines().size >= before + count)
-  copy signals(lane.stdout())[before..]
+  copy headlines(lane.stdout())[before..]
 }
 
 // A lane prints nothing when it starts, so this has it answer a line that changes nothing. That
@@ -94,7 +94,7 @@ pub fn stop_count(lane: HostProcess, pass: Int) -> Text? {
 pub fn hand_back(pass: Int) -> Text? {
   expect feed(1, rides([pass])) == ["OPEN {pass}", "PASSED {pass}"]
   output = run_command(lane_command(2), input: showings([pass])).stdout
-  expect signals(output) == ["STOP {pass}"]
+  expect headlines(output) == ["STOP {pass}"]
   last_tally(output)
 }
 

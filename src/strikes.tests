@@ -3,7 +3,7 @@ import sim
 import tasks
 import server/scenarios { main_host, power_loss, run_command, set_disk_fault, wait }
 import ./scenes {
-  admit_and_cancel, at_the_resort, feed, patient_command, rides, send, signals, staff, start_lane,
+  admit_and_cancel, at_the_resort, feed, headlines, patient_command, rides, send, staff, start_lane,
   stop_count, wait_for_start,
 }
 
@@ -82,7 +82,7 @@ test "a strike that can't be saved still gets one STOP, and the next STOP earns 
     expect stop_count(lane, 7) == "1 strike"
     lane.close_input()
     expect lane.wait_for_exit(1s) == 1
-    expect signals(lane.stdout())[1..] == ["STOP 7", "STOP 7"]
+    expect headlines(lane.stdout())[1..] == ["STOP 7", "STOP 7"]
   })
 }
 
@@ -97,7 +97,7 @@ test "a turn that's saved again after a failed sync earns no second strike" {
     expect stop_count(second, 7) == "1 strike"
     first.signal(:cont)
     wait(1s)
-    expect signals(first.stdout()).last() == "PASSED 7"
+    expect headlines(first.stdout()).last() == "PASSED 7"
     expect stop_count(second, 7) == "1 strike"
   })
 }

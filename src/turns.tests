@@ -1,7 +1,7 @@
 // Real lanes whose turnstiles name their passes, sometimes after the gate has closed.
 import server/scenarios { set_disk_fault, wait }
 import ./scenes {
-  admit_and_cancel, at_the_resort, feed, lock_bucket_of, send, signals, split_odds_from_evens,
+  admit_and_cancel, at_the_resort, feed, headlines, lock_bucket_of, send, split_odds_from_evens,
   start_lane, start_lift,
 }
 
@@ -101,7 +101,7 @@ test "a late turn is retried after a locked bucket or a fault, and its lap runs 
     if lock is some(held) { held.unlock() } else { set_disk_fault(:ok) }
 
     expect lane.wait_for_exit(1s) == if is_locked { 0 } else { 1 }
-    expect signals(lane.stdout())[4..] == ["PASSED 7"]
+    expect headlines(lane.stdout())[4..] == ["PASSED 7"]
     expect feed(2, "7\n") == ["STOP 7"]
     wait(9m)
     expect feed(2, "7\nturned\n") == ["OPEN 7", "PASSED 7"]
@@ -117,9 +117,9 @@ test "a late turn whose bucket is locked doesn't keep the next skier's gate open
     odds = lock_bucket_of(7)
     lane.type_text("turned 7\n")
     wait(11s)
-    expect signals(lane.stdout())[4..] == ["NOTE 7", "CLOSE 8", "FREE 8"]
+    expect headlines(lane.stdout())[4..] == ["NOTE 7", "CLOSE 8", "FREE 8"]
     odds.unlock()
     wait(1s)
-    expect signals(lane.stdout())[7..] == ["PASSED 7"]
+    expect headlines(lane.stdout())[7..] == ["PASSED 7"]
   })
 }

@@ -20,8 +20,8 @@ while any(batch.poll() is None for batch in batches):
 took = time.monotonic() - began
 
 assert all(batch.returncode == 0 for batch in batches)
-for signal in "OPEN", "PASSED":
-    assert sorted(each for lane in range(8) for each in printed(1 + lane, signal)) == sorted(passes)
+for keyword in "OPEN", "PASSED":
+    assert sorted(each for lane in range(8) for each in printed(1 + lane, keyword)) == sorted(passes)
 assert_all_refused(passes)
 assert check().startswith(f"{skiers:,} passes")
 print(f"{check()}; {os.path.getsize('memory') / 1e6:.1f} MB; {took:.1f} s")

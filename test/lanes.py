@@ -15,10 +15,10 @@ def command(number, turnstile="1h", lock_wait="1h", half_lap="1h"):
             "--descent", half_lap, "--turnstile", turnstile, "--lock-wait", lock_wait]
 
 
-def signal_of(line):
+def headline(line):
     """Turns a line of output into a pair such as ("OPEN", 7)."""
-    _, _, _, signal, number = line.split(": ")[0].split()
-    return signal, int(number)
+    _, _, _, keyword, number = line.split(": ")[0].split()
+    return keyword, int(number)
 
 
 class Lane:
@@ -32,7 +32,7 @@ class Lane:
         self.process.stdin.write(f"{line}\n")
 
     def hear(self):
-        return signal_of(self.process.stdout.readline())[0]
+        return headline(self.process.stdout.readline())[0]
 
     def ask(self, line):
         self.send(line)
@@ -64,7 +64,7 @@ class TerminalLane:
 
     def ask(self, line):
         self.terminal.write(f"{line}\n".encode())
-        return signal_of(self.terminal.readline().decode())[0]
+        return headline(self.terminal.readline().decode())[0]
 
 
 def assert_outlives_sigterm(lane):
@@ -107,10 +107,10 @@ def start_batch(number, passes, after="turned"):
         return subprocess.Popen(command(number), stdin=source, stdout=sink)
 
 
-def printed(number, signal):
-    """Lists the passes for which a batch printed the signal. A kill may cut its last line."""
+def printed(number, keyword):
+    """Lists the passes for which a batch printed the keyword. A kill may cut its last line."""
     with open(f"out{number}") as file:
-        return [signal_of(line)[1] for line in file if f" {signal} " in line and line[-1] == "\n"]
+        return [headline(line)[1] for line in file if f" {keyword} " in line and line[-1] == "\n"]
 
 
 def assert_all_refused(passes):

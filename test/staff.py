@@ -51,7 +51,7 @@ finally:
         batch.wait()
 
 assert start_batch(5, cheats, after="cancel").wait() == 0
-for first, signal in enumerate(["BLOCKED", "OPEN", "STOP"]):
-    assert printed(5, signal) == list(cheats[first::3])
+for first, keyword in enumerate(["BLOCKED", "OPEN", "STOP"]):
+    assert printed(5, keyword) == list(cheats[first::3])
 assert staff("suspects") == list(lines.values())
 print(check())

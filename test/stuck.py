@@ -9,7 +9,7 @@ import termios
 import time
 from signal import SIGHUP, SIGTERM
 
-from lanes import Lane, TerminalLane, assert_outlives_sigterm, command, fill, signal_of
+from lanes import Lane, TerminalLane, assert_outlives_sigterm, command, fill, headline
 
 kept_open = []
 
@@ -86,7 +86,7 @@ assert_second_signal_ends(lane)
 # A gate is open, and both outputs are one pipe that's full.
 lane = Lane(4, stderr=subprocess.STDOUT)
 lane.send(12)
-assert signal_of(lane.process.stdout.readline()) == ("OPEN", 12)
+assert headline(lane.process.stdout.readline()) == ("OPEN", 12)
 lane.stall_display()
 assert_second_signal_ends(lane)
 

@@ -9,7 +9,7 @@ from lanes import Lane, assert_all_refused, assert_outlives_sigterm, lock_first_
 
 
 def ending(lane):
-    """Returns the signals that the lane prints from here on, and its exit code."""
+    """Returns the keywords that the lane prints from here on, and its exit code."""
     return [line.split()[3] for line in lane.process.stdout], lane.process.wait()
 
 

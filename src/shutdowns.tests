@@ -1,25 +1,25 @@
-// Asks real lanes to stop, by SIGTERM, Ctrl-C and SIGHUP.
+// Asks real lanes to shut down, by SIGTERM, Ctrl-C and SIGHUP.
 import unix { SignalKind }
 import server/scenarios { set_disk_fault, wait }
 import ./scenes {
-  admit_and_cancel, at_the_resort, feed, full_lines, lock_bucket_of, send, signals,
+  admit_and_cancel, at_the_resort, feed, full_lines, headlines, lock_bucket_of, send,
   split_odds_from_evens, start_lane, wait_for_start,
 }
 
 with scenarios
 
-test "a lane that's stopped closes its gate, and frees the pass" {
+test "a lane that's shut down closes its gate, and frees the pass" {
   at_the_resort(() => {
     lane = start_lane(1)
     expect send(lane, "7") == ["OPEN 7"]
     lane.signal(each(:term, :int))
     code = lane.wait_for_exit(1s)
-    expect signals(lane.stdout()) == ["OPEN 7", "CLOSE 7", "FREE 7"] and code == 0
+    expect headlines(lane.stdout()) == ["OPEN 7", "CLOSE 7", "FREE 7"] and code == 0
     expect feed(2, "7\nturned\n") == ["OPEN 7", "PASSED 7"]
   })
 }
 
-test "a lane that's stopped saves a postponed turn, however long that takes" {
+test "a lane that's shut down saves a postponed turn, however long that takes" {
   at_the_resort(() => {
     lane = start_lane(1)
     expect send(lane, "7") == ["OPEN 7"]
@@ -31,12 +31,12 @@ test "a lane that's stopped saves a postponed turn, however long that takes" {
     expect lane.wait_for_exit(1m) is none
     lock.unlock()
     expect lane.wait_for_exit(1s) == 0
-    expect signals(lane.stdout()) == ["OPEN 7", "NOTE 7", "PASSED 7"]
+    expect headlines(lane.stdout()) == ["OPEN 7", "NOTE 7", "PASSED 7"]
     expect feed(2, "7\n") == ["STOP 7"]
   })
 }
 
-test "a lane that's stopped counts a turn that's waiting, and admits nobody else" {
+test "a lane that's shut down counts a turn that's waiting, and admits nobody else" {
   at_the_resort(() => {
     lane = start_lane(1)
     expect send(lane, "7") == ["OPEN 7"]
@@ -51,12 +51,12 @@ test "a lane that's stopped counts a turn that's waiting, and admits nobody else
     wait(each(1s, 1m))
     lane.signal(:cont)
     expect lane.wait_for_exit(1s) == 0
-    expect signals(lane.stdout())[1..].join(", ") == answers
+    expect headlines(lane.stdout())[1..].join(", ") == answers
     expect feed(2, "7\n8\nturned\n") == ["STOP 7", "OPEN 8", "PASSED 8"]
   })
 }
 
-test "a pass that's waiting for its bucket when the lane is stopped gets WAIT, and loses nothing" {
+test "a pass that's waiting for its bucket when the lane is shut down gets WAIT, and loses nothing" {
   at_the_resort(() => {
     lane = start_lane(1, "--lock-wait 1h")
     wait_for_start(lane)
@@ -67,7 +67,7 @@ test "a pass that's waiting for its bucket when the lane is stopped gets WAIT, a
     if each(false, true) { lock.unlock() }
     expect lane.wait_for_exit(1s) == 0
     lock.unlock()
-    expect signals(lane.stdout())[1..] == ["WAIT 7", "NOTE"]
+    expect headlines(lane.stdout())[1..] == ["WAIT 7", "NOTE"]
     expect feed(2, "7\nturned\n") == ["OPEN 7", "PASSED 7"]
   })
 }
@@ -88,15 +88,15 @@ test "a lane that's shutting down sends a skier elsewhere, and hears no turn aft
     wait(500ms)
     first.type_text("turned 7\n")
     wait(500ms)
-    expect signals(first.stdout()) == ["OPEN 7", "CLOSE 7"]
+    expect headlines(first.stdout()) == ["OPEN 7", "CLOSE 7"]
     lock.unlock()
     expect first.wait_for_exit(1s) == 0
-    expect signals(first.stdout())[2..] == ["FREE 7"]
+    expect headlines(first.stdout())[2..] == ["FREE 7"]
     expect feed(2, "7\n")[0] == "OPEN 7"
   })
 }
 
-test "a lane that's stopped outwaits a failing disk" {
+test "a lane that's shut down outwaits a failing disk" {
   at_the_resort(() => {
     lane = start_lane(1)
     expect send(lane, "7") == ["OPEN 7"]
@@ -110,7 +110,7 @@ test "a lane that's stopped outwaits a failing disk" {
   })
 }
 
-test "a lane that's stopped, and can't tell its gate, leaves the pass held" {
+test "a lane that's shut down, and can't tell its gate, leaves the pass held" {
   at_the_resort(() => {
     lane = start_lane(1)
     expect send(lane, "7") == ["OPEN 7"]
@@ -139,7 +139,7 @@ test "a second signal gives up, with one FAULT for each pass that's owed anythin
     expect lane.wait_for_exit(10s) is none
     lane.signal(each(:term, :int))
     expect lane.wait_for_exit(1s) == 1
-    expect signals(lane.stdout())[4..].join(", ") == answers
+    expect headlines(lane.stdout())[4..].join(", ") == answers
   })
 }
 
@@ -183,7 +183,7 @@ test "a second signal doesn't sit out --lock-wait, but the gate still closes" {
     wait(each(60ms, 5s))
     lane.signal(:term)
     expect lane.wait_for_exit(1s) == 1
-    expect signals(lane.stdout())[4..] == ["CLOSE 7", "FAULT 6", "FAULT 7"]
+    expect headlines(lane.stdout())[4..] == ["CLOSE 7", "FAULT 6", "FAULT 7"]
   })
 }
 
@@ -197,7 +197,7 @@ test "a second signal changes nothing for a lane that has nothing to wait for" {
     lane.signal(:int)
     lane.signal(:cont)
     expect lane.wait_for_exit(1s) == 0
-    expect signals(lane.stdout()) == ["OPEN 7", "PASSED 7"]
+    expect headlines(lane.stdout()) == ["OPEN 7", "PASSED 7"]
   })
 }
 
@@ -213,10 +213,10 @@ test "a lane that's hung up on twice closes its gate, and waits to save a postpo
       expect lane.wait_for_exit(1s) is none
     }
 
-    expect signals(lane.stdout())[3..] == ["CLOSE 8", "FREE 8"]
+    expect headlines(lane.stdout())[3..] == ["CLOSE 8", "FREE 8"]
     odds.unlock()
     expect lane.wait_for_exit(1s) == 0
-    expect signals(lane.stdout())[5..] == ["PASSED 7"]
+    expect headlines(lane.stdout())[5..] == ["PASSED 7"]
     expect feed(2, "7\n") == ["STOP 7"]
   })
 }
@@ -246,7 +246,7 @@ test "only a SIGTERM or Ctrl-C after an earlier signal makes a lane give up a tu
       lane.signal(request.signal)
       expect lane.wait_for_exit(1s) == if request == :hangup { none } else { 1 }
       if request != :hangup {
-        expect signals(lane.stdout())[2..] == ["FAULT 7"]
+        expect headlines(lane.stdout())[2..] == ["FAULT 7"]
         return
       }
     }
@@ -291,11 +291,11 @@ fn riders(lines: [Line], openings: Int) -> Set<Int> {
   gone
 }
 
-test "whenever a lane is stopped, it leaves no gate open and no turn unsaved" (
+test "whenever a lane is shut down, it leaves no gate open and no turn unsaved" (
   lines: Lines,
   delay_ms: u8,
   is_locked: Bool,
-  is_slow_to_stop: Bool,
+  is_signal_late: Bool,
   request: Request,
   is_then_hung_up: Bool,
 ) {
@@ -304,7 +304,7 @@ test "whenever a lane is stopped, it leaves no gate open and no turn unsaved" (
     expect send(lane, "0") == ["OPEN 0"]
     lock = if is_locked { lock_bucket_of(0) } else { none }
     lane.type_text(lines.map(typed).join(""))
-    wait(1ms * Int(delay_ms) + if is_slow_to_stop { 2s } else { 0s })
+    wait(1ms * Int(delay_ms) + if is_signal_late { 2s } else { 0s })
     under_way = lane.stdout().lines().size  // This line may be on its way out already.
     lane.signal(request.signal)
     if is_then_hung_up { lane.signal(:hup) }
@@ -312,7 +312,7 @@ test "whenever a lane is stopped, it leaves no gate open and no turn unsaved" (
     if lock is some(held) { held.unlock() }
     expect lane.wait_for_exit(5s) == 0
 
-    printed = signals(lane.stdout())
+    printed = headlines(lane.stdout())
     var openings = 0
     for index, line in printed {
       pass = line.strip_prefix("OPEN ") else continue
