@@ -107,7 +107,7 @@ fn Lane.serve(edit self) {
   claim owes_only(@postponed)
   claim handles_every_line()
 
-  // A gate doesn't time out with the turnstile's word unread, unless that's behind a flood.
+  // A gate doesn't time out with the turnstile's word unread, unless a flood is ahead of it.
   claim before Lane.cancel(_, _) {
     Input.next.calls.size >= max_backlog
       or (last Input.next returned event
@@ -144,8 +144,8 @@ fn Lane.time_to_next_chore(self) -> Duration {
   min(to_retry, gate.admission.closes - Clock.monotonic())
 }
 
-// Closes a gate whose time is up. A lane that was slow or frozen is behind with its input, and the
-// turnstile's word may be in there, so it catches up first.
+// Closes a gate whose time is up. It first answers the lines that are waiting, since the
+// turnstile's word may be among them.
 fn Lane.time_out(edit self, edit input: Input) {
   claim keeps_gate(old @gate, self)
   claim keeps_debts(old @postponed, @postponed) and handles_every_line()

@@ -134,7 +134,7 @@ pub fn admit(
     last Record.refusal(asked, time, _) returned some(given)
       and given == reason
       and last Clock.monotonic returned steady
-      and if not (asked.earns_strike(reason, lane, time) and pace.allows_strike(steady)) {
+      and if not (asked.allows_strike(reason, lane, time) and pace.allows_strike(steady)) {
         Pages.save_record never called and tally == :counted(asked.strikes(time))
       } else if Pages.save_record returned _ {
         tally == :counted(asked.struck().strikes(time))
@@ -157,7 +157,7 @@ pub fn admit(
       and match answer {
         none => saved
           == Record { ..asked, admission: Hold { lane, since: time, length: turnstile_wait } }
-        some(reason) => asked.earns_strike(reason, lane, time)
+        some(reason) => asked.allows_strike(reason, lane, time)
           and last Clock.monotonic returned steady
           and pace.allows_strike(steady)
           and saved == Record { ..asked, is_struck: true }
@@ -190,7 +190,7 @@ pub fn admit(
   (now, steady_now) = (Clock.now(), Clock.monotonic())
   record = place.bucket.record_of(pass)
   if record.refusal(now, file.is_gate_open(pass)) is some(refusal) {
-    if not (record.earns_strike(refusal, lane, now) and pace.allows_strike(steady_now)) {
+    if not (record.allows_strike(refusal, lane, now) and pace.allows_strike(steady_now)) {
       return :refused(refusal, now, :counted(record.strikes(now)))
     }
 

@@ -122,13 +122,13 @@ test "an admission is confirmed in whichever bucket it has moved to" {
 test "a lock holds up only the passes in its bucket" {
   _ = crowd_in()
   ride(31)
-  frozen = Pages.open("memory", can_write: true)
-  _ = lock_bucket(frozen, 100, soon())
-  frozen.lock(layout.first_bucket, soon())
+  other = Pages.open("memory", can_write: true)
+  _ = lock_bucket(other, 100, soon())
+  other.lock(layout.first_bucket, soon())
   expect show(102) fails Trouble.busy
   for index in 0..40 { ride(101 + 2 * index) }  // This splits the other half.
   expect page_count() > 4
-  frozen.unlock(layout.first_bucket)
+  other.unlock(layout.first_bucket)
 }
 
 // The splitter's changes are a write and a sync of the halves, the same of the head, the final

@@ -25,9 +25,9 @@ type Step =
   | cancel(LaneIndex)
   | kill(LaneIndex)
   // The lane is frozen for two hours, with this skier's pass waiting, or else a turn.
-  | hold_up(LaneIndex, Skier?)
-  | freeze(Skier)  // Some lane freezes with this skier's bucket locked.
-  | thaw(Skier)
+  | freeze(LaneIndex, Skier?)
+  | lock(Skier)  // Some other process locks this skier's bucket, and keeps it.
+  | unlock(Skier)
   | two_hours
   | two_days  // Afterward, every slot can be used again.
   // The clock goes to two or eight hours before the latest that it showed.
@@ -68,7 +68,7 @@ type Model {
   // Whether these passes' lapsed strikes came back with the clock depends on their slots.
   unsure: Set<Int> = Set(),
   has_split: Bool = false,
-  is_frozen: [Bool; 2] = [false, false],  // by side
+  is_locked: [Bool; 2] = [false, false],  // by side
 }
 
 fn Model.side_of(self, pass: Int) -> Int {
@@ -122,7 +122,7 @@ fn Model.set_back(edit self, hour: Int) {
 }
 
 fn Model.answer(self, lane: Int, pass: Int) -> Text {
-  if @lanes[lane].gate is not none or @is_frozen[@side_of(pass)] { return "WAIT" }
+  if @lanes[lane].gate is not none or @is_locked[@side_of(pass)] { return "WAIT" }
   if @blocked.has(pass) { return "BLOCKED" }
   if @is_riding(pass) { return "STOP" }
   if @is_at_a_gate(pass) { "WAIT" } else { "OPEN" }
@@ -177,7 +177,7 @@ fn Model.end_admission(edit self, lane: Int, has_turned: Bool) {
 }
 
 fn Model.owe(edit self, lane: Int, outcome: Outcome) {
-  if @is_frozen[@side_of(outcome.pass)] { @lanes[lane].printed.push("NOTE {outcome.pass}") }
+  if @is_locked[@side_of(outcome.pass)] { @lanes[lane].printed.push("NOTE {outcome.pass}") }
   @lanes[lane].owed.push(outcome)
   @record_what_is_owed()
 }
@@ -193,7 +193,7 @@ fn Model.record_ride(edit self, pass: Int, ride: Ride) {
 fn Model.record_what_is_owed(edit self) {
   for lane in 0..3 {
     for owed in replace(edit @lanes[lane].owed, []) {
-      if @is_frozen[@side_of(owed.pass)] {
+      if @is_locked[@side_of(owed.pass)] {
         @lanes[lane].owed.push(owed)
         continue
       }
@@ -218,7 +218,7 @@ fn Model.pass_time(edit self, hours: Int, frozen_lane: Int? = none) {
 }
 
 // The lane wakes up behind, and answers its line before it closes a gate whose time is up.
-fn Model.hold_up(edit self, lane: Int, shown: Int?) {
+fn Model.freeze(edit self, lane: Int, shown: Int?) {
   @pass_time(2, frozen_lane: lane)
   gate = @lanes[lane].gate
   if shown is some(pass) {
@@ -241,7 +241,7 @@ fn feed_crowd_lane(input: Str) -> List<Text> {
 type Resort {
   model: Model = Model {},
   lanes: List<HostProcess>,
-  frozen: List<BucketLock?> = [none, none],  // by side
+  locks: List<BucketLock?> = [none, none],  // by side
   next_stranger: Int = 100,
 }
 
@@ -267,23 +267,23 @@ fn Resort.take_step(edit self, step: Step) {
       @lanes[lane] = start_command(command(1 + lane, laps[lane]))
       @model.lanes[lane] = ModelLane {}
     }
-    :hold_up(lane, skier) => {
+    :freeze(lane, skier) => {
       shown = skier.map(index => skiers[index])
       wait(1s)  // It can't notice a freeze until it has started.
       @lanes[lane].signal(:stop)
       @lanes[lane].type_text(if shown is some(pass) { "{pass}\n" } else { "turned\n" })
       wait(2h, jumps: 4)
       @lanes[lane].signal(:cont)
-      @model.hold_up(lane, shown)
+      @model.freeze(lane, shown)
     }
-    :freeze(skier) => {
+    :lock(skier) => {
       side = @model.side_of(skiers[skier])
-      if @frozen[side] is none { @frozen[side] = lock_bucket_of(skiers[skier]) }
-      @model.is_frozen[side] = true
+      if @locks[side] is none { @locks[side] = lock_bucket_of(skiers[skier]) }
+      @model.is_locked[side] = true
     }
-    :thaw(skier) => {
+    :unlock(skier) => {
       side = @model.side_of(skiers[skier])
-      (@frozen[side], @model.is_frozen[side]) = (none, false)
+      (@locks[side], @model.is_locked[side]) = (none, false)
       @model.record_what_is_owed()
     }
     :two_hours | :two_days => {
@@ -307,8 +307,8 @@ fn Resort.take_step(edit self, step: Step) {
     expected = @model.lanes[index].printed
     _ = becomes_true(5s, () => lane.stdout().lines().size >= expected.size)
     printed = headlines(lane.stdout())
-    if step is :thaw(_) {
-      // A lane can owe one bucket a late turn and an outcome, and the thaw may come between its
+    if step is :unlock(_) {
+      // A lane can owe one bucket a late turn and an outcome, and the unlock may come between its
       // tries.
       expect printed.sorted() == expected.sorted()
       @model.lanes[index].printed = printed
@@ -317,13 +317,13 @@ fn Resort.take_step(edit self, step: Step) {
     }
   }
 
-  if not @model.is_frozen.has(true) {
+  if not @model.is_locked.has(true) {
     expect @model.sure_of(staff("suspects memory")) == @model.sure_of(@model.suspects())
   }
 }
 
 fn Resort.ask_staff(edit self, verb: Str, pass: Int) {
-  if @model.is_frozen[@model.side_of(pass)] {
+  if @model.is_locked[@model.side_of(pass)] {
     expect run_command("{verb} memory {pass}").exit_code == 1
     return
   }
@@ -345,7 +345,7 @@ fn Resort.ask_staff(edit self, verb: Str, pass: Int) {
 
 fn Resort.return_card(edit self, pass: Int) {
   ran = run_command("forget memory {pass}")
-  if not @model.is_frozen[@model.side_of(pass)] and @model.forget(pass) {
+  if not @model.is_locked[@model.side_of(pass)] and @model.forget(pass) {
     expect ran.exit_code == 0 and ran.stdout == "{pass} is forgotten\n"
     expect staff("show memory {pass}") == ["{pass} can ride: no recent passage"]
   } else {
@@ -353,11 +353,11 @@ fn Resort.return_card(edit self, pass: Int) {
   }
 }
 
-// The crowd keeps away from a side that has a frozen bucket.
+// The crowd keeps away from a side that has a locked bucket.
 fn Resort.let_crowd_in(edit self) {
   crowd = List
     .filled_by(32, index => @next_stranger + index)
-    .filter(pass => not @model.is_frozen[@model.side_of(pass)])
+    .filter(pass => not @model.is_locked[@model.side_of(pass)])
   expect feed_crowd_lane(rides(crowd)).count(line => line.starts_with("PASSED")) == crowd.size
   ride = @model.start_ride(none, crowd_lap)
   for pass in crowd { @model.rides[pass] = ride }
@@ -373,7 +373,7 @@ fn play(steps: [Step]) -> Int {
   }
 
   make_memory()  // A lane that has just started may not have made the file yet.
-  for step in steps + [:thaw(0), :thaw(2)] { resort.take_step(step) }
+  for step in steps + [:unlock(0), :unlock(2)] { resort.take_step(step) }
 
   model = resort.model
   riding = model.rides.keys().filter(pass => model.is_riding(pass))
@@ -398,10 +398,10 @@ fn crossed_turn(edit rng: random.Rng, lane: LaneIndex, skier: Skier) -> List<Ste
   meanwhile: List<Step> = [
     :show(lane, rng.below(3)),
     :show(other, skier),
-    :freeze(skier),
+    :lock(skier),
     :turn(other),
   ]
-  var steps: List<Step> = [:thaw(skier), :show(lane, skier), :cancel(lane)]
+  var steps: List<Step> = [:unlock(skier), :show(lane, skier), :cancel(lane)]
   for step in meanwhile {
     if rng.below(2) == 0 { steps.push(step) }
   }
@@ -419,7 +419,7 @@ fn long_day(seed: u64) -> List<Step> {
       // The lane may end up owing an outcome to each side.
       for held in [rng.below(2), 2] {
         ending: Step = if rng.below(3) == 0 { :cancel(lane) } else { :turn(lane) }
-        steps.extend([:thaw(held), :show(lane, held), :freeze(held), ending])
+        steps.extend([:unlock(held), :show(lane, held), :lock(held), ending])
       }
     }
 
@@ -430,8 +430,8 @@ fn long_day(seed: u64) -> List<Step> {
       45..=52 => :named_turn(lane, skier)
       53..=57 => :cancel(lane)
       58..=61 => :kill(lane)
-      62..=68 => :freeze(skier)
-      69..=80 => :thaw(skier)
+      62..=68 => :lock(skier)
+      69..=80 => :unlock(skier)
       81..=91 => :two_hours
       92..=93 => :two_days
       94..=97 => :set_back(rng.below(2) == 0)
@@ -472,8 +472,8 @@ test "the lanes agree with the model when many of their lines have to wait" (see
   var rng = random.new(~seed), steps = List<Step>()
   for step in long_day(seed) {
     steps.push(match step {
-      :show(lane, skier) if rng.below(6) == 0 => :hold_up(lane, skier)
-      :turn(lane) if rng.below(2) == 0 => :hold_up(lane, none)
+      :show(lane, skier) if rng.below(6) == 0 => :freeze(lane, skier)
+      :turn(lane) if rng.below(2) == 0 => :freeze(lane, none)
       else => step
     })
   }
@@ -516,16 +516,16 @@ test "the lanes agree with the model on a day that has every step" with scenario
       :set_back(true),
       :show(1, 2),
       // It owes two.
-      :freeze(2),
+      :lock(2),
       :turn(1),
       :show(1, 0),
-      :freeze(0),
+      :lock(0),
       :cancel(1),
       :show(0, 1),
       :two_days,
-      :thaw(0),
+      :unlock(0),
       :crowd,
-      :thaw(2),
+      :unlock(2),
       :show(0, 2),
       :turn(0),
       :crowd,
@@ -544,8 +544,8 @@ test "the lanes agree with the model on a day that has every step" with scenario
       :forget(0),
       // One lane freezes with a turn waiting, and another with that pass.
       :show(2, 0),
-      :hold_up(2, none),
-      :hold_up(1, 0),
+      :freeze(2, none),
+      :freeze(1, 0),
       :show(1, 0),
     ])
 

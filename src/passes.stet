@@ -144,8 +144,9 @@ pub fn Record.strikes(self, now: Moment) -> Strikes {
   min(@earlier_strikes + Int(@is_struck), max_strikes)
 }
 
-// Returns whether the pass gets a strike when that lane refuses it for that reason.
-pub fn Record.earns_strike(self, refusal: Refusal, lane: LaneNumber, now: Moment) -> Bool {
+// Returns whether the pass may get a strike when that lane refuses it for that reason. It only gets
+// one if `Pace.allows_strike` agrees.
+pub fn Record.allows_strike(self, refusal: Refusal, lane: LaneNumber, now: Moment) -> Bool {
   claim result
     == (refusal is :too_soon(cited)
       and not @is_struck
@@ -276,7 +277,7 @@ pub proof fn passage_earns_one_strike(
   now: Moment,
 ) {
   claim record.strikes(now) <= record.struck().strikes(now) <= record.strikes(now) + 1
-  claim not record.struck().earns_strike(refusal, lane, now)
+  claim not record.struck().allows_strike(refusal, lane, now)
 }
 
 // An excused skier is never stopped for that passage, and has just the strikes from before it.

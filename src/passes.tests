@@ -61,9 +61,9 @@ test "a record is stale a day after its lap, or at once if it holds nothing" {
 }
 
 test "a passage's own lane gives no strike for just under 2 seconds" {
-  expect not rode.earns_strike(:too_soon(passage), 1, nine + each(-1m, 0s, 2s - 1us))
-  expect rode.earns_strike(:too_soon(passage), 1, nine + 2s)
-  expect rode.earns_strike(:too_soon(passage), 2, nine)
+  expect not rode.allows_strike(:too_soon(passage), 1, nine + each(-1m, 0s, 2s - 1us))
+  expect rode.allows_strike(:too_soon(passage), 1, nine + 2s)
+  expect rode.allows_strike(:too_soon(passage), 2, nine)
 }
 
 test "strikes lapse exactly a day after the lap" {
