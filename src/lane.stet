@@ -3,7 +3,7 @@ import io
 import zone { Zone }
 import ./inputs { Input }
 import ./memory { Admission, Decision, Obstacle, Outcome, Unsettled }
-import ./notices { Notice, Keyword }
+import ./notices { CloseReason, Effect, Notice }
 import ./paces { Pace }
 import ./pages { Trouble }
 import ./passes { Hold, LaneNumber, Pass }
@@ -39,8 +39,6 @@ const retry_interval = 100ms
 
 // How often a wait for a bucket is broken off, to look for signals.
 const look_interval = 20ms
-
-const lost_cancel = "the pass may be held until this gate's time is up"
 
 type Lane {
   settings: Settings,
@@ -96,7 +94,7 @@ pub fn run(settings: Settings, local: Zone, edit shutdown: Shutdown) -> Bool {
   var lane = Lane { settings, local, shutdown, pace }
   var input_error: io.Error? = none
   lane.serve() catch e { input_error = e }
-  lane.cancel("the lane is shutting down")
+  lane.cancel(:shutdown)
   lane.finish_postponed()
   shutdown = lane.shutdown
   if (input_error else lane.output_error) is some(e) { fail e }
@@ -158,7 +156,7 @@ fn Lane.time_out(edit self, edit input: Input) {
     if @gate is none { return }
   }
 
-  @cancel("the turnstile never moved")
+  @cancel(:timed_out)
 }
 
 // Answers the lines that are waiting when the lane is asked to shut down, since one may be a turn.
@@ -205,15 +203,14 @@ fn Lane.handle(edit self, line: [u8]) {
   if line == "turned".bytes { return @confirm() }
   if passes.parse_turn(line) is some(named) { return @confirm_named(named, Clock.monotonic()) }
   if line == "cancel".bytes {
-    if @gate is none { return @say(:note, none, "nothing to cancel") }
-    return @cancel("canceled before the turnstile moved")
+    if @gate is none { return @print(notices.nothing_to_cancel()) }
+    return @cancel(:canceled)
   }
 
-  pass = passes.parse(line)
-    else return @say(:wait, none, "that isn't a pass number. Show the pass again")
+  pass = passes.parse(line) else return @print(notices.not_a_pass())
 
   if @gate is some(gate) {
-    return @say(:wait, pass, "this gate is still open for pass {gate.admission.pass}")
+    return @print(notices.gate_in_use(pass, gate.admission.pass))
   }
 
   @decide(pass)
@@ -258,21 +255,18 @@ fn Lane.decide(edit self, pass: Pass) {
   claim if memory.admit returned :refused(_, _, :unsaved) { @had_fault }
 
   decision = @ask_memory(pass) catch e {
-    if e is Trouble.busy {
-      return @say(:wait, pass, "another lane is holding up this pass's record. Show the pass again")
-    }
+    if e is Trouble.busy { return @print(notices.bucket_locked(pass)) }
 
-    return @report(pass, "the gate stays shut", "{e}")
+    return @print(notices.fault(pass, :undecided, "{e}"))
   }
 
-  stopping = "this lane is shutting down. Use another lane"
   match take decision {
-    none => @say(:wait, pass, stopping)
+    none => @print(notices.shutting_down(pass))
     some(:admitted(admission)) => {
       // The signal may have come while the admission was being saved.
       if @shutdown.is_requested() {
         @postponed.push(Owed { debt: :at_gate(admission, :never_opened) })
-        return @say(:wait, pass, stopping)
+        return @print(notices.shutting_down(pass))
       }
 
       @print(notices.admitted(pass, admission.last_passage, Clock.now()))
@@ -316,8 +310,7 @@ fn Lane.confirm(edit self) {
       and is_lap_of(old self, gate.admission.decided, passage)
   }
 
-  Gate { admission, .. } =
-    @gate.take() else return @say(:note, none, "the turnstile moved, but no pass was admitted")
+  Gate { admission, .. } = @gate.take() else return @print(notices.turn_without_admission())
   passage = @start_lap(admission.decided)
   @settle(:at_gate(admission, :turned(passage)))
 }
@@ -344,7 +337,7 @@ fn Lane.confirm_named(edit self, pass: Pass, read_at: MonotonicTime) {
     return @confirm_late(pass, closed.decided)
   }
 
-  @say(:note, pass, "the turnstile moved, but this lane wasn't expecting a turn for that pass")
+  @print(notices.unexpected_turn(pass))
 }
 
 fn Lane.confirm_late(edit self, pass: Pass, decided: Moment) {
@@ -371,7 +364,7 @@ fn Lane.start_lap(self, decided: Moment) -> Hold {
 
 // The gate is told to close before the pass is freed, so it's never open beside another. If it
 // can't be told, its admission is left to lapse, as a dead lane's is.
-fn Lane.cancel(edit self, why: Str) {
+fn Lane.cancel(edit self, why: CloseReason) {
   claim @gate is none
   claim if old @gate is not none and @output_error is none { Lane.settle called }
   claim before Lane.settle(_, debt) {
@@ -390,7 +383,7 @@ fn Lane.cancel(edit self, why: Str) {
   }
 
   Gate { admission, was_told_to_open } = @gate.take() else return
-  @say(:close, admission.pass, why)
+  @print(notices.closed(admission.pass, why))
   if was_told_to_open and @output_error is not none { return }
   turn_deadline = Clock.monotonic() + @settings.turnstile_wait
   @last_closed = Closed { pass: admission.pass, decided: admission.decided, turn_deadline }
@@ -442,8 +435,7 @@ fn Lane.abandon_postponed(edit self) {
   for pass in Set.of(abandoned.map(owed => owed.debt.pass())) {
     has_turned =
       abandoned.any(owed => owed.debt.pass() == pass and owed.debt.outcome() is :turned(_))
-    loss = if has_turned { "went through, but that may not be recorded" } else { lost_cancel }
-    @report(pass, loss, "a second signal stopped the lane")
+    @print(notices.abandoned(pass, has_turned))
   }
 }
 
@@ -466,12 +458,8 @@ fn Lane.record(edit self, take owed: Owed, deadline: MonotonicTime) {
   (unsaved, obstacle) = @save(debt, deadline) else return @announce(pass, outcome)
 
   if obstacle is :fault(cause) and not is_worth_holding(outcome, Clock.now()) {
-    loss = match outcome {
-      :turned(_) => "its lap is over, and may never have been recorded"
-      :never_moved | :never_opened => lost_cancel
-    }
-
-    return @report(pass, loss, cause)
+    effect: Effect = if outcome is :turned(_) { :turn_expired } else { :cancel_lost }
+    return @print(notices.fault(pass, effect, cause))
   }
 
   now_told = @explain_delay(unsaved, obstacle, told)
@@ -529,17 +517,12 @@ fn is_worth_holding(outcome: Outcome, now: Moment) -> Bool {
 fn Lane.explain_delay(edit self, debt: Debt, obstacle: Obstacle, told: Told) -> Told {
   match obstacle {
     :locked if told == :nothing and not @shutdown.is_requested_twice() => {
-      delay = "another lane is holding up this pass's record, which will be written later"
-      @say(:note, debt.pass(), delay)
+      @print(notices.postponed(debt.pass()))
       :of_lock
     }
     :fault(cause) if told != :of_fault => {
-      effect = match debt {
-        :at_gate(_, _) => "went through, and is held until that's recorded"
-        :late_turn(_, _) => "went through, but may be admitted until that's recorded"
-      }
-
-      @report(debt.pass(), effect, cause)
+      effect: Effect = if debt is :late_turn(_, _) { :late_turn_delayed } else { :turn_delayed }
+      @print(notices.fault(debt.pass(), effect, cause))
       :of_fault
     }
     :locked | :fault(_) => told
@@ -548,20 +531,10 @@ fn Lane.explain_delay(edit self, debt: Debt, obstacle: Obstacle, told: Told) -> 
 
 fn Lane.announce(edit self, pass: Pass, outcome: Outcome) {
   match outcome {
-    :turned(passage) =>
-      @say(:passed, pass, "the turnstile turned. Good again at {notices.end_of(passage, @local)}")
-    :never_moved => @say(:free, pass, "that admission doesn't count")
+    :turned(passage) => @print(notices.passed(pass, passage, @local))
+    :never_moved => @print(notices.freed(pass))
     :never_opened => {}  // The skier was told to wait, and never heard of the admission.
   }
-}
-
-fn Lane.report(edit self, pass: Pass, effect: Str, cause: Str) {
-  @had_fault = true
-  @say(:fault, pass, "{effect}. Call for help: {cause}")
-}
-
-fn Lane.say(edit self, keyword: Keyword, pass: Pass?, reason: Str) {
-  @print(Notice { keyword, pass, reason })
 }
 
 // No bucket is locked here, so a display that has stopped reading holds up only its own lane.
@@ -572,6 +545,7 @@ fn Lane.print(edit self, notice: Notice) {
       and written == notice.line(old @settings.number, now, old @local).bytes
   }
 
+  if notice.keyword == :fault { @had_fault = true }
   line = notice.line(@settings.number, Clock.now(), @local)
   @shutdown.limit_print(() => io.write_stdout(line) catch e { @output_error = e })
 }

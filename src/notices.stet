@@ -1,4 +1,5 @@
-// What a lane prints. Each notice has a keyword for the gate and a reason for the attendant.
+// The sentences that a lane prints, and those that the staff's commands share with it. Each notice
+// has a keyword for the gate and a reason for the attendant.
 import zone { Zone }
 import ./passes { Hold, LaneNumber, Pass, Refusal, Strikes, Suspect, Tally }
 
@@ -32,7 +33,7 @@ pub fn spoken(time: Duration) -> Text {
 }
 
 // This rounds up, so a skier who comes back at the time given is let in.
-pub fn end_of(hold: Hold, local: Zone) -> Text {
+fn end_of(hold: Hold, local: Zone) -> Text {
   clock_time((hold.since + hold.length).round_up(1s), local)
 }
 
@@ -85,6 +86,79 @@ pub fn refused(pass: Pass, refusal: Refusal, now: Moment, local: Zone) -> Notice
       Notice { keyword: :wait, pass, reason }
     }
   }
+}
+
+pub fn not_a_pass() -> Notice {
+  Notice { keyword: :wait, pass: none, reason: "that isn't a pass number. Show the pass again" }
+}
+
+pub fn gate_in_use(pass: Pass, admitted_pass: Pass) -> Notice {
+  Notice { keyword: :wait, pass, reason: "this gate is still open for pass {admitted_pass}" }
+}
+
+pub fn bucket_locked(pass: Pass) -> Notice {
+  reason = "another lane is holding up this pass's record. Show the pass again"
+  Notice { keyword: :wait, pass, reason }
+}
+
+pub fn shutting_down(pass: Pass) -> Notice {
+  Notice { keyword: :wait, pass, reason: "this lane is shutting down. Use another lane" }
+}
+
+pub fn passed(pass: Pass, passage: Hold, local: Zone) -> Notice {
+  reason = "the turnstile turned. Good again at {end_of(passage, local)}"
+  Notice { keyword: :passed, pass, reason }
+}
+
+pub table CloseReason | text: Str {
+  canceled            | "canceled before the turnstile moved"
+  timed_out           | "the turnstile never moved"
+  shutdown            | "the lane is shutting down"
+}
+
+pub fn closed(pass: Pass, why: CloseReason) -> Notice {
+  Notice { keyword: :close, pass, reason: why.text }
+}
+
+pub fn freed(pass: Pass) -> Notice {
+  Notice { keyword: :free, pass, reason: "that admission doesn't count" }
+}
+
+pub fn nothing_to_cancel() -> Notice {
+  Notice { keyword: :note, pass: none, reason: "nothing to cancel" }
+}
+
+pub fn turn_without_admission() -> Notice {
+  Notice { keyword: :note, pass: none, reason: "the turnstile moved, but no pass was admitted" }
+}
+
+pub fn unexpected_turn(pass: Pass) -> Notice {
+  reason = "the turnstile moved, but this lane wasn't expecting a turn for that pass"
+  Notice { keyword: :note, pass, reason }
+}
+
+pub fn postponed(pass: Pass) -> Notice {
+  reason = "another lane is holding up this pass's record, which will be written later"
+  Notice { keyword: :note, pass, reason }
+}
+
+// What a fault means for its pass.
+pub table Effect    | text: Str {
+  undecided         | "the gate stays shut"
+  turn_delayed      | "went through, and is held until that's recorded"
+  late_turn_delayed | "went through, but may be admitted until that's recorded"
+  turn_expired      | "its lap is over, and may never have been recorded"
+  turn_abandoned    | "went through, but that may not be recorded"
+  cancel_lost       | "the pass may be held until this gate's time is up"
+}
+
+pub fn fault(pass: Pass, effect: Effect, cause: Str) -> Notice {
+  Notice { keyword: :fault, pass, reason: "{effect.text}. Call for help: {cause}" }
+}
+
+pub fn abandoned(pass: Pass, has_turned: Bool) -> Notice {
+  effect: Effect = if has_turned { :turn_abandoned } else { :cancel_lost }
+  fault(pass, effect, "a second signal stopped the lane")
 }
 
 // Tells the ticket office why a pass can't be forgotten, and what to do about it.
