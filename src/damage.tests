@@ -28,7 +28,7 @@ fn try_to_ride(pass: Pass) -> Answer {
 
   :admitted(admission) = take decision else return :stopped
   passage = Hold { lane: 1, since: Clock.now(), length: 10m }
-  expect admission.settle(:turned(passage), deadline) is none
+  expect memory.Change.at_gate(admission, :turned(passage)).try_once("memory", deadline) is none
   :opened
 }
 

@@ -2,7 +2,7 @@
 import io
 import zone { Zone }
 import ./inputs { Input }
-import ./memory { Admission, Decision, Obstacle, Outcome, Unsettled }
+import ./memory { Admission, Change, Decision, Obstacle, Outcome, Unsaved }
 import ./notices { CloseReason, Effect, Notice }
 import ./paces { Pace }
 import ./pages { Trouble }
@@ -26,11 +26,8 @@ type Gate { admission: Admission, was_told_to_open: Bool }
 // A gate that has closed, and whose turnstile may yet say that it turned.
 type Closed { pass: Pass, decided: Moment, turn_deadline: MonotonicTime }
 
-// An outcome that isn't on the disk yet. An admission goes on holding its pass, while the lane
-// serves other skiers. A late turn holds nothing.
-type Debt = at_gate(Admission, Outcome) | late_turn(Pass, passage: Hold)
-
-type Owed { debt: Debt, told: Told = :nothing }
+// A change that isn't on the disk yet. The lane serves other skiers in the meantime.
+type Owed { change: Change, told: Told = :nothing }
 
 // What the attendant knows about a delay.
 type Told = nothing | of_lock | of_fault
@@ -71,18 +68,16 @@ pub fn run(settings: Settings, local: Zone, edit shutdown: Shutdown) -> Bool {
 
   // Only the turnstile's word and a cancel shut a gate, and nothing else decides on a pass.
   claim never uses memory.admit except [Lane.decide]
-  claim never uses Lane.settle except [Lane.confirm, Lane.confirm_late, Lane.cancel]
+  claim never uses Lane.start_saving except [Lane.confirm, Lane.confirm_late, Lane.cancel]
   claim never uses Lane.confirm_late except [Lane.confirm_named]
-  claim never uses Admission.settle except [Lane.settle, Lane.retry_postponed]
-  claim never uses memory.save_late_turn except [Lane.settle, Lane.retry_postponed]
+  claim never uses Change.try_once except [Lane.start_saving, Lane.retry_postponed]
 
   // A lane has no other way to change a record, so it can't lift a block or shorten a lap.
-  claim never uses pages.Pages.save_record except [
-    memory.admit,
-    Admission.settle,
-    memory.save_late_turn,
-  ]
+  claim never uses pages.Pages.save_record except [memory.admit, Change.try_once]
   claim never uses pages.Pages.save_slots
+
+  // An outcome goes to the memory that its admission came from.
+  claim before pages.Pages.open(path, _) { path == settings.memory }
 
   // Lines may be waiting already.
   pace = Pace(Clock.monotonic())
@@ -146,7 +141,7 @@ fn Lane.time_to_next_chore(self) -> Duration {
 // turnstile's word may be among them.
 fn Lane.time_out(edit self, edit input: Input) {
   claim keeps_gate(old @gate, self)
-  claim keeps_debts(old @postponed, @postponed) and handles_every_line()
+  claim keeps_owed(old @postponed, @postponed) and handles_every_line()
 
   for _ in 0..max_backlog {
     invariant if old @gate is not none { @gate is not none and keeps_gate(old @gate, self) }
@@ -164,7 +159,7 @@ fn Lane.finish_input(edit self, edit input: Input) {
   claim @output_error is not none
     or Input.next.calls.size >= max_backlog
     or (last Input.next returned event and event is not :line(_))
-  claim keeps_debts(old @postponed, @postponed) and handles_every_line()
+  claim keeps_owed(old @postponed, @postponed) and handles_every_line()
 
   for _ in 0..max_backlog {
     if @is_cut_off() { return }
@@ -195,8 +190,8 @@ fn Lane.handle(edit self, line: [u8]) {
   claim if Lane.cancel called { line == "cancel".bytes }
 
   // A turn that names one pass never counts against another.
-  claim before Lane.settle(_, debt) {
-    if passes.parse_turn(line) is some(named) { debt.pass() == named }
+  claim before Lane.start_saving(_, change) {
+    if passes.parse_turn(line) is some(named) { change.pass() == named }
   }
 
   if line.is_empty() { return }
@@ -265,7 +260,7 @@ fn Lane.decide(edit self, pass: Pass) {
     some(:admitted(admission)) => {
       // The signal may have come while the admission was being saved.
       if @shutdown.is_requested() {
-        @postponed.push(Owed { debt: :at_gate(admission, :never_opened) })
+        @postponed.push(Owed { change: :at_gate(admission, :never_opened) })
         return @print(notices.shutting_down(pass))
       }
 
@@ -301,18 +296,18 @@ fn next_look(deadline: MonotonicTime) -> MonotonicTime {
 
 fn Lane.confirm(edit self) {
   // The open gate's pass is owed a passage, which lasts this lane's lap.
-  claim if old @gate is not none { Lane.settle called }
-  claim before Lane.settle(_, debt) {
-    debt is :at_gate(settled, outcome)
+  claim if old @gate is not none { Lane.start_saving called }
+  claim before Lane.start_saving(_, change) {
+    change is :at_gate(ended, outcome)
       and old @gate is some(gate)
-      and settled.pass == gate.admission.pass
+      and ended.pass == gate.admission.pass
       and outcome is :turned(passage)
       and is_lap_of(old self, gate.admission.decided, passage)
   }
 
   Gate { admission, .. } = @gate.take() else return @print(notices.turn_without_admission())
   passage = @start_lap(admission.decided)
-  @settle(:at_gate(admission, :turned(passage)))
+  @start_saving(:at_gate(admission, :turned(passage)))
 }
 
 fn Lane.confirm_named(edit self, pass: Pass, read_at: MonotonicTime) {
@@ -341,15 +336,15 @@ fn Lane.confirm_named(edit self, pass: Pass, read_at: MonotonicTime) {
 }
 
 fn Lane.confirm_late(edit self, pass: Pass, decided: Moment) {
-  claim Lane.settle called
-  claim before Lane.settle(_, debt) {
-    debt is :late_turn(charged, passage)
+  claim Lane.start_saving called
+  claim before Lane.start_saving(_, change) {
+    change is :late_turn(charged, passage)
       and charged == pass
       and is_lap_of(old self, decided, passage)
   }
 
   @last_closed = none
-  @settle(:late_turn(pass, @start_lap(decided)))
+  @start_saving(:late_turn(pass, @start_lap(decided)))
 }
 
 // A lane that's behind only knows that the skier went through after it decided to open. The time is
@@ -366,17 +361,17 @@ fn Lane.start_lap(self, decided: Moment) -> Hold {
 // can't be told, its admission is left to lapse, as a dead lane's is.
 fn Lane.cancel(edit self, why: CloseReason) {
   claim @gate is none
-  claim if old @gate is not none and @output_error is none { Lane.settle called }
-  claim before Lane.settle(_, debt) {
-    debt is :at_gate(settled, :never_moved)
+  claim if old @gate is not none and @output_error is none { Lane.start_saving called }
+  claim before Lane.start_saving(_, change) {
+    change is :at_gate(ended, :never_moved)
       and last Lane.print(_, notice) returned _
       and notice.keyword == :close
-      and notice.pass == settled.pass
+      and notice.pass == ended.pass
       and if old @gate is some(gate) and gate.was_told_to_open { last io.write_stdout returned _ }
   }
 
   // A late turn's lap may have to run from this gate's decision.
-  claim if Lane.settle called {
+  claim if Lane.start_saving called {
     old @gate is some(gate)
       and @last_closed is some(closed)
       and (closed.pass, closed.decided) == (gate.admission.pass, gate.admission.decided)
@@ -387,38 +382,38 @@ fn Lane.cancel(edit self, why: CloseReason) {
   if was_told_to_open and @output_error is not none { return }
   turn_deadline = Clock.monotonic() + @settings.turnstile_wait
   @last_closed = Closed { pass: admission.pass, decided: admission.decided, turn_deadline }
-  @settle(:at_gate(admission, :never_moved))
+  @start_saving(:at_gate(admission, :never_moved))
 }
 
-fn Lane.settle(edit self, take debt: Debt) {
+fn Lane.start_saving(edit self, take change: Change) {
   // A late turn's wait for its bucket doesn't keep the next skier's gate open past its time.
-  claim before Lane.record(_, _, until) {
+  claim before Lane.save_or_postpone(_, _, until) {
     if old @gate is some(gate) { until <= gate.admission.closes }
   }
 
   var deadline = Clock.monotonic() + @settings.lock_wait
   if @gate is some(gate) { deadline = min(deadline, gate.admission.closes) }
-  @record(Owed { debt }, deadline)
+  @save_or_postpone(Owed { change }, deadline)
 }
 
 // This waits for no bucket, so one that stays locked doesn't hold up what's owed to another.
 fn Lane.retry_postponed(edit self) {
   claim every earlier in old @postponed {
-    is_kept(@postponed, earlier.debt.pass(), earlier.debt.outcome())
+    is_kept(@postponed, earlier.change.pass(), earlier.change.outcome())
   }
 
   waiting = replace(edit @postponed, [])
-  for owed in take waiting { @record(owed, Clock.monotonic()) }
+  for owed in take waiting { @save_or_postpone(owed, Clock.monotonic()) }
 }
 
 fn Lane.finish_postponed(edit self) {
   claim every earlier in old @postponed {
-    is_done(earlier.debt.pass(), earlier.debt.outcome()) or is_abandoned(earlier.debt.pass())
+    is_done(earlier.change.pass(), earlier.change.outcome()) or is_abandoned(earlier.change.pass())
   }
 
   while not @postponed.is_empty() {
     invariant every earlier in old @postponed {
-      is_kept(@postponed, earlier.debt.pass(), earlier.debt.outcome())
+      is_kept(@postponed, earlier.change.pass(), earlier.change.outcome())
     }
 
     @shutdown.sleep(retry_interval)
@@ -429,33 +424,32 @@ fn Lane.finish_postponed(edit self) {
 
 // A pass gets one FAULT, even if it's owed both a cancel and a late turn.
 fn Lane.abandon_postponed(edit self) {
-  claim every owed in old @postponed { is_reported(owed.debt.pass()) }
+  claim every owed in old @postponed { is_reported(owed.change.pass()) }
 
   abandoned = replace(edit @postponed, [])
-  for pass in Set.of(abandoned.map(owed => owed.debt.pass())) {
+  for pass in Set.of(abandoned.map(owed => owed.change.pass())) {
     has_turned =
-      abandoned.any(owed => owed.debt.pass() == pass and owed.debt.outcome() is :turned(_))
+      abandoned.any(owed => owed.change.pass() == pass and owed.change.outcome() is :turned(_))
     @print(notices.abandoned(pass, has_turned))
   }
 }
 
-// Saves an outcome, or else postpones it.
-fn Lane.record(edit self, take owed: Owed, deadline: MonotonicTime) {
-  claim before Admission.settle(_, tried, _) { tried == owed.debt.outcome() }
-  claim before memory.save_late_turn(path, charged, passage, _) {
+fn Lane.save_or_postpone(edit self, take owed: Owed, deadline: MonotonicTime) {
+  claim before Change.try_once(tried, path, _) {
     path == old @settings.memory
-      and charged == owed.debt.pass()
-      and owed.debt.outcome() == :turned(passage)
+      and tried.pass() == owed.change.pass()
+      and tried.outcome() == owed.change.outcome()
   }
 
-  claim is_kept(@postponed, owed.debt.pass(), owed.debt.outcome())
+  claim is_kept(@postponed, owed.change.pass(), owed.change.outcome())
   claim every earlier in old @postponed {
-    is_among(@postponed, earlier.debt.pass(), earlier.debt.outcome())
+    is_among(@postponed, earlier.change.pass(), earlier.change.outcome())
   }
 
-  Owed { debt, told } = take owed
-  (pass, outcome) = (debt.pass(), debt.outcome())
-  (unsaved, obstacle) = @save(debt, deadline) else return @announce(pass, outcome)
+  Owed { change, told } = take owed
+  (pass, outcome) = (change.pass(), change.outcome())
+  Unsaved { change: unsaved, obstacle } =
+    @try_until(change, deadline) else return @announce(pass, outcome)
 
   if obstacle is :fault(cause) and not is_worth_holding(outcome, Clock.now()) {
     effect: Effect = if outcome is :turned(_) { :turn_expired } else { :cancel_lost }
@@ -463,47 +457,19 @@ fn Lane.record(edit self, take owed: Owed, deadline: MonotonicTime) {
   }
 
   now_told = @explain_delay(unsaved, obstacle, told)
-  @postponed.push(Owed { debt: unsaved, told: now_told })
+  @postponed.push(Owed { change: unsaved, told: now_told })
 }
 
-// Waits for a locked bucket until the deadline, or a second signal.
-fn Lane.save(edit self, take debt: Debt, deadline: MonotonicTime) -> (Debt, Obstacle)? {
-  var waiting = debt
+// Tries again for as long as the bucket is locked, until the deadline or a second signal.
+fn Lane.try_until(edit self, take change: Change, deadline: MonotonicTime) -> Unsaved? {
+  var waiting = change
   loop {
-    invariant waiting.pass() == (old debt).pass() and waiting.outcome() == (old debt).outcome()
+    invariant waiting.pass() == (old change).pass() and waiting.outcome() == (old change).outcome()
 
-    (unsaved, obstacle) = try waiting.save(@settings.memory, next_look(deadline))
-    if obstacle != :locked or Clock.monotonic() >= deadline or @shutdown.is_requested_twice() {
-      return (unsaved, obstacle)
-    }
-
-    waiting = unsaved
-  }
-}
-
-fn Debt.pass(self) -> Pass {
-  match self {
-    :at_gate(admission, _) => admission.pass
-    :late_turn(pass, _) => pass
-  }
-}
-
-fn Debt.outcome(self) -> Outcome {
-  match self {
-    :at_gate(_, outcome) => outcome
-    :late_turn(_, passage) => :turned(passage)
-  }
-}
-
-// Returns the debt if it needs another try.
-fn Debt.save(take self, path: Path, deadline: MonotonicTime) -> (Debt, Obstacle)? {
-  match take self {
-    :at_gate(admission, outcome) => {
-      Unsettled { admission: held, obstacle } = try admission.settle(outcome, deadline)
-      (:at_gate(held, outcome), obstacle)
-    }
-    :late_turn(pass, passage) =>
-      (:late_turn(pass, passage), try memory.save_late_turn(path, pass, passage, deadline))
+    unsaved = try waiting.try_once(@settings.memory, next_look(deadline))
+    is_worth_waiting = unsaved.obstacle == :locked and Clock.monotonic() < deadline
+    if not is_worth_waiting or @shutdown.is_requested_twice() { return unsaved }
+    waiting = take unsaved.change
   }
 }
 
@@ -514,15 +480,15 @@ fn is_worth_holding(outcome: Outcome, now: Moment) -> Bool {
 }
 
 // Tells the attendant once, and not at each try.
-fn Lane.explain_delay(edit self, debt: Debt, obstacle: Obstacle, told: Told) -> Told {
+fn Lane.explain_delay(edit self, change: Change, obstacle: Obstacle, told: Told) -> Told {
   match obstacle {
     :locked if told == :nothing and not @shutdown.is_requested_twice() => {
-      @print(notices.postponed(debt.pass()))
+      @print(notices.postponed(change.pass()))
       :of_lock
     }
     :fault(cause) if told != :of_fault => {
-      effect: Effect = if debt is :late_turn(_, _) { :late_turn_delayed } else { :turn_delayed }
-      @print(notices.fault(debt.pass(), effect, cause))
+      effect: Effect = if change is :late_turn(_, _) { :late_turn_delayed } else { :turn_delayed }
+      @print(notices.fault(change.pass(), effect, cause))
       :of_fault
     }
     :locked | :fault(_) => told
@@ -562,12 +528,13 @@ pub spec fn is_backed(notice: Notice) -> Bool {
     :blocked => any memory.admit(_, pass, _, _, _, _) returned :refused(:blocked, _, _) {
       notice.pass == pass
     }
-    :passed | :free => any Admission.settle(admission, outcome, _) returned none {
-      notice.pass == admission.pass and (notice.keyword == :passed) == (outcome is :turned(_))
-    }
-      or any memory.save_late_turn(_, pass, _, _) returned none {
-        notice.pass == pass and notice.keyword == :passed
+    :passed | :free => any Change.try_once(change, _, _) returned none {
+      match change {
+        :at_gate(admission, outcome) =>
+          notice.pass == admission.pass and (notice.keyword == :passed) == (outcome is :turned(_))
+        :late_turn(pass, _) => notice.pass == pass and notice.keyword == :passed
       }
+    }
     :close | :wait | :fault | :note => true
   }
 }
@@ -583,16 +550,12 @@ spec fn is_lap_of(lane: Lane, decided: Moment, passage: Hold) -> Bool {
 
 // Whether this outcome has been saved for the pass, or needn't be.
 spec fn is_done(pass: Pass, outcome: Outcome) -> Bool {
-  any Admission.settle(admission, tried, _) returned unsettled {
-    admission.pass == pass
-      and tried == outcome
-      and if unsettled is some(left) { may_drop(outcome, left.obstacle) }
+  any Change.try_once(change, _, _) returned unsaved {
+    match change {
+      :at_gate(admission, tried) => admission.pass == pass and tried == outcome
+      :late_turn(charged, passage) => charged == pass and outcome == :turned(passage)
+    } and if unsaved is some(left) { may_drop(outcome, left.obstacle) }
   }
-    or any memory.save_late_turn(_, charged, passage, _) returned unsaved {
-      charged == pass
-        and outcome == :turned(passage)
-        and if unsaved is some(obstacle) { may_drop(outcome, obstacle) }
-    }
 }
 
 // After a fault, it's enough that an outcome can't matter any more: it's a cancel, whose admission
@@ -612,8 +575,10 @@ spec fn is_abandoned(pass: Pass) -> Bool {
   Shutdown.is_requested_twice returned true and is_reported(pass)
 }
 
-spec fn is_among(debts: [Owed], pass: Pass, outcome: Outcome) -> Bool {
-  any owed in debts { owed.debt.pass() == pass and owed.debt.outcome() == outcome }
+spec fn is_among(postponed: [Owed], pass: Pass, outcome: Outcome) -> Bool {
+  any owed in postponed {
+    owed.change.pass() == pass and owed.change.outcome() == outcome
+  }
 }
 
 spec fn is_kept(postponed: [Owed], pass: Pass, outcome: Outcome) -> Bool {
@@ -622,7 +587,9 @@ spec fn is_kept(postponed: [Owed], pass: Pass, outcome: Outcome) -> Bool {
 
 // Whether the turnstile or a cancel has given the pass this outcome.
 spec fn has_ended(pass: Pass, outcome: Outcome) -> Bool {
-  any Lane.settle(_, debt) returned _ { debt.pass() == pass and debt.outcome() == outcome }
+  any Lane.start_saving(_, change) returned _ {
+    change.pass() == pass and change.outcome() == outcome
+  }
 }
 
 // Whether every outcome that the lane has seen is either done or among these.
@@ -633,9 +600,9 @@ spec fn owes_only(postponed: [Owed]) -> Bool {
 }
 
 // Whether that holds of the later list, and nothing has been lost from the earlier one.
-spec fn keeps_debts(earlier: [Owed], later: [Owed]) -> Bool {
+spec fn keeps_owed(earlier: [Owed], later: [Owed]) -> Bool {
   owes_only(later)
-    and every owed in earlier { is_kept(later, owed.debt.pass(), owed.debt.outcome()) }
+    and every owed in earlier { is_kept(later, owed.change.pass(), owed.change.outcome()) }
 }
 
 spec fn handles_every_line() -> Bool {
@@ -647,8 +614,8 @@ spec fn handles_every_line() -> Bool {
 spec fn keeps_gate(earlier: Gate?, later: Lane) -> Bool {
   if earlier is some(gate) {
     (later.gate is some(kept) and kept.admission.pass == gate.admission.pass)
-      or any Lane.settle(_, debt) returned _ {
-        debt is :at_gate(settled, _) and settled.pass == gate.admission.pass
+      or any Lane.start_saving(_, change) returned _ {
+        change is :at_gate(ended, _) and ended.pass == gate.admission.pass
       }
       or (Lane.cancel called and later.gate is none and later.output_error is not none)
   }

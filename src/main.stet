@@ -49,7 +49,7 @@ LaneOptions is cli.Cli
 // An answer only backs a notice about the same line of input, or the same try at recording.
 claim before lane.Lane.print(_, notice) inside lane.Lane.handle,
     lane.Lane.cancel,
-    lane.Lane.record,
+    lane.Lane.save_or_postpone,
     lane.Lane.abandon_postponed {
   lane.is_backed(notice)
 }

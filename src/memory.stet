@@ -9,7 +9,6 @@ import ./passes { Hold, LaneNumber, Pass, Record, Refusal, Tally }
 
 // The right to have a gate open for a pass. No lane can admit that pass while this exists.
 pub unique type Admission {
-  path: Path,
   gate_mark: Pages,  // This stays open only to keep the pass's byte locked.
   pub readonly pass: Pass,
   pub readonly last_passage: Hold?,
@@ -166,7 +165,6 @@ pub fn admit(
 
   claim if succeeds and result is :admitted(granted) {
     granted.pass == pass
-      and granted.path == path
       and last Record.refusal(_, time, _) returned none
       and granted.decided == time
   }
@@ -204,7 +202,6 @@ pub fn admit(
   file.save_record(place.page, slot, record.admitted(admission))
   file.unlock(place.page)
   :admitted(Admission {
-    path,
     gate_mark: file,
     pass,
     last_passage: record.passage,
@@ -213,92 +210,95 @@ pub fn admit(
   })
 }
 
-// An admission whose outcome may not be on the disk. It goes on holding its pass.
-pub data Unsettled { admission: Admission, obstacle: Obstacle }
+// An outcome that a lane has to save. An admission goes on holding its pass for as long as its
+// change exists. A late turn's admission has already ended, so it holds nothing.
+pub type Change = at_gate(Admission, Outcome) | late_turn(Pass, passage: Hold)
+
+pub fn Change.pass(self) -> Pass {
+  match self {
+    :at_gate(admission, _) => admission.pass
+    :late_turn(pass, _) => pass
+  }
+}
+
+pub fn Change.outcome(self) -> Outcome {
+  match self {
+    :at_gate(_, outcome) => outcome
+    :late_turn(_, passage) => :turned(passage)
+  }
+}
+
+// A change that may not be on the disk, and why.
+pub data Unsaved { change: Change, obstacle: Obstacle }
 
 pub type Obstacle = locked | fault(cause: Text)
 
-// Records what the turnstile did, and ends the admission. If the bucket is still locked at the
-// deadline, or the memory fails, it returns the admission for another try.
-pub fn Admission.settle(take self, outcome: Outcome, deadline: MonotonicTime) -> Unsettled? {
+// Saves the change, which ends any admission that it has. If the bucket is still locked at the
+// deadline, or the memory fails, it returns the change for another try.
+pub fn Change.try_once(take self, path: Path, deadline: MonotonicTime) -> Unsaved? {
   claim if result is none { Pages.save_record returned _ }
-  claim if result is some(unsettled) { unsettled.admission.pass == @pass }
-
-  claim before Pages.open(opened, can_write) {
-    opened == @path and can_write and Pages.open never called
+  claim if result is some(unsaved) {
+    unsaved.change.pass() == @pass() and unsaved.change.outcome() == @outcome()
   }
-
-  claim never uses Pages.lock except [lock_slot]
-  claim before lock_slot(_, sought, _) { sought == @pass }
-  claim before Disk.lock(_, _, _, mode) { mode != :unlock or not is_changing_record() }
-
-  // Both take the admission away. A turn adds its passage, and a cancel leaves the one that's
-  // there. Neither touches a block.
-  claim before Pages.save_record(_, page, slot, saved) {
-    is_slot_found(page, slot)
-      and saved.pass == @pass
-      and saved.admission is none
-      and last lock_slot returned (place, _)
-      and saved.is_blocked == place.bucket.record_of(@pass).is_blocked
-      and match outcome {
-        :turned(passage) => last Clock.now returned now
-          and saved == Record {
-            ..place.bucket.record_of(@pass).with_passage(passage, now),
-            admission: none,
-          }
-        :never_moved | :never_opened => saved
-          == Record { ..place.bucket.record_of(@pass), admission: none }
-      }
-  }
-
-  obstacle = try try_to_save(@path, @pass, :settle(outcome), deadline)
-  Unsettled { admission: self, obstacle }
-}
-
-// Records a turn whose admission has already ended, or returns why it may not be on the disk.
-pub fn save_late_turn(path: Path, pass: Pass, passage: Hold, deadline: MonotonicTime) -> Obstacle? {
-  claim if result is none { Pages.save_record returned _ }
 
   claim before Pages.open(opened, can_write) {
     opened == path and can_write and Pages.open never called
   }
 
   claim never uses Pages.lock except [lock_slot]
-  claim before lock_slot(_, sought, _) { sought == pass }
+  claim before lock_slot(_, sought, _) { sought == @pass() }
   claim before Disk.lock(_, _, _, mode) { mode != :unlock or not is_changing_record() }
 
-  // It adds the passage, and keeps the admission of any gate that has opened for the pass since.
+  // It saves this pass's record in the slot that was found for it, and doesn't touch a block.
   claim before Pages.save_record(_, page, slot, saved) {
     is_slot_found(page, slot)
+      and saved.pass == @pass()
       and last lock_slot returned (place, _)
-      and last Clock.now returned now
-      and saved == place.bucket.record_of(pass).with_passage(passage, now)
-      and saved.pass == pass
-      and saved.admission == place.bucket.record_of(pass).admission
-      and saved.is_blocked == place.bucket.record_of(pass).is_blocked
+      and saved.is_blocked == place.bucket.record_of(@pass()).is_blocked
   }
 
-  try_to_save(path, pass, :add_late_turn(passage), deadline)
-}
+  // At a gate, the admission is taken away. A turn adds its passage, and a cancel leaves the one
+  // that's there.
+  claim before Pages.save_record(_, _, _, saved) {
+    if self is :at_gate(admission, outcome) {
+      saved.admission is none and last lock_slot returned (place, _) and match outcome {
+        :turned(passage) => last Clock.now returned now
+          and saved == Record {
+            ..place.bucket.record_of(admission.pass).with_passage(passage, now),
+            admission: none,
+          }
+        :never_moved | :never_opened => saved
+          == Record { ..place.bucket.record_of(admission.pass), admission: none }
+      }
+    }
+  }
 
-type Change = settle(Outcome) | add_late_turn(passage: Hold)
+  // A late turn adds its passage, and keeps the admission of any gate that has opened since.
+  claim before Pages.save_record(_, _, _, saved) {
+    if self is :late_turn(pass, passage) {
+      last lock_slot returned (place, _)
+        and last Clock.now returned now
+        and saved == place.bucket.record_of(pass).with_passage(passage, now)
+        and saved.admission == place.bucket.record_of(pass).admission
+    }
+  }
 
-fn try_to_save(path: Path, pass: Pass, change: Change, deadline: MonotonicTime) -> Obstacle? {
-  save_change(path, pass, change, deadline) catch e {
-    return if e is Trouble.busy { :locked } else { :fault("{e}") }
+  @write(path, deadline) catch e {
+    obstacle: Obstacle = if e is Trouble.busy { :locked } else { :fault("{e}") }
+    return Unsaved { change: self, obstacle }
   }
 
   none
 }
 
-fn save_change(path: Path, pass: Pass, change: Change, deadline: MonotonicTime) {
+fn Change.write(self, path: Path, deadline: MonotonicTime) {
   file = Pages.open(path, can_write: true)
-  (place, slot) = lock_slot(file, pass, deadline)
-  record = place.bucket.record_of(pass)
-  changed = match change {
-    :settle(:turned(passage)) => record.confirmed(passage, Clock.now())
-    :settle(:never_moved | :never_opened) => record.canceled()
-    :add_late_turn(passage) => record.with_passage(passage, Clock.now())
+  (place, slot) = lock_slot(file, @pass(), deadline)
+  record = place.bucket.record_of(@pass())
+  changed = match self {
+    :at_gate(_, :turned(passage)) => record.confirmed(passage, Clock.now())
+    :at_gate(_, :never_moved | :never_opened) => record.canceled()
+    :late_turn(_, passage) => record.with_passage(passage, Clock.now())
   }
 
   // Even a record that's unchanged is saved, since it may be readable without being on the disk.

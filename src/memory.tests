@@ -18,7 +18,15 @@ fn admission_for(pass: Pass) -> Admission {
 
 fn turned() -> Outcome { :turned(Hold { lane: 1, since: Clock.now(), length: 10m }) }
 
-fn ride(pass: Pass) { expect admission_for(pass).settle(turned(), soon()) is none }
+fn settle(
+  take admission: Admission,
+  outcome: Outcome,
+  deadline: MonotonicTime? = none,
+) -> Unsaved? {
+  Change.at_gate(admission, outcome).try_once("memory", deadline else soon())
+}
+
+fn ride(pass: Pass) { expect settle(admission_for(pass), turned()) is none }
 
 test "a pass that has gone through is refused at every lane for one lap" {
   pages.create("memory")
@@ -34,7 +42,7 @@ test "an open gate holds its pass for as long as it takes, and a cancel frees it
   admission = admission_for(7)
   sim.sleep(1h)
   expect show(7, 2) is :refused(:gate_open(some(Hold { lane: 1, .. })), _, _)
-  expect admission.settle(:never_moved, soon()) is none
+  expect settle(admission, :never_moved) is none
   expect look_up("memory", 7, soon()).record == Record { pass: 7 }
   expect show(7, 2) is :admitted(_)
 }
@@ -52,13 +60,13 @@ test "a turn that finds its bucket locked goes on holding the pass" {
   admission = admission_for(7)
   other = Pages.open("memory", can_write: true)
   other.lock(1, soon())
-  Unsettled { admission: waiting, obstacle } =
-    admission.settle(turned(), soon()) else panic("the bucket is locked")
+  Unsaved { change: waiting, obstacle } =
+    settle(admission, turned()) else panic("the bucket is locked")
   expect obstacle == :locked
   sim.sleep(1m)
   other.unlock(1)
   expect show(7, 2) is :refused(:gate_open(_), _, _)
-  expect waiting.settle(turned(), soon()) is none
+  expect waiting.try_once("memory", soon()) is none
   expect show(7, 2) is :refused(:too_soon(_), _, _)
 }
 
@@ -105,7 +113,7 @@ test "a gate that has been open for days holds its pass, even once its slot is u
   sim.sleep(48h)
   for pass in 0..buckets.slot_count { ride(pass) }
   expect show(999, 2) is :refused(:gate_open(none), _, _)
-  expect admission.settle(turned(), soon()) is none
+  expect settle(admission, turned()) is none
   expect show(999, 2) is :refused(:too_soon(_), _, _)
   for pass in 0..buckets.slot_count { expect has_passage(pass) }
 }
@@ -115,7 +123,7 @@ test "an admission is confirmed in whichever bucket it has moved to" {
   admission = admission_for(999)
   for pass in 0..70 { ride(pass) }
   expect show(999, 2) is :refused(:gate_open(some(_)), _, _)
-  expect admission.settle(turned(), soon()) is none
+  expect settle(admission, turned()) is none
   expect show(999, 2) is :refused(:too_soon(_), _, _)
 }
 
@@ -166,7 +174,7 @@ test "two lanes split two buckets at once" {
       Pace(Clock.monotonic()),
       MonotonicTime.distant_future(),
     ) else panic("it's a new pass")
-    expect admission.settle(turned(), MonotonicTime.distant_future()) is none
+    expect settle(admission, turned(), MonotonicTime.distant_future()) is none
   }))
 
   for pass in 0..66 { expect has_passage(pass) }
@@ -215,7 +223,7 @@ test "a pass isn't forgotten while it's at a gate, in a lap or blocked" {
   pages.create("memory")
   admission = admission_for(7)
   expect forget("memory", 7, soon()) is some(:gate_open(_))
-  expect admission.settle(turned(), soon()) is none
+  expect settle(admission, turned()) is none
   expect forget("memory", 7, soon()) is some(:too_soon(_))
   sim.sleep(10m)
   set_block("memory", 7, true, soon())
