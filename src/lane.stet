@@ -1,5 +1,6 @@
 // One lane: a pass reader and a turnstile on standard input, and a gate on standard output.
 import io
+import sockets { SignalQueue }
 import zone { Zone }
 import ./inputs { Input }
 import ./memory { Admission, Change, Decision, Obstacle, Outcome, Unsaved }
@@ -37,10 +38,10 @@ const retry_interval = 100ms
 // How often a wait for a bucket is broken off, to look for signals.
 const look_interval = 20ms
 
-type Lane {
+pub type Lane {
   settings: Settings,
   local: Zone,
-  shutdown: Shutdown,
+  pub shutdown: Shutdown,
   pace: Pace,
   gate: Gate? = none,
   last_closed: Closed? = none,
@@ -49,9 +50,14 @@ type Lane {
   output_error: io.Error? = none,  // From then on, the gate may hear nothing.
 }
 
+// Lines may be waiting already, so its pace is timed from here.
+pub fn Lane.new(take settings: Settings, take local: Zone, signals: SignalQueue) -> Lane {
+  Lane { settings, local, shutdown: Shutdown(signals), pace: Pace(Clock.monotonic()) }
+}
+
 // Serves skiers until the input ends, or it's asked to shut down. Returns false if it printed a
 // FAULT, or couldn't save a strike.
-pub fn run(settings: Settings, local: Zone, edit shutdown: Shutdown) -> Bool {
+pub fn Lane.run(edit self) -> Bool {
   // However many are postponed at once, only a second signal ends the lane with an outcome
   // unrecorded.
   claim every pass: Pass, outcome: Outcome {
@@ -77,23 +83,19 @@ pub fn run(settings: Settings, local: Zone, edit shutdown: Shutdown) -> Bool {
   claim never uses pages.Pages.save_slots
 
   // An outcome goes to the memory that its admission came from.
-  claim before pages.Pages.open(path, _) { path == settings.memory }
+  claim before pages.Pages.open(path, _) { path == old @settings.memory }
 
-  // Lines may be waiting already.
-  pace = Pace(Clock.monotonic())
-  pages.create(settings.memory)
+  pages.create(@settings.memory)
 
   // A wrong file is best found at the start.
-  _ = pages.Pages.open(settings.memory, can_write: true)
+  _ = pages.Pages.open(@settings.memory, can_write: true)
 
-  var lane = Lane { settings, local, shutdown, pace }
   var input_error: io.Error? = none
-  lane.serve() catch e { input_error = e }
-  lane.cancel(:shutdown)
-  lane.finish_postponed()
-  shutdown = lane.shutdown
-  if (input_error else lane.output_error) is some(e) { fail e }
-  not lane.had_fault
+  @serve() catch e { input_error = e }
+  @cancel(:shutdown)
+  @finish_postponed()
+  if (input_error else @output_error) is some(e) { fail e }
+  not @had_fault
 }
 
 fn Lane.serve(edit self) {

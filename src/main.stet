@@ -17,7 +17,6 @@ import ./lane
 import ./memory
 import ./notices
 import ./passes { LaneNumber, Pass, Tally }
-import ./shutdowns { Shutdown }
 
 // Catches a ski pass that's handed back, with one process for each lane and one file for them all.
 type Command =
@@ -100,12 +99,12 @@ fn forget(path: Path, pass: Pass) -> Bool {
 // that has been asked to shut down writes its own last message, and gives up on that as on any
 // print.
 fn run_lane(settings: lane.Settings, signals: sockets.SignalQueue) -> Bool {
-  var shutdown = Shutdown(signals)
-  lane.run(settings, local_zone(), edit shutdown) catch e {
-    if not shutdown.is_requested() { fail e }
+  var running = lane.Lane(settings, local_zone(), signals)
+  running.run() catch e {
+    if not running.shutdown.is_requested() { fail e }
     message: LogLine = "liftgate: {e}"
     if Exec.standard_stream(:error) is :ok(errors) {
-      _ = shutdown.limit_print(() => Net.write(errors, "{message}\n"))
+      _ = running.shutdown.limit_print(() => Net.write(errors, "{message}\n"))
     }
 
     false
