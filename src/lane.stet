@@ -272,8 +272,7 @@ fn Lane.decide(edit self, pass: Pass) {
     }
     some(:refused(refusal, now, tally)) => {
       if tally == :unsaved { @had_fault = true }
-      answer = notices.refused(pass, refusal, now, @local)
-      @print(if answer.keyword == :stop { answer.with_tally(tally) } else { answer })
+      @print(notices.refused(pass, refusal, tally, now, @local))
     }
   }
 }

@@ -47,17 +47,34 @@ fn describe(passage: Hold, now: Moment) -> Text {
   "went through lane {passage.lane}, {ago}"
 }
 
-pub fn admitted(pass: Pass, last_passage: Hold?, now: Moment) -> Notice {
-  reason = if last_passage is some(passage) {
-    "last {describe(passage, now)}"
-  } else {
-    "no recent passage"
-  }
-
-  Notice { keyword: :open, pass, reason }
+pub fn why_admitted(last_passage: Hold?, now: Moment) -> Text {
+  passage = last_passage else return "no recent passage"
+  "last {describe(passage, now)}"
 }
 
-pub fn refused(pass: Pass, refusal: Refusal, now: Moment, local: Zone) -> Notice {
+pub fn why_refused(refusal: Refusal, now: Moment, local: Zone) -> Text {
+  match refusal {
+    :blocked => "this pass is blocked. Please go to the ticket office"
+    :too_soon(passage) => {
+      lap = "the ride and descent take {spoken(passage.length)}"
+      "{describe(passage, now)}, but {lap}. Handed back? Good again at {end_of(passage, local)}"
+    }
+    :gate_open(admission) => {
+      lane = if admission is some(held) { "lane {held.lane}" } else { "another lane" }
+      "{lane} has just opened for this pass"
+    }
+    :unconfirmed(admission) => {
+      doubt = "lane {admission.lane} lost track of this pass, and its gate may be open"
+      "{doubt}. Good again at {end_of(admission, local)}"
+    }
+  }
+}
+
+pub fn admitted(pass: Pass, last_passage: Hold?, now: Moment) -> Notice {
+  Notice { keyword: :open, pass, reason: why_admitted(last_passage, now) }
+}
+
+pub fn refused(pass: Pass, refusal: Refusal, tally: Tally, now: Moment, local: Zone) -> Notice {
   // A refusal never opens the gate, and only a passage that's too recent accuses the skier.
   claim result.keyword == match refusal {
     :blocked => Keyword.blocked
@@ -65,26 +82,11 @@ pub fn refused(pass: Pass, refusal: Refusal, now: Moment, local: Zone) -> Notice
     :gate_open(_) | :unconfirmed(_) => Keyword.wait
   }
 
+  reason = why_refused(refusal, now, local)
   match refusal {
-    :blocked => Notice {
-      keyword: :blocked,
-      pass,
-      reason: "this pass is blocked. Please go to the ticket office",
-    }
-    :too_soon(passage) => {
-      lap = "the ride and descent take {spoken(passage.length)}"
-      reason =
-        "{describe(passage, now)}, but {lap}. Handed back? Good again at {end_of(passage, local)}"
-      Notice { keyword: :stop, pass, reason }
-    }
-    :gate_open(admission) => {
-      lane = if admission is some(held) { "lane {held.lane}" } else { "another lane" }
-      Notice { keyword: :wait, pass, reason: "{lane} has just opened for this pass" }
-    }
-    :unconfirmed(admission) => {
-      reason = "lane {admission.lane} lost track of this pass, and its gate may be open. Good again at {end_of(admission, local)}"
-      Notice { keyword: :wait, pass, reason }
-    }
+    :blocked => Notice { keyword: :blocked, pass, reason }
+    :too_soon(_) => Notice { keyword: :stop, pass, reason: reason + tally_ending(tally) }
+    :gate_open(_) | :unconfirmed(_) => Notice { keyword: :wait, pass, reason }
   }
 }
 
@@ -175,15 +177,13 @@ pub fn why_kept(refusal: Refusal, local: Zone) -> Text {
 
 fn spoken_strikes(count: Strikes) -> Text { count.with_noun("strike", "strikes") }
 
-// Ends the reason with the pass's strikes, if it has any.
-pub fn Notice.with_tally(self, tally: Tally) -> Notice {
-  ending = match tally {
+// What a reason ends with to give the pass's strikes, if it has any.
+pub fn tally_ending(tally: Tally) -> Text {
+  match tally {
     :counted(0) => ""
     :counted(count) => " ({spoken_strikes(count)})"
     :unsaved => " (strike may not be saved)"
   }
-
-  Notice { ..self, reason: @reason + ending }
 }
 
 pub fn suspect_line(suspect: Suspect) -> Text {

@@ -2,7 +2,7 @@ const nine = Moment.from_seconds(9 * 3600)
 const passage = Hold { lane: 1, since: nine + 300ms, length: 10m }
 
 fn refusal_line(refusal: Refusal, now: Moment) -> Text {
-  refused(7, refusal, now, Zone.new_utc()).line(2, now, Zone.new_utc())
+  refused(7, refusal, :counted(0), now, Zone.new_utc()).line(2, now, Zone.new_utc())
 }
 
 test spoken {
