@@ -21,7 +21,8 @@ took = time.monotonic() - began
 
 assert all(batch.returncode == 0 for batch in batches)
 for keyword in "OPEN", "PASSED":
-    assert sorted(each for lane in range(8) for each in printed(1 + lane, keyword)) == sorted(passes)
+    answered = [each for lane in range(8) for each in printed(1 + lane, keyword)]
+    assert sorted(answered) == sorted(passes)
 assert_all_refused(passes)
 assert check().startswith(f"{skiers:,} passes")
 print(f"{check()}; {os.path.getsize('memory') / 1e6:.1f} MB; {took:.1f} s")

@@ -43,8 +43,9 @@ def assert_shutdown_misses_nothing(text, last_heard, **opening):
             process.send_signal(SIGTERM)
     admitted = {each for keyword, each in printed if keyword == "OPEN"}
     assert last_heard in admitted and len(admitted) < len(PASSES)
-    assert printed == [(keyword, each) for each in PASSES
-                       for keyword in (("OPEN", "PASSED") if each in admitted else ("WAIT", "NOTE"))]
+    assert printed == [
+        (keyword, each) for each in PASSES
+        for keyword in (("OPEN", "PASSED") if each in admitted else ("WAIT", "NOTE"))]
     assert process.wait() == 0
 
 

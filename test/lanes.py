@@ -25,8 +25,9 @@ class Lane:
     """A lane that's spoken to through pipes. It ends by itself when this script does."""
 
     def __init__(self, number, prefix=(), stderr=None, **options):
-        self.process = subprocess.Popen([*prefix, *command(number, **options)], text=True, bufsize=1,
-                                        stdin=subprocess.PIPE, stdout=subprocess.PIPE, stderr=stderr)
+        self.process = subprocess.Popen([*prefix, *command(number, **options)], text=True,
+                                        stdin=subprocess.PIPE, stdout=subprocess.PIPE,
+                                        stderr=stderr, bufsize=1)
 
     def send(self, line):
         self.process.stdin.write(f"{line}\n")
